@@ -1,0 +1,113 @@
+// The track of steps, and the commands along it. No other file can write a Track's fields, so the
+// claims on that type hold for every track that the page shows, saves or prints.
+import json { Json }
+import ./drill { Drill }
+import ./tradition { Tradition }
+
+// That's over a quarter of an hour at a quick march.
+pub const last_step = 2000
+
+pub type Step = Int where 1 <= it <= last_step
+pub type Degrees = Int where 15 <= it <= 180
+pub type Radius = Int where 50 <= it <= 1500
+
+// How far a wheel turns, and the radius in centimeters of the circle that its inside file walks.
+pub data Wheel { degrees: Degrees = 90, inside_radius: Radius = 300 }
+
+// A command, whose word falls on `step`. Only the two wheels make use of `wheel`.
+pub data Call { step: Step, drill: Drill, wheel: Wheel = Wheel {} }
+
+// The step on which the warning begins.
+pub fn Call.opens(self, tradition: Tradition) -> Int {
+  @step - tradition.rule(@drill).warning_steps
+}
+
+// The last step that the command takes up.
+pub fn Call.closes(self, tradition: Tradition) -> Int {
+  @step + tradition.rule(@drill).run_on_steps
+}
+
+pub type Track { pub readonly tradition: Tradition, pub readonly calls: List<Call> }
+  // Every command is on the foot that's set for it.
+  claim every call in @calls { @tradition.rule(call.drill).footing.allows(call.step) }
+  // Its warning begins on the track, and after every earlier command is over.
+  claim every call in @calls { call.opens(@tradition) >= 1 }
+  // allow(slow-guard): the track is too short to hold more than a thousand commands.
+  claim every later in 0..@calls.size {
+    every earlier in 0..later {
+      @calls[earlier].closes(@tradition) < @calls[later].opens(@tradition)
+    }
+  }
+
+pub Track is Json
+
+pub data NoRoom {}
+
+pub fn Track.new(tradition: Tradition) -> Track { Track { tradition, calls: [] } }
+
+// Whatever the tradition, the marshal never has to begin one command while he's calling another.
+pub proof fn never_two_words_at_once(track: Track, a: Size, b: Size, step: Int) {
+  require a < track.calls.size, b < track.calls.size
+  require track.calls[a].opens(track.tradition) <= step <= track.calls[a].step
+  require track.calls[b].opens(track.tradition) <= step <= track.calls[b].step
+  claim a == b
+}
+
+// Whether the command could go on this step, with every other one left where it is.
+pub fn Track.has_room(self, drill: Drill, step: Step) -> Bool {
+  call = Call { step, drill }
+  (opens, closes) = (call.opens(@tradition), call.closes(@tradition))
+  @tradition.rule(drill).footing.allows(step)
+    and opens >= 1
+    and @calls.all(other => other.closes(@tradition) < opens or closes < other.opens(@tradition))
+}
+
+// Of two steps that are as near as each other, this gives the later.
+fn Track.nearest_room(self, drill: Drill, wanted: Step) -> Step? {
+  claim if result is some(found) { @has_room(drill, found) }
+  claim every step in 1..=last_step {
+    if @has_room(drill, step) {
+      result is some(found) and (found - wanted).abs() <= (step - wanted).abs()
+    }
+  }
+
+  for distance in 0..last_step {
+    if Step.of(wanted + distance) is some(later) and @has_room(drill, later) { return later }
+    if Step.of(wanted - distance) is some(earlier) and @has_room(drill, earlier) { return earlier }
+  }
+
+  none
+}
+
+// Puts the command on the nearest step that has room for it, and returns its position among the
+// calls.
+pub fn Track.add(edit self, wanted: Call) -> Size {
+  claim fails == (every step in 1..=last_step { not (old self).has_room(wanted.drill, step) })
+  claim if fails { identical(self, old self) }
+  claim identical(@tradition, old @tradition)
+  claim if succeeds {
+    result < @calls.size
+      and @calls[result] == Call { ..wanted, step: @calls[result].step }
+      and @calls[..result] + @calls[result + 1..] == old @calls
+  }
+
+  claim every step in 1..=last_step {
+    if succeeds and (old self).has_room(wanted.drill, step) {
+      (@calls[result].step - wanted.step).abs() <= (step - wanted.step).abs()
+    }
+  }
+
+  step = @nearest_room(wanted.drill, wanted.step) else fail NoRoom {}
+  position = @calls.find_where(other => other.step > step) else @calls.size
+  @calls.insert(position, Call { ..wanted, step })
+  position
+}
+
+pub fn Track.remove(edit self, position: Size) -> Call {
+  require position < @calls.size
+  claim result == old @calls[position]
+  claim @calls == (old @calls)[..position] + (old @calls)[position + 1..]
+  claim identical(@tradition, old @tradition)
+
+  @calls.remove(position)
+}
