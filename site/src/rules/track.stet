@@ -111,3 +111,87 @@ pub fn Track.remove(edit self, position: Size) -> Call {
 
   @calls.remove(position)
 }
+
+// Moves a command to the nearest step that has room for it, and returns its new position.
+pub fn Track.move(edit self, position: Size, wanted: Step) -> Size {
+  require position < @calls.size
+  claim result < @calls.size
+  claim @calls[result] == Call { ..old @calls[position], step: @calls[result].step }
+  claim (@calls[result].step - wanted).abs() <= (old @calls[position].step - wanted).abs()
+  claim @calls[..result] + @calls[result + 1..]
+    == (old @calls)[..position] + (old @calls)[position + 1..]
+
+  call = @remove(position)
+  @add(Call { ..call, step: wanted }) catch _ { panic("there's room where the command was") }
+}
+
+pub type Direction = earlier | later
+
+// The closest step in that direction that a command could move to.
+pub fn Track.next_room(self, position: Size, direction: Direction) -> Step? {
+  require position < @calls.size
+
+  var others = self
+  call = others.remove(position)
+  for distance in 1..last_step {
+    step =
+      try Step.of(if direction == :later { call.step + distance } else { call.step - distance })
+    if others.has_room(call.drill, step) { return step }
+  }
+
+  none
+}
+
+// Moves a command and all those after it toward `wanted`, as far as there's room. They go by whole
+// pairs of steps, which keeps each on its foot.
+pub fn Track.shift_from(edit self, position: Size, wanted: Step) {
+  require position < @calls.size
+  claim @calls.size == old @calls.size
+  claim every i in 0..@calls.size {
+    moved = if i < position { 0 } else { @calls[position].step - old @calls[position].step }
+    @calls[i].step == old @calls[i].step + moved and @calls[i].drill == old @calls[i].drill
+  }
+
+  first = @calls[position]
+  taken = if position == 0 { 0 } else { @calls[position - 1].closes(@tradition) }
+  room_before = first.opens(@tradition) - taken - 1
+  room_after = last_step - @calls[@calls.size - 1].step
+  shift = (wanted - first.step).clamp(-room_before, room_after) / 2 * 2
+  @calls = List.filled_by(@calls.size, i => {
+    Call { ..@calls[i], step: if i < position { @calls[i].step } else { @calls[i].step + shift } }
+  })
+}
+
+pub fn Track.set_wheel(edit self, position: Size, wheel: Wheel) {
+  require position < @calls.size
+
+  @calls[position].wheel = wheel
+}
+
+// The same commands in the same order, under other rules. One that's now on the wrong foot, or has
+// no room for its warning, waits for the first step that suits it.
+pub fn Track.under(self, tradition: Tradition) -> Track {
+  claim if succeeds {
+    identical(result.tradition, tradition) and result.calls.size == @calls.size
+  }
+
+  claim every i in 0..@calls.size {
+    if succeeds {
+      result.calls[i] == Call { ..@calls[i], step: result.calls[i].step }
+        and result.calls[i].step >= @calls[i].step
+    }
+  }
+
+  claim if identical(tradition, @tradition) { succeeds and result.calls == @calls }
+
+  var calls = List<Call>()
+  for call in @calls {
+    rule = tradition.rule(call.drill)
+    taken = calls.last()?.closes(tradition) else 0
+    earliest = max(call.step, taken + rule.warning_steps + 1)
+    step = if rule.footing.allows(earliest) { earliest } else { earliest + 1 }
+    calls.push(Call { ..call, step: Step.of(step) else fail NoRoom {} })
+  }
+
+  Track { tradition, calls }
+}

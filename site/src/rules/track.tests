@@ -1,5 +1,5 @@
 import json
-import ./tradition { Preset }
+import ./tradition { Footing, Preset, Rule, RunOnSteps, WarningSteps }
 
 fn track_of(calls: [(Step, Drill)]) -> Track {
   var track = Track(Preset.commonwealth.tradition())
@@ -28,5 +28,77 @@ test "a saved track that breaks a rule isn't read" {
   expect json.try_decode<Track>(saved) is not none
   for wrong in ["12", "1", "19", "23", "11.5"] {
     expect json.try_decode<Track>(saved.replace(`"step":11`, "\"step\":{wrong}")) is none
+  }
+}
+
+test "a command can be moved past another, which stays where it is" {
+  var track = track_of([(11, :left_wheel), (21, :halt)])
+  expect track.move(0, 30) == 1
+  expect track.calls.map(call => (call.step, call.drill)) == [(21, :halt), (31, :left_wheel)]
+}
+
+test "a nudge hops over a neighbor, and stops at the start of the track" {
+  track = track_of([(3, :left_wheel), (7, :halt)])
+  expect track.next_room(0, :earlier) is none
+  expect track.next_room(0, :later) == 11
+  expect track.next_room(1, :later) == 9
+}
+
+test "later commands shift together, until they meet the one before or the end" {
+  var track = track_of([(5, :step_off), (20, :right_wheel), (31, :halt)])
+  track.shift_from(1, 25)
+  expect steps(track) == [5, 24, 35]
+  track.shift_from(1, 1)
+  expect steps(track) == [5, 8, 19]
+  track.shift_from(1, last_step)
+  expect steps(track) == [5, 1988, 1999]
+}
+
+test "a new rule moves only the commands that it has to" {
+  track = track_of([(5, :step_off), (9, :left_wheel), (12, :right_wheel), (31, :halt)])
+  rule = Rule { ..track.tradition.rule(:left_wheel), footing: :right }
+  expect steps(track.under(track.tradition.with_rule(:left_wheel, rule))) == [5, 10, 14, 31]
+}
+
+test "a rule that would push a command off the end of the track is refused" {
+  track = track_of([(last_step, :right_wheel)])
+  rule = Rule { ..track.tradition.rule(:right_wheel), footing: :left }
+  expect track.under(track.tradition.with_rule(:right_wheel, rule)) fails NoRoom {}
+}
+
+type Edit =
+  | add(Drill, u8)
+  | move(u8, u8)
+  | shift(u8, u8)
+  | set_rule(Drill, Footing, WarningSteps, RunOnSteps)
+
+fn Edit.apply(self, edit track: Track) {
+  count = track.calls.size
+  match self {
+    :add(drill, step) => _ = track.add(Call { step: Int(step) + 1, drill })
+    :move(which, step) => if count > 0 { _ = track.move(Int(which) % count, Int(step) + 1) }
+    :shift(which, step) => if count > 0 { track.shift_from(Int(which) % count, Int(step) + 1) }
+    :set_rule(drill, footing, warning_steps, run_on_steps) => {
+      rule = Rule { warning: "", word: "", footing, warning_steps, run_on_steps }
+      track = track.under(track.tradition.with_rule(drill, rule))
+    }
+  }
+}
+
+// This goes by the rules' own numbers, so that it shares no helper with the claims.
+test "after any edits, no step is claimed by two commands" (edits: List<Edit>) {
+  var track = track_of([])
+  for change in edits {
+    change.apply(edit track) catch NoRoom(_) { break }
+  }
+
+  var claimed = Set<Int>()
+  for call in track.calls {
+    rule = track.tradition.rule(call.drill)
+    expect rule.footing != (if call.step % 2 == 1 { Footing.right } else { Footing.left })
+    for step in call.step - rule.warning_steps..=call.step + rule.run_on_steps {
+      expect step >= 1 and not claimed.has(step)
+      claimed.add(step)
+    }
   }
 }
