@@ -1,11 +1,6 @@
 import json
-import ./tradition { Footing, Preset, Rule, RunOnSteps, WarningSteps }
-
-fn track_of(calls: [(Step, Drill)]) -> Track {
-  var track = Track(Preset.commonwealth.tradition())
-  for (step, drill) in calls { _ = track.add(Call { step, drill }) }
-  track
-}
+import ./samples { track_of }
+import ./tradition { Footing, Rule, RunOnSteps, WarningSteps }
 
 fn steps(track: Track) -> List<Int> { track.calls.map(call => call.step) }
 

@@ -1,0 +1,141 @@
+// Carries out a track's commands, one step at a time. Lengths are in centimeters.
+import ./bend { Bend, Side }
+import ./drill { Drill }
+import ./ranks { Ranks, Station }
+import ./track { Call, Track }
+
+// The march goes on for this long after its last command, which leaves room to add the next.
+const steps_after_halt = 16
+const steps_after_march = 48
+
+pub type Cadence = Int where 50 <= it <= 140
+pub type Stride = Int where 30 <= it <= 90
+pub type Percent = Int where 30 <= it <= 90
+
+// `cadence` is in steps a minute. The middle of the column holds `stride`, even in a wheel.
+pub data Pace { cadence: Cadence, stride: Stride, short_percent: Percent = 70 }
+
+pub fn Pace.short_stride(self) -> Int { @stride * @short_percent / 100 }
+pub fn Pace.seconds(self, steps: Int) -> Int { steps * 60 / @cadence }
+
+pub table Gait | label: Str {
+  halted       | "At the halt"
+  full         | "Marching"
+  short        | "Stepping short"
+  marking      | "Marking time"
+}
+
+table advance(gait: Gait, pace: Pace) -> Int {
+  :full               | _ => pace.stride
+  :short              | _ => pace.short_stride()
+  :halted or :marking | _ => 0
+}
+
+// The parade as a step lands. `quarter_turns` counts turns on the spot to the right, from 0 to 3.
+pub data Beat {
+  gait: Gait = :halted,
+  traveled: Int = 0,
+  eyes: Side? = none,
+  quarter_turns: Int = 0,
+}
+
+pub table Objection | reason: Str {
+  at_halt           | "the ranks are at the halt"
+  not_halted        | "the ranks aren't at the halt"
+  not_facing_front  | "the ranks have turned away from their front"
+  still_wheeling    | "the front rank is still in the last wheel"
+  already_so        | "the ranks are doing that already"
+}
+
+// A command that made no sense when it came, by its position on the track. The ranks ignore it.
+pub data Unheeded { call: Size, objection: Objection }
+
+// `beats[n]` is step n, and `beats[0]` is the parade before the first.
+pub data March { beats: List<Beat>, bends: List<Bend>, unheeded: List<Unheeded> }
+
+// The first step that's taken in the new way. The word to step off falls on that very step.
+pub fn first_step_of(call: Call, track: Track) -> Int {
+  if call.drill == :step_off { call.step } else { call.closes(track.tradition) + 1 }
+}
+
+fn objection_to(drill: Drill, beat: Beat, is_wheeling: Bool) -> Objection? {
+  is_halted = beat.gait == :halted
+  match drill {
+    :eyes_left | :eyes_right | :eyes_front => none
+    :step_off | :left_turn | :right_turn if not is_halted => :not_halted
+    :step_off if beat.quarter_turns != 0 => :not_facing_front
+    :step_off | :left_turn | :right_turn => none
+    _ if is_halted => :at_halt
+    :left_wheel | :right_wheel if is_wheeling => :still_wheeling
+    :mark_time if beat.gait == :marking => :already_so
+    :step_short if beat.gait == :short => :already_so
+    :forward if beat.gait == :full => :already_so
+    else => none
+  }
+}
+
+fn March.obey(edit self, edit beat: Beat, position: Size, call: Call, ranks: Ranks) {
+  is_wheeling = @bends.any(bend => beat.traveled < bend.end())
+  if objection_to(call.drill, beat, is_wheeling) is some(objection) {
+    @unheeded.push(Unheeded { call: position, objection })
+    return
+  }
+
+  match call.drill {
+    :step_off | :forward => beat.gait = :full
+    :step_short => beat.gait = :short
+    :mark_time => beat.gait = :marking
+    :halt => beat.gait = :halted
+    :left_wheel => @bends.push(Bend(position, :left, beat.traveled, call.wheel, ranks))
+    :right_wheel => @bends.push(Bend(position, :right, beat.traveled, call.wheel, ranks))
+    :eyes_left => beat.eyes = :left
+    :eyes_right => beat.eyes = :right
+    :eyes_front => beat.eyes = none
+    :left_turn => beat.quarter_turns = (beat.quarter_turns + 3) % 4
+    :right_turn => beat.quarter_turns = (beat.quarter_turns + 1) % 4
+  }
+}
+
+fn March.take_step(edit self, edit beat: Beat, pace: Pace) {
+  beat.traveled += advance(beat.gait, pace)
+  @beats.push(beat)
+}
+
+pub fn March.new(track: Track, ranks: Ranks, pace: Pace) -> March {
+  var beat = Beat {}
+  var march = March { beats: [beat], bends: [], unheeded: [] }
+  for position, call in track.calls {
+    while march.beats.size < first_step_of(call, track) { march.take_step(edit beat, pace) }
+    march.obey(edit beat, position, call, ranks)
+  }
+
+  for _ in 0..(if beat.gait == :halted { steps_after_halt } else { steps_after_march }) {
+    march.take_step(edit beat, pace)
+  }
+
+  march
+}
+
+pub fn March.last_step(self) -> Int { @beats.size - 1 }
+pub fn March.finish(self) -> read Beat { @beats[@last_step()] }
+
+pub fn March.station(self, ranks: Ranks, member: Size, step: Int) -> Station {
+  ranks.station(member, @beats[step].traveled)
+}
+
+// The length of the stride with which a member lands on this step.
+pub fn March.stride(self, ranks: Ranks, member: Size, step: Int) -> Int {
+  from = @station(ranks, member, max(step - 1, 0))
+  bend.stride(@bends, from.across, from.along, @station(ranks, member, step).along)
+}
+
+pub fn March.bend_of(self, call: Size) -> Bend? { @bends.first_where(bend => bend.call == call) }
+
+pub fn March.objection_to(self, call: Size) -> Objection? {
+  @unheeded.first_where(it => it.call == call)?.objection
+}
+
+// The step on which someone this far behind the front rank comes out of the bend, if they ever do.
+pub fn March.step_out_of(self, bend: Bend, behind: Int = 0) -> Size? {
+  @beats.find_where(beat => beat.traveled - behind >= bend.end())
+}

@@ -1,0 +1,65 @@
+// Who stands where in the column. Lengths are in centimeters.
+
+pub const most_members = 96
+pub const most_files = 8
+
+pub type Files = Int where 1 <= it <= most_files
+pub type Spacing = Int where 60 <= it <= 200
+pub type StrideLimit = Int where 20 <= it <= 150, "Give a stride from 20 to 150 cm."
+pub type Members = List<Member> where 1 <= it.size <= most_members
+
+// A member who has stated no limit is never flagged.
+pub data Member { name: Text, limit: StrideLimit? = none }
+
+// The members fill the front rank from left to right, and then each rank behind it. `interval` is
+// from one file to the next, and `distance` from one rank to the next.
+pub data Ranks { members: Members, files: Files, interval: Spacing, distance: Spacing }
+
+// Where someone is, measured along the route and then across it, to the right of its middle.
+pub data Station { along: Int, across: Int }
+
+pub fn Ranks.rank_of(self, member: Size) -> Size { member / @files }
+pub fn Ranks.file_of(self, member: Size) -> Size { member % @files }
+pub fn Ranks.rank_count(self) -> Size { @rank_of(@members.size - 1) + 1 }
+pub fn Ranks.width(self) -> Int { (@files - 1) * @interval }
+
+// A member's station once the front rank has gone this far. Every rank follows in the front rank's
+// path, so each wheels on the same spot.
+pub fn Ranks.station(self, member: Size, traveled: Int) -> Station {
+  Station {
+    along: traveled - @rank_of(member) * @distance,
+    across: @file_of(member) * @interval - @width() / 2,
+  }
+}
+
+// However far the column has gone, everyone is level with their neighbor in the rank, and is
+// covered off behind the one in front.
+pub proof fn places_are_kept(ranks: Ranks, member: Size, traveled: u32) {
+  require member < ranks.members.size
+
+  spec own = ranks.station(member, traveled)
+  claim own.across == ranks.station(member, 0).across
+  claim if ranks.file_of(member) > 0 {
+    left = ranks.station(member - 1, traveled)
+    own.along == left.along and own.across == left.across + ranks.interval
+  }
+
+  claim if member >= ranks.files {
+    ahead = ranks.station(member - ranks.files, traveled)
+    own.across == ahead.across and own.along == ahead.along - ranks.distance
+  }
+}
+
+pub fn Ranks.place_name(self, member: Size) -> Text {
+  "Rank {@rank_of(member) + 1}, file {@file_of(member) + 1}"
+}
+
+// Someone whose name hasn't been filled in goes by their place.
+pub fn Ranks.name_of(self, member: Size) -> Text {
+  name = @members[member].name.trim()
+  if name.is_empty() { @place_name(member) } else { name }
+}
+
+pub fn Ranks.is_within_limit(self, member: Size, stride: Int) -> Bool {
+  stride <= (@members[member].limit else stride)
+}
