@@ -1,0 +1,87 @@
+// Holds each member's strides up against the limit that they've stated.
+import ./march { March }
+import ./ranks { Ranks }
+
+// A member who's asked for too much, and every step on which that happens.
+pub data Flag { key member: Size, name: Text, steps: List<Int> }
+
+pub fn flags(march: March, ranks: Ranks) -> List<Flag> {
+  // Any stride beyond a member's limit is flagged, under their name.
+  claim every member in 0..ranks.members.size {
+    every step in 0..march.beats.size {
+      if ranks.members[member].limit is some(limit) and march.stride(ranks, member, step) > limit {
+        any flag in result {
+          flag.member == member and flag.name == ranks.name_of(member) and flag.steps.has(step)
+        }
+      }
+    }
+  }
+
+  // Nobody is flagged for a stride that they can manage.
+  claim every flag in result {
+    flag.member < ranks.members.size and not flag.steps.is_empty() and every step in flag.steps {
+      ranks.members[flag.member].limit is some(limit)
+        and march.stride(ranks, flag.member, step) > limit
+    }
+  }
+
+  var found = List<Flag>()
+  for member in 0..ranks.members.size {
+    steps = steps_over_limit(march, ranks, member)
+    if not steps.is_empty() {
+      found.push(Flag { member, name: ranks.name_of(member), steps })
+    }
+  }
+
+  found
+}
+
+fn steps_over_limit(march: March, ranks: Ranks, member: Size) -> List<Int> {
+  claim every step in 0..march.beats.size {
+    ranks.is_within_limit(member, march.stride(ranks, member, step)) or result.has(step)
+  }
+
+  claim every step in result {
+    not ranks.is_within_limit(member, march.stride(ranks, member, step))
+  }
+
+  var steps = List<Int>()
+  for step in 0..march.beats.size {
+    if not ranks.is_within_limit(member, march.stride(ranks, member, step)) { steps.push(step) }
+  }
+
+  steps
+}
+
+// The longest stride that's asked of each place in the ranks, whoever stands there.
+pub fn longest(march: March, ranks: Ranks) -> List<Int> {
+  List.filled_by(ranks.members.size, member => longest_of(march, ranks, member))
+}
+
+fn longest_of(march: March, ranks: Ranks, member: Size) -> Int {
+  claim every step in 0..march.beats.size { march.stride(ranks, member, step) <= result }
+  claim result == 0
+    or any step in 0..march.beats.size { march.stride(ranks, member, step) == result }
+
+  var most = 0
+  for step in 0..march.beats.size { most = max(most, march.stride(ranks, member, step)) }
+  most
+}
+
+// The nearest member who could change places with this one, leaving both within their limits.
+pub fn swap_partner(ranks: Ranks, longest: [Int], member: Size) -> Size? {
+  require member < ranks.members.size, longest.size == ranks.members.size
+  claim if result is some(other) {
+    ranks.is_within_limit(member, longest[other]) and ranks.is_within_limit(other, longest[member])
+  }
+
+  List
+    .filled_by(longest.size, other => other)
+    .filter(other => {
+      ranks.is_within_limit(member, longest[other])
+        and ranks.is_within_limit(other, longest[member])
+    })
+    .min_by(other => {
+      ((ranks.rank_of(other) - ranks.rank_of(member)).abs(), (other - member).abs())
+    })
+}
