@@ -29,14 +29,18 @@ pub fn Bend.new(call: Size, side: Side, start: Int, wheel: Wheel, ranks: Ranks) 
 
 pub fn Bend.end(self) -> Int { @start + @length }
 
-// How much of the route between these two points is in the bend.
-pub fn Bend.overlap(self, from: Int, to: Int) -> Int { max(0, min(to, @end()) - max(from, @start)) }
-
 // How much further from the wheel's center a file is than the middle of the column.
 pub fn Bend.outward(self, across: Int) -> Int {
   claim result == (if @side == :left { across } else { -across })
 
   -@side.sign * across
+}
+
+// How much of the route between these two points is in the bend. Its length was rounded up, so the
+// last centimeter is partly straight, and the inside files get no discount for it.
+fn Bend.overlap(self, across: Int, from: Int, to: Int) -> Int {
+  end = if @outward(across) < 0 { @end() - 1 } else { @end() }
+  max(0, min(to, end) - max(from, @start))
 }
 
 // How much further a file walks than the middle does, while the middle covers this much of the
@@ -51,7 +55,7 @@ pub fn Bend.extra(self, across: Int, covered: Int) -> Int {
 
 // The stride that takes someone in this file from one point of the route to another.
 pub fn stride(bends: [Bend], across: Int, from: Int, to: Int) -> Int {
-  to - from + bends.sum(bend => bend.extra(across, bend.overlap(from, to)))
+  to - from + bends.sum(bend => bend.extra(across, bend.overlap(across, from, to)))
 }
 
 test "the outside of a wheel strides longer, and the inside shorter" {
@@ -60,4 +64,10 @@ test "the outside of a wheel strides longer, and the inside shorter" {
   expect stride(bends, 100, 940, 1000) == 60
   expect stride(bends, 100, 980, 1040) == 70
   expect stride(bends, 100, 1100, 1161) == 77
+}
+
+test "the inside isn't understated as it leaves a wheel" {
+  // The arc is 29.06 cm, so the inside file walks 19.03 cm in all.
+  bends = [Bend { call: 0, side: :right, start: 0, length: 30, radius: 111, degrees: 15 }]
+  expect stride(bends, 61, 0, 35) == 20
 }
