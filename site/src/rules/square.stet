@@ -1,0 +1,126 @@
+// The square as the marshal has drawn it. Lengths are in centimeters.
+import ./route { Pose }
+import ./vector { Bounds, Vector }
+
+const reach = 50_000
+pub const most_corners = 24
+
+// Whatever is dragged comes to rest on a grid this fine.
+pub const grid = 50
+
+// A marcher needs this much room on each side of the middle of their body.
+const half_a_body = 30.0
+
+pub type Coordinate = Int where -reach <= it <= reach
+pub data Point { x: Coordinate, y: Coordinate }
+
+pub fn Point.spot(self) -> Vector { Vector { x: F64(@x), y: F64(@y) } }
+
+pub fn Point.nearest(spot: Vector) -> Point { Point { x: snapped(spot.x), y: snapped(spot.y) } }
+
+fn snapped(length: F64) -> Coordinate {
+  ((length / F64(grid)).round() * F64(grid)).to_int_clamped(-reach, reach)
+}
+
+pub type LandmarkRadius = Int where 25 <= it <= 600
+
+pub table Kind | label: Str      | usual_radius: LandmarkRadius {
+  memorial     | "Memorial"      | 250
+  dais         | "Saluting base" | 175
+  fountain     | "Fountain"      | 200
+  tree         | "Tree"          | 150
+  flagpole     | "Flagpole"      | 50
+}
+
+pub data Landmark { kind: Kind, at: Point, radius: LandmarkRadius }
+
+pub fn Landmark.blocks(self, spot: Vector) -> Bool {
+  (spot - @at.spot()).length() < F64(@radius) + half_a_body
+}
+
+pub type Corners = List<Point> where 3 <= it.size <= most_corners
+pub type Bearing = Int where 0 <= it < 360
+
+// The middle of the front rank forms up at `start`, facing along `bearing`.
+pub data Square { corners: Corners, landmarks: List<Landmark>, start: Point, bearing: Bearing }
+
+pub fn Square.start_pose(self) -> Pose { Pose { spot: @start.spot(), bearing: F64(@bearing) } }
+
+pub fn Square.bounds(self) -> Bounds { Bounds.around(@corners.map(corner => corner.spot())) }
+
+// The two ends of the side that begins at this corner.
+pub fn Square.side(self, corner: Size) -> (Vector, Vector) {
+  (@corners[corner].spot(), @corners[(corner + 1) % @corners.size].spot())
+}
+
+// A spot is inside if a line running east from it crosses an odd number of sides.
+pub fn Square.has(self, spot: Vector) -> Bool {
+  var is_inside = false
+  for corner in 0..@corners.size {
+    (a, b) = @side(corner)
+    if (a.y > spot.y) == (b.y > spot.y) { continue }
+    if spot.x < a.x + (b.x - a.x) * (spot.y - a.y) / (b.y - a.y) { is_inside = not is_inside }
+  }
+
+  is_inside
+}
+
+// Stretches the outline to this width and depth, away from its north-west corner.
+pub fn Square.resize(edit self, size: Vector) {
+  bounds = @bounds()
+  (low, was) = (bounds.low, bounds.size())
+  for corner in 0..@corners.size {
+    offset = @corners[corner].spot() - low
+    x = low.x + offset.x * size.x / max(was.x, 1.0)
+    y = low.y + offset.y * size.y / max(was.y, 1.0)
+    @corners[corner] = Point.nearest(Vector { x, y })
+  }
+}
+
+// Something on the square that can be picked up.
+pub type Piece = corner(Size) | landmark(Size) | start
+
+pub fn Square.point_of(self, piece: Piece) -> Point? {
+  match piece {
+    :corner(index) => @corners.get(index)
+    :landmark(index) => @landmarks.get(index)?.at
+    :start => @start
+  }
+}
+
+pub fn Square.move(edit self, piece: Piece, to: Point) {
+  match piece {
+    :corner(index) => @corners[index] = to
+    :landmark(index) => @landmarks[index].at = to
+    :start => @start = to
+  }
+}
+
+pub fn Square.can_remove(self, piece: Piece) -> Bool {
+  piece is :landmark(_) or (piece is :corner(_) and @corners.size > 3)
+}
+
+pub fn Square.remove(edit self, piece: Piece) {
+  require @can_remove(piece)
+
+  if piece is :corner(index) { _ = @corners.remove(index) }
+  if piece is :landmark(index) { _ = @landmarks.remove(index) }
+}
+
+// Puts a new corner halfway along the side that begins at this one.
+pub fn Square.split_side(edit self, corner: Size) -> Piece {
+  require @corners.size < most_corners
+
+  (from, to) = @side(corner)
+  @corners.insert(corner + 1, Point.nearest((from + to) / 2.0))
+  :corner(corner + 1)
+}
+
+// A new landmark goes in the middle, or beside whatever is there already.
+pub fn Square.add_landmark(edit self, kind: Kind) -> Piece {
+  bounds = @bounds()
+  var spot = (bounds.low + bounds.high) / 2.0
+  while @landmarks.any(other => other.blocks(spot)) { spot.x += 100.0 }
+  @landmarks.push(Landmark { kind, at: Point.nearest(spot), radius: kind.usual_radius })
+  :landmark(@landmarks.size - 1)
+}
