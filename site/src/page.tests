@@ -1,0 +1,37 @@
+// What the page's tests share.
+import json
+import test_tabs { BrowserTab, css, open_blank_tab }
+import ./rules/drill { Drill }
+import ./rules/plan { Plan }
+import ./rules/samples { easy_pace, threes, track_of }
+import ./rules/square { Point, Square }
+import ./rules/track { Step }
+
+// Six marchers heading east from (5 m, 15 m), on a square of 30 m by 20 m. Cy, on the right of the
+// front rank, can stride 70 cm, and Bob beside him can stride 80.
+pub fn small_plan(calls: [(Step, Drill)]) -> Plan {
+  corners = [(0, 0), (3000, 0), (3000, 2000), (0, 2000)].map(((x, y)) => Point { x, y })
+  square = Square { corners, landmarks: [], start: Point { x: 500, y: 1500 }, bearing: 90 }
+  var ranks = threes()
+  ranks.members[1].limit = 80
+  ranks.members[2].limit = 70
+  Plan { title: "Trial", square, ranks, pace: easy_pace, track: track_of(calls) }
+}
+
+// They go 3 m east, wheel left round a circle of 4 m, and halt 3.92 m further north.
+pub fn one_wheel() -> Plan { small_plan([(5, :step_off), (9, :left_wheel), (25, :halt)]) }
+
+pub fn open_plan(plan: Plan) -> BrowserTab {
+  tab = open_blank_tab()
+  tab.visit("/")
+  tab.store(:local, "parade", json.encode(plan))
+  tab.reload()
+  tab
+}
+
+// One attribute of each element that matches. They have to share a parent.
+pub fn attributes(tab: BrowserTab, selector: Str, name: Str) -> List<Text> {
+  List.filled_by(tab.count(css(selector)), index => {
+    tab.attribute(css(":nth-child({index + 1} of {selector})"), name) else ""
+  })
+}

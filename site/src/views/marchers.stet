@@ -1,0 +1,47 @@
+// The marchers and their trails, seen from above.
+import ../rules/rehearsal { Figure, Rehearsal }
+import ./drawing
+
+// A marcher is drawn at the origin, facing up.
+pub view Marcher(figure: Figure) {
+  <g
+    class="marcher"
+    class.strained={figure.is_overstriding}
+    transform={drawing.placed(figure.spot, bearing: figure.facing)}
+  >
+    if figure.is_overstriding { <circle class="alarm" r="62"/> }
+    <ellipse class="boot left" cx="-13" cy={(-figure.left_foot).round()} rx="9" ry="16"/>
+    <ellipse class="boot right" cx="13" cy={figure.left_foot.round()} rx="9" ry="16"/>
+    <circle class="glove" cx="-33" cy={(figure.left_foot * 0.8).round()} r="8"/>
+    <circle class="glove" cx="33" cy={(-figure.left_foot * 0.8).round()} r="8"/>
+    <rect class="blazer" x="-37" y="-16" width="74" height="34" rx="16"/>
+    <g class="head" transform="rotate({figure.gaze})">
+      <ellipse class="face" cy="-13" rx="11" ry="13"/>
+      <circle class="beret" r="18"/>
+      <circle class="cap-badge" cx="-7" cy="-11" r="4"/>
+    </g>
+  </g>
+}
+
+// The line that each file follows, and a ring where each marcher ends up.
+pub view Trails(rehearsal: Rehearsal) {
+  live ranks = rehearsal.plan.ranks
+
+  for member in 0..min(@ranks.files, @ranks.members.size) {
+    <path class="trail" d={drawing.line_through(rehearsal.trail(member))}/>
+  }
+  for member in 0..@ranks.members.size {
+    finish = rehearsal.pose(member, rehearsal.march.last_step())
+    <circle class="finish" r="32" transform={drawing.placed(finish.spot)}/>
+  }
+  for flag in rehearsal.flags {
+    <path
+      class="overstride"
+      d={flag.steps.map(step => stride_line(rehearsal, flag.member, step)).join(" ")}
+    />
+  }
+}
+
+fn stride_line(rehearsal: Rehearsal, member: Size, step: Int) -> Text {
+  drawing.line_through([rehearsal.pose(member, step - 1).spot, rehearsal.pose(member, step).spot])
+}
