@@ -15,6 +15,10 @@
   --chalk: light-dark(#46557a, #1b2744);
 }
 
+/* Each foot has one color, wherever it's shown. */
+.left { --foot: light-dark(#27559c, #8db4f2) }
+.right { --foot: light-dark(#94600a, #e6b85c) }
+
 .app { display: flex; flex-direction: column; min-height: 100dvh }
 .app > main { flex: 1; min-height: 0; display: grid }
 
@@ -37,6 +41,8 @@
 .ground { position: relative; min-width: 0; min-height: 0; background: var(--lawn); overflow: hidden }
 .ground > .zoomable { position: absolute; inset: 0 }
 .ground svg[role] { display: block; width: 100%; height: 100%; overflow: visible }
+
+.timeline { border-top: 1px solid var(--border); background: var(--card) }
 
 @media screen and (min-width: 900px) and (min-height: 620px) {
   .app { height: 100dvh }

@@ -1,6 +1,7 @@
 // The page's frame.
 import ./state/editor
 import ./views/preview { Preview }
+import ./views/transport { Transport }
 
 view Page() {
   <div class="app">
@@ -9,6 +10,7 @@ view Page() {
       <hgroup><h1>"Parade Drill Rehearsal"</h1><p>{editor.plan.title}</p></hgroup>
     </header>
     <main><Preview/></main>
+    <section class="timeline" aria-label="Timeline"><Transport/></section>
   </div>
 }
 

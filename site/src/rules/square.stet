@@ -118,8 +118,7 @@ pub fn Square.split_side(edit self, corner: Size) -> Piece {
 
 // A new landmark goes in the middle, or beside whatever is there already.
 pub fn Square.add_landmark(edit self, kind: Kind) -> Piece {
-  bounds = @bounds()
-  var spot = (bounds.low + bounds.high) / 2.0
+  var spot = @bounds().middle()
   while @landmarks.any(other => other.blocks(spot)) { spot.x += 100.0 }
   @landmarks.push(Landmark { kind, at: Point.nearest(spot), radius: kind.usual_radius })
   :landmark(@landmarks.size - 1)

@@ -33,6 +33,7 @@ pub fn Bounds.around(spots: [Vector]) -> Bounds {
 }
 
 pub fn Bounds.size(self) -> Vector { @high - @low }
+pub fn Bounds.middle(self) -> Vector { (@low + @high) / 2.0 }
 
 pub fn Bounds.padded(self, margin: F64) -> Bounds {
   corner = Vector { x: margin, y: margin }

@@ -8,7 +8,7 @@ fn pair(spot: Vector) -> Text {
 pub fn line_through(spots: [Vector]) -> Text { "M " + spots.map(pair).join(" L ") }
 
 pub fn placed(spot: Vector, bearing: F64 = 0.0) -> Text {
-  "translate({pair(spot)}) rotate({bearing.floor_mod(360.0).to_fixed(0)})"
+  "translate({pair(spot)}) rotate({bearing.round().to_int_clamped().floor_mod(360)})"
 }
 
 pub fn view_box(bounds: Bounds) -> Text { "{pair(bounds.low)} {pair(bounds.size())}" }
@@ -17,9 +17,3 @@ pub fn view_box(bounds: Bounds) -> Text { "{pair(bounds.low)} {pair(bounds.size(
 pub fn label_scale(bounds: Bounds) -> F64 {
   max(bounds.size().x / 42.0, bounds.size().y / 24.0) / 100.0
 }
-
-pub fn meters(centimeters: F64) -> Text {
-  "{((centimeters / 10.0).round() / 10.0 + 0.0).to_fixed(1)} m"
-}
-
-expect [-4.0, 1234.0, -250.0].map(meters) == ["0.0 m", "12.3 m", "-2.5 m"]

@@ -10,3 +10,5 @@
 .trail { stroke: var(--chalk); stroke-width: 8; stroke-dasharray: 1 20; opacity: 0.7 }
 .overstride { stroke: var(--poppy); stroke-width: 20 }
 .finish { fill: var(--paving); stroke: var(--chalk); stroke-width: 6; opacity: 0.75 }
+.name-tag { font-size: 25px; font-weight: 600; text-anchor: middle; fill: var(--navy); stroke: var(--paving); stroke-width: 7; paint-order: stroke }
+.name-tag.strained { fill: light-dark(var(--poppy), #70090d) }

@@ -1,4 +1,5 @@
 // The marchers and their trails, seen from above.
+import ../rules/ranks { Ranks }
 import ../rules/rehearsal { Figure, Rehearsal }
 import ./drawing
 
@@ -21,6 +22,18 @@ pub view Marcher(figure: Figure) {
       <circle class="cap-badge" cx="-7" cy="-11" r="4"/>
     </g>
   </g>
+}
+
+// There's only room between the files for a first name.
+pub view NameTag(figure: Figure, ranks: Ranks) {
+  <text
+    class="name-tag"
+    class.strained={figure.is_overstriding}
+    y="62"
+    transform={drawing.placed(figure.spot)}
+  >
+    {ranks.members[figure.member].name.trim().cut(' ').0}
+  </text>
 }
 
 // The line that each file follows, and a ring where each marcher ends up.

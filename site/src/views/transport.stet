@@ -1,0 +1,64 @@
+// The buttons that start, stop and wind the preview.
+import icons { Icon }
+import ../state/editor
+import ../state/playback { Speed }
+import ./wording
+
+pub view Transport() {
+  live elapsed = wording.clock(editor.plan.pace.seconds(playback.step))
+  live total = wording.clock(editor.plan.pace.seconds(playback.last_step))
+
+  <div class="transport">
+    <button class="primary play" on.click={playback.play_or_pause()}>
+      if playback.is_playing {
+        <Icon name={icons.pause}/>"Pause"
+      } else {
+        <Icon name={icons.play}/>"Rehearse"
+      }
+    </button>
+    <div class="winding">
+      <button
+        class="ghost icon"
+        aria-label="Back to the start"
+        data-tip="Back to the start"
+        on.click={playback.stop_at(0)}
+      >
+        <Icon name={icons.skip_back}/>
+      </button>
+      <button
+        class="ghost icon"
+        aria-label="One step back"
+        data-tip="One step back"
+        on.click={playback.stop_at(playback.step - 1)}
+      >
+        <Icon name={icons.chevron_left}/>
+      </button>
+      <button
+        class="ghost icon"
+        aria-label="One step on"
+        data-tip="One step on"
+        on.click={playback.stop_at(playback.step + 1)}
+      >
+        <Icon name={icons.chevron_right}/>
+      </button>
+    </div>
+    <input
+      type="range"
+      aria-label="Step"
+      min="0"
+      max={playback.last_step}
+      value={playback.step}
+      on.input={playback.stop_at(value)}
+    />
+    <p class="position">
+      <b>"Step {playback.step}"</b>" of {playback.last_step} · {@elapsed} / {@total}"
+    </p>
+    <div class="segmented" role="group" aria-label="Speed">
+      for speed in Speed.all {
+        <button aria-pressed={speed == playback.speed} on.click={playback.set_speed(speed)}>
+          {speed.label}
+        </button>
+      }
+    </div>
+  </div>
+}
