@@ -1,6 +1,7 @@
 // The page's frame.
 import ./state/editor
 import ./views/preview { Preview }
+import ./views/track_strip { TrackStrip }
 import ./views/transport { Transport }
 
 view Page() {
@@ -10,7 +11,7 @@ view Page() {
       <hgroup><h1>"Parade Drill Rehearsal"</h1><p>{editor.plan.title}</p></hgroup>
     </header>
     <main><Preview/></main>
-    <section class="timeline" aria-label="Timeline"><Transport/></section>
+    <section class="timeline" aria-label="Timeline"><Transport/><TrackStrip/></section>
   </div>
 }
 

@@ -135,6 +135,11 @@ pub fn March.objection_to(self, call: Size) -> Objection? {
   @unheeded.first_where(it => it.call == call)?.objection
 }
 
+// The step on which the front rank goes into the bend, if it ever does.
+pub fn March.step_into(self, bend: Bend) -> Size? {
+  @beats.find_where(beat => beat.traveled > bend.start)
+}
+
 // The step on which someone this far behind the front rank comes out of the bend, if they ever do.
 pub fn March.step_out_of(self, bend: Bend, behind: Int = 0) -> Size? {
   @beats.find_where(beat => beat.traveled - behind >= bend.end())

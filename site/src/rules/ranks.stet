@@ -21,6 +21,7 @@ pub data Station { along: Int, across: Int }
 pub fn Ranks.rank_of(self, member: Size) -> Size { member / @files }
 pub fn Ranks.file_of(self, member: Size) -> Size { member % @files }
 pub fn Ranks.rank_count(self) -> Size { @rank_of(@members.size - 1) + 1 }
+pub fn Ranks.length(self) -> Int { (@rank_count() - 1) * @distance }
 pub fn Ranks.width(self) -> Int { (@files - 1) * @interval }
 
 // A member's station once the front rank has gone this far. Every rank follows in the front rank's

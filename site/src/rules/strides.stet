@@ -53,6 +53,24 @@ fn steps_over_limit(march: March, ranks: Ranks, member: Size) -> List<Int> {
   steps
 }
 
+// Steps that follow one another.
+pub data Run { first: Int, last: Int }
+
+pub fn runs_of(steps: [Int]) -> List<Run> {
+  var runs = List<Run>()
+  for step in steps.sorted() {
+    if edit runs.last() is some(run) and step <= run.last + 1 {
+      run.last = step
+    } else {
+      runs.push(Run { first: step, last: step })
+    }
+  }
+
+  runs
+}
+
+expect runs_of([7, 3, 4, 4, 5]) == [Run { first: 3, last: 5 }, Run { first: 7, last: 7 }]
+
 // The longest stride that's asked of each place in the ranks, whoever stands there.
 pub fn longest(march: March, ranks: Ranks) -> List<Int> {
   List.filled_by(ranks.members.size, member => longest_of(march, ranks, member))

@@ -13,8 +13,8 @@ pub view Marcher(figure: Figure) {
     if figure.is_overstriding { <circle class="alarm" r="62"/> }
     <ellipse class="boot left" cx="-13" cy={(-figure.left_foot).round()} rx="9" ry="16"/>
     <ellipse class="boot right" cx="13" cy={figure.left_foot.round()} rx="9" ry="16"/>
-    <circle class="glove" cx="-33" cy={(figure.left_foot * 0.8).round()} r="8"/>
-    <circle class="glove" cx="33" cy={(-figure.left_foot * 0.8).round()} r="8"/>
+    <Arm side={-1} swing={figure.left_foot}/>
+    <Arm side={1} swing={-figure.left_foot}/>
     <rect class="blazer" x="-37" y="-16" width="74" height="34" rx="16"/>
     <g class="head" transform="rotate({figure.gaze})">
       <ellipse class="face" cy="-13" rx="11" ry="13"/>
@@ -22,6 +22,13 @@ pub view Marcher(figure: Figure) {
       <circle class="cap-badge" cx="-7" cy="-11" r="4"/>
     </g>
   </g>
+}
+
+view Arm(side: Int, swing: F64) {
+  live reach = (swing * 0.8).round()
+
+  <path class="sleeve" d="M {side * 31} 0 V {@reach}"/>
+  <circle class="glove" cx={side * 31} cy={@reach} r="8"/>
 }
 
 // There's only room between the files for a first name.

@@ -46,7 +46,7 @@ pub view Preview() {
 // The frame is big enough for the column whichever way it's heading, so it never has to zoom.
 fn close_up(spots: [Vector]) -> Bounds {
   ranks = editor.plan.ranks
-  reach = F64(max(ranks.width(), (ranks.rank_count() - 1) * ranks.distance)) / 2.0
+  reach = F64(max(ranks.width(), ranks.length())) / 2.0
   Bounds.around([Bounds.around(spots).middle()]).padded(reach + 120.0)
 }
 
