@@ -22,21 +22,6 @@
 .app { display: flex; flex-direction: column; min-height: 100dvh }
 .app > main { flex: 1; min-height: 0; display: grid }
 
-.masthead {
-  display: flex;
-  flex-wrap: wrap;
-  align-items: center;
-  gap: 0 0.75rem;
-  padding: 0 1rem;
-  background: var(--navy);
-  border-bottom: 3px solid var(--brass);
-  color: #f6f1e4;
-}
-.masthead hgroup { padding: 0.45rem 0; min-width: 0 }
-.masthead h1 { font-size: 1.25rem; line-height: 1.2; margin: 0; color: inherit }
-.masthead hgroup p { margin: 0; font-size: 0.82rem; color: #c3c9d8 }
-.poppy { width: 2.1rem; fill: var(--poppy) }
-
 /* The lawn carries on past the drawing, to fill whatever shape the window leaves for it. */
 .ground { position: relative; min-width: 0; min-height: 0; background: var(--lawn); overflow: hidden }
 .ground > .zoomable { position: absolute; inset: 0 }

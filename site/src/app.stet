@@ -1,25 +1,19 @@
 // The page's frame.
-import ./state/editor
+import widgets/toasts
+import widgets/tooltips
+import ./state/keys
+import ./views/masthead { Masthead }
+import ./views/palette { Palette }
 import ./views/preview { Preview }
 import ./views/track_strip { TrackStrip }
 import ./views/transport { Transport }
 
 view Page() {
-  <div class="app">
-    <header class="masthead">
-      <Poppy/>
-      <hgroup><h1>"Parade Drill Rehearsal"</h1><p>{editor.plan.title}</p></hgroup>
-    </header>
+  <div class="app" on.keydown={keys.press(event)}>
+    <Masthead>""</Masthead>
     <main><Preview/></main>
-    <section class="timeline" aria-label="Timeline"><Transport/><TrackStrip/></section>
+    <section class="timeline" aria-label="Timeline"><Transport/><TrackStrip/><Palette/></section>
+    <toasts.ToastList/>
+    <tooltips.Tooltips/>
   </div>
-}
-
-view Poppy() {
-  <svg class="poppy" viewBox="-12 -12 24 24" aria-hidden="true">
-    for turn in 0..4 {
-      <circle cy="-5" r="6.2" transform="rotate({turn * 90 + 45})"/>
-    }
-    <circle r="3.4" fill="#14161c"/>
-  </svg>
 }

@@ -9,13 +9,13 @@ import ./rules/track { Step }
 
 // Six marchers heading east from (5 m, 15 m), on a square of 30 m by 20 m. Cy, on the right of the
 // front rank, can stride 70 cm, and Bob beside him can stride 80.
-pub fn small_plan(calls: [(Step, Drill)]) -> Plan {
+pub fn small_plan(placed: [(Step, Drill)]) -> Plan {
   corners = [(0, 0), (3000, 0), (3000, 2000), (0, 2000)].map(((x, y)) => Point { x, y })
   square = Square { corners, landmarks: [], start: Point { x: 500, y: 1500 }, bearing: 90 }
   var ranks = threes()
   ranks.members[1].limit = 80
   ranks.members[2].limit = 70
-  Plan { title: "Trial", square, ranks, pace: easy_pace, track: track_of(calls) }
+  Plan { title: "Trial", square, ranks, pace: easy_pace, track: track_of(placed) }
 }
 
 // They go 3 m east, wheel left round a circle of 4 m, and halt 3.92 m further north.
@@ -35,3 +35,6 @@ pub fn attributes(tab: BrowserTab, selector: Str, name: Str) -> List<Text> {
     tab.attribute(css(":nth-child({index + 1} of {selector})"), name) else ""
   })
 }
+
+// Each command on the track, as in "Halt, step 25, left foot".
+pub fn calls(tab: BrowserTab) -> List<Text> { attributes(tab, ".chip-call", "aria-label") }

@@ -1,11 +1,83 @@
-// The plan that's being worked on, which is saved in the browser.
+// The plan that's being worked on. It's saved in the browser, and each change can be undone.
 import storage
+import extra/undo { History }
 import ../rules/cues { cues_of }
 import ../rules/example
+import ../rules/plan { Plan }
 import ../rules/rehearsal { Rehearsal }
 
-live store = storage.slot("parade", example.memorial_parade())
+live store = storage.slot("parade", example.memorial_parade(), on.outside_change: forget_history())
 
-pub live plan = @store.value
+var history = History<Plan>.new(max_steps: 200)
+var last_group: Text? = none
+
+// A drag shows its result here, and nothing is saved until it ends.
+var draft: Plan? = none
+
+// This goes up whenever the plan is swapped for another, after which a position in it means
+// nothing.
+pub var swaps = 0
+
+pub live plan = @draft else @store.value
 pub live rehearsal = Rehearsal(@plan)
 pub live cues = cues_of(@plan.track)
+pub live is_drafting = @draft is not none
+pub live can_undo = @history.can_undo()
+pub live can_redo = @history.can_redo()
+
+// Changes that follow one another in the same `group` are undone together, as for typing a name.
+pub fn change<R: Owned, E>(make_change: fn(edit Plan) -> R fails E, group: Text? = none) -> R
+    fails E {
+  var next = copy @plan
+  outcome = make_change(edit next)
+  save(next, group)
+  outcome
+}
+
+fn save(next: Plan, group: Text?) {
+  @draft = none
+  if next == @store.value { return }
+  if group is none or group != @last_group { @history.record(@store.value) }
+  @last_group = group
+  @store.set(next)
+}
+
+pub fn begin_draft() { @draft = @plan }
+pub fn keep_draft() { save(@plan, none) }
+pub fn drop_draft() { @draft = none }
+
+// Each try starts again from the saved plan. Any other change ends the draft, and then this does
+// nothing.
+pub fn try_draft(make_change: fn(edit Plan)) {
+  if not @is_drafting { return }
+  var next = @store.value
+  make_change(edit next)
+  @draft = next
+}
+
+pub fn undo() {
+  var plan_now = copy @store.value
+  if @history.undo(edit plan_now) { restore(plan_now) }
+}
+
+pub fn redo() {
+  var plan_now = copy @store.value
+  if @history.redo(edit plan_now) { restore(plan_now) }
+}
+
+fn restore(restored: Plan) {
+  @store.set(restored)
+  note_swap()
+}
+
+// Undoing past another tab's work would erase it.
+fn forget_history() {
+  @history.clear()
+  note_swap()
+}
+
+fn note_swap() {
+  @draft = none
+  @last_group = none
+  @swaps += 1
+}

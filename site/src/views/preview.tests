@@ -36,9 +36,10 @@ test "the preview marches at the pace that's set, and stops when it's paused" {
 
 test "the preview ends with everyone on their ring, and then starts over" {
   tab = open_plan(one_wheel())
+  tab.type("Step", "22")
   tab.set_frame_rate(5)
   tab.click("Rehearse")
-  wait(22s)
+  wait(11s)
   expect attributes(tab, ".marcher", "transform") == attributes(tab, ".finish", "transform")
   tab.click("Rehearse")
   wait(1200ms)

@@ -46,3 +46,6 @@
 
 .unheeded { --foot: var(--muted-foreground) }
 .unheeded .title { text-decoration: line-through; color: var(--poppy) }
+
+.chip-call[aria-pressed="true"] { box-shadow: inset 0 0 0 2px var(--foot); background: color-mix(in srgb, var(--foot) 22%, var(--card)) }
+.dragging, .dragging .chip-call { cursor: grabbing }

@@ -1,5 +1,5 @@
-import test_tabs { BrowserTab, css, wait }
-import ../page { attributes, one_wheel, open_plan, small_plan }
+import test_tabs { BrowserTab, css, open_tab, wait }
+import ../page { attributes, calls, one_wheel, open_plan, small_plan }
 
 with test_tabs
 
@@ -12,8 +12,7 @@ fn covered(tab: BrowserTab, target: Str) -> (Int, Int) {
 
 test "each command is named with its step and its foot" {
   tab = open_plan(small_plan([(5, :step_off), (14, :right_wheel)]))
-  expect attributes(tab, ".chip-call", "aria-label")
-    == ["Step off, step 5, left foot", "Right wheel, step 14, right foot"]
+  expect calls(tab) == ["Step off, step 5, left foot", "Right wheel, step 14, right foot"]
 }
 
 test "the footprints alternate, and show when the ranks are moving" {
@@ -40,4 +39,84 @@ test "a click on the track goes to that step, and the track follows the march" {
   tab.type("Step", "140")
   wait(100ms)
   expect 0.0 < tab.bounding_box(css(".playhead")).x < 1200.0
+}
+
+test "a command that's added falls on its own foot, clear of the others" {
+  tab = open_plan(small_plan([]))
+  tab.click("Add Step off")
+  tab.click("Add Halt")
+  tab.type("Step", "15")
+  tab.click("Add Right wheel")
+  expect calls(tab) == [
+    "Step off, step 5, left foot",
+    "Halt, step 9, left foot",
+    "Right wheel, step 16, right foot",
+  ]
+  expect attributes(tab, ".chip-call.unheeded", "id") == ["call-2"]
+}
+
+test "the arrow keys move a command from one of its steps to the next, past its neighbors" {
+  tab = open_plan(small_plan([(5, :step_off), (9, :left_wheel), (15, :halt)]))
+  tab.press_in(css("#call-1"), "right")
+  expect calls(tab)[1] == "Left wheel, step 11, left foot"
+  tab.press("right")
+  tab.press("right")
+  expect calls(tab)[1..] == ["Halt, step 15, left foot", "Left wheel, step 21, left foot"]
+  tab.press("delete")
+  tab.press("delete")
+  expect calls(tab) == ["Step off, step 5, left foot", "Halt, step 15, left foot"]
+}
+
+fn point_at_step(tab: BrowserTab, step: Int) {
+  tab.point_at(css(".lanes"), F64(left_edge(step) + step_width / 2), 20.0)
+}
+
+// The wheel is held by its warning, two steps before its word.
+fn drag_wheel(tab: BrowserTab, to: Int) {
+  point_at_step(tab, 7)
+  tab.pointer_down()
+  point_at_step(tab, 14)
+  point_at_step(tab, to - 2)
+}
+
+test "a dragged command lands on its foot, and one Undo takes it back" {
+  tab = open_plan(one_wheel())
+  drag_wheel(tab, 32)
+  tab.pointer_up()
+  expect calls(tab)[1..] == ["Halt, step 25, left foot", "Left wheel, step 33, left foot"]
+  expect tab.is_focused(css(`#call-2[aria-pressed="true"]`))
+  tab.click("Undo")
+  expect calls(tab)[1] == "Left wheel, step 9, left foot" and tab.is_disabled("Undo")
+}
+
+test "Escape gives up a drag, and so does any other change" {
+  key = each("escape", "delete")
+  tab = open_plan(one_wheel())
+  drag_wheel(tab, 32)
+  tab.press(key)
+  point_at_step(tab, 16)
+  tab.pointer_up()
+  wheel: List<Text> = if key == "escape" { ["Left wheel, step 9, left foot"] } else { [] }
+  expect calls(tab) == ["Step off, step 5, left foot"] + wheel + ["Halt, step 25, left foot"]
+}
+
+test "changes are undone, redone and kept after a reload" {
+  tab = open_plan(small_plan([]))
+  tab.click("Add Step off")
+  tab.click("Add Halt")
+  tab.click("Undo")
+  tab.click("Undo")
+  tab.click("Redo")
+  tab.press("delete")
+  tab.reload()
+  expect calls(tab) == ["Step off, step 5, left foot"]
+}
+
+test "another tab's change shows here, and can't be undone or mistaken for the chosen command" {
+  first = open_plan(small_plan([(15, :halt)]))
+  second = open_tab("/")
+  first.click("Add Left turn")
+  second.click("Add Step off")
+  first.press("delete")
+  expect calls(first).size == 3 and calls(first) == calls(second) and first.is_disabled("Undo")
 }

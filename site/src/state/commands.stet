@@ -1,0 +1,97 @@
+// Adding, choosing and moving the commands on the track.
+import widgets/toasts
+import ../rules/drill { Drill }
+import ../rules/track { Call, Direction, Step, Track, last_step }
+import ./editor
+import ./playback
+
+// A position on the track, as of one of the editor's swaps.
+data Choice { position: Size, swaps: Int }
+
+var choice: Choice? = none
+var dragged_from: Size? = none
+
+pub var carries_later = false
+
+pub live selected = if @choice is some(choice) and choice.swaps == editor.swaps {
+  some(choice.position)
+} else {
+  none
+}
+
+pub live is_dragging = @dragged_from is not none and editor.is_drafting
+
+// The preview goes to the command too, to show where the ranks are when it's called.
+pub fn select(position: Size) {
+  @choice = Choice { position, swaps: editor.swaps }
+  playback.stop_at(editor.plan.track.calls[position].step)
+}
+
+pub fn deselect() { @choice = none }
+pub fn set_carries_later(is_on: Bool) { @carries_later = is_on }
+
+fn on_track(step: Int) -> Step { step.clamp(1, last_step) }
+
+pub fn add(drill: Drill) {
+  call = Call { step: on_track(playback.step), drill }
+  position = editor.change(plan => plan.track.add(call)) catch _ {
+    return toasts.show("There's no room left on the track for that command.", kind: :error)
+  }
+
+  select(position)
+}
+
+pub fn remove() {
+  position = @selected else return
+  deselect()
+  editor.change(plan => _ = plan.track.remove(position))
+}
+
+fn relocate(edit track: Track, position: Size, step: Int) -> Size {
+  if not @carries_later { return track.move(position, on_track(step)) }
+  track.shift_from(position, on_track(step))
+  position
+}
+
+pub fn move_to(step: Int) {
+  position = @selected else return
+  select(editor.change(plan => relocate(edit plan.track, position, step)))
+}
+
+pub fn nudge(direction: Direction) {
+  position = @selected else return
+  track = editor.plan.track
+  if @carries_later {
+    move_to(track.calls[position].step + if direction == :later { 2 } else { -2 })
+  } else {
+    move_to(track.next_room(position, direction) else return)
+  }
+}
+
+pub fn pick_up(position: Size) {
+  select(position)
+  @dragged_from = position
+  editor.begin_draft()
+}
+
+pub fn drag_to(step: Int) {
+  if not @is_dragging { return }
+  from = @dragged_from else return
+  var landed = from
+  editor.try_draft(plan => landed = relocate(edit plan.track, from, step))
+  select(landed)
+}
+
+pub fn drop() {
+  if @is_dragging { editor.keep_draft() }
+  @dragged_from = none
+}
+
+pub fn put_back() {
+  if @is_dragging and @dragged_from is some(from) {
+    editor.drop_draft()
+    select(from)
+  }
+
+  @dragged_from = none
+}

@@ -1,0 +1,32 @@
+// The keyboard's shortcuts.
+import widgets/shortcuts { Command, Listener }
+import ./commands
+import ./editor
+import ./playback
+
+pub type Shortcut = play | step_back | step_on | remove | cancel | undo | redo
+
+pub const all = [
+  Command { id: Shortcut.play, label: "Rehearse or pause", keys: "p" },
+  Command { id: Shortcut.step_back, label: "One step back", keys: "," },
+  Command { id: Shortcut.step_on, label: "One step on", keys: "." },
+  Command { id: Shortcut.remove, label: "Remove the chosen command", keys: "delete" },
+  Command { id: Shortcut.cancel, label: "Cancel a drag, or let go of a command", keys: "escape" },
+  Command { id: Shortcut.undo, label: "Undo", keys: "mod+z" },
+  Command { id: Shortcut.redo, label: "Redo", keys: "mod+shift+z" },
+]
+
+var listener = Listener()
+
+pub fn press(event: KeyEvent) {
+  shortcut = @listener.press(event, all) else return
+  match shortcut {
+    :play => playback.play_or_pause()
+    :step_back => playback.stop_at(playback.step - 1)
+    :step_on => playback.stop_at(playback.step + 1)
+    :remove => commands.remove()
+    :cancel => if commands.is_dragging { commands.put_back() } else { commands.deselect() }
+    :undo => editor.undo()
+    :redo => editor.redo()
+  }
+}

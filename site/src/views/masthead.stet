@@ -1,0 +1,40 @@
+// The bar along the top of the page.
+import icons { Icon }
+import ../state/editor
+
+pub view Masthead(children: view()) {
+  <header class="masthead">
+    <Poppy/>
+    <hgroup><h1>"Parade Drill Rehearsal"</h1><p>{editor.plan.title}</p></hgroup>
+    children()
+    <div class="tools dark">
+      <button
+        class="ghost icon"
+        aria-label="Undo"
+        data-tip="Undo"
+        disabled={not editor.can_undo}
+        on.click={editor.undo()}
+      >
+        <Icon name={icons.undo_2}/>
+      </button>
+      <button
+        class="ghost icon"
+        aria-label="Redo"
+        data-tip="Redo"
+        disabled={not editor.can_redo}
+        on.click={editor.redo()}
+      >
+        <Icon name={icons.redo_2}/>
+      </button>
+    </div>
+  </header>
+}
+
+view Poppy() {
+  <svg class="poppy" viewBox="-12 -12 24 24" aria-hidden="true">
+    for turn in 0..4 {
+      <circle cy="-5" r="6.2" transform="rotate({turn * 90 + 45})"/>
+    }
+    <circle r="3.4" fill="#14161c"/>
+  </svg>
+}
