@@ -20,7 +20,13 @@
 .right { --foot: light-dark(#94600a, #e6b85c) }
 
 .app { display: flex; flex-direction: column; min-height: 100dvh }
-.app > main { flex: 1; min-height: 0; display: grid }
+.app > main { flex: 1; min-height: 0; display: grid; grid-template-columns: minmax(0, 1fr) 21.5rem }
+
+.sidebar { overflow-y: auto; border-left: 1px solid var(--border); background: var(--card) }
+.sidebar > section { display: grid; gap: 0.55rem; padding: 0.85rem 1rem; border-bottom: 1px solid var(--border) }
+.sidebar > section:last-child { border-bottom: 0 }
+.sidebar h2 { font-size: 1.2rem }
+.sidebar :is(h2, p, ul) { margin: 0 }
 
 /* The lawn carries on past the drawing, to fill whatever shape the window leaves for it. */
 .ground { position: relative; min-width: 0; min-height: 0; background: var(--lawn); overflow: hidden }

@@ -1,7 +1,10 @@
 // The page's frame.
 import widgets/toasts
 import widgets/tooltips
+import ./state/commands
+import ./state/editor
 import ./state/keys
+import ./views/inspector { Inspector }
 import ./views/masthead { Masthead }
 import ./views/palette { Palette }
 import ./views/preview { Preview }
@@ -11,9 +14,17 @@ import ./views/transport { Transport }
 view Page() {
   <div class="app" on.keydown={keys.press(event)}>
     <Masthead>""</Masthead>
-    <main><Preview/></main>
+    <main><Preview/><Sidebar/></main>
     <section class="timeline" aria-label="Timeline"><Transport/><TrackStrip/><Palette/></section>
     <toasts.ToastList/>
     <tooltips.Tooltips/>
   </div>
+}
+
+view Sidebar() {
+  <aside class="sidebar">
+    if commands.selected is some(position) and editor.cues.get(position) is some(cue) {
+      <Inspector cue={cue}/>
+    }
+  </aside>
 }

@@ -33,6 +33,11 @@ pub fn Ranks.station(self, member: Size, traveled: Int) -> Station {
   }
 }
 
+// How far each file that has anyone in it is to the right of the middle.
+pub fn Ranks.file_offsets(self) -> List<Int> {
+  List.filled_by(min(@files, @members.size), member => @station(member, 0).across)
+}
+
 // However far the column has gone, everyone is level with their neighbor in the rank, and is
 // covered off behind the one in front.
 pub proof fn places_are_kept(ranks: Ranks, member: Size, traveled: u32) {

@@ -1,7 +1,7 @@
 // Adding, choosing and moving the commands on the track.
 import widgets/toasts
 import ../rules/drill { Drill }
-import ../rules/track { Call, Direction, Step, Track, last_step }
+import ../rules/track { Call, Direction, Step, Track, Wheel, last_step }
 import ./editor
 import ./playback
 
@@ -66,6 +66,11 @@ pub fn nudge(direction: Direction) {
   } else {
     move_to(track.next_room(position, direction) else return)
   }
+}
+
+pub fn set_wheel(wheel: Wheel) {
+  position = @selected else return
+  editor.change(plan => plan.track.set_wheel(position, wheel), group: "wheel {position}")
 }
 
 pub fn pick_up(position: Size) {

@@ -6,6 +6,7 @@ import ../rules/drill { Foot, foot_of }
 import ../rules/vector { Bounds, Vector }
 import ../state/editor
 import ../state/playback
+import ./call_pins { CallPins }
 import ./drawing
 import ./marchers { Marcher, NameTag, Trails }
 import ./scenery { LandmarkPicture, Paving }
@@ -33,6 +34,7 @@ pub view Preview() {
             <LandmarkPicture landmark={landmark}/>
           }
           <Trails rehearsal={editor.rehearsal}/>
+          if not @is_close_up { <CallPins scale={drawing.label_scale(@whole)}/> }
           for figure in @figures { <Marcher figure={figure}/> }
           if @is_close_up {
             for figure in @figures { <NameTag figure={figure} ranks={editor.plan.ranks}/> }

@@ -24,7 +24,7 @@ pub view TrackStrip() {
     restart on playback.step
 
     if commands.is_dragging { return }
-    (x, width) = (left_edge(playback.step), Window.size().0)
+    (x, width) = (left_edge(max(playback.step, 1)), Window.size().0)
     if not (@scrolled <= x <= @scrolled + width * 4 / 5) {
       Window.scroll("track", max(0, x - width / 5), 0)
     }

@@ -1,0 +1,91 @@
+// The details of the command that's chosen.
+import icons { Icon }
+import ../rules/bend { Bend }
+import ../rules/cues { Cue }
+import ../rules/track { Wheel }
+import ../state/commands
+import ../state/editor
+import ./slider { Slider }
+import ./wording
+
+pub view Inspector(cue: Cue) {
+  live march = editor.rehearsal.march
+
+  <section class="inspector {cue.foot.name}" aria-label="Chosen command">
+    <header>
+      <h2>"{cue.position + 1}. {cue.drill.label}"</h2>
+      <button
+        class="ghost icon small"
+        aria-label="Remove this command"
+        data-tip="Remove"
+        on.click={commands.remove()}
+      >
+        <Icon name={icons.trash_2}/>
+      </button>
+      <button class="ghost icon small" aria-label="Close" on.click={commands.deselect()}>
+        <Icon name={icons.x}/>
+      </button>
+    </header>
+    <p class="timing">
+      <i>"{cue.warning}…"</i>" on step {cue.warning_step}, then "<b>{cue.word}</b>
+      " on the "<span class="on-foot">"{cue.foot.name} foot"</span>"."
+    </p>
+    if @march.objection_to(cue.position) is some(objection) {
+      <p class="alert danger">"This isn't obeyed, because {objection.reason}."</p>
+    }
+    <div class="moving">
+      <label>
+        "On step"
+        <input inputmode="numeric" value={Int(cue.step)} on.change={commands.move_to(value)}/>
+      </label>
+      <button class="small" on.click={commands.nudge(:earlier)}>"Earlier"</button>
+      <button class="small" on.click={commands.nudge(:later)}>"Later"</button>
+    </div>
+    <label>
+      <input
+        type="checkbox"
+        checked={commands.carries_later}
+        on.change={commands.set_carries_later(checked)}
+      />
+      "Later commands move with it"
+    </label>
+    if cue.drill.is_wheel() {
+      <WheelFields wheel={editor.plan.track.calls[cue.position].wheel}/>
+      if @march.bend_of(cue.position) is some(bend) { <WheelStrides bend={bend}/> }
+    }
+  </section>
+}
+
+view WheelFields(wheel: Wheel) {
+  <Slider
+    label="Turn through"
+    reading="{wheel.degrees}°"
+    number={wheel.degrees}
+    least={15}
+    most={180}
+    by_steps_of={5}
+    on.slide={commands.set_wheel(Wheel { ..wheel, degrees: value })}
+  />
+  <Slider
+    label="Inside file's radius"
+    reading={wording.meters(F64(wheel.inside_radius))}
+    number={wheel.inside_radius}
+    least={50}
+    most={1500}
+    by_steps_of={10}
+    on.slide={commands.set_wheel(Wheel { ..wheel, inside_radius: value })}
+  />
+}
+
+view WheelStrides(bend: Bend) {
+  march = editor.rehearsal.march
+  first = march.step_into(bend) else return
+  advance = march.beats[first].traveled - march.beats[first - 1].traveled
+  strides = editor.plan.ranks.file_offsets().map(across => advance + bend.extra(across, advance))
+
+  <dl class="wheel-strides">
+    <div><dt>"Inside stride"</dt><dd>"{strides.min() else advance} cm"</dd></div>
+    <div><dt>"Middle"</dt><dd>"{advance} cm"</dd></div>
+    <div><dt>"Outside stride"</dt><dd>"{strides.max() else advance} cm"</dd></div>
+  </dl>
+}

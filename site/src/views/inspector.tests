@@ -1,0 +1,58 @@
+import test_tabs { BrowserTab, css, role }
+import ../page { calls, one_wheel, open_plan }
+
+with test_tabs
+
+fn choose_wheel() -> BrowserTab {
+  tab = open_plan(one_wheel())
+  tab.click("Left wheel, step 9, left foot")
+  tab
+}
+
+fn enter_step(tab: BrowserTab, text: Str) {
+  tab.type("On step", text)
+  tab.press("enter")
+}
+
+test "a wheel shows its timing and its strides, which a wider wheel evens out" {
+  tab = choose_wheel()
+  expect tab.texts(css(".timing")) == ["Left… on step 7, then Wheel on the left foot."]
+  expect tab.texts(css(".wheel-strides dd")) == ["45 cm", "60 cm", "75 cm"]
+  tab.type("Inside file's radius", "500")
+  expect tab.texts(css(".wheel-strides dd")) == ["50 cm", "60 cm", "70 cm"]
+  expect tab.count(css(".overstride")) == 0
+  tab.type("Turn through", "45")
+  expect tab.texts(css(".bands .wheel")) == ["45° left"]
+}
+
+test "a step that's typed is put right, whatever it is" {
+  tab = choose_wheel()
+  for (typed, step) in [("12", "13"), ("14", "15"), ("-3", "9"), ("soon", "9")] {
+    enter_step(tab, typed)
+    expect calls(tab)[1] == "Left wheel, step {step}, left foot"
+    if typed != "soon" { expect tab.value("On step") == step }
+  }
+}
+
+test "later commands can move with the chosen one" {
+  tab = choose_wheel()
+  tab.click("Later commands move with it")
+  tab.click("Later")
+  expect calls(tab)[1..] == ["Left wheel, step 11, left foot", "Halt, step 27, left foot"]
+}
+
+test "a command that's moved past the halt says why it isn't obeyed" {
+  tab = choose_wheel()
+  enter_step(tab, "31")
+  expect tab.is_visible("This isn't obeyed, because the ranks are at the halt.")
+  tab.click("Remove this command")
+  expect calls(tab).size == 2 and not tab.is_visible("Remove this command")
+}
+
+test "a pin on the square stands beside its command, and chooses it" {
+  tab = open_plan(one_wheel())
+  expect tab.attribute(css(".call-pin:nth-child(2 of .call-pin) .stem"), "d")
+    == "M 800 1500 L 800 1296"
+  tab.click(css(".call-pin:nth-child(3 of .call-pin) .pin-head"))
+  expect tab.is_visible(role(:heading, "3. Halt"))
+}
