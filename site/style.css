@@ -19,13 +19,15 @@
 .left { --foot: light-dark(#27559c, #8db4f2) }
 .right { --foot: light-dark(#94600a, #e6b85c) }
 
+h2 { font-family: var(--font-heading) }
+
 .app { display: flex; flex-direction: column; min-height: 100dvh }
 .app > main { flex: 1; min-height: 0; display: grid; grid-template-columns: minmax(0, 1fr) 21.5rem }
 
 .sidebar { overflow-y: auto; border-left: 1px solid var(--border); background: var(--card) }
 .sidebar > section { display: grid; gap: 0.55rem; padding: 0.85rem 1rem; border-bottom: 1px solid var(--border) }
 .sidebar > section:last-child { border-bottom: 0 }
-.sidebar h2 { font-size: 1.2rem }
+.sidebar h2 { font-size: 1.25rem }
 .sidebar :is(h2, p, ul) { margin: 0 }
 
 /* The lawn carries on past the drawing, to fill whatever shape the window leaves for it. */

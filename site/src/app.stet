@@ -4,6 +4,7 @@ import widgets/tooltips
 import ./state/commands
 import ./state/editor
 import ./state/keys
+import ./views/findings { Findings }
 import ./views/inspector { Inspector }
 import ./views/masthead { Masthead }
 import ./views/palette { Palette }
@@ -26,5 +27,6 @@ view Sidebar() {
     if commands.selected is some(position) and editor.cues.get(position) is some(cue) {
       <Inspector cue={cue}/>
     }
+    <Findings/>
   </aside>
 }

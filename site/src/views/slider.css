@@ -1,3 +1,3 @@
-.slider { grid-template-columns: 1fr auto; gap: 0 }
+.slider { display: flex; flex-wrap: wrap; justify-content: space-between; gap: 0 }
 output { font-weight: 600; font-variant-numeric: tabular-nums }
-input { grid-column: 1 / -1; width: 100% }
+input { width: 100% }

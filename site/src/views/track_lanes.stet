@@ -46,22 +46,33 @@ pub view WheelBands(march: March, column_length: Int) {
   </div>
 }
 
+// A new band begins wherever the names change.
 pub view StrainBands(flags: [Flag]) {
   <div class="bands">
-    for run in runs_of(flags.flat_map(flag => flag.steps)) key run.first {
-      names = flags
-        .filter(flag => flag.steps.any(step => run.first <= step <= run.last))
-        .map(flag => flag.name)
-      <Band
-        class="strain"
-        from={run.first}
-        to={run.last}
-        data-tip="Too long a stride for {names.join(", ")}"
-      >
-        {names.join(", ")}
-      </Band>
+    for names, steps in steps_by_names(flags) key names {
+      for run in runs_of(steps) key run.first {
+        <Band
+          class="strain"
+          from={run.first}
+          to={run.last}
+          data-tip="Too long a stride for {names}"
+        >
+          {names}
+        </Band>
+      }
     }
   </div>
+}
+
+fn steps_by_names(flags: [Flag]) -> Map<Text, List<Int>> {
+  var names_at = Map<Int, List<Text>>()
+  for flag in flags {
+    for step in flag.steps { names_at.get_or_insert(step, []).push(flag.name) }
+  }
+
+  var steps = Map<Text, List<Int>>()
+  for step, names in names_at { steps.get_or_insert(names.join(", "), []).push(step) }
+  steps
 }
 
 view Band(from: Int, to: Int, children: view(), ...span) {

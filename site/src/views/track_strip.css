@@ -16,6 +16,7 @@
   display: flex;
   flex-wrap: wrap;
   justify-content: start;
+  align-items: start;
   gap: 0;
   height: 46px;
   padding: 0;

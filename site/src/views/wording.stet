@@ -1,4 +1,5 @@
 // How the page writes its figures.
+import ../rules/strides { Run }
 
 // Adding zero turns -0 into 0.
 pub fn meters(centimeters: F64) -> Text {
@@ -7,5 +8,30 @@ pub fn meters(centimeters: F64) -> Text {
 
 pub fn clock(seconds: Int) -> Text { "{seconds / 60}:{(seconds % 60).zero_pad(2)}" }
 
+pub fn steps(runs: [Run]) -> Text {
+  noun = if runs is [only] and only.first == only.last { "step" } else { "steps" }
+  "{noun} {listed(runs.map(span))}"
+}
+
+fn span(run: Run) -> Text {
+  if run.first == run.last { "{run.first}" } else { "{run.first}–{run.last}" }
+}
+
+fn listed(items: [Text]) -> Text {
+  last = items.last() else return ""
+  if items.size == 1 { last } else { "{items[..items.size - 1].join(", ")} and {last}" }
+}
+
+// A long list of names is cut short.
+pub fn some_of(names: [Text]) -> Text {
+  if names.size <= 4 {
+    listed(names)
+  } else {
+    "{names[..3].join(", ")} and {names.size - 3} others"
+  }
+}
+
+expect steps([Run { first: 4, last: 4 }]) == "step 4"
+expect steps([Run { first: 4, last: 4 }, Run { first: 7, last: 9 }]) == "steps 4 and 7–9"
 expect [-4.0, 1234.0, -250.0].map(meters) == ["0.0 m", "12.3 m", "-2.5 m"]
 expect [0, 65].map(clock) == ["0:00", "1:05"]

@@ -1,0 +1,137 @@
+// What the rehearsal has turned up, with a way to see each thing and, where there is one, to mend
+// it.
+import icons { Icon }
+import ../rules/hazards { Hazard, hazards_of, squeezes_of }
+import ../rules/strides { Flag, runs_of, swap_partner }
+import ../state/commands
+import ../state/editor
+import ../state/playback
+import ./wording
+
+pub view Findings() {
+  live march = editor.rehearsal.march
+  live hazards = hazards_of(editor.rehearsal)
+  live squeezes = squeezes_of(editor.rehearsal)
+  live never_halts = @march.finish().gait != :halted
+  live count = editor.rehearsal.flags.size
+    + @hazards.size
+    + @squeezes.size
+    + @march.unheeded.size
+    + Int(@never_halts)
+
+  <section class="findings" aria-label="Findings">
+    if editor.cues.is_empty() {
+      <h2>"No commands yet"</h2>
+      <p class="muted">
+        "Add "
+        <b>"Step off"</b>
+        " from the row under the track. Then click a later step, and add the next."
+      </p>
+    } else if @count == 0 {
+      <h2 class="clear"><Icon name={icons.circle_check}/>"Ready for parade"</h2>
+      <p class="muted">
+        "Every command is obeyed, the way is clear, and nobody strides beyond a stated limit."
+      </p>
+    } else {
+      <h2>"{@count.with_noun("thing", "things")} to put right"</h2>
+    }
+    <ul tabindex="-1">
+      for flag in editor.rehearsal.flags { <Overstride flag={flag}/> }
+      for i, hazard in @hazards key i { <OnTheGround hazard={hazard}/> }
+      for squeeze in @squeezes {
+        <AboutCall position={squeeze.call}>
+          "closes the ranks up to {squeeze.distance} cm on the inside."
+        </AboutCall>
+      }
+      for unheeded in @march.unheeded key unheeded.call {
+        <AboutCall position={unheeded.call}>
+          "isn't obeyed, because {unheeded.objection.reason}."
+        </AboutCall>
+      }
+      if @never_halts {
+        <li><p><b>"The parade never halts."</b>" Add a halt where it should finish."</p></li>
+      }
+    </ul>
+  </section>
+}
+
+view Overstride(flag: Flag) {
+  live ranks = editor.plan.ranks
+  live longest = editor.rehearsal.longest
+
+  limit = @ranks.members[flag.member].limit else return
+
+  <li class="too-long">
+    <p>
+      <b>{flag.name}</b>
+      " strides up to {@longest[flag.member]} cm on {wording.steps(runs_of(flag.steps))}, against a limit of {limit} cm."
+    </p>
+    <div class="remedies">
+      <button class="small" aria-label="Show {flag.name}" on.click={show_worst_stride(flag)}>
+        "Show"
+      </button>
+      if swap_partner(@ranks, @longest, flag.member) is some(other) {
+        <button
+          class="small"
+          on.click={editor.change(plan => plan.ranks.members.swap(flag.member, other))}
+        >
+          <Icon name={icons.arrow_left_right}/>"Swap with {@ranks.name_of(other)}"
+        </button>
+      } else if limit < editor.plan.pace.stride {
+        <small>"Shorten the pace, under Ranks."</small>
+      } else {
+        <small>"Widen the wheel, or step short into it."</small>
+      }
+    </div>
+  </li>
+}
+
+// If a wheel is the cause, that's chosen too, so that it can be widened on the spot.
+fn show_worst_stride(flag: Flag) {
+  (march, ranks) = (editor.rehearsal.march, editor.plan.ranks)
+  step = flag.steps.min_by(step => -march.stride(ranks, flag.member, step)) else return
+  along = march.station(ranks, flag.member, step).along
+  if march.bends.first_where(bend => bend.start < along <= bend.end()) is some(bend) {
+    commands.select(bend.call)
+  }
+
+  playback.stop_at(step)
+}
+
+view OnTheGround(hazard: Hazard) {
+  live what = match hazard.trouble {
+    :off_the_square => "Off the square"
+    :runs_into(kind) => "Into the {kind.label.lower_ascii()}"
+  }
+
+  live when = if hazard.step == 0 { "when formed up" } else { "on step {hazard.step}" }
+
+  <li>
+    <p>
+      <b>"{@what} {@when}:"</b>
+      " {wording.some_of(hazard.members.map(member => editor.plan.ranks.name_of(member)))}."
+    </p>
+    <div class="remedies">
+      <button
+        class="small"
+        aria-label="Show {@what} {@when}"
+        on.click={playback.stop_at(hazard.step)}
+      >
+        "Show"
+      </button>
+    </div>
+  </li>
+}
+
+view AboutCall(position: Size, children: view()) {
+  cue = editor.cues.get(position) else return
+
+  <li>
+    <p><b>"{cue.drill.label} on step {cue.step} "</b>children()</p>
+    <div class="remedies">
+      <button class="small" aria-label="Show step {cue.step}" on.click={commands.select(position)}>
+        "Show"
+      </button>
+    </div>
+  </li>
+}

@@ -1,0 +1,61 @@
+import test_tabs { BrowserTab, css, open_tab }
+import ../page { one_wheel, open_plan, small_plan }
+import ../rules/square { Landmark, Point }
+import ../rules/track { Wheel }
+
+with test_tabs
+
+fn findings(tab: BrowserTab) -> List<Text> { tab.texts(css(".findings li p")) }
+
+test "a long stride is flagged by name, and the swap that's offered mends it" {
+  tab = open_plan(one_wheel())
+  expect findings(tab) == ["Cy strides up to 75 cm on steps 10–19, against a limit of 70 cm."]
+  tab.click("Show Cy")
+  expect tab.texts(css(".inspector h2, .position b")) == ["2. Left wheel", "Step 10"]
+  tab.click("Swap with Bob")
+  expect findings(tab) == [] and tab.is_visible("Ready for parade")
+}
+
+test "the example is put right by its two swaps" {
+  tab = open_tab("/")
+  expect tab.is_visible("2 things to put right")
+  tab.click("Swap with Ravi Menon")
+  tab.click("Swap with Tom Price")
+  expect tab.is_visible("Ready for parade")
+}
+
+test "no swap is offered to someone who can't manage the pace itself" {
+  var plan = one_wheel()
+  plan.pace.stride = 72
+  expect open_plan(plan).texts(css(".remedies small")) == ["Shorten the pace, under Ranks."]
+}
+
+test "marching through a tree, off the square and on forever are all pointed out" {
+  // The right file is 1 m south of the middle. It passes x = 1420 on step 20, and 3000 on step 46.
+  var plan = small_plan([(5, :step_off), (11, :forward)])
+  plan.square.landmarks.push(Landmark { kind: :tree, at: Point { x: 1500, y: 1600 }, radius: 50 })
+  expect findings(open_plan(plan)) == [
+    "Into the tree on step 20: Cy and Flo.",
+    "Off the square on step 46: Ann, Bob, Cy and 3 others.",
+    "Forward on step 11 isn't obeyed, because the ranks are doing that already.",
+    "The parade never halts. Add a halt where it should finish.",
+  ]
+}
+
+test "a wheel that packs the inside file together is pointed out" {
+  var plan = one_wheel()
+  plan.ranks.members[2].limit = none
+  plan.track.set_wheel(1, Wheel { inside_radius: 50 })
+  expect findings(open_plan(plan))
+    == ["Left wheel on step 9 closes the ranks up to 40 cm on the inside."]
+}
+
+test "an empty track says how to begin, and isn't called ready" {
+  expect open_plan(small_plan([])).texts(css(".findings h2")) == ["No commands yet"]
+}
+
+test "the track names just those who overstride on each step" {
+  var plan = one_wheel()
+  plan.ranks.members[5].limit = 70
+  expect open_plan(plan).texts(css(".strain")) == ["Cy", "Cy, Flo", "Flo"]
+}
