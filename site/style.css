@@ -22,7 +22,13 @@
 h2 { font-family: var(--font-heading) }
 
 .app { display: flex; flex-direction: column; min-height: 100dvh }
-.app > main { flex: 1; min-height: 0; display: grid; grid-template-columns: minmax(0, 1fr) 21.5rem }
+.app > main { flex: 1; min-height: 0; display: grid; grid-template: minmax(0, 1fr) auto / minmax(0, 1fr) }
+.workspace { display: grid; grid-template: minmax(0, 1fr) / minmax(0, 1fr) 21.5rem; margin: 0; padding: 0 }
+
+.sheet-of-work { padding: 0.85rem 1rem; overflow-y: auto }
+.sheet-of-work > header { display: flex; flex-wrap: wrap; align-items: center; justify-content: space-between; gap: 0.5rem; margin-bottom: 0.6rem }
+.sheet-of-work > header h2 { font-size: 1.25rem }
+.sheet-of-work > header p { margin: 0; color: var(--muted-foreground) }
 
 .sidebar { overflow-y: auto; border-left: 1px solid var(--border); background: var(--card) }
 .sidebar > section { display: grid; gap: 0.55rem; padding: 0.85rem 1rem; border-bottom: 1px solid var(--border) }

@@ -1,32 +1,56 @@
-// The page's frame.
+// The page's frame, and what goes in it for each section.
+import widgets/tabs
 import widgets/toasts
 import widgets/tooltips
 import ./state/commands
 import ./state/editor
 import ./state/keys
+import ./state/sections
 import ./views/findings { Findings }
 import ./views/inspector { Inspector }
 import ./views/masthead { Masthead }
+import ./views/pace_fields { ColumnFields, PaceFields }
 import ./views/palette { Palette }
 import ./views/preview { Preview }
+import ./views/roster { Roster }
 import ./views/track_strip { TrackStrip }
 import ./views/transport { Transport }
 
 view Page() {
   <div class="app" on.keydown={keys.press(event)}>
-    <Masthead>""</Masthead>
-    <main><Preview/><Sidebar/></main>
-    <section class="timeline" aria-label="Timeline"><Transport/><TrackStrip/><Palette/></section>
+    <Masthead/>
+    <main>
+      <tabs.Panel id="sections" class="workspace">
+        match sections.current {
+          :rehearsal => {
+            <Preview/>
+            <Sidebar><Findings/></Sidebar>
+          }
+          :ranks => {
+            <Roster/>
+            <Sidebar><PaceFields/><ColumnFields/><Findings/></Sidebar>
+          }
+        }
+      </tabs.Panel>
+      <section class="timeline" aria-label="Timeline"><Transport/><TrackStrip/><Palette/></section>
+    </main>
     <toasts.ToastList/>
     <tooltips.Tooltips/>
   </div>
 }
 
-view Sidebar() {
-  <aside class="sidebar">
+// The command that's chosen always comes first.
+view Sidebar(children: view()) {
+  task show_chosen {
+    restart on commands.selected
+
+    if commands.selected is not none { Window.scroll("sidebar", 0, 0) }
+  }
+
+  <aside id="sidebar" class="sidebar">
     if commands.selected is some(position) and editor.cues.get(position) is some(cue) {
       <Inspector cue={cue}/>
     }
-    <Findings/>
+    children()
   </aside>
 }

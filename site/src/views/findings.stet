@@ -6,6 +6,7 @@ import ../rules/strides { Flag, runs_of, swap_partner }
 import ../state/commands
 import ../state/editor
 import ../state/playback
+import ../state/sections
 import ./wording
 
 pub view Findings() {
@@ -91,10 +92,12 @@ fn show_worst_stride(flag: Flag) {
   (march, ranks) = (editor.rehearsal.march, editor.plan.ranks)
   step = flag.steps.min_by(step => -march.stride(ranks, flag.member, step)) else return
   along = march.station(ranks, flag.member, step).along
-  if march.bends.first_where(bend => bend.start < along <= bend.end()) is some(bend) {
-    commands.select(bend.call)
-  }
+  show(step, march.bends.first_where(bend => bend.start < along <= bend.end())?.call)
+}
 
+fn show(step: Int, call: Size?) {
+  sections.open(:rehearsal)
+  if call is some(position) { commands.select(position) }
   playback.stop_at(step)
 }
 
@@ -112,11 +115,7 @@ view OnTheGround(hazard: Hazard) {
       " {wording.some_of(hazard.members.map(member => editor.plan.ranks.name_of(member)))}."
     </p>
     <div class="remedies">
-      <button
-        class="small"
-        aria-label="Show {@what} {@when}"
-        on.click={playback.stop_at(hazard.step)}
-      >
+      <button class="small" aria-label="Show {@what} {@when}" on.click={show(hazard.step, none)}>
         "Show"
       </button>
     </div>
@@ -129,7 +128,7 @@ view AboutCall(position: Size, children: view()) {
   <li>
     <p><b>"{cue.drill.label} on step {cue.step} "</b>children()</p>
     <div class="remedies">
-      <button class="small" aria-label="Show step {cue.step}" on.click={commands.select(position)}>
+      <button class="small" aria-label="Show step {cue.step}" on.click={show(cue.step, position)}>
         "Show"
       </button>
     </div>

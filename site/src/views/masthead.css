@@ -13,3 +13,9 @@
 .masthead hgroup p { margin: 0; font-size: 0.82rem; color: #c3c9d8 }
 .poppy { width: 2.1rem; fill: var(--poppy) }
 .tools { display: flex; margin-left: auto; background: none }
+
+nav { align-self: stretch; min-width: 0; margin-left: 1.5rem; background: none }
+nav :global([role="tablist"]) { height: 100%; gap: 0; border: 0; box-shadow: none }
+nav :global([role="tab"]) { height: auto; min-height: 2.6rem; margin: 0; padding: 0 0.95rem; border: 0; border-radius: 0; box-shadow: none; color: #c3c9d8; font-size: 1rem }
+nav :global([role="tab"]:hover) { color: white }
+nav :global([role="tab"][aria-selected="true"]) { background: var(--brass); color: var(--navy); font-weight: 600 }

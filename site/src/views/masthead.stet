@@ -1,12 +1,24 @@
 // The bar along the top of the page.
 import icons { Icon }
+import widgets/tabs
 import ../state/editor
+import ../state/sections { Section }
 
-pub view Masthead(children: view()) {
+pub view Masthead() {
   <header class="masthead">
     <Poppy/>
     <hgroup><h1>"Parade Drill Rehearsal"</h1><p>{editor.plan.title}</p></hgroup>
-    children()
+    <nav class="dark">
+      <tabs.Tabs
+        id="sections"
+        aria-label="Sections"
+        items={Section.all}
+        selected={sections.current}
+        on.select={sections.open(value)}
+      >
+        view label(section) { {section.label} }
+      </tabs.Tabs>
+    </nav>
     <div class="tools dark">
       <button
         class="ghost icon"

@@ -1,0 +1,75 @@
+import test_tabs { BrowserTab, css, role }
+import ../page { one_wheel, open_plan }
+
+with test_tabs
+
+fn open_ranks() -> BrowserTab {
+  tab = open_plan(one_wheel())
+  tab.click(role(:tab, "Ranks"))
+  tab
+}
+
+fn names(tab: BrowserTab) -> List<Text> {
+  List.filled_by(tab.count(css(".member")), index => tab.value(css("#name-{index}")))
+}
+
+fn flagged(tab: BrowserTab) -> List<Text> { tab.texts(css(".too-long b")) }
+
+fn enter_limit(tab: BrowserTab, name: Str, limit: Str) {
+  tab.type("Stride limit for {name}", limit)
+  tab.press("enter")
+}
+
+test "each place shows the longest stride that it needs, at any pace and spacing" {
+  tab = open_ranks()
+  expect tab.texts(css(".needed"))[..3] == ["needs 60 cm", "needs 60 cm", "needs 75 cm"]
+  tab.type("Stride", "50")
+  tab.type("Between files", "200")
+  expect tab.texts(css(".needed"))[..3] == ["needs 50 cm", "needs 50 cm", "needs 70 cm"]
+  expect tab.count(css(".member.over")) == 0
+}
+
+test "a limit can be stated, changed and withdrawn, and a silly one is turned down" {
+  tab = open_ranks()
+  enter_limit(tab, "Flo", "74")
+  expect flagged(tab) == ["Cy", "Flo"] and tab.count(css(".member.over")) == 2
+  enter_limit(tab, "Cy", "")
+  enter_limit(tab, "Flo", "740")
+  expect flagged(tab) == ["Flo"]
+}
+
+test "a name is flagged as it's typed, and is undone in one go" {
+  tab = open_ranks()
+  tab.type("Name, Rank 1, file 3", "Cyr")
+  tab.type("Name, Rank 1, file 3", "Cyril")
+  expect flagged(tab) == ["Cyril"]
+  tab.click("Undo")
+  expect flagged(tab) == ["Cy"]
+}
+
+test "two members change places, and take their limits with them" {
+  tab = open_ranks()
+  tab.click("Swap Cy")
+  tab.click("Swap Dee")
+  expect names(tab) == ["Ann", "Bob", "Dee", "Cy", "Ed", "Flo"]
+  expect tab.value("Stride limit for Cy") == "70" and flagged(tab) == []
+}
+
+test "a swap that's half made is dropped when someone is removed" {
+  tab = open_ranks()
+  tab.click("Swap Flo")
+  tab.click("Remove Ann")
+  tab.click("Swap Bob")
+  expect names(tab) == ["Flo", "Bob", "Cy", "Dee", "Ed"]
+  expect tab.is_visible("Now choose who changes places with Bob.")
+}
+
+test "a new marcher starts a new rank, and the last one can't be removed" {
+  tab = open_ranks()
+  tab.click("Add a marcher")
+  expect tab.is_visible("7 marchers in 3 ranks") and tab.is_focused("Name, Rank 3, file 1")
+  tab.type("Marchers abreast", "4")
+  expect tab.is_visible("7 marchers in 2 ranks")
+  for name in ["Rank 2, file 3", "Flo", "Ed", "Dee", "Cy", "Bob"] { tab.click("Remove {name}") }
+  expect tab.is_disabled("Remove Ann")
+}
