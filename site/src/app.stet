@@ -13,6 +13,8 @@ import ./views/pace_fields { ColumnFields, PaceFields }
 import ./views/palette { Palette }
 import ./views/preview { Preview }
 import ./views/roster { Roster }
+import ./views/square_editor { SquareEditor }
+import ./views/square_fields { SquareFields }
 import ./views/track_strip { TrackStrip }
 import ./views/transport { Transport }
 
@@ -25,6 +27,10 @@ view Page() {
           :rehearsal => {
             <Preview/>
             <Sidebar><Findings/></Sidebar>
+          }
+          :square => {
+            <SquareEditor/>
+            <Sidebar><SquareFields/><Findings/></Sidebar>
           }
           :ranks => {
             <Roster/>

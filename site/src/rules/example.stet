@@ -34,7 +34,7 @@ fn market_square() -> Square {
       landmark(:memorial, 1800, 250, 200),
       landmark(:flagpole, 1350, 200, 50),
       landmark(:flagpole, 2250, 200, 50),
-      landmark(:dais, 1800, 2000, 150),
+      landmark(:dais, 1500, 2000, 150),
       landmark(:fountain, 2600, 1150, 175),
       landmark(:tree, 550, 650, 175),
       landmark(:tree, 300, 1050, 125),
@@ -63,8 +63,8 @@ fn call(step: Step, drill: Drill, inside_radius: Radius = 300) -> Call {
 fn march_to_the_memorial() -> Track {
   calls = [
     call(5, :step_off),
-    call(11, :eyes_right),
-    call(29, :eyes_front),
+    call(9, :eyes_right),
+    call(25, :eyes_front),
     call(35, :left_wheel, inside_radius: 400),
     call(49, :left_wheel, inside_radius: 250),
     call(69, :step_short),

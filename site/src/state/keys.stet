@@ -2,6 +2,7 @@
 import widgets/shortcuts { Command, Listener }
 import ./commands
 import ./editor
+import ./layout
 import ./playback
 
 pub type Shortcut = play | step_back | step_on | remove | cancel | undo | redo
@@ -25,8 +26,14 @@ pub fn press(event: KeyEvent) {
     :step_back => playback.stop_at(playback.step - 1)
     :step_on => playback.stop_at(playback.step + 1)
     :remove => commands.remove()
-    :cancel => if commands.is_dragging { commands.put_back() } else { commands.deselect() }
+    :cancel => cancel()
     :undo => editor.undo()
     :redo => editor.redo()
   }
+}
+
+fn cancel() {
+  if not editor.is_drafting { commands.deselect() }
+  commands.put_back()
+  layout.put_back()
 }

@@ -3,6 +3,7 @@ import ./commands
 
 pub table Section | label: Str {
   rehearsal       | "Rehearsal"
+  square          | "Square"
   ranks           | "Ranks"
 }
 

@@ -8,9 +8,9 @@
   border-bottom: 3px solid var(--brass);
   color: #f6f1e4;
 }
-.masthead hgroup { padding: 0.45rem 0; min-width: 0 }
+.masthead hgroup { width: 15.5rem; padding: 0.45rem 0 }
 .masthead h1 { font-size: 1.25rem; line-height: 1.2; margin: 0; color: inherit }
-.masthead hgroup p { margin: 0; font-size: 0.82rem; color: #c3c9d8 }
+.masthead hgroup p { margin: 0; font-size: 0.82rem; color: #c3c9d8; white-space: nowrap; overflow: hidden; text-overflow: ellipsis }
 .poppy { width: 2.1rem; fill: var(--poppy) }
 .tools { display: flex; margin-left: auto; background: none }
 

@@ -1,0 +1,80 @@
+// Choosing and moving the pieces of the square.
+import ../rules/square { Kind, LandmarkRadius, Piece, Point }
+import ../rules/vector { Vector }
+import ./editor
+
+// A piece, as of one of the editor's swaps.
+data Choice { piece: Piece, swaps: Int }
+
+var choice: Choice? = none
+
+// While a piece is held, this leads from the pointer to its middle.
+var grip: Vector? = none
+
+pub live chosen: Piece? = if @choice is some(choice) and choice.swaps == editor.swaps {
+  choice.piece
+} else {
+  none
+}
+
+pub live is_dragging = @grip is not none and editor.is_drafting
+
+pub fn choose(piece: Piece) { @choice = Choice { piece, swaps: editor.swaps } }
+
+pub fn pick_up(piece: Piece, pointer: Vector) {
+  point = editor.plan.square.point_of(piece) else return
+  choose(piece)
+  @grip = point.spot() - pointer
+  editor.begin_draft()
+}
+
+pub fn drag_to(pointer: Vector) {
+  (some(piece), some(offset)) = (@chosen, @grip) else return
+  editor.try_draft(plan => plan.square.move(piece, Point.nearest(pointer + offset)))
+}
+
+pub fn drop() {
+  if @is_dragging { editor.keep_draft() }
+  @grip = none
+}
+
+pub fn put_back() {
+  if @is_dragging { editor.drop_draft() }
+  @grip = none
+}
+
+pub fn nudge(piece: Piece, offset: Vector) {
+  point = editor.plan.square.point_of(piece) else return
+  editor.change(
+    plan => plan.square.move(piece, Point.nearest(point.spot() + offset)),
+    group: "nudge {name_of(piece)}",
+  )
+}
+
+pub fn name_of(piece: Piece) -> Text {
+  match piece {
+    :corner(index) => "Corner {index + 1}"
+    :landmark(index) => editor.plan.square.landmarks.get(index)?.kind.label else ""
+    :start => "Starting point"
+  }
+}
+
+pub fn add_landmark(kind: Kind) {
+  choose(editor.change(plan => plan.square.add_landmark(kind)))
+}
+
+pub fn add_corner(side: Size) -> Piece {
+  piece = editor.change(plan => plan.square.split_side(side))
+  choose(piece)
+  piece
+}
+
+pub fn resize_landmark(index: Size, radius: LandmarkRadius) {
+  editor.change(plan => plan.square.landmarks[index].radius = radius, group: "landmark {index}")
+}
+
+pub fn remove(piece: Piece) {
+  if not editor.plan.square.can_remove(piece) { return }
+  @choice = none
+  editor.change(plan => plan.square.remove(piece))
+}

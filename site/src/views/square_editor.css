@@ -1,0 +1,15 @@
+.drawing-board { position: absolute; inset: 0; user-select: none; touch-action: none }
+.handle { cursor: grab; outline: none }
+.handle :is(circle, rect) { stroke-width: 2px; vector-effect: non-scaling-stroke }
+.halo { fill: transparent; stroke: var(--chalk); stroke-dasharray: 4 4 }
+.knob { fill: white; stroke: var(--navy) }
+.knob.start { fill: var(--brass) }
+.arrow { fill: var(--navy) }
+.side-label rect { fill: var(--navy) }
+.side-label text { fill: white; font-size: 60px; text-anchor: middle }
+
+.handle:is([aria-pressed="true"], :hover, :focus-visible) :is(circle, rect) {
+  stroke: #1668e3;
+  stroke-width: 4px;
+  stroke-dasharray: none;
+}
