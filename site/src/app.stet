@@ -16,6 +16,7 @@ import ./views/roster { Roster }
 import ./views/square_editor { SquareEditor }
 import ./views/square_fields { SquareFields }
 import ./views/track_strip { TrackStrip }
+import ./views/tradition_table { TraditionNotes, TraditionTable }
 import ./views/transport { Transport }
 
 view Page() {
@@ -35,6 +36,10 @@ view Page() {
           :ranks => {
             <Roster/>
             <Sidebar><PaceFields/><ColumnFields/><Findings/></Sidebar>
+          }
+          :tradition => {
+            <TraditionTable/>
+            <Sidebar><TraditionNotes/></Sidebar>
           }
         }
       </tabs.Panel>

@@ -5,6 +5,7 @@ pub table Section | label: Str {
   rehearsal       | "Rehearsal"
   square          | "Square"
   ranks           | "Ranks"
+  tradition       | "Tradition"
 }
 
 pub var current = Section.rehearsal

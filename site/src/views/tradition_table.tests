@@ -1,0 +1,58 @@
+import test_tabs { BrowserTab, css, role }
+import ../page { calls, one_wheel, open_plan, small_plan }
+import ../rules/plan { Plan }
+
+with test_tabs
+
+fn open_tradition(plan: Plan) -> BrowserTab {
+  tab = open_plan(plan)
+  tab.click(role(:tab, "Tradition"))
+  tab
+}
+
+test "changing a command's foot moves it to that foot, and says so" {
+  tab = open_tradition(one_wheel())
+  tab.type("Foot for Halt", "Right foot")
+  expect calls(tab)[2] == "Halt, step 26, right foot"
+    and tab.is_visible("1 command moved later to fit.")
+  tab.click("Undo")
+  expect calls(tab)[2] == "Halt, step 25, left foot" and tab.value("Foot for Halt") == "left"
+}
+
+test "a longer warning pushes its command along, and those that it then crowds" {
+  tab = open_tradition(one_wheel())
+  tab.type("Steps of warning for Step off", "8 steps")
+  expect calls(tab)
+    == ["Step off, step 9, left foot", "Left wheel, step 13, left foot", "Halt, step 25, left foot"]
+}
+
+test "the marshal's own words and timing are used in the preview" {
+  tab = open_tradition(one_wheel())
+  tab.type("Warning for Halt", "Afdeling")
+  tab.type("Word for Halt", "Holdt")
+  tab.type("Steps to run on for Halt", "3 steps")
+  tab.click(role(:tab, "Rehearsal"))
+  tab.type("Step", "25")
+  expect tab.texts(css(".caption")) == ["Afdeling… Holdt!"]
+  expect tab.count(css(".print.full")) == 24
+}
+
+test "a preset replaces every rule" {
+  tab = open_tradition(one_wheel())
+  tab.click("American")
+  expect tab.value("Warning for Left wheel") == "Column left"
+    and tab.value("Foot for Halt") == "either"
+}
+
+test "a rule that can't be met is refused, and its field goes back" {
+  tab = open_tradition(small_plan([(2000, :right_wheel)]))
+  tab.type("Foot for Right wheel", "Left foot")
+  expect tab.is_visible("That would push a command off the end of the track.")
+  expect tab.value("Foot for Right wheel") == "right"
+}
+
+test "a command that's pushed onto its twin's old step counts as moved" {
+  tab = open_tradition(small_plan([(3, :left_turn), (6, :left_turn)]))
+  tab.type("Steps of warning for Left turn", "5 steps")
+  expect tab.is_visible("2 commands moved later to fit.")
+}
