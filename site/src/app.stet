@@ -7,6 +7,7 @@ import ./state/editor
 import ./state/keys
 import ./state/sections
 import ./views/findings { Findings }
+import ./views/finish { Finish }
 import ./views/inspector { Inspector }
 import ./views/masthead { Masthead }
 import ./views/pace_fields { ColumnFields, PaceFields }
@@ -41,9 +42,14 @@ view Page() {
             <TraditionTable/>
             <Sidebar><TraditionNotes/></Sidebar>
           }
+          :finish => <Finish/>
         }
       </tabs.Panel>
-      <section class="timeline" aria-label="Timeline"><Transport/><TrackStrip/><Palette/></section>
+      if sections.current.has_timeline {
+        <section class="timeline" aria-label="Timeline">
+          <Transport/><TrackStrip/><Palette/>
+        </section>
+      }
     </main>
     <toasts.ToastList/>
     <tooltips.Tooltips/>

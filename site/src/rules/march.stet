@@ -129,6 +129,12 @@ pub fn March.stride(self, ranks: Ranks, member: Size, step: Int) -> Int {
   bend.stride(@bends, from.across, from.along, @station(ranks, member, step).along)
 }
 
+// The whole march is measured as one stride, so that rounding doesn't add up.
+pub fn March.distance_marched(self, ranks: Ranks, member: Size) -> Int {
+  from = @station(ranks, member, 0)
+  bend.stride(@bends, from.across, from.along, @station(ranks, member, @last_step()).along)
+}
+
 pub fn March.bend_of(self, call: Size) -> Bend? { @bends.first_where(bend => bend.call == call) }
 
 pub fn March.objection_to(self, call: Size) -> Objection? {

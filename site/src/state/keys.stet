@@ -4,6 +4,7 @@ import ./commands
 import ./editor
 import ./layout
 import ./playback
+import ./sections
 
 pub type Shortcut = play | step_back | step_on | remove | cancel | undo | redo
 
@@ -22,7 +23,7 @@ var listener = Listener()
 pub fn press(event: KeyEvent) {
   shortcut = @listener.press(event, all) else return
   match shortcut {
-    :play => playback.play_or_pause()
+    :play => if sections.current.has_timeline { playback.play_or_pause() }
     :step_back => playback.stop_at(playback.step - 1)
     :step_on => playback.stop_at(playback.step + 1)
     :remove => commands.remove()

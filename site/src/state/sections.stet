@@ -1,16 +1,19 @@
 // Which part of the page is open.
 import ./commands
+import ./playback
 
-pub table Section | label: Str {
-  rehearsal       | "Rehearsal"
-  square          | "Square"
-  ranks           | "Ranks"
-  tradition       | "Tradition"
+pub table Section | label: Str  | has_timeline: Bool {
+  rehearsal       | "Rehearsal" | true
+  square          | "Square"    | true
+  ranks           | "Ranks"     | true
+  tradition       | "Tradition" | true
+  finish          | "Finish"    | false
 }
 
 pub var current = Section.rehearsal
 
 pub fn open(section: Section) {
   if section != @current { commands.deselect() }
+  if not section.has_timeline { playback.pause() }
   @current = section
 }

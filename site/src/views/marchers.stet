@@ -36,7 +36,7 @@ pub view NameTag(figure: Figure, ranks: Ranks) {
   <text
     class="name-tag"
     class.strained={figure.is_overstriding}
-    y="62"
+    y="52"
     transform={drawing.placed(figure.spot)}
   >
     {ranks.members[figure.member].name.trim().cut(' ').0}

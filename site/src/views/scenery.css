@@ -1,6 +1,6 @@
 .paving { fill: var(--paving); stroke: var(--curb); stroke-width: 22; stroke-linejoin: round }
 .joint { fill: none; stroke: var(--curb); stroke-width: 3; opacity: 0.4 }
-.stone { fill: #f4f0e6; stroke: #a39a86; stroke-width: 3 }
+.stone { fill: #f4f0e6; stroke: #a39a86; stroke-width: 3; stroke-linejoin: round }
 .stone.shaded { fill: #c9c1ae }
 .shadow { fill: #0003 }
 .wreath { fill: none; stroke: var(--poppy); stroke-width: 7 }

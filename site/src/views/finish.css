@@ -1,0 +1,2 @@
+.finish-report { grid-column: 1 / -1; display: grid; grid-template: minmax(0, 1fr) / minmax(0, 55rem) minmax(30%, 1fr) }
+.ground svg { position: absolute; inset: 0 }

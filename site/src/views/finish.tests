@@ -1,0 +1,27 @@
+import test_tabs { BrowserTab, css, role }
+import ../page { one_wheel, open_plan, small_plan }
+import ../rules/plan { Plan }
+import ../rules/square { Point }
+
+with test_tabs
+
+fn open_finish(plan: Plan) -> BrowserTab {
+  tab = open_plan(plan)
+  tab.click(role(:tab, "Finish"))
+  tab
+}
+
+test "each marcher's finish is measured from the edges of the square" {
+  // The middle goes 13.2 m. The outside file goes a quarter of a circle of 1 m further.
+  var plan = one_wheel()
+  plan.square.corners[0] = Point { x: -200, y: -100 }
+  cells = open_finish(plan).texts(css("tbody td")).filter(text => not text.is_empty())
+  expect cells.size == 6 * 7
+  expect cells[14..21] == ["Cy", "15.0 m", "8.1 m", "north", "14.8 m", "75 cm, too long", "70 cm"]
+  expect cells[21..28] == ["Dee", "13.0 m", "9.3 m", "north", "11.6 m", "60 cm", "none"]
+}
+
+test "a parade that never halts has no real finish" {
+  expect open_finish(small_plan([(5, :step_off)]))
+    .is_visible("The parade never halts, so this is only where the preview leaves it.")
+}
