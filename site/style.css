@@ -46,3 +46,14 @@ h2 { font-family: var(--font-heading) }
 @media screen and (min-width: 900px) and (min-height: 620px) {
   .app { height: 100dvh }
 }
+
+@media screen {
+  .paper-only { display: none }
+}
+
+@media print {
+  :root, body { color-scheme: light; background: white }
+  .app, .app > main, .workspace { display: block; min-height: 0 }
+  .sidebar, .app > .screen-only { display: none }
+  .sheet-of-work { overflow: visible }
+}

@@ -6,6 +6,7 @@ import ./state/commands
 import ./state/editor
 import ./state/keys
 import ./state/sections
+import ./views/calling_card { CallingCard, CardDesk }
 import ./views/findings { Findings }
 import ./views/finish { Finish }
 import ./views/inspector { Inspector }
@@ -23,7 +24,7 @@ import ./views/transport { Transport }
 view Page() {
   <div class="app" on.keydown={keys.press(event)}>
     <Masthead/>
-    <main>
+    <main class.screen-only={sections.current.has_timeline}>
       <tabs.Panel id="sections" class="workspace">
         match sections.current {
           :rehearsal => {
@@ -43,6 +44,7 @@ view Page() {
             <Sidebar><TraditionNotes/></Sidebar>
           }
           :finish => <Finish/>
+          :card => <CardDesk/>
         }
       </tabs.Panel>
       if sections.current.has_timeline {
@@ -51,6 +53,9 @@ view Page() {
         </section>
       }
     </main>
+
+    // Printing from a section that isn't meant for paper gives the card.
+    if sections.current.has_timeline { <div class="paper-only"><CallingCard/></div> }
     <toasts.ToastList/>
     <tooltips.Tooltips/>
   </div>

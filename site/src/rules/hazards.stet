@@ -11,7 +11,7 @@ pub type Trouble = off_the_square | runs_into(Kind)
 // The first step on which it happens, and everyone that it ever happens to.
 pub data Hazard { trouble: Trouble, step: Int, members: List<Size> }
 
-pub fn hazards_of(rehearsal: Rehearsal) -> List<Hazard> {
+fn hazards_of(rehearsal: Rehearsal) -> List<Hazard> {
   square = rehearsal.plan.square
   trails = List.filled_by(rehearsal.plan.ranks.members.size, member => rehearsal.trail(member))
   var found = List<Hazard>()
@@ -41,7 +41,7 @@ fn search(trails: [List<Vector>], trouble: Trouble, is_bad: fn(Vector) -> Bool) 
 // A wheel so tight that the ranks close up to `distance` on its inside.
 pub data Squeeze { key call: Size, distance: Int }
 
-pub fn squeezes_of(rehearsal: Rehearsal) -> List<Squeeze> {
+fn squeezes_of(rehearsal: Rehearsal) -> List<Squeeze> {
   ranks = rehearsal.plan.ranks
   if ranks.rank_count() == 1 { return [] }
   rehearsal.march.bends
@@ -51,4 +51,15 @@ pub fn squeezes_of(rehearsal: Rehearsal) -> List<Squeeze> {
       Squeeze { call: bend.call, distance: ranks.distance + lost }
     })
     .filter(squeeze => squeeze.distance < least_distance)
+}
+
+// `count` is of everything that's to be put right, including long strides and unheeded commands.
+pub data Review { hazards: List<Hazard>, squeezes: List<Squeeze>, never_halts: Bool, count: Int }
+
+pub fn Review.new(rehearsal: Rehearsal) -> Review {
+  (hazards, squeezes) = (hazards_of(rehearsal), squeezes_of(rehearsal))
+  never_halts = rehearsal.march.finish().gait != :halted
+  on_the_ground = hazards.size + squeezes.size + Int(never_halts)
+  count = on_the_ground + rehearsal.flags.size + rehearsal.march.unheeded.size
+  Review { hazards, squeezes, never_halts, count }
 }

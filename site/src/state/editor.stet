@@ -3,6 +3,7 @@ import storage
 import extra/undo { History }
 import ../rules/cues { cues_of }
 import ../rules/example
+import ../rules/hazards { Review }
 import ../rules/plan { Plan }
 import ../rules/rehearsal { Rehearsal }
 
@@ -20,6 +21,7 @@ pub var swaps = 0
 
 pub live plan = @draft else @store.value
 pub live rehearsal = Rehearsal(@plan)
+pub live review = Review(@rehearsal)
 pub live cues = cues_of(@plan.track)
 pub live is_drafting = @draft is not none
 pub live can_undo = @history.can_undo()

@@ -2,12 +2,13 @@
 import ./commands
 import ./playback
 
-pub table Section | label: Str  | has_timeline: Bool {
-  rehearsal       | "Rehearsal" | true
-  square          | "Square"    | true
-  ranks           | "Ranks"     | true
-  tradition       | "Tradition" | true
-  finish          | "Finish"    | false
+pub table Section | label: Str     | has_timeline: Bool {
+  rehearsal       | "Rehearsal"    | true
+  square          | "Square"       | true
+  ranks           | "Ranks"        | true
+  tradition       | "Tradition"    | true
+  finish          | "Finish"       | false
+  card            | "Calling card" | false
 }
 
 pub var current = Section.rehearsal

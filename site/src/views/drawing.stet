@@ -1,4 +1,5 @@
 // The text that SVG needs for places on the ground. One unit of a drawing is a centimeter.
+import ../rules/square { Square }
 import ../rules/vector { Bounds, Vector }
 
 fn pair(spot: Vector) -> Text {
@@ -6,6 +7,10 @@ fn pair(spot: Vector) -> Text {
 }
 
 pub fn line_through(spots: [Vector]) -> Text { "M " + spots.map(pair).join(" L ") }
+
+pub fn outline(square: Square) -> Text {
+  line_through(square.corners.map(corner => corner.spot())) + " Z"
+}
 
 pub fn placed(spot: Vector, bearing: F64 = 0.0) -> Text {
   "translate({pair(spot)}) rotate({bearing.round().to_int_clamped().floor_mod(360)})"

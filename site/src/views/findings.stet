@@ -1,7 +1,7 @@
 // What the rehearsal has turned up, with a way to see each thing and, where there is one, to mend
 // it.
 import icons { Icon }
-import ../rules/hazards { Hazard, hazards_of, squeezes_of }
+import ../rules/hazards { Hazard }
 import ../rules/strides { Flag, runs_of, swap_partner }
 import ../state/commands
 import ../state/editor
@@ -11,14 +11,7 @@ import ./wording
 
 pub view Findings() {
   live march = editor.rehearsal.march
-  live hazards = hazards_of(editor.rehearsal)
-  live squeezes = squeezes_of(editor.rehearsal)
-  live never_halts = @march.finish().gait != :halted
-  live count = editor.rehearsal.flags.size
-    + @hazards.size
-    + @squeezes.size
-    + @march.unheeded.size
-    + Int(@never_halts)
+  live review = editor.review
 
   <section class="findings" aria-label="Findings">
     if editor.cues.is_empty() {
@@ -28,18 +21,18 @@ pub view Findings() {
         <b>"Step off"</b>
         " from the row under the track. Then click a later step, and add the next."
       </p>
-    } else if @count == 0 {
+    } else if @review.count == 0 {
       <h2 class="clear"><Icon name={icons.circle_check}/>"Ready for parade"</h2>
       <p class="muted">
         "Every command is obeyed, the way is clear, and nobody strides beyond a stated limit."
       </p>
     } else {
-      <h2>"{@count.with_noun("thing", "things")} to put right"</h2>
+      <h2>"{@review.count.with_noun("thing", "things")} to put right"</h2>
     }
     <ul tabindex="-1">
       for flag in editor.rehearsal.flags { <Overstride flag={flag}/> }
-      for i, hazard in @hazards key i { <OnTheGround hazard={hazard}/> }
-      for squeeze in @squeezes {
+      for i, hazard in @review.hazards key i { <OnTheGround hazard={hazard}/> }
+      for squeeze in @review.squeezes {
         <AboutCall position={squeeze.call}>
           "closes the ranks up to {squeeze.distance} cm on the inside."
         </AboutCall>
@@ -49,7 +42,7 @@ pub view Findings() {
           "isn't obeyed, because {unheeded.objection.reason}."
         </AboutCall>
       }
-      if @never_halts {
+      if @review.never_halts {
         <li><p><b>"The parade never halts."</b>" Add a halt where it should finish."</p></li>
       }
     </ul>

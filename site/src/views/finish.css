@@ -1,2 +1,7 @@
 .finish-report { grid-column: 1 / -1; display: grid; grid-template: minmax(0, 1fr) / minmax(0, 55rem) minmax(30%, 1fr) }
 .ground svg { position: absolute; inset: 0 }
+
+@media print {
+  .finish-report { display: block }
+  .ground { height: 20rem; break-inside: avoid }
+}

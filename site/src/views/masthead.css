@@ -19,3 +19,7 @@ nav :global([role="tablist"]) { height: 100%; gap: 0; border: 0; box-shadow: non
 nav :global([role="tab"]) { height: auto; min-height: 2.6rem; margin: 0; padding: 0 0.95rem; border: 0; border-radius: 0; box-shadow: none; color: #c3c9d8; font-size: 1rem }
 nav :global([role="tab"]:hover) { color: white }
 nav :global([role="tab"][aria-selected="true"]) { background: var(--brass); color: var(--navy); font-weight: 600 }
+
+@media print {
+  .masthead { display: none }
+}

@@ -3,7 +3,7 @@ import ../rules/square { Landmark, Square }
 import ./drawing
 
 pub view Paving(square: Square) {
-  live outline = drawing.line_through(square.corners.map(corner => corner.spot())) + " Z"
+  live outline = drawing.outline(square)
 
   <defs>
     <pattern id="flagstones" width="200" height="200" patternUnits="userSpaceOnUse">

@@ -1,0 +1,45 @@
+import test_tabs { BrowserTab, css, role }
+import ../page { one_wheel, open_plan, small_plan }
+import ../rules/plan { Plan }
+
+with test_tabs
+
+fn open_card(plan: Plan) -> BrowserTab {
+  tab = open_plan(plan)
+  tab.click(role(:tab, "Calling card"))
+  tab
+}
+
+test "the card counts from each word to the next warning and word, and gives the foot" {
+  tab = open_card(small_plan([(5, :step_off), (14, :right_wheel), (31, :halt)]))
+  expect tab.texts(css(".spoken"))
+    == ["1 By the left, quick… 5 March", "7 Right… 9 Wheel", "15 Parade… 17 Halt"]
+  expect tab.texts(css(".footing")) == ["Left 5", "Right 14", "Left 31"]
+  expect tab.texts(css(".remark")).has("90° right, inside radius 3.0 m")
+  expect tab.texts(css(".particulars"))
+    == ["6 on parade, 3 abreast, facing east · 120 steps a minute · 60 cm stride"]
+}
+
+test "the card says what's still wrong" {
+  tab = open_card(small_plan([(5, :step_off), (9, :left_wheel), (25, :halt), (31, :halt)]))
+  expect tab.texts(css(".remark strong, .caution")) == [
+    "Not obeyed: the ranks are at the halt",
+    "Cy is asked for too long a stride on steps 10–19.",
+    "The rehearsal found 1 fault in the route or the commands.",
+  ]
+}
+
+test "the card takes the parade's name, and says when it's empty" {
+  tab = open_card(small_plan([]))
+  tab.type("Name of the parade", "Anzac Day")
+  expect tab.texts(css(".calling-card h2")) == ["Anzac Day"]
+  expect tab.is_visible("There are no commands on the track yet.")
+}
+
+test "printing gives the card alone, even from the rehearsal" {
+  tab = if each(true, false) { open_card(one_wheel()) } else { open_plan(one_wheel()) }
+  expect tab.is_visible(css(".masthead")) and tab.is_visible(css(".sidebar"))
+  tab.set_printing(true)
+  expect tab.is_visible(css(".calling-card"))
+  expect not tab.is_visible(css(".masthead")) and not tab.is_visible(css(".sidebar"))
+}
