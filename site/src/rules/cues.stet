@@ -50,3 +50,10 @@ fn cue_for(track: Track, position: Size, call: Call) -> Cue {
 pub fn heard_at(cues: [Cue], step: Int) -> Cue? {
   cues.last_where(cue => cue.warning_step <= step <= cue.step + 2)
 }
+
+// What the marshal begins to say as this step lands.
+pub fn spoken_on(cues: [Cue], step: Int) -> Text? {
+  cue = try heard_at(cues, step)
+  if step == cue.warning_step { return cue.warning }
+  if step == cue.step { cue.word } else { none }
+}

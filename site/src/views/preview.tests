@@ -74,3 +74,13 @@ test "the left foot leads on an odd step, and heads and bodies turn as they're t
   tab.type("Step", "22")
   expect attributes(tab, ".marcher", "transform")[1] == "translate(1220 1500) rotate(0)"
 }
+
+test "the march carries on with the drum and voice turned on" {
+  tab = open_plan(one_wheel())
+  tab.click("Drum and voice")
+  tab.type("Step", "4")
+  tab.set_frame_rate(10)
+  tab.click("Rehearse")
+  wait(1300ms)
+  expect tab.texts(css(".position b")) == ["Step 6"]
+}

@@ -2,6 +2,7 @@
 import icons { Icon }
 import ../state/editor
 import ../state/playback { Speed }
+import ../state/sound
 import ./wording
 
 pub view Transport() {
@@ -53,6 +54,9 @@ pub view Transport() {
     <p class="position">
       <b>"Step {playback.step}"</b>" of {playback.last_step} · {@elapsed} / {@total}"
     </p>
+    <button class="ghost" aria-pressed={sound.is_on} on.click={sound.toggle()}>
+      <Icon name={if sound.is_on { icons.volume_2 } else { icons.volume_x }}/>"Drum and voice"
+    </button>
     <div class="segmented" role="group" aria-label="Speed">
       for speed in Speed.all {
         <button aria-pressed={speed == playback.speed} on.click={playback.set_speed(speed)}>
