@@ -57,3 +57,11 @@ h2 { font-family: var(--font-heading) }
   .sidebar, .app > .screen-only { display: none }
   .sheet-of-work { overflow: visible }
 }
+
+/* On a small screen the page scrolls, with the timeline straight under the drawing. */
+@media screen and (max-width: 899px), screen and (max-height: 619px) {
+  .app > main { display: flex; flex-direction: column }
+  .workspace { display: contents }
+  .ground { height: min(64vw, 70dvh) }
+  .sidebar { order: 1; border-top: 1px solid var(--border); border-left: 0 }
+}

@@ -1,4 +1,5 @@
 // The page's frame, and what goes in it for each section.
+import widgets/dialog
 import widgets/tabs
 import widgets/toasts
 import widgets/tooltips
@@ -9,6 +10,7 @@ import ./state/sections
 import ./views/calling_card { CallingCard, CardDesk }
 import ./views/findings { Findings }
 import ./views/finish { Finish }
+import ./views/guide { Guide }
 import ./views/inspector { Inspector }
 import ./views/masthead { Masthead }
 import ./views/pace_fields { ColumnFields, PaceFields }
@@ -24,12 +26,17 @@ import ./views/transport { Transport }
 view Page() {
   <div class="app" on.keydown={keys.press(event)}>
     <Masthead/>
+    if editor.is_unreadable {
+      <p class="alert warning" role="alert">
+        "The parade that was saved here couldn't be read, so this is the example."
+      </p>
+    }
     <main class.screen-only={sections.current.has_timeline}>
       <tabs.Panel id="sections" class="workspace">
         match sections.current {
           :rehearsal => {
             <Preview/>
-            <Sidebar><Findings/></Sidebar>
+            <Sidebar><Findings/><Guide/></Sidebar>
           }
           :square => {
             <SquareEditor/>
@@ -56,6 +63,7 @@ view Page() {
 
     // Printing from a section that isn't meant for paper gives the card.
     if sections.current.has_timeline { <div class="paper-only"><CallingCard/></div> }
+    <dialog.ConfirmDialog/>
     <toasts.ToastList/>
     <tooltips.Tooltips/>
   </div>

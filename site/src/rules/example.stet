@@ -18,6 +18,22 @@ pub fn memorial_parade() -> Plan {
   }
 }
 
+pub fn blank_parade() -> Plan {
+  corners = [point(0, 0), point(4000, 0), point(4000, 2400), point(0, 2400)]
+  Plan {
+    title: "Our parade",
+    square: Square { corners, landmarks: [], start: point(600, 2000), bearing: 90 },
+    ranks: Ranks {
+      members: List.filled(9, member("", none)),
+      files: 3,
+      interval: 110,
+      distance: 130,
+    },
+    pace: Pace { cadence: 108, stride: 64 },
+    track: Track(Preset.commonwealth.tradition()),
+  }
+}
+
 fn point(x: Coordinate, y: Coordinate) -> Point { Point { x, y } }
 
 fn landmark(kind: Kind, x: Coordinate, y: Coordinate, radius: LandmarkRadius) -> Landmark {

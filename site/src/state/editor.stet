@@ -24,6 +24,7 @@ pub live rehearsal = Rehearsal(@plan)
 pub live review = Review(@rehearsal)
 pub live cues = cues_of(@plan.track)
 pub live is_drafting = @draft is not none
+pub live is_unreadable = @store.is_unreadable
 pub live can_undo = @history.can_undo()
 pub live can_redo = @history.can_redo()
 
@@ -42,6 +43,11 @@ fn save(next: Plan, group: Text?) {
   if group is none or group != @last_group { @history.record(@store.value) }
   @last_group = group
   @store.set(next)
+}
+
+pub fn swap_for(other: Plan) {
+  save(other, none)
+  note_swap()
 }
 
 pub fn begin_draft() { @draft = @plan }

@@ -5,3 +5,7 @@
   .finish-report { display: block }
   .ground { height: 20rem; break-inside: avoid }
 }
+
+@media screen and (max-width: 899px) {
+  .finish-report { display: flex; flex-direction: column-reverse }
+}

@@ -23,3 +23,15 @@ nav :global([role="tab"][aria-selected="true"]) { background: var(--brass); colo
 @media print {
   .masthead { display: none }
 }
+
+@media (max-width: 1099px) {
+  .masthead { column-gap: 0.5rem; padding-inline: 0.6rem }
+  .masthead hgroup { flex: 1; width: 0 }
+  nav { order: 1; width: calc(100% + 1.2rem); margin: 0 -0.6rem }
+}
+
+@media (max-width: 480px) {
+  .masthead h1 { font-size: 1rem }
+  .poppy { width: 1.6rem }
+  nav :global([role="tab"]) { flex: auto; padding: 0 0.3rem; font-size: 0.87rem }
+}

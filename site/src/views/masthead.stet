@@ -3,6 +3,7 @@ import icons { Icon }
 import widgets/tabs
 import ../state/editor
 import ../state/sections { Section }
+import ./parade_menu { ParadeMenu }
 
 pub view Masthead() {
   <header class="masthead">
@@ -38,6 +39,7 @@ pub view Masthead() {
       >
         <Icon name={icons.redo_2}/>
       </button>
+      <ParadeMenu/>
     </div>
   </header>
 }

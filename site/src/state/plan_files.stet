@@ -1,0 +1,33 @@
+// Saving the plan as a file, and putting another in its place.
+import browser
+import json
+import widgets/dialog
+import widgets/toasts
+import ../rules/plan { Plan }
+import ./editor
+import ./playback
+
+pub fn download() {
+  name = if editor.plan.title.is_blank() { "Parade" } else { editor.plan.title.trim() }
+  Files.download(File([json.encode(editor.plan)], "{name}.json"))
+}
+
+// A file whose commands break the tradition's rules doesn't decode, so it can't get in.
+pub action open(file: File) {
+  queue if running
+
+  text = await Files.read_text(file) else ""
+  plan = json.try_decode<Plan>(text)
+    else return toasts.show("That file isn't a parade that this page can read.", kind: :error)
+
+  switch_to(plan, "Open this parade?")
+}
+
+pub action switch_to(plan: Plan, question: Text) {
+  skip if running
+
+  detail = "It takes the place of the one that you have now. Undo brings that back, until you leave the page."
+  if not await dialog.confirm(question, detail: detail, accept: "Replace") { return }
+  editor.swap_for(plan)
+  playback.stop_at(0)
+}

@@ -1,0 +1,64 @@
+import json
+import test_tabs { BrowserTab, css, open_tab, role }
+import ../page { calls, one_wheel, open_plan }
+
+with test_tabs
+
+fn pick(tab: BrowserTab, choice: Str) {
+  tab.click(role(:button, "Parade"))
+  tab.click(choice)
+}
+
+fn open_file(tab: BrowserTab, text: Str) {
+  tab.add_file("parade.json", "application/json", text.bytes)
+  tab.click(role(:button, "Parade"))
+  tab.type(css("input[type=file]"), "parade.json")
+}
+
+test "starting over asks first, and can be undone" {
+  tab = open_plan(one_wheel())
+  tab.click("Halt, step 25, left foot")
+  pick(tab, "Start a blank parade")
+  tab.click("Cancel")
+  expect calls(tab).size == 3
+  pick(tab, "Start a blank parade")
+  tab.click("Replace")
+  expect calls(tab) == [] and tab.count(css(".marcher")) == 9
+  tab.click("Undo")
+  expect calls(tab).size == 3
+}
+
+test "clearing the commands keeps the ranks" {
+  tab = open_plan(one_wheel())
+  pick(tab, "Clear the commands")
+  tab.click("Replace")
+  expect calls(tab) == [] and tab.count(css(".marcher")) == 6
+}
+
+test "a parade that's saved to a file opens in another browser" {
+  tab = open_plan(one_wheel())
+  pick(tab, "Save to a file")
+  [file] = tab.downloads() else panic("there should be one download")
+  expect file.name == "Trial.json"
+
+  other = open_tab("/", browser: "phone")
+  open_file(other, file.text())
+  other.click("Replace")
+  expect calls(other) == calls(tab) and other.texts(css(".too-long b")) == ["Cy"]
+}
+
+fn on_the_wrong_foot() -> Text { json.encode(one_wheel()).replace(`"step":25`, `"step":26`) }
+
+test "a file that's damaged, or has a command on the wrong foot, is turned down" {
+  tab = open_tab("/")
+  open_file(tab, each("", on_the_wrong_foot()))
+  expect tab.is_visible("That file isn't a parade that this page can read.")
+  expect calls(tab).size == 9
+}
+
+test "saved work that can't be read is reported" {
+  tab = open_tab("/")
+  tab.store(:local, "parade", on_the_wrong_foot())
+  tab.reload()
+  expect tab.is_visible("The parade that was saved here couldn't be read, so this is the example.")
+}
