@@ -50,7 +50,12 @@ pub fn swap_for(other: Plan) {
   note_swap()
 }
 
-pub fn begin_draft() { @draft = @plan }
+// A second finger can begin a drag during the first one's, whose work is then kept.
+pub fn begin_draft() {
+  keep_draft()
+  @draft = @plan
+}
+
 pub fn keep_draft() { save(@plan, none) }
 pub fn drop_draft() { @draft = none }
 

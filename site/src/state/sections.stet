@@ -1,5 +1,6 @@
 // Which part of the page is open.
 import ./commands
+import ./editor
 import ./playback
 
 pub table Section | label: Str     | has_timeline: Bool {
@@ -15,6 +16,7 @@ pub var current = Section.rehearsal
 
 pub fn open(section: Section) {
   if section != @current { commands.deselect() }
+  editor.drop_draft()
   if not section.has_timeline { playback.pause() }
   @current = section
 }

@@ -10,7 +10,7 @@ pub view Guide() {
     <p class="muted">
       "Press "
       <b>"Rehearse"</b>
-      " to watch. Drag a command along the track, and it lands only on its own foot. Click a wheel to widen it. "
+      " to watch. Drag a command along the track, and it lands only on its own foot. Click a wheel there to widen it. "
       <button class="link" on.click={@shows_keys = true}>"Keyboard shortcuts"</button>
     </p>
     if @shows_keys {

@@ -9,7 +9,7 @@ import ../state/playback
 import ./call_pins { CallPins }
 import ./drawing
 import ./marchers { Marcher, NameTag, Trails }
-import ./scenery { LandmarkPicture, Paving }
+import ./scenery { Compass, LandmarkPicture, Paving }
 
 var is_close_up = false
 
@@ -41,6 +41,7 @@ pub view Preview() {
           }
         </svg>
       </Zoomable>
+      if not @is_close_up { <Compass/> }
     </div>
   </div>
 }

@@ -1,4 +1,4 @@
-.formation { display: grid; justify-content: safe center; gap: 0.5rem; overflow-x: auto; padding: 2px }
+.formation { --least-card: 14.5rem; display: grid; justify-content: safe center; gap: 0.5rem; overflow-x: auto; padding: 2px }
 
 .member {
   --tone: var(--primary-text);
@@ -19,10 +19,21 @@ input { min-width: 0; height: 1.7rem; min-height: 0; padding: 0 0.35rem }
 .name:hover, .name:placeholder-shown { border-color: var(--border) }
 
 .strides { grid-column: 1 / -1; display: flex; align-items: center; justify-content: space-between; padding-inline: 0.4rem }
-.strides, .strides label { color: var(--muted-foreground); font-size: 0.87rem; font-weight: 400 }
+.strides, .strides label { color: var(--muted-foreground); font-size: 0.87rem; font-weight: 400; white-space: nowrap }
 .strides label { display: flex; align-items: center; gap: 0.4rem }
 .strides input { width: 3.2rem; height: 1.5rem; color: var(--foreground); text-align: center }
 
 .gauge { grid-column: 1 / -1; position: relative; height: 4px; margin: 0.4rem 0.4rem 0; border-radius: 2px; background: var(--border) }
 .stride { display: block; height: 100%; border-radius: inherit; background: var(--tone); transition: width 0.2s }
 .limit { position: absolute; top: -2px; width: 2px; height: 8px; background: var(--foreground) }
+
+@media (max-width: 640px) {
+  .formation { --least-card: 7.6rem; gap: 0.25rem }
+  .member { grid-template-columns: 1fr 1fr; justify-items: center; padding-inline: 0.1rem }
+  .name { grid-column: 1 / -1; padding: 0; font-size: 0.9rem; text-align: center }
+  .member button { order: 1 }
+  .strides { flex-direction: column; padding: 0 }
+  .strides label { gap: 0.2rem }
+  .strides input { width: 2.7rem; padding: 0 }
+  .gauge { width: 90% }
+}

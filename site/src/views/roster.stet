@@ -27,7 +27,7 @@ pub view Roster() {
           if @swapping is some(first) and first < @ranks.members.size {
             "Now choose who changes places with {@ranks.name_of(first)}."
           } else {
-            "The front rank is at the top. Each bar is the stride on this step, and its mark is the limit."
+            "The front rank is at the top. Each bar is the stride on this step, and its mark is the stated limit."
           }
         </p>
       </hgroup>
@@ -37,7 +37,7 @@ pub view Roster() {
     </header>
     <div
       class="formation"
-      style.grid-template-columns="repeat({@ranks.files}, minmax(15.5rem, 18rem))"
+      style.grid-template-columns="repeat({@ranks.files}, minmax(var(--least-card), 18rem))"
     >
       for index, member in @ranks.members key index { <MemberCard index={index} member={member}/> }
     </div>
@@ -112,7 +112,7 @@ view MemberCard(index: Size, member: Member) {
     </button>
     <div class="strides">
       <label>
-        "Stride limit"
+        "Limit"
         <input
           inputmode="numeric"
           aria-label="Stride limit for {name}"

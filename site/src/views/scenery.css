@@ -12,3 +12,5 @@
 .dais-edge { fill: none; stroke: var(--brass); stroke-width: 4 }
 .brass { fill: var(--brass) }
 .banner { fill: #27406e }
+
+.compass { position: absolute; left: 0.6rem; bottom: 0.4rem; margin: 0; font-size: 0.75rem; color: light-dark(#26301f, #d5dccd); pointer-events: none }

@@ -14,6 +14,10 @@ pub view Paving(square: Square) {
   <path fill="url(#flagstones)" d={@outline}/>
 }
 
+pub view Compass() {
+  <p class="compass"><b>"↑ North"</b>" Each flagstone is 1 m"</p>
+}
+
 // Each kind is drawn in a circle of radius 100, and then scaled to its size.
 pub view LandmarkPicture(landmark: Landmark) {
   <g

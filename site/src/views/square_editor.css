@@ -13,3 +13,8 @@
   stroke-width: 4px;
   stroke-dasharray: none;
 }
+
+/* The drawing shrinks on a phone, but a finger doesn't. */
+@media (max-width: 640px) {
+  .knob, .arrow, .side-label > * { scale: 1.7 }
+}

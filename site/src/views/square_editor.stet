@@ -6,7 +6,7 @@ import ../state/layout
 import ../state/playback
 import ./drawing
 import ./marchers { Marcher, Trails }
-import ./scenery { LandmarkPicture, Paving }
+import ./scenery { Compass, LandmarkPicture, Paving }
 import ./wording
 
 // The drawing holds still during a drag, or the ground would slide away under the pointer.
@@ -67,6 +67,7 @@ pub view SquareEditor() {
         </g>
       </Handle>
     </svg>
+    <Compass/>
   </div>
 }
 

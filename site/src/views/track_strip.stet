@@ -105,6 +105,7 @@ view Chip(cue: Cue, on.grab: F64) {
       // A pointer has chosen it already, as it went down.
       if event.click_count == 0 { commands.select(cue.position) }
     }
+    on.keydown.backspace={commands.remove()}
     on.keydown.left.prevent={nudge(:earlier)}
     on.keydown.right.prevent={nudge(:later)}
   >

@@ -1,0 +1,52 @@
+import test_tabs { css, open_tab, role }
+import ./page { calls, one_wheel, open_plan }
+import ./state/sections { Section }
+
+with test_tabs
+
+test "every section fits a phone" {
+  set_time_limit(120s)
+  tab = open_tab("/")
+  tab.resize(390, 800)
+  for section in Section.all {
+    tab.click(role(:tab, section.label))
+    expect not tab.overflows_horizontally(css("html"))
+  }
+}
+
+test "the keys step through the march, but not while a name is being typed" {
+  tab = open_plan(one_wheel())
+  for key in [".", ".", ".", ","] { tab.press(key) }
+  expect tab.texts(css(".position b")) == ["Step 2"]
+  tab.click(role(:tab, "Ranks"))
+  tab.click("Halt, step 25, left foot")
+  for key in ["p", ".", "delete"] { tab.press_in("Name, Rank 1, file 1", key) }
+  expect tab.texts(css(".position b")) == ["Step 25"] and tab.is_visible("Rehearse")
+  expect calls(tab).size == 3
+}
+
+test "taking away the end of the march doesn't strand the preview" {
+  tab = open_plan(one_wheel())
+  tab.click("Halt, step 25, left foot")
+  tab.click("Earlier")
+  tab.click("Undo")
+  tab.type("Step", "42")
+  tab.click("Redo")
+  expect tab.texts(css(".position")) == ["Step 40 of 40 · 0:20 / 0:20"]
+}
+
+test "work goes on when the browser can't save it" {
+  tab = open_plan(one_wheel())
+  tab.set_storage_full(true)
+  tab.click("Add Eyes left")
+  tab.click("Add Eyes front")
+  expect calls(tab).size == 5
+}
+
+test "nothing that's pressed at random breaks the page" {
+  set_time_limit(180s)
+  tab = open_plan(one_wheel())
+  tab.set_frame_rate(4)
+  tab.click(role(:tab, each("Rehearsal", "Square", "Ranks")))
+  tab.run_random_steps(40)
+}
