@@ -55,7 +55,14 @@ pub fn Bend.extra(self, across: Int, covered: Int) -> Int {
 
 // The stride that takes someone in this file from one point of the route to another.
 pub fn stride(bends: [Bend], across: Int, from: Int, to: Int) -> Int {
-  to - from + bends.sum(bend => bend.extra(across, bend.overlap(across, from, to)))
+  var length = to - from
+  for bend in bends {
+    if bend.start < to and from < bend.end() {
+      length += bend.extra(across, bend.overlap(across, from, to))
+    }
+  }
+
+  length
 }
 
 test "the outside of a wheel strides longer, and the inside shorter" {
