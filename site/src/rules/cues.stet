@@ -32,6 +32,7 @@ pub fn cues_of(track: Track) -> List<Cue> {
   List.filled_by(track.calls.size, position => cue_for(track, position, track.calls[position]))
 }
 
+// A word that's been left blank would put an empty line on the card, so the drill's name stands in.
 fn cue_for(track: Track, position: Size, call: Call) -> Cue {
   rule = track.tradition.rule(call.drill)
   Cue {
@@ -39,7 +40,7 @@ fn cue_for(track: Track, position: Size, call: Call) -> Cue {
     drill: call.drill,
     warning: rule.warning,
     warning_step: call.opens(track.tradition),
-    word: rule.word,
+    word: if rule.word.is_blank() { call.drill.label } else { rule.word },
     step: call.step,
     foot: foot_of(call.step),
     last_step: call.closes(track.tradition),

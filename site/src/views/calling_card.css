@@ -64,7 +64,7 @@ li {
 .footing b { color: var(--foot) }
 .footing span { display: inline-block; min-width: 1.8rem; text-align: right }
 
-@media screen and (max-width: 640px) {
+@media (max-width: 560px) {
   .desk { padding: 0.75rem 0.5rem }
   .calling-card { padding: 1.1rem }
   li { grid-template-columns: 1.5rem 1fr auto }

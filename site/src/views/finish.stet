@@ -76,13 +76,13 @@ pub view Finish() {
 
 view FinishTable() {
   live columns = [
-    column("name", "Marcher", width: 150),
-    column("east", "From west", width: 106),
-    column("south", "From north", width: 108),
-    column("facing", "Facing", width: 100),
-    column("marched", "Marched", width: 92),
+    column("name", "Marcher", width: 140),
+    column("east", "From west", width: 118),
+    column("south", "From north", width: 122),
+    column("facing", "Facing", width: 128),
+    column("marched", "Marched", width: 108),
     column("longest", "Longest stride", width: 144),
-    column("limit", "Limit", width: 76),
+    column("limit", "Limit", width: 80),
   ]
   live rows = @figures.map(figure => finisher(figure))
   live finishers = data_table.table(@rows, row => "{row.member}", @columns, is_paged: false)

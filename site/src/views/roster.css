@@ -28,7 +28,8 @@ input { min-width: 0; height: 1.7rem; min-height: 0; padding: 0 0.35rem }
 .limit { position: absolute; top: -2px; width: 2px; height: 8px; background: var(--foreground) }
 
 @media (max-width: 640px) {
-  .formation { --least-card: 7.6rem; gap: 0.25rem }
+  .sheet-of-work { padding-inline: 0.4rem }
+  .formation { --least-card: 7.4rem; gap: 0.25rem }
   .member { grid-template-columns: 1fr 1fr; justify-items: center; padding-inline: 0.1rem }
   .name { grid-column: 1 / -1; padding: 0; font-size: 0.9rem; text-align: center }
   .member button { order: 1 }
