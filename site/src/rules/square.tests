@@ -40,3 +40,8 @@ test "a second landmark doesn't land on the first" {
   expect square.landmarks.map(it => it.at)
     == [Point { x: 1000, y: 1000 }, Point { x: 1300, y: 1000 }]
 }
+
+test "a landmark is in the way of a shoulder too" {
+  tree = Landmark { kind: :tree, at: Point { x: 0, y: 0 }, radius: 100 }
+  expect tree.blocks(Vector { x: 129.0 }) and not tree.blocks(Vector { x: 131.0 })
+}

@@ -43,3 +43,13 @@ test "printing gives the card alone, even from the rehearsal" {
   expect tab.is_visible(css(".calling-card"))
   expect not tab.is_visible(css(".masthead")) and not tab.is_visible(css(".sidebar"))
 }
+
+test "the count starts at the last word, and not after its run-on" {
+  tab = open_card(small_plan([(5, :step_off), (11, :halt), (20, :left_turn)]))
+  expect tab.texts(css(".spoken"))[2] == "7 Left… 9 Turn"
+}
+
+test "the sketch follows the middle of the column" {
+  route = open_card(one_wheel()).attribute(css(".route"), "d") else ""
+  expect route.starts_with("M 500 1500 ") and route.ends_with(" L 1200 708")
+}

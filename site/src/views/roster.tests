@@ -1,5 +1,5 @@
 import test_tabs { BrowserTab, css, role }
-import ../page { one_wheel, open_plan }
+import ../page { attributes, one_wheel, open_plan, small_plan }
 
 with test_tabs
 
@@ -72,4 +72,26 @@ test "a new marcher starts a new rank, and the last one can't be removed" {
   expect tab.is_visible("7 marchers in 2 ranks")
   for name in ["Rank 2, file 3", "Flo", "Ed", "Dee", "Cy", "Bob"] { tab.click("Remove {name}") }
   expect tab.is_disabled("Remove Ann")
+}
+
+test "each bar is that member's stride on the preview's step" {
+  tab = open_ranks()
+  tab.type("Step", "10")
+  for (card, percent) in [(1, 30), (3, 50), (6, 40)] {
+    style = tab.attribute(css(".member:nth-child({card}) .stride"), "style") else ""
+    expect style.contains(" {percent}%")
+  }
+}
+
+test "the distance, the short step and the cadence each change the march" {
+  tab = open_plan(small_plan([(5, :step_off), (9, :step_short), (13, :halt)]))
+  tab.click(role(:tab, "Ranks"))
+  tab.type("Between ranks", "200")
+  tab.type("Short step", "80")
+  tab.type("Steps a minute", "60")
+  tab.click(role(:tab, "Rehearsal"))
+
+  // That's five strides of 60 cm and five of 48, from 2 m behind the start.
+  expect attributes(tab, ".finish", "transform")[4] == "translate(840 1500) rotate(0)"
+  expect tab.texts(css(".position")) == ["Step 0 of 30 · 0:00 / 0:30"]
 }

@@ -72,3 +72,9 @@ test "corners can be removed until there are three" {
   for _ in 0..2 { tab.press_in(role(:button, "Corner 1"), "delete") }
   expect sides(tab) == ["20.0 m", "30.0 m", "36.1 m"]
 }
+
+test "the parade forms up facing the way that's set" {
+  tab = open_square()
+  tab.type("Form up facing", "180")
+  expect attributes(tab, ".marcher", "transform")[3] == "translate(600 1380) rotate(180)"
+}
