@@ -55,6 +55,16 @@ pub proof fn never_two_words_at_once(track: Track, a: Size, b: Size, step: Int) 
 
 // Whether the command could go on this step, with every other one left where it is.
 pub fn Track.has_room(self, drill: Drill, step: Step) -> Bool {
+  // This goes by the rules' own numbers, so a slip in `opens` or `closes` can't hide behind it.
+  spec own = @tradition.rule(drill)
+  spec is_clear = every other in @calls {
+    theirs = @tradition.rule(other.drill)
+    step - other.step > theirs.run_on_steps + own.warning_steps
+      or other.step - step > own.run_on_steps + theirs.warning_steps
+  }
+
+  claim result == (own.footing.allows(step) and step > own.warning_steps and is_clear)
+
   call = Call { step, drill }
   (opens, closes) = (call.opens(@tradition), call.closes(@tradition))
   @tradition.rule(drill).footing.allows(step)
