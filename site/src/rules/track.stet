@@ -122,6 +122,19 @@ pub fn Track.remove(edit self, position: Size) -> Call {
   @calls.remove(position)
 }
 
+// Whether a command could be on this step instead, with every other one left where it is.
+spec fn Track.could_move(self, position: Size, step: Int) -> Bool {
+  require position < @calls.size
+
+  own = @tradition.rule(@calls[position].drill)
+  own.footing.allows(step) and own.warning_steps < step <= last_step and every i, other in @calls {
+    theirs = @tradition.rule(other.drill)
+    i == position
+      or step - other.step > theirs.run_on_steps + own.warning_steps
+      or other.step - step > own.run_on_steps + theirs.warning_steps
+  }
+}
+
 // Moves a command to the nearest step that has room for it, and returns its new position.
 pub fn Track.move(edit self, position: Size, wanted: Step) -> Size {
   require position < @calls.size
@@ -130,6 +143,12 @@ pub fn Track.move(edit self, position: Size, wanted: Step) -> Size {
   claim (@calls[result].step - wanted).abs() <= (old @calls[position].step - wanted).abs()
   claim @calls[..result] + @calls[result + 1..]
     == (old @calls)[..position] + (old @calls)[position + 1..]
+  claim identical(@tradition, old @tradition)
+  claim every step in 1..=last_step {
+    if (old self).could_move(position, step) {
+      (@calls[result].step - wanted).abs() <= (step - wanted).abs()
+    }
+  }
 
   call = @remove(position)
   @add(Call { ..call, step: wanted }) catch _ { panic("there's room where the command was") }
@@ -140,6 +159,18 @@ pub type Direction = earlier | later
 // The closest step in that direction that a command could move to.
 pub fn Track.next_room(self, position: Size, direction: Direction) -> Step? {
   require position < @calls.size
+
+  spec from = @calls[position].step
+  claim if result is some(found) {
+    @could_move(position, found) and (if direction == :later { found > from } else { found < from })
+  }
+
+  claim every step in 1..=last_step {
+    if @could_move(position, step) {
+      (if direction == :later and step > from { result is some(found) and found <= step })
+        and (if direction == :earlier and step < from { result is some(found) and found >= step })
+    }
+  }
 
   var others = self
   call = others.remove(position)
@@ -152,15 +183,39 @@ pub fn Track.next_room(self, position: Size, direction: Direction) -> Step? {
   none
 }
 
+// Whether a command and all those after it would have room if they were this much later.
+spec fn Track.could_shift(self, position: Size, shift: Int) -> Bool {
+  require position < @calls.size
+
+  warned = @calls[position].step + shift - @tradition.rule(@calls[position].drill).warning_steps
+  warned >= 1 and every i, call in @calls {
+    if i < position {
+      call.step + @tradition.rule(call.drill).run_on_steps < warned
+    } else {
+      call.step + shift <= last_step
+    }
+  }
+}
+
 // Moves a command and all those after it toward `wanted`, as far as there's room. They go by whole
 // pairs of steps, which keeps each on its foot.
 pub fn Track.shift_from(edit self, position: Size, wanted: Step) {
   require position < @calls.size
   claim @calls.size == old @calls.size
+  claim identical(@tradition, old @tradition)
   claim every i in 0..@calls.size {
     moved = if i < position { 0 } else { @calls[position].step - old @calls[position].step }
-    @calls[i].step == old @calls[i].step + moved and @calls[i].drill == old @calls[i].drill
+    @calls[i].step == old @calls[i].step + moved
+      and @calls[i].drill == old @calls[i].drill
+      and @calls[i].wheel == old @calls[i].wheel
   }
+
+  // They never pass `wanted`, and one more pair of steps would pass it or have no room.
+  spec from = old @calls[position].step
+  claim min(from, wanted) <= @calls[position].step <= max(from, wanted)
+  claim (@calls[position].step - from) % 2 == 0
+  claim if @calls[position].step + 2 <= wanted { not @could_shift(position, 2) }
+  claim if @calls[position].step - 2 >= wanted { not @could_shift(position, -2) }
 
   first = @calls[position]
   taken = if position == 0 { 0 } else { @calls[position - 1].closes(@tradition) }
@@ -174,8 +229,20 @@ pub fn Track.shift_from(edit self, position: Size, wanted: Step) {
 
 pub fn Track.set_wheel(edit self, position: Size, wheel: Wheel) {
   require position < @calls.size
+  claim @calls == (old @calls).with_item_at(position, Call { ..old @calls[position], wheel })
+  claim identical(@tradition, old @tradition)
 
   @calls[position].wheel = wheel
+}
+
+// Whether `other` keeps to these rules with the same commands in the same order, none of them
+// earlier than it is now.
+spec fn Track.could_become(self, other: Track, tradition: Tradition) -> Bool {
+  identical(other.tradition, tradition)
+    and other.calls.size == @calls.size
+    and every i, call in @calls {
+      other.calls[i].drill == call.drill and other.calls[i].step >= call.step
+    }
 }
 
 // The same commands in the same order, under other rules. One that's now on the wrong foot, or has
@@ -193,6 +260,13 @@ pub fn Track.under(self, tradition: Tradition) -> Track {
   }
 
   claim if identical(tradition, @tradition) { succeeds and result.calls == @calls }
+
+  // The rules are refused only if there's no way to meet them, and no way moves any command less.
+  claim every other: Track {
+    if @could_become(other, tradition) {
+      succeeds and every i in 0..@calls.size { result.calls[i].step <= other.calls[i].step }
+    }
+  }
 
   var calls = List<Call>()
   for call in @calls {
