@@ -9,6 +9,7 @@ pub table Foot | label: Str | letter: Str {
 // The beat never stops, even at the halt, so a step's number alone says whose it is.
 pub fn foot_of(step: Int) -> Foot {
   claim if step == 1 { result == :left }
+  claim if step >= 0 { (result == :left) == (step % 2 == 1) }
 
   if step.floor_mod(2) == 1 { :left } else { :right }
 }

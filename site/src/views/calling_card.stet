@@ -52,21 +52,21 @@ pub view CallingCard() {
     }
     <ol>
       for cue in editor.cues {
-        <CardLine cue={cue} counted_from={editor.cues.get(cue.position - 1)?.step else 0}/>
+        <CardLine cue={cue}/>
       }
     </ol>
     <Cautions/>
   </article>
 }
 
-view CardLine(cue: Cue, counted_from: Int) {
+view CardLine(cue: Cue) {
   live march = editor.rehearsal.march
 
   <li class={cue.foot.name}>
     <span class="ordinal">{cue.position + 1}</span>
     <p class="spoken">
-      <span class="count">{cue.warning_step - counted_from}</span>" "<i>"{cue.warning}…"</i>" "
-      <span class="count">{cue.step - counted_from}</span>" "<b>{cue.word}</b>
+      <span class="count">{cue.warning_count}</span>" "<i>"{cue.warning}…"</i>" "
+      <span class="count">{cue.word_count}</span>" "<b>{cue.word}</b>
     </p>
     <p class="remark">
       if @march.objection_to(cue.position) is some(objection) {
