@@ -1,6 +1,7 @@
 // Carries out a track's commands, one step at a time. Lengths are in centimeters.
-import ./bend { Bend, Side }
+import ./bend { Bend, Side, never_overlap }
 import ./drill { Drill }
+import ./orders
 import ./ranks { Ranks, Station }
 import ./track { Call, Track }
 
@@ -51,7 +52,13 @@ pub table Objection | reason: Str {
 pub data Unheeded { call: Size, objection: Objection }
 
 // `beats[n]` is step n, and `beats[0]` is the parade before the first.
-pub data March { beats: List<Beat>, bends: List<Bend>, unheeded: List<Unheeded> }
+pub type March {
+  pub readonly beats: List<Beat>,
+  pub readonly bends: List<Bend>,
+  pub readonly unheeded: List<Unheeded>,
+}
+  claim @beats.size >= 1 and @beats[0] == Beat {}
+  claim never_overlap(@bends)
 
 // The first step that's taken in the new way. The word to step off falls on that very step.
 pub fn first_step_of(call: Call, track: Track) -> Int {
@@ -74,11 +81,38 @@ fn objection_to(drill: Drill, beat: Beat, is_wheeling: Bool) -> Objection? {
   }
 }
 
-fn March.obey(edit self, edit beat: Beat, position: Size, call: Call, ranks: Ranks) {
+// Takes the step on which a command comes into effect.
+fn March.obey(edit self, position: Size, call: Call, ranks: Ranks, pace: Pace) {
+  spec before = old @finish()
+  spec was_wheeling = any bend in old @bends { before.traveled < bend.start + bend.length }
+  spec is_heeded = orders.makes_sense(call.drill, before, was_wheeling)
+  claim @beats == old @beats + [@finish()]
+  claim @finish().traveled == before.traveled + orders.ground_gained(@finish().gait, pace)
+  claim if is_heeded {
+    orders.obeys(call.drill, before, @finish()) and @unheeded == old @unheeded
+  } else {
+    orders.carries_on(before, @finish())
+      and @unheeded.last() is some(added)
+      and added.call == position
+      and @unheeded == old @unheeded + [added]
+  }
+
+  claim if is_heeded and call.drill is :left_wheel | :right_wheel {
+    @bends.last() is some(added)
+      and @bends == old @bends + [added]
+      and added.call == position
+      and added.start == before.traveled
+      and (added.side == :left) == (call.drill == :left_wheel)
+      and added.is_laid_out_as(call.wheel, ranks)
+  } else {
+    @bends == old @bends
+  }
+
+  var beat = copy @finish()
   is_wheeling = @bends.any(bend => beat.traveled < bend.end())
   if objection_to(call.drill, beat, is_wheeling) is some(objection) {
     @unheeded.push(Unheeded { call: position, objection })
-    return
+    return @take_step(beat, pace)
   }
 
   match call.drill {
@@ -94,25 +128,54 @@ fn March.obey(edit self, edit beat: Beat, position: Size, call: Call, ranks: Ran
     :left_turn => beat.quarter_turns = (beat.quarter_turns + 3) % 4
     :right_turn => beat.quarter_turns = (beat.quarter_turns + 1) % 4
   }
+
+  @take_step(beat, pace)
 }
 
-fn March.take_step(edit self, edit beat: Beat, pace: Pace) {
-  beat.traveled += advance(beat.gait, pace)
-  @beats.push(beat)
+fn March.take_step(edit self, beat: Beat, pace: Pace) {
+  @beats.push(Beat { ..beat, traveled: beat.traveled + advance(beat.gait, pace) })
+}
+
+// Goes on as before, up to the step before this one.
+fn March.carry_on_until(edit self, step: Int, pace: Pace) {
+  claim @beats.size == max(old @beats.size, step) and (old @beats).is_prefix_of(@beats)
+  claim @bends == old @bends and @unheeded == old @unheeded
+  claim every taken in old @beats.size..@beats.size {
+    orders.carries_on(@beats[taken - 1], @beats[taken])
+      and @beats[taken].traveled
+        == @beats[taken - 1].traveled + orders.ground_gained(@beats[taken].gait, pace)
+  }
+
+  while @beats.size < step { @take_step(copy @finish(), pace) }
 }
 
 pub fn March.new(track: Track, ranks: Ranks, pace: Pace) -> March {
-  var beat = Beat {}
-  var march = March { beats: [beat], bends: [], unheeded: [] }
+  claim orders.keeps_pace(result.beats, pace)
+  claim every position in 0..track.calls.size { orders.is_answered(result, track, position) }
+  claim orders.changes_only_on_command(result.beats, track)
+  claim every bend in result.bends { orders.was_ordered(bend, result.beats, track, ranks) }
+  claim every unheeded in result.unheeded { unheeded.call < track.calls.size }
+
+  var march = March { beats: [Beat {}], bends: [], unheeded: [] }
   for position, call in track.calls {
-    while march.beats.size < first_step_of(call, track) { march.take_step(edit beat, pace) }
-    march.obey(edit beat, position, call, ranks)
+    invariant march.last_step()
+      == (if position == 0 { 0 } else { orders.takes_effect_on(track, position - 1) })
+    invariant orders.keeps_pace(march.beats, pace)
+    invariant orders.changes_only_on_command(march.beats, track)
+    invariant every unheeded in march.unheeded { unheeded.call < position }
+    invariant every bend in march.bends {
+      bend.call < position and orders.was_ordered(bend, march.beats, track, ranks)
+    }
+
+    invariant every done in 0..position { orders.is_answered(march, track, done) }
+
+    march.carry_on_until(first_step_of(call, track), pace)
+    march.obey(position, call, ranks, pace)
   }
 
-  for _ in 0..(if beat.gait == :halted { steps_after_halt } else { steps_after_march }) {
-    march.take_step(edit beat, pace)
-  }
-
+  // These are counted from the step on which the last command took effect, or else from the first.
+  steps_after = if march.finish().gait == :halted { steps_after_halt } else { steps_after_march }
+  march.carry_on_until(max(march.last_step(), 1) + steps_after, pace)
   march
 }
 

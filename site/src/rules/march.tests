@@ -9,6 +9,12 @@ fn objections(calls: [(Step, Drill)]) -> List<(Int, Objection)> {
 
 test "with no commands, nobody moves" { expect march_of([]).beats.all(beat => beat == Beat {}) }
 
+test "the march goes on for a while from the step on which its last command takes effect" {
+  expect march_of([]).last_step() == 16
+  expect march_of([(5, :step_off)]).last_step() == 52
+  expect march_of([(5, :step_off), (9, :halt)]).last_step() == 26
+}
+
 test "the ranks step off on the word, and a halt runs on for one step" {
   march = march_of([(5, :step_off), (9, :halt)])
   expect march.beats[4..=11].map(beat => beat.traveled) == [0, 60, 120, 180, 240, 300, 360, 360]
@@ -44,6 +50,8 @@ test "a command that makes no sense is set aside, with the reason" {
     == [(1, :not_halted), (2, :not_halted), (3, :already_so)]
   expect objections([(5, :left_turn), (11, :step_off), (15, :right_turn), (21, :step_off)])
     == [(1, :not_facing_front)]
+  expect objections([(5, :step_off), (9, :step_short), (13, :step_short)]) == [(2, :already_so)]
+  expect objections([(5, :step_off), (10, :mark_time), (14, :mark_time)]) == [(2, :already_so)]
   expect objections([(5, :step_off), (9, :left_wheel), (19, :left_wheel)]) == [(2, :still_wheeling)]
   expect objections([(5, :step_off), (9, :left_wheel), (20, :right_wheel)]) == []
 }
