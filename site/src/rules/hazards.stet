@@ -57,6 +57,10 @@ fn squeezes_of(rehearsal: Rehearsal) -> List<Squeeze> {
 pub data Review { hazards: List<Hazard>, squeezes: List<Squeeze>, never_halts: Bool, count: Int }
 
 pub fn Review.new(rehearsal: Rehearsal) -> Review {
+  // The page says "Ready for parade" when the count is 0.
+  claim result.count >= rehearsal.flags.size + rehearsal.march.unheeded.size
+  claim if result.count == 0 { rehearsal.march.finish().gait == :halted }
+
   (hazards, squeezes) = (hazards_of(rehearsal), squeezes_of(rehearsal))
   never_halts = rehearsal.march.finish().gait != :halted
   on_the_ground = hazards.size + squeezes.size + Int(never_halts)

@@ -188,6 +188,14 @@ pub fn March.station(self, ranks: Ranks, member: Size, step: Int) -> Station {
 
 // The length of the stride with which a member lands on this step.
 pub fn March.stride(self, ranks: Ranks, member: Size, step: Int) -> Int {
+  require 0 <= step < @beats.size
+  claim if step == 0 { result == 0 }
+  claim if step > 0 {
+    from = ranks.station(member, @beats[step - 1].traveled)
+    to = ranks.station(member, @beats[step].traveled)
+    result == bend.stride(@bends, from.across, from.along, to.along)
+  }
+
   from = @station(ranks, member, max(step - 1, 0))
   bend.stride(@bends, from.across, from.along, @station(ranks, member, step).along)
 }

@@ -27,6 +27,9 @@ pub fn Ranks.width(self) -> Int { (@files - 1) * @interval }
 // A member's station once the front rank has gone this far. Every rank follows in the front rank's
 // path, so each wheels on the same spot.
 pub fn Ranks.station(self, member: Size, traveled: Int) -> Station {
+  claim result.along == traveled - member / @files * @distance
+  claim result.across == member % @files * @interval - (@files - 1) * @interval / 2
+
   Station {
     along: traveled - @rank_of(member) * @distance,
     across: @file_of(member) * @interval - @width() / 2,
@@ -57,15 +60,26 @@ pub proof fn places_are_kept(ranks: Ranks, member: Size, traveled: u32) {
 }
 
 pub fn Ranks.place_name(self, member: Size) -> Text {
+  claim result == "Rank {member / @files + 1}, file {member % @files + 1}"
+
   "Rank {@rank_of(member) + 1}, file {@file_of(member) + 1}"
 }
 
 // Someone whose name hasn't been filled in goes by their place.
 pub fn Ranks.name_of(self, member: Size) -> Text {
+  require member < @members.size
+
+  spec given = @members[member].name.trim()
+  claim if given.is_empty() { result == @place_name(member) } else { result == given }
+  claim not result.is_empty()
+
   name = @members[member].name.trim()
   if name.is_empty() { @place_name(member) } else { name }
 }
 
 pub fn Ranks.is_within_limit(self, member: Size, stride: Int) -> Bool {
+  require member < @members.size
+  claim result == not (@members[member].limit is some(limit) and stride > limit)
+
   stride <= (@members[member].limit else stride)
 }

@@ -13,8 +13,15 @@ pub type Rehearsal {
   pub readonly flags: List<Flag>,
   pub readonly longest: List<Int>,
 }
+  // All that the page draws belongs to this plan.
+  claim @march == March(@plan.track, @plan.ranks, @plan.pace)
+  claim strides.miss_nothing(@flags, @march, @plan.ranks)
+  claim strides.are_all_true(@flags, @march, @plan.ranks)
+  claim strides.are_the_longest(@longest, @march, @plan.ranks)
 
 pub fn Rehearsal.new(plan: Plan) -> Rehearsal {
+  claim identical(result.plan, plan)
+
   march = March(plan.track, plan.ranks, plan.pace)
   Rehearsal {
     plan,
@@ -67,11 +74,27 @@ const marking_swing = 30
 
 // `time` counts steps, and each step lands as it reaches that whole number.
 pub fn Rehearsal.figures(self, time: F64) -> List<Figure> {
-  List.filled_by(@plan.ranks.members.size, member => @figure(member, time))
+  claim result.size == @plan.ranks.members.size
+
+  // From when a step lands until the next does, those who are marked are those who are flagged.
+  claim if time.floor().to_int() is some(landed) and 0 <= landed < @march.beats.size {
+    every member, figure in result {
+      figure.member == member
+        and figure.is_overstriding
+          == any flag in @flags { flag.member == member and flag.steps.has(landed) }
+    }
+  }
+
+  step = time.floor().to_int_clamped(0, @march.last_step())
+  List.filled_by(@plan.ranks.members.size, member => @figure(member, step, time))
 }
 
-fn Rehearsal.figure(self, member: Size, time: F64) -> Figure {
-  step = time.floor().to_int_clamped(0, @march.last_step())
+fn Rehearsal.figure(self, member: Size, step: Int, time: F64) -> Figure {
+  require member < @plan.ranks.members.size, 0 <= step < @march.beats.size
+  claim result.member == member
+  claim result.is_overstriding
+    == any flag in @flags { flag.member == member and flag.steps.has(step) }
+
   (beat, next) = (@march.beats[step], @march.beats[min(step + 1, @march.last_step())])
   further = F64(next.traveled - beat.traveled) * (time - F64(step))
   pose = @route.locate(@march.station(@plan.ranks, member, step), further: further)

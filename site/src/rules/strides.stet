@@ -5,25 +5,39 @@ import ./ranks { Ranks }
 // A member who's asked for too much, and every step on which that happens.
 pub data Flag { key member: Size, name: Text, steps: List<Int> }
 
-pub fn flags(march: March, ranks: Ranks) -> List<Flag> {
-  // Any stride beyond a member's limit is flagged, under their name.
-  claim every member in 0..ranks.members.size {
+// Any stride beyond a member's limit is flagged, under their name.
+pub spec fn miss_nothing(flags: [Flag], march: March, ranks: Ranks) -> Bool {
+  every member in 0..ranks.members.size {
     every step in 0..march.beats.size {
       if ranks.members[member].limit is some(limit) and march.stride(ranks, member, step) > limit {
-        any flag in result {
+        any flag in flags {
           flag.member == member and flag.name == ranks.name_of(member) and flag.steps.has(step)
         }
       }
     }
   }
+}
 
-  // Nobody is flagged for a stride that they can manage.
-  claim every flag in result {
-    flag.member < ranks.members.size and not flag.steps.is_empty() and every step in flag.steps {
-      ranks.members[flag.member].limit is some(limit)
-        and march.stride(ranks, flag.member, step) > limit
-    }
+// Nobody is flagged for a stride that they can manage, or under another's name.
+pub spec fn are_all_true(flags: [Flag], march: March, ranks: Ranks) -> Bool {
+  every flag in flags {
+    flag.member < ranks.members.size
+      and flag.name == ranks.name_of(flag.member)
+      and not flag.steps.is_empty()
+      and every step in flag.steps {
+        0 <= step < march.beats.size
+          and ranks.members[flag.member].limit is some(limit)
+          and march.stride(ranks, flag.member, step) > limit
+      }
   }
+}
+
+pub fn flags(march: March, ranks: Ranks) -> List<Flag> {
+  claim miss_nothing(result, march, ranks)
+  claim are_all_true(result, march, ranks)
+
+  // Each member is listed once.
+  claim every i in 1..result.size { result[i - 1].member < result[i].member }
 
   var found = List<Flag>()
   for member in 0..ranks.members.size {
@@ -37,12 +51,14 @@ pub fn flags(march: March, ranks: Ranks) -> List<Flag> {
 }
 
 fn steps_over_limit(march: March, ranks: Ranks, member: Size) -> List<Int> {
+  require member < ranks.members.size
   claim every step in 0..march.beats.size {
     ranks.is_within_limit(member, march.stride(ranks, member, step)) or result.has(step)
   }
 
   claim every step in result {
-    not ranks.is_within_limit(member, march.stride(ranks, member, step))
+    0 <= step < march.beats.size
+      and not ranks.is_within_limit(member, march.stride(ranks, member, step))
   }
 
   var steps = List<Int>()
@@ -71,18 +87,26 @@ pub fn runs_of(steps: [Int]) -> List<Run> {
 
 expect runs_of([7, 3, 4, 4, 5]) == [Run { first: 3, last: 5 }, Run { first: 7, last: 7 }]
 
+pub spec fn are_the_longest(longest: [Int], march: March, ranks: Ranks) -> Bool {
+  longest.size == ranks.members.size and every member, most in longest {
+    (every step in 0..march.beats.size { march.stride(ranks, member, step) <= most })
+      and any step in 0..march.beats.size { march.stride(ranks, member, step) == most }
+  }
+}
+
 // The longest stride that's asked of each place in the ranks, whoever stands there.
 pub fn longest(march: March, ranks: Ranks) -> List<Int> {
+  claim are_the_longest(result, march, ranks)
+
   List.filled_by(ranks.members.size, member => longest_of(march, ranks, member))
 }
 
 fn longest_of(march: March, ranks: Ranks, member: Size) -> Int {
   claim every step in 0..march.beats.size { march.stride(ranks, member, step) <= result }
-  claim result == 0
-    or any step in 0..march.beats.size { march.stride(ranks, member, step) == result }
+  claim any step in 0..march.beats.size { march.stride(ranks, member, step) == result }
 
-  var most = 0
-  for step in 0..march.beats.size { most = max(most, march.stride(ranks, member, step)) }
+  var most = march.stride(ranks, member, 0)
+  for step in 1..march.beats.size { most = max(most, march.stride(ranks, member, step)) }
   most
 }
 

@@ -21,6 +21,14 @@ test "each marcher's finish is measured from the edges of the square" {
   expect cells[21..28] == ["Dee", "13.0 m", "9.3 m", "north", "11.6 m", "60 cm", "none"]
 }
 
+test "a stride of exactly the limit isn't too long, and one centimeter more is" {
+  var plan = one_wheel()
+  plan.ranks.members[2].limit = 75
+  plan.ranks.members[5].limit = 74
+  cells = open_finish(plan).texts(css("tbody td")).filter(text => text.starts_with("75 cm"))
+  expect cells == ["75 cm", "75 cm", "75 cm, too long"]
+}
+
 test "a parade that never halts has no real finish" {
   expect open_finish(small_plan([(5, :step_off)]))
     .is_visible("The parade never halts, so this is only where the preview leaves it.")

@@ -66,6 +66,15 @@ test "a marcher shows red only during a stride that's too long" {
   expect tab.count(css(".strained")) == 0
 }
 
+test "a stride of exactly the limit isn't marked, and one centimeter more is" {
+  (limit, marked) = each((75, 0), (74, 1))
+  var plan = one_wheel()
+  plan.ranks.members[2].limit = limit
+  tab = open_plan(plan)
+  tab.type("Step", "10")
+  expect tab.count(css(".marcher.strained")) == marked and tab.count(css(".alarm")) == marked
+}
+
 test "the left foot leads on an odd step, and heads and bodies turn as they're told" {
   tab = open_plan(small_plan([(5, :step_off), (9, :eyes_right), (15, :halt), (21, :left_turn)]))
   tab.type("Step", "11")

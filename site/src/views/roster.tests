@@ -38,6 +38,14 @@ test "a limit can be stated, changed and withdrawn, and a silly one is turned do
   expect flagged(tab) == ["Flo"]
 }
 
+test "a member's card is marked only once the limit is under the stride that's needed" {
+  tab = open_ranks()
+  for (limit, marked) in [("75", 0), ("74", 1)] {
+    enter_limit(tab, "Cy", limit)
+    expect tab.count(css(".member.over")) == marked
+  }
+}
+
 test "a name is flagged as it's typed, and is undone in one go" {
   tab = open_ranks()
   tab.type("Name, Rank 1, file 3", "Cyr")
