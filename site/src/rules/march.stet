@@ -150,11 +150,7 @@ fn March.carry_on_until(edit self, step: Int, pace: Pace) {
 }
 
 pub fn March.new(track: Track, ranks: Ranks, pace: Pace) -> March {
-  claim orders.keeps_pace(result.beats, pace)
-  claim every position in 0..track.calls.size { orders.is_answered(result, track, position) }
-  claim orders.changes_only_on_command(result.beats, track)
-  claim every bend in result.bends { orders.was_ordered(bend, result.beats, track, ranks) }
-  claim every unheeded in result.unheeded { unheeded.call < track.calls.size }
+  claim orders.is_march_of(result, track, ranks, pace)
 
   var march = March { beats: [Beat {}], bends: [], unheeded: [] }
   for position, call in track.calls {

@@ -6,6 +6,14 @@ import ./march { Beat, Gait, March, Pace }
 import ./ranks { Ranks }
 import ./track { Track }
 
+pub spec fn is_march_of(march: March, track: Track, ranks: Ranks, pace: Pace) -> Bool {
+  keeps_pace(march.beats, pace)
+    and changes_only_on_command(march.beats, track)
+    and (every position in 0..track.calls.size { is_answered(march, track, position) })
+    and (every bend in march.bends { was_ordered(bend, march.beats, track, ranks) })
+    and every unheeded in march.unheeded { unheeded.call < track.calls.size }
+}
+
 // How far the middle of the column goes in one step.
 pub spec fn ground_gained(gait: Gait, pace: Pace) -> Int {
   if gait == :full { return pace.stride }

@@ -1,6 +1,7 @@
 // A plan, marched through from start to finish.
 import math { pi }
 import ./march { March }
+import ./orders
 import ./plan { Plan }
 import ./route { Pose, Route }
 import ./strides { Flag }
@@ -15,6 +16,7 @@ pub type Rehearsal {
 }
   // All that the page draws belongs to this plan.
   claim @march == March(@plan.track, @plan.ranks, @plan.pace)
+  claim orders.is_march_of(@march, @plan.track, @plan.ranks, @plan.pace)
   claim strides.miss_nothing(@flags, @march, @plan.ranks)
   claim strides.are_all_true(@flags, @march, @plan.ranks)
   claim strides.are_the_longest(@longest, @march, @plan.ranks)

@@ -117,6 +117,17 @@ pub fn swap_partner(ranks: Ranks, longest: [Int], member: Size) -> Size? {
     ranks.is_within_limit(member, longest[other]) and ranks.is_within_limit(other, longest[member])
   }
 
+  // If anyone could, someone is offered, and nobody in a nearer rank could.
+  spec rank = member / ranks.files
+  claim every other in 0..ranks.members.size {
+    if ranks.is_within_limit(member, longest[other])
+        and ranks.is_within_limit(other, longest[member]) {
+      result is some(offered)
+        and offered < ranks.members.size
+        and (offered / ranks.files - rank).abs() <= (other / ranks.files - rank).abs()
+    }
+  }
+
   List
     .filled_by(longest.size, other => other)
     .filter(other => {

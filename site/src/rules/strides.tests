@@ -1,4 +1,6 @@
+import ./example
 import ./ranks { StrideLimit }
+import ./rehearsal { Rehearsal }
 import ./samples { easy_pace, threes, track_of }
 
 fn limited(limits: [StrideLimit?]) -> Ranks {
@@ -35,4 +37,20 @@ test "a swap is offered only with someone who can take the outside" {
   expect swap_partner(limited([80, 80, 70]), strides, 2) == 1
   expect swap_partner(limited([70, 70, 70, 80, 70]), strides, 2) == 3
   expect swap_partner(limited([80, 80, 55]), strides, 2) is none
+}
+
+type NearThePace = Int where 62 <= it <= 84
+
+// The claims don't say that the march stays the same when two members change places.
+test "a swap that's offered clears both members, and flags nobody else" (
+  limits: [NearThePace; 15],
+) {
+  var plan = example.memorial_parade()
+  for member, limit in limits { plan.ranks.members[member].limit = limit }
+  before = Rehearsal(plan)
+  flag = before.flags.last() else return
+  partner = swap_partner(plan.ranks, before.longest, flag.member) else return
+  plan.ranks.members.swap(flag.member, partner)
+  expect Rehearsal(plan).flags
+    == before.flags.filter(it => it.member != flag.member and it.member != partner)
 }
