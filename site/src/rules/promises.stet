@@ -35,3 +35,42 @@ pub proof fn everyone_moves_together(rehearsal: Rehearsal, member: Size, step: I
   spec stride = rehearsal.march.stride(rehearsal.plan.ranks, member, step)
   claim if rehearsal.march.beats[step].gait is :full | :short { stride > 0 } else { stride == 0 }
 }
+
+// Through a wheel, a rank turns as a spoke does. Its members have all come equally far round, and
+// each keeps to a circle of their own, one interval from their neighbor's.
+pub proof fn ranks_wheel_as_spokes(rehearsal: Rehearsal, member: Size, step: Int) {
+  require member < rehearsal.plan.ranks.members.size, 0 <= step < rehearsal.march.beats.size
+
+  spec march = rehearsal.march
+  spec ranks = rehearsal.plan.ranks
+  spec own = march.station(ranks, member, step)
+  claim own.across == march.station(ranks, member, 0).across
+  claim if member % ranks.files > 0 {
+    left = march.station(ranks, member - 1, step)
+    own.along == left.along and every bend in march.bends {
+      bend.radius_at(own.across) - bend.radius_at(left.across) == (if bend.side == :left { ranks.interval } else { -ranks.interval })
+    }
+  }
+
+  // Nobody is inside the radius that was set, but for a centimeter where the width won't halve.
+  claim every bend in march.bends {
+    bend.radius_at(own.across) >= rehearsal.plan.track.calls[bend.call].wheel.inside_radius - 1
+  }
+}
+
+// On the ground, a rank faces one way. Everyone comes to the very spot where the one ahead was,
+// facing as they did, once the column has gone on by the distance between ranks.
+pub proof fn files_follow_their_leaders(rehearsal: Rehearsal, member: Size, traveled: u32) {
+  require member < rehearsal.plan.ranks.members.size
+
+  spec route = rehearsal.route
+  spec ranks = rehearsal.plan.ranks
+  spec own = route.locate(ranks.station(member, Int(traveled) + ranks.distance))
+  claim if member % ranks.files > 0 {
+    identical(own.bearing, route.locate(ranks.station(member - 1, Int(traveled) + ranks.distance)).bearing)
+  }
+
+  claim if member >= ranks.files {
+    identical(own, route.locate(ranks.station(member - ranks.files, traveled)))
+  }
+}

@@ -17,6 +17,7 @@ pub type Rehearsal {
   // All that the page draws belongs to this plan.
   claim @march == March(@plan.track, @plan.ranks, @plan.pace)
   claim orders.is_march_of(@march, @plan.track, @plan.ranks, @plan.pace)
+  claim identical(@route, Route(@plan.square.start_pose(), @march.bends))
   claim strides.miss_nothing(@flags, @march, @plan.ranks)
   claim strides.are_all_true(@flags, @march, @plan.ranks)
   claim strides.are_the_longest(@longest, @march, @plan.ranks)
@@ -35,6 +36,9 @@ pub fn Rehearsal.new(plan: Plan) -> Rehearsal {
 }
 
 pub fn Rehearsal.pose(self, member: Size, step: Int) -> Pose {
+  require 0 <= step < @march.beats.size
+  claim identical(result, @route.locate(@plan.ranks.station(member, @march.beats[step].traveled)))
+
   @route.locate(@march.station(@plan.ranks, member, step))
 }
 

@@ -1,6 +1,10 @@
+import ./example
 import ./march { March, Pace, Stride }
+import ./plan { Plan }
 import ./ranks { Files, Member, Ranks, Spacing }
+import ./rehearsal { Rehearsal }
 import ./samples { easy_pace, threes, track_of }
+import ./square { Bearing }
 import ./track { Call, Wheel }
 
 const heading_east = Pose { spot: Vector {}, bearing: 90.0 }
@@ -22,7 +26,7 @@ data Shape { files: Files, interval: Spacing, distance: Spacing, stride: Stride 
 data Turn { is_left: Bool, wait: u8, wheel: Wheel }
 
 // The wheels come close together, so that a column is often in two at once.
-fn parade(shape: Shape, turns: [Turn]) -> (Ranks, March) {
+fn plan_of(shape: Shape, turns: [Turn]) -> Plan {
   members = List.filled(shape.files * 3, Member { name: "" })
   ranks = Ranks { members, files: shape.files, interval: shape.interval, distance: shape.distance }
   var track = track_of([(5, :step_off)]), step = 5
@@ -35,7 +39,12 @@ fn parade(shape: Shape, turns: [Turn]) -> (Ranks, March) {
     })
   }
 
-  (ranks, March(track, ranks, Pace { cadence: 100, stride: shape.stride }))
+  Plan { ..example.blank_parade(), ranks, track, pace: Pace { cadence: 100, stride: shape.stride } }
+}
+
+fn parade(shape: Shape, turns: [Turn]) -> (Ranks, March) {
+  plan = plan_of(shape, turns)
+  (plan.ranks, March(plan.track, plan.ranks, plan.pace))
 }
 
 test "on the ground, every rank stays straight, square and evenly spaced" (
@@ -78,5 +87,70 @@ test "a stride is the ground that's covered" (shape: Shape, turns: [Turn; 3], wh
     // A stride is rounded up once for each wheel that it's in, and so is a wheel's length.
     error = F64(march.stride(ranks, member, step)) - covered
     expect -0.01 < error < 3.0
+  }
+}
+
+test "in the preview, everyone follows in the path of the one ahead" (
+  shape: Shape,
+  turns: [Turn; 3],
+) {
+  rehearsal = Rehearsal(plan_of(shape, turns))
+
+  // The pace is steady from step 5, so the rank ahead was here this many steps ago.
+  lag = F64(shape.distance) / F64(shape.stride)
+  for step in 12..=rehearsal.march.last_step() {
+    (now, then) = (rehearsal.figures(F64(step)), rehearsal.figures(F64(step) - lag))
+    for member in shape.files..now.size {
+      ahead = then[member - shape.files]
+      expect (now[member].spot - ahead.spot).length() < 1e-6
+      expect now[member].facing.is_near(ahead.facing, 1e-6)
+    }
+  }
+}
+
+// Where the middle of the column is after each centimeter, found by walking the route and turning
+// a little at a time. It uses none of the route's geometry.
+fn walked(rehearsal: Rehearsal) -> List<Pose> {
+  square = rehearsal.plan.square
+  var x = F64(square.start.x), y = F64(square.start.y), bearing = F64(square.bearing).to_radians()
+  var poses = List<Pose>()
+  for along in 0..=rehearsal.march.finish().traveled {
+    poses.push(Pose { spot: Vector { x, y }, bearing: bearing.to_degrees() })
+    var turn = 0.0
+    for bend in rehearsal.march.bends {
+      if along < bend.start { break }
+      still_to_turn = F64(bend.degrees).to_radians() - F64(along - bend.start) / F64(bend.radius)
+      angle = still_to_turn.clamp(0.0, 1.0 / F64(bend.radius))
+      turn += if bend.side == :right { angle } else { -angle }
+    }
+
+    x += (bearing + turn / 2.0).sin()
+    y -= (bearing + turn / 2.0).cos()
+    bearing += turn
+  }
+
+  poses
+}
+
+test "everyone stands where walking the route would put them" (
+  shape: Shape,
+  turns: [Turn; 3],
+  bearing: Bearing,
+) {
+  var plan = plan_of(shape, turns)
+  plan.square.bearing = bearing
+  rehearsal = Rehearsal(plan)
+  middle = walked(rehearsal)
+  for step, beat in rehearsal.march.beats {
+    for member, figure in rehearsal.figures(F64(step)) {
+      along = beat.traveled - member / shape.files * shape.distance
+      (pose, behind) = (middle[max(along, 0)], F64(max(-along, 0)))
+      right = F64(member % shape.files * shape.interval - (shape.files - 1) * shape.interval / 2)
+      (sine, cosine) = (pose.bearing.to_radians().sin(), pose.bearing.to_radians().cos())
+      spot = pose.spot
+        + Vector { x: right * cosine - behind * sine, y: right * sine + behind * cosine }
+      expect (figure.spot - spot).length() < 0.1 and figure.facing.is_near(pose.bearing, 1e-6)
+      expect (rehearsal.pose(member, step).spot - spot).length() < 0.1
+    }
   }
 }
