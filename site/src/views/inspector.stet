@@ -77,11 +77,12 @@ view WheelFields(wheel: Wheel) {
   />
 }
 
+// These are the front rank's strides as it goes into the wheel.
 view WheelStrides(bend: Bend) {
-  march = editor.rehearsal.march
+  (march, ranks) = (editor.rehearsal.march, editor.plan.ranks)
   first = march.step_into(bend) else return
   advance = march.beats[first].traveled - march.beats[first - 1].traveled
-  strides = editor.plan.ranks.file_offsets().map(across => advance + bend.extra(across, advance))
+  strides = List.filled_by(ranks.file_offsets().size, member => march.stride(ranks, member, first))
 
   <dl class="wheel-strides">
     <div><dt>"Inside stride"</dt><dd>"{strides.min() else advance} cm"</dd></div>

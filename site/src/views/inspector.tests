@@ -25,6 +25,16 @@ test "a wheel shows its timing and its strides, which a wider wheel evens out" {
   expect tab.texts(css(".bands .wheel")) == ["45° left"]
 }
 
+test "a wheel that's over within one step shows the strides that are really taken" {
+  // The middle is in the wheel for 40 cm of its 60, and the outside goes two thirds further there.
+  tab = choose_wheel()
+  tab.type("Inside file's radius", "50")
+  tab.type("Turn through", "15")
+  expect tab.texts(css(".too-long p"))
+    == ["Cy strides up to 87 cm on step 10, against a limit of 70 cm."]
+  expect tab.texts(css(".wheel-strides dd")) == ["34 cm", "60 cm", "87 cm"]
+}
+
 test "a step that's typed is put right, whatever it is" {
   tab = choose_wheel()
   for (typed, step) in [("12", "13"), ("14", "15"), ("-3", "9"), ("soon", "9")] {
