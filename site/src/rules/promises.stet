@@ -19,7 +19,10 @@ pub proof fn strides_follow_the_pace(rehearsal: Rehearsal, member: Size, step: I
   spec stated = ranks.members[member].limit
   spec stride = march.stride(ranks, member, step)
   claim is_flagged(rehearsal, member, step) == (stated is some(limit) and stride > limit)
-  claim if every bend in march.bends { not bend.touches(from.along, from.along + pace) } { stride == pace }
+  claim if every bend in march.bends { not bend.touches(from.along, from.along + pace) } {
+    stride == pace
+  }
+
   claim every bend in march.bends {
     if bend.start <= from.along and from.along + pace < bend.start + bend.length {
       (stride - 1) * bend.radius < pace * bend.radius_at(from.across) <= stride * bend.radius
@@ -48,7 +51,8 @@ pub proof fn ranks_wheel_as_spokes(rehearsal: Rehearsal, member: Size, step: Int
   claim if member % ranks.files > 0 {
     left = march.station(ranks, member - 1, step)
     own.along == left.along and every bend in march.bends {
-      bend.radius_at(own.across) - bend.radius_at(left.across) == (if bend.side == :left { ranks.interval } else { -ranks.interval })
+      bend.radius_at(own.across) - bend.radius_at(left.across)
+        == (if bend.side == :left { ranks.interval } else { -ranks.interval })
     }
   }
 
@@ -67,7 +71,10 @@ pub proof fn files_follow_their_leaders(rehearsal: Rehearsal, member: Size, trav
   spec ranks = rehearsal.plan.ranks
   spec own = route.locate(ranks.station(member, Int(traveled) + ranks.distance))
   claim if member % ranks.files > 0 {
-    identical(own.bearing, route.locate(ranks.station(member - 1, Int(traveled) + ranks.distance)).bearing)
+    identical(
+      own.bearing,
+      route.locate(ranks.station(member - 1, Int(traveled) + ranks.distance)).bearing,
+    )
   }
 
   claim if member >= ranks.files {
