@@ -26,6 +26,14 @@ test "a saved track that breaks a rule isn't read" {
   }
 }
 
+test "a saved track whose tradition has no rule for a command isn't read" {
+  saved = json.encode(track_of([]))
+  (before, some(rest)) = saved.cut_text(`["halt",`) else panic("there's a rule for the halt")
+  (_, some(after)) = rest.cut_text("],") else panic("another rule follows it")
+  expect json.try_decode<json.Tree>(before + after) is not none
+  expect json.try_decode<Track>(before + after) is none
+}
+
 test "a command can be moved past another, which stays where it is" {
   var track = track_of([(11, :left_wheel), (21, :halt)])
   expect track.move(0, 30) == 1

@@ -50,6 +50,17 @@ test "a wheel that packs the inside file together is pointed out" {
     == ["Left wheel on step 9 closes the ranks up to 40 cm on the inside."]
 }
 
+test "ranks that close up to 45 cm are let be, and to 44 cm are not" {
+  var plan = one_wheel()
+  plan.ranks.members[1].limit = none
+  plan.ranks.members[2].limit = none
+  plan.track.set_wheel(1, Wheel { inside_radius: 60 })
+  expect findings(open_plan(plan)) == []
+  plan.track.set_wheel(1, Wheel { inside_radius: 57 })
+  expect findings(open_plan(plan))
+    == ["Left wheel on step 9 closes the ranks up to 44 cm on the inside."]
+}
+
 test "an empty track says how to begin, and isn't called ready" {
   expect open_plan(small_plan([])).texts(css(".findings h2")) == ["No commands yet"]
 }

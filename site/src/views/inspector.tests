@@ -1,5 +1,5 @@
 import test_tabs { BrowserTab, css, role }
-import ../page { calls, one_wheel, open_plan }
+import ../page { calls, one_wheel, open_plan, small_plan }
 
 with test_tabs
 
@@ -49,6 +49,8 @@ test "later commands can move with the chosen one" {
   tab.click("Later commands move with it")
   tab.click("Later")
   expect calls(tab)[1..] == ["Left wheel, step 11, left foot", "Halt, step 27, left foot"]
+  tab.click("Earlier")
+  expect calls(tab)[1..] == ["Left wheel, step 9, left foot", "Halt, step 25, left foot"]
 }
 
 test "a command that's moved past the halt says why it isn't obeyed" {
@@ -65,4 +67,12 @@ test "a pin on the square stands beside its command, and chooses it" {
     == "M 800 1500 L 800 1296"
   tab.click(css(".call-pin:nth-child(3 of .call-pin) .pin-head"))
   expect tab.is_visible(role(:heading, "3. Halt"))
+}
+
+test "a command on the right foot says so, and so does its pin" {
+  tab = open_plan(small_plan([(5, :step_off), (14, :right_wheel)]))
+  tab.click("Right wheel, step 14, right foot")
+  expect tab.texts(css(".timing")) == ["Right… on step 12, then Wheel on the right foot."]
+  expect tab.texts(css(".call-pin .pin-head.left")) == ["1"]
+  expect tab.texts(css(".call-pin .pin-head.right")) == ["2"]
 }

@@ -89,6 +89,9 @@ test "each bar is that member's stride on the preview's step" {
     style = tab.attribute(css(".member:nth-child({card}) .stride"), "style") else ""
     expect style.contains(" {percent}%")
   }
+
+  // Cy's bar has passed the mark at 70 cm.
+  expect (tab.attribute(css(".member:nth-child(3) .limit"), "style") else "").contains(" 46%")
 }
 
 test "the distance, the short step and the cadence each change the march" {

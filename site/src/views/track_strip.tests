@@ -16,7 +16,9 @@ test "each command is named with its step and its foot" {
 }
 
 test "the footprints alternate, and show when the ranks are moving" {
-  prints = attributes(open_plan(one_wheel()), ".print", "class")
+  tab = open_plan(one_wheel())
+  expect attributes(tab, ".print", "y")[..2] == ["12", "31"]  // The left foot's row is the upper.
+  prints = attributes(tab, ".print", "class")
   expect prints[3..6] == ["print right halted", "print left full", "print right full"]
   expect prints[25..27] == ["print right full", "print left halted"]
 }

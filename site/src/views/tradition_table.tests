@@ -37,6 +37,15 @@ test "the marshal's own words and timing are used in the preview" {
   expect tab.count(css(".print.full")) == 24
 }
 
+test "the shortest and the longest warning and run-on can each be set" {
+  tab = open_tradition(one_wheel())
+  for (warning, run_on, width) in [("1 step", "0 steps", 2 * 26), ("8 steps", "4 steps", 13 * 26)] {
+    tab.type("Steps of warning for Halt", warning)
+    tab.type("Steps to run on for Halt", run_on)
+    expect (tab.attribute(css("#call-2"), "style") else "").contains("width: {width}px")
+  }
+}
+
 test "a preset replaces every rule" {
   tab = open_tradition(one_wheel())
   tab.click("American")
