@@ -7,6 +7,7 @@ import ./state/commands
 import ./state/editor
 import ./state/keys
 import ./state/sections
+import ./state/sound { Band, BrowserBand }
 import ./views/calling_card { CallingCard, CardDesk }
 import ./views/findings { Findings }
 import ./views/finish { Finish }
@@ -22,6 +23,8 @@ import ./views/square_fields { SquareFields }
 import ./views/track_strip { TrackStrip }
 import ./views/tradition_table { TraditionNotes, TraditionTable }
 import ./views/transport { Transport }
+
+with Band = BrowserBand {}
 
 view Page() {
   <div class="app" on.keydown={keys.press(event)}>

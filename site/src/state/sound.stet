@@ -1,9 +1,22 @@
 // A drum to keep the step, and the browser's voice to call the commands.
 import browser
 import ../rules/cues { spoken_on }
-import ../rules/drill { foot_of }
+import ../rules/drill { Foot, foot_of }
 import ./editor
 import ./playback
+
+// The page sounds through this, so that a test can listen.
+pub port Band {
+  beat(foot: Foot)
+  call(words: Text)
+}
+
+pub data BrowserBand {}
+
+pub BrowserBand is Band {
+  fn beat(self, foot: Foot) { beat_drum(is_heavy: foot == :left) }
+  fn call(self, words: Text) { say_aloud(words) }
+}
 
 pub var is_on = false
 
@@ -19,8 +32,8 @@ task sound_each_step {
   run while @is_on and playback.is_playing
   restart on playback.step
 
-  if playback.beat.gait != :halted { beat_drum(is_heavy: foot_of(playback.step) == :left) }
-  if spoken_on(editor.cues, playback.step) is some(words) { say_aloud(words) }
+  if playback.beat.gait != :halted { Band.beat(foot_of(playback.step)) }
+  if spoken_on(editor.cues, playback.step) is some(words) { Band.call(words) }
 }
 
 // The bass drum falls on the left foot, with a lighter tap on the right.

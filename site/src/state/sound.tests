@@ -1,0 +1,28 @@
+import test_tabs { wait }
+import ../page { open_plan, small_plan }
+
+data Listener {}
+
+Listener is Band {
+  fn beat(self, _foot: Foot) {}
+  fn call(self, _words: Text) {}
+}
+
+test "each word is called as its step lands" with test_tabs, Band = Listener {} {
+  tab = open_plan(small_plan([(5, :step_off), (9, :halt)]))
+  tab.set_frame_rate(10)
+  tab.click("Drum and voice")
+  tab.click("Rehearse")
+
+  // A step takes half a second, so this listens halfway between each step and the next.
+  wait(300ms)
+  var heard = List<(Int, Text)>()
+  for step in 1..=12 {
+    wait(500ms)
+    for call in Band.call.calls[heard.size..] { heard.push((step, call.args.words)) }
+  }
+
+  expect heard == [(1, "By the left, quick"), (5, "March"), (7, "Parade"), (9, "Halt")]
+  expect Band.beat.calls.map(call => call.args.foot)
+    == [:left, :right, :left, :right, :left, :right]
+}
