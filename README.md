@@ -24,25 +24,39 @@ Work is kept in the browser, and changes can be undone until the page is closed.
 ## The rules that it keeps
 
 **Every command falls on a whole step and on the foot set for it, with room for its warning word.**
-- *Proved:* this holds for every track, however it's edited. No warning begins before step 1, or before the command ahead of it is over. A new command goes to the nearest step that has room, and is refused only if none has. A change of rules loses no command and keeps their order. The list that the track and the card are drawn from has the same steps and feet.
+- *Proved, of the track:* this holds however it's edited. No warning begins before step 1, or before the command ahead of it is over.
+- *Proved, of each edit:*
+  - A command that's added or moved goes to the nearest step that has room, and a nudge finds the next such step. A new one is refused only if no step has room. The other commands stay as they were, as they do when one is removed or its wheel is changed.
+  - Commands that move together go by pairs of steps, as far as they're asked to or have room to.
+  - A change of rules loses no command, keeps their order, and moves none earlier, or later than it has to. It's refused only if moving commands later can't meet it.
+- *Proved, of the list that the track, the caption and the card are drawn from:* it has the tradition's words, each command's step, and the foot that lands on that step. Counting as the card says reaches each warning and word on its step. Each is due to be spoken on that step, and nothing is due on any other.
 - *Checked as it's read:* a saved parade or a file that breaks this rule is turned down.
-- *Only tested:* dragging, and what the track, the caption and the card show.
+- *Only tested:* which of two equally near steps is chosen, dragging and the keys, what the track, the caption and the card show, and when the drum and the voice are sounded.
+
+**The ranks do what the track says.**
+- *Proved:* a command that makes sense takes effect on its step, as set out under "What it decides for you". Any other is listed as not obeyed, and changes nothing. Between commands, the ranks carry on as they were. The middle of the column gains the pace on each step, or the short step, or nothing at the halt and when marking time.
+- *Proved, of wheels:* each has the side, angle and radius that were set, and begins where the front rank stood. Its length is its arc, rounded up to a centimeter. No two overlap along the route.
+- *Only tested:* the reason that's given for not obeying, and how long the march goes on after its last command.
 
 **Marchers keep their places in the ranks through a wheel.**
-- *Proved:* measured along the route and across it, everyone stays level with their rank, at the set interval and the set distance behind the rank ahead. The center of a wheel is always outside the column.
-- *Only tested:* bending that route onto the ground, which takes sines and cosines. On generated parades, each rank stays straight, square and evenly spaced at every step.
+- *Proved, along the route and across it:* everyone stays level with their rank, at the set interval and the set distance behind the rank ahead. In a wheel, each keeps to a circle one interval from their neighbor's. Nobody is more than a centimeter inside the radius that was set. While the ranks march, nobody is left standing or sent backward, and otherwise nobody gains ground.
+- *Proved, on the ground:* a rank faces one way, and everyone comes to the very spot where the one ahead of them was.
+- *Only tested:* where on the ground those spots are, which takes sines and cosines, and the preview's figures that are placed from them. On generated parades, each rank stays straight, square and evenly spaced at every step, and each figure follows the one ahead. Everyone is within a millimeter of where walking the route a centimeter at a time puts them.
 
 **Any stride beyond a member's stated limit is flagged by name.**
-- *Proved:* every step on which a member's measured stride is over their limit is flagged for that member, and no other step is. Within one wheel, a file's distance is in proportion to its radius, rounded up to a centimeter. A swap that's offered keeps both members within their limits, given the longest stride of each place.
-- *Only tested:* that the measured stride is the ground that's covered. On generated parades it's never less, and at most 3 cm more. So is the way that names and flags are shown.
+- *Proved, of the measured stride:* on the straight it's the pace. Within a wheel it's the pace in proportion to the file's radius, rounded up to a centimeter. One that's partly in a wheel, or in several, gains or loses that share for each part.
+- *Proved, of the rehearsal that the page draws:* every step on which that stride is over a member's limit is flagged under their name, and no other step is. Someone with no name goes by their place. The preview's figures are marked on just those steps. Each place's longest stride is the longest that it takes. The count of things to put right is never 0 while anyone is flagged, a command isn't obeyed, or the parade doesn't halt.
+- *Proved, of a swap:* one is offered whenever there's someone with whom both would be within their limits, given the longest stride of each place. It's such a person, from the nearest rank that has one.
+- *Only tested:* that the measured stride is the ground that's covered. On generated parades it's never less, and at most 3 cm more. Also that making the swap clears both members and flags nobody else, and the way that names and flags are shown. Each section that names them is read back at the limit and a centimeter over it.
 
-The proofs are about calls that return, and don't rule out a panic. How the ranks respond to each command, the warnings about edges, landmarks and crowding, and the finishing measurements are only tested. The tests check when each word is due, but nobody has listened to the drum or the voice.
+The proofs are about calls that return, and don't rule out a panic. They stop at rules/, so it's only tested that the page hands them the plan that's being edited, and draws what they give back. The warnings about edges, landmarks and crowding, and the finishing measurements, are only tested too. Nobody has listened to the drum or the voice.
 
 ## What it decides for you
 
 - Odd steps are the left foot's, and even steps the right's. The beat goes on at the halt.
 - The word to step off falls on the first step. Any other command takes effect on the step after its word, or after its run-on steps.
 - Each rank wheels on the spot where the front rank did. The middle of the column holds the pace, so the outside stretches and the inside shortens and closes up. A tradition in which the outside file holds the pace isn't modeled.
+- The strides that a chosen wheel shows are the front rank's as it goes in. The flags go by every step, including any after a change of pace in the wheel.
 - A left or right turn is made at the halt, as to face a memorial. The ranks have to turn back before they step off again.
 - A command that makes no sense, such as a wheel at the halt, stays on the track. It isn't obeyed, and is pointed out.
 - The two preset traditions are starting points, and haven't been checked against a drill manual.
@@ -50,7 +64,7 @@ The proofs are about calls that return, and don't rule out a panic. How the rank
 
 ## The code
 
-In site/src, rules/ has the rules and their claims, with no vars or views. state/ has what the page remembers, and views/ has what it draws.
+In site/src, rules/ has the rules and their claims, with no vars or views. state/ has what the page remembers, and views/ has what it draws. Two files in rules/ are only for proofs: orders.stet says what it means for a march to follow its track, and promises.stet joins the claims up from the plan to the marchers.
 
 It uses Stet's look, tabs, dialogs, popover, toasts, tooltips, shortcuts, icons, file button, undo, data_table and zoomable. These parts were left:
 - **sortable** inserts a row and shifts the rest, which would move most of the ranks to another file. Members swap places instead. Commands are dragged to a step, and not into an order.
