@@ -70,3 +70,13 @@ test "the track names just those who overstride on each step" {
   plan.ranks.members[5].limit = 70
   expect open_plan(plan).texts(css(".strain")) == ["Cy", "Cy, Flo", "Flo"]
 }
+
+test "two marchers wheel as a pair, however many could stand abreast" {
+  // They're 3 m and 4 m from the center, and the pace of 60 cm is held halfway between them.
+  var plan = one_wheel()
+  plan.ranks.members.truncate(2)
+  plan.ranks.members[1].limit = 62
+  plan.ranks.files = each(2, 3, 8)
+  expect findings(open_plan(plan))
+    == ["Bob strides up to 69 cm on steps 10–18, against a limit of 62 cm."]
+}
