@@ -62,6 +62,19 @@ pub proof fn ranks_wheel_as_spokes(rehearsal: Rehearsal, member: Size, step: Int
   }
 }
 
+// The march is measured on those who are there, even if they're too few to fill a rank. The route
+// runs down their middle, and the one on the inside of a wheel walks the radius that was set.
+pub proof fn the_flanks_are_marchers(rehearsal: Rehearsal) {
+  spec ranks = rehearsal.plan.ranks
+  spec left = ranks.station(0, 0).across
+  spec right = ranks.station(min(ranks.files, ranks.members.size) - 1, 0).across
+  claim (left + right).abs() <= 1
+  claim every bend in rehearsal.march.bends {
+    inside = bend.radius_at(if bend.side == :left { left } else { right })
+    (inside - rehearsal.plan.track.calls[bend.call].wheel.inside_radius).abs() <= 1
+  }
+}
+
 // On the ground, a rank faces one way. Everyone comes to the very spot where the one ahead was,
 // facing as they did, once the column has gone on by the distance between ranks.
 pub proof fn files_follow_their_leaders(rehearsal: Rehearsal, member: Size, traveled: u32) {
