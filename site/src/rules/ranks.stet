@@ -22,13 +22,16 @@ pub fn Ranks.rank_of(self, member: Size) -> Size { member / @files }
 pub fn Ranks.file_of(self, member: Size) -> Size { member % @files }
 pub fn Ranks.rank_count(self) -> Size { @rank_of(@members.size - 1) + 1 }
 pub fn Ranks.length(self) -> Int { (@rank_count() - 1) * @distance }
-pub fn Ranks.width(self) -> Int { (@files - 1) * @interval }
+pub fn Ranks.width(self) -> Int { (@abreast() - 1) * @interval }
+
+// How many stand in the front rank. A file with nobody in it takes up no room.
+pub fn Ranks.abreast(self) -> Size { min(@files, @members.size) }
 
 // A member's station once the front rank has gone this far. Every rank follows in the front rank's
 // path, so each wheels on the same spot.
 pub fn Ranks.station(self, member: Size, traveled: Int) -> Station {
   claim result.along == traveled - member / @files * @distance
-  claim result.across == member % @files * @interval - (@files - 1) * @interval / 2
+  claim result.across == member % @files * @interval - (min(@files, @members.size) - 1) * @interval / 2
 
   Station {
     along: traveled - @rank_of(member) * @distance,
@@ -36,9 +39,9 @@ pub fn Ranks.station(self, member: Size, traveled: Int) -> Station {
   }
 }
 
-// How far each file that has anyone in it is to the right of the middle.
+// How far each file is to the right of the middle.
 pub fn Ranks.file_offsets(self) -> List<Int> {
-  List.filled_by(min(@files, @members.size), member => @station(member, 0).across)
+  List.filled_by(@abreast(), member => @station(member, 0).across)
 }
 
 // However far the column has gone, everyone is level with their neighbor in the rank, and is

@@ -38,7 +38,7 @@ pub view CallingCard() {
         if @plan.title.is_blank() { "Calling card" } else { "{@plan.title}" }
       </h2>
       <p class="particulars">
-        "{@plan.ranks.members.size} on parade, {@plan.ranks.file_offsets().size} abreast, facing {compass_point(F64(@plan.square.bearing))}"
+        "{@plan.ranks.members.size} on parade, {@plan.ranks.abreast()} abreast, facing {compass_point(F64(@plan.square.bearing))}"
         " · {@plan.pace.cadence} steps a minute · {@plan.pace.stride} cm stride"
       </p>
     </header>

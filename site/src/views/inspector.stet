@@ -82,7 +82,7 @@ view WheelStrides(bend: Bend) {
   (march, ranks) = (editor.rehearsal.march, editor.plan.ranks)
   first = march.step_into(bend) else return
   advance = march.beats[first].traveled - march.beats[first - 1].traveled
-  strides = List.filled_by(ranks.file_offsets().size, member => march.stride(ranks, member, first))
+  strides = List.filled_by(ranks.abreast(), member => march.stride(ranks, member, first))
 
   <dl class="wheel-strides">
     <div><dt>"Inside stride"</dt><dd>"{strides.min() else advance} cm"</dd></div>

@@ -47,7 +47,7 @@ pub view NameTag(figure: Figure, ranks: Ranks) {
 pub view Trails(rehearsal: Rehearsal) {
   live ranks = rehearsal.plan.ranks
 
-  for member in 0..min(@ranks.files, @ranks.members.size) {
+  for member in 0..@ranks.abreast() {
     <path class="trail" d={drawing.line_through(rehearsal.trail(member))}/>
   }
   for member in 0..@ranks.members.size {
