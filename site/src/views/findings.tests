@@ -1,5 +1,6 @@
 import test_tabs { BrowserTab, css, open_tab }
 import ../page { one_wheel, open_plan, small_plan }
+import ../rules/ranks { Member }
 import ../rules/square { Landmark, Point }
 import ../rules/track { Wheel }
 
@@ -79,4 +80,22 @@ test "two marchers wheel as a pair, however many could stand abreast" {
   plan.ranks.files = each(2, 3, 8)
   expect findings(open_plan(plan))
     == ["Bob strides up to 69 cm on steps 10–18, against a limit of 62 cm."]
+}
+
+test "a flagpole that's passed between two footfalls is still in the way" {
+  // Cy lands 50 cm short of it and 40 cm past it, and his shoulder goes 15 cm into it.
+  var plan = small_plan([(5, :step_off), (21, :halt)])
+  plan.pace.stride = 90
+  plan.ranks.members = ["Ann", "Bob", "Cy"].map(name => Member { name })
+  plan.ranks.interval = 110
+  plan.square.landmarks = [Landmark { kind: :flagpole, at: Point { x: 1000, y: 1650 }, radius: 25 }]
+  expect findings(open_plan(plan)) == ["Into the flagpole on step 10: Cy."]
+}
+
+test "a gap in the square that's stepped over is still off the square" {
+  // The slot reaches the right file, who land at x = 1040 on step 13 and 1100 on step 14.
+  var plan = small_plan([(5, :step_off), (21, :halt)])
+  slot = [(1095, 2000), (1095, 1550), (1045, 1550), (1045, 2000)].map(((x, y)) => Point { x, y })
+  plan.square.corners = plan.square.corners[..3] + slot + plan.square.corners[3..]
+  expect findings(open_plan(plan)) == ["Off the square on step 14: Cy and Flo."]
 }
