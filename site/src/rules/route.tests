@@ -1,11 +1,8 @@
-import ./example
-import ./march { March, Pace, Stride }
-import ./plan { Plan }
-import ./ranks { Files, Member, Ranks, Spacing }
+import ./march { March }
+import ./ranks { Ranks }
 import ./rehearsal { Rehearsal }
-import ./samples { easy_pace, threes, track_of }
+import ./samples { Shape, Turn, easy_pace, plan_of, threes, track_of }
 import ./square { Bearing }
-import ./track { Call, Wheel }
 
 const heading_east = Pose { spot: Vector {}, bearing: 90.0 }
 
@@ -20,26 +17,6 @@ test "a left wheel from the east ends heading north, with the right file on the 
   expect is_at(finish[1], 800.0, -792.0)
   expect is_at(finish[2], 700.0, -672.0)
   expect finish.all(pose => pose.bearing.abs() < 1e-9)
-}
-
-data Shape { files: Files, interval: Spacing, distance: Spacing, stride: Stride }
-data Turn { is_left: Bool, wait: u8, wheel: Wheel }
-
-// The wheels come close together, so that a column is often in two at once.
-fn plan_of(shape: Shape, turns: [Turn]) -> Plan {
-  members = List.filled(shape.files * 3, Member { name: "" })
-  ranks = Ranks { members, files: shape.files, interval: shape.interval, distance: shape.distance }
-  var track = track_of([(5, :step_off)]), step = 5
-  for turn in turns {
-    step += Int(turn.wait) % 24
-    _ = track.add(Call {
-      step,
-      drill: if turn.is_left { :left_wheel } else { :right_wheel },
-      wheel: turn.wheel,
-    })
-  }
-
-  Plan { ..example.blank_parade(), ranks, track, pace: Pace { cadence: 100, stride: shape.stride } }
 }
 
 fn parade(shape: Shape, turns: [Turn]) -> (Ranks, March) {

@@ -1,8 +1,10 @@
 // Small parades for the rules' tests, with numbers that are easy to work with by hand.
 import ./drill { Drill }
-import ./march { Pace }
-import ./ranks { Member, Ranks }
-import ./track { Call, Step, Track }
+import ./example
+import ./march { Pace, Stride }
+import ./plan { Plan }
+import ./ranks { Files, Member, Ranks, Spacing }
+import ./track { Call, Step, Track, Wheel }
 import ./tradition { Preset }
 
 pub const easy_pace = Pace { cadence: 120, stride: 60, short_percent: 50 }
@@ -17,4 +19,24 @@ pub fn track_of(calls: [(Step, Drill)]) -> Track {
 pub fn threes() -> Ranks {
   members = ["Ann", "Bob", "Cy", "Dee", "Ed", "Flo"].map(name => Member { name })
   Ranks { members, files: 3, interval: 100, distance: 120 }
+}
+
+pub data Shape { files: Files, interval: Spacing, distance: Spacing, stride: Stride }
+pub data Turn { is_left: Bool, wait: u8, wheel: Wheel }
+
+// The wheels come close together, so that a column is often in two at once.
+pub fn plan_of(shape: Shape, turns: [Turn]) -> Plan {
+  members = List.filled(shape.files * 3, Member { name: "" })
+  ranks = Ranks { members, files: shape.files, interval: shape.interval, distance: shape.distance }
+  var track = track_of([(5, :step_off)]), step = 5
+  for turn in turns {
+    step += Int(turn.wait) % 24
+    _ = track.add(Call {
+      step,
+      drill: if turn.is_left { :left_wheel } else { :right_wheel },
+      wheel: turn.wheel,
+    })
+  }
+
+  Plan { ..example.blank_parade(), ranks, track, pace: Pace { cadence: 100, stride: shape.stride } }
 }

@@ -1,0 +1,63 @@
+import ./samples { Shape, Turn, plan_of }
+import ./square { Coordinate, Landmark, Point }
+
+// Where a member is after each centimeter that the column goes, and the step that it's part of.
+fn walk(rehearsal: Rehearsal, member: Size) -> List<(Int, Vector)> {
+  beats = rehearsal.march.beats
+  var spots: List<(Int, Vector)> = [(0, rehearsal.pose(member, 0).spot)]
+  for step in 1..beats.size {
+    for traveled in beats[step - 1].traveled + 1..=beats[step].traveled {
+      spots.push(
+        (step, rehearsal.route.locate(rehearsal.plan.ranks.station(member, traveled)).spot)
+      )
+    }
+  }
+
+  spots
+}
+
+fn coordinate(length: F64) -> Coordinate { length.round().to_int_clamped(-50_000, 50_000) }
+
+fn point(spot: Vector) -> Point { Point { x: coordinate(spot.x), y: coordinate(spot.y) } }
+
+// Something small, which is put beside a spot on someone's way.
+type Offset = Int where -60 <= it <= 60
+data Obstacle { is_slot: Bool, at: u16, east: Offset, south: Offset }
+
+test "whoever meets something on their way is named, and nobody who passes it" (
+  shape: Shape,
+  turns: [Turn; 2],
+  who: u8,
+  obstacle: Obstacle,
+) {
+  var plan = plan_of(shape, turns)
+  member = Int(who) % plan.ranks.members.size
+  spots = walk(Rehearsal(plan), member)
+  near = spots[Int(obstacle.at) * 37 % spots.size].1
+    + Vector { x: F64(obstacle.east), y: F64(obstacle.south) }
+
+  plan.square.corners =
+    [(-1, -1), (1, -1), (1, 1), (-1, 1)].map(((x, y)) => Point { x: x * 50_000, y: y * 50_000 })
+  pole = Landmark { kind: :flagpole, at: point(near), radius: 25 }
+  if obstacle.is_slot {
+    (east, west) = (coordinate(near.x + 25.0), coordinate(near.x - 25.0))
+    for (x, y) in [(west, 50_000), (west, pole.at.y), (east, pole.at.y), (east, 50_000)] {
+      plan.square.corners.insert(3, Point { x, y })
+    }
+  } else {
+    plan.square.landmarks.push(pole)
+  }
+
+  // A graze of less than 10 cm may go either way, unless it's where they form up or finish.
+  var touched: Int? = none, met: Int? = none, run = 0
+  for i, (step, spot) in spots {
+    is_bad = if obstacle.is_slot { not plan.square.has(spot) } else { pole.blocks(spot) }
+    run = if is_bad { run + 1 } else { 0 }
+    if is_bad and touched is none { touched = step }
+    if is_bad and met is none and (run >= 10 or i == 0 or i == spots.size - 1) { met = step }
+  }
+
+  named = Review(Rehearsal(plan)).hazards.first_where(hazard => hazard.members.has(member))
+  if met is some(step) { expect named is some(hazard) and hazard.step <= step }
+  if touched is none { expect named is none }
+}
