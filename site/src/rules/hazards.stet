@@ -1,10 +1,14 @@
 // What can go wrong on the ground, other than a stride that's too long.
+import ./ranks { Station }
 import ./rehearsal { Rehearsal }
 import ./square { Kind }
 import ./vector { Vector }
 
 // Ranks that are closer than this, in centimeters, tread on each other's heels.
 const least_distance = 45
+
+// A stride can clear a flagpole, so the ground is looked at this often, in centimeters.
+const mark_spacing = 5
 
 pub type Trouble = off_the_square | runs_into(Kind)
 
@@ -13,14 +17,15 @@ pub data Hazard { trouble: Trouble, step: Int, members: List<Size> }
 
 fn hazards_of(rehearsal: Rehearsal) -> List<Hazard> {
   square = rehearsal.plan.square
-  trails = List.filled_by(rehearsal.plan.ranks.members.size, member => rehearsal.trail(member))
+  lanes = rehearsal.plan.ranks.file_offsets().map(across => lane_of(rehearsal, across))
   var found = List<Hazard>()
-  if search(trails, :off_the_square, spot => not square.has(spot)) is some(hazard) {
+  if search(rehearsal, lanes, :off_the_square, spot => not square.has(spot)) is some(hazard) {
     found.push(hazard)
   }
 
   for landmark in square.landmarks {
-    if search(trails, :runs_into(landmark.kind), spot => landmark.blocks(spot)) is some(hazard) {
+    trouble = Trouble.runs_into(landmark.kind)
+    if search(rehearsal, lanes, trouble, spot => landmark.blocks(spot)) is some(hazard) {
       found.push(hazard)
     }
   }
@@ -28,11 +33,45 @@ fn hazards_of(rehearsal: Rehearsal) -> List<Hazard> {
   found.sorted_by(hazard => hazard.step)
 }
 
-fn search(trails: [List<Vector>], trouble: Trouble, is_bad: fn(Vector) -> Bool) -> Hazard? {
+// A spot on the ground, and how far along the route it is.
+data Mark { along: Int, spot: Vector }
+
+// The line that everyone in a file follows, from the rear rank's start to the front rank's finish.
+fn lane_of(rehearsal: Rehearsal, across: Int) -> List<Mark> {
+  var lane = List<Mark>()
+  for along in -rehearsal.plan.ranks.length()..rehearsal.march.finish().traveled by mark_spacing {
+    lane.push(Mark { along, spot: rehearsal.route.locate(Station { along, across }).spot })
+  }
+
+  lane
+}
+
+fn search(
+  rehearsal: Rehearsal,
+  lanes: [List<Mark>],
+  trouble: Trouble,
+  is_bad: fn(Vector) -> Bool,
+) -> Hazard? {
+  (march, ranks) = (rehearsal.march, rehearsal.plan.ranks)
+  bad_marks = lanes.map(lane => lane.filter(mark => is_bad(mark.spot)))
   var members = List<Size>(), steps = List<Int>()
-  for member, trail in trails {
-    steps.push(trail.find_where(spot => is_bad(spot)) else continue)
+  for member in 0..ranks.members.size {
+    start = march.station(ranks, member, 0).along
+    ahead = bad_marks[ranks.file_of(member)].first_where(mark => mark.along > start)
+
+    // Where someone forms up and where they finish can each fall between two marks.
+    traveled = if is_bad(rehearsal.pose(member, 0).spot) {
+      0
+    } else if ahead is some(mark) and mark.along - start <= march.finish().traveled {
+      mark.along - start
+    } else if is_bad(rehearsal.pose(member, march.last_step()).spot) {
+      march.finish().traveled
+    } else {
+      continue
+    }
+
     members.push(member)
+    steps.push(march.beats.partition_point(beat => beat.traveled < traveled))
   }
 
   Hazard { trouble, step: try steps.min(), members }
