@@ -99,3 +99,17 @@ test "a gap in the square that's stepped over is still off the square" {
   plan.square.corners = plan.square.corners[..3] + slot + plan.square.corners[3..]
   expect findings(open_plan(plan)) == ["Off the square on step 14: Cy and Flo."]
 }
+
+test "a tight wheel doesn't crowd someone who's alone in the inside file" {
+  var plan = small_plan([(5, :step_off), (10, :right_wheel), (21, :halt)])
+  plan.square.start.y = 500
+  plan.ranks.members.truncate(4)
+  plan.track.set_wheel(1, Wheel { inside_radius: 50 })
+  expect findings(open_plan(plan)) == []
+}
+
+test "a tight wheel crowds nobody if the ranks halt before they go into it" {
+  var plan = small_plan([(5, :step_off), (10, :mark_time), (15, :left_wheel), (21, :halt)])
+  plan.track.set_wheel(2, Wheel { inside_radius: 50 })
+  expect findings(open_plan(plan)) == []
+}
