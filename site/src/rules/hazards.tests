@@ -1,5 +1,6 @@
 import ./samples { Shape, Turn, plan_of }
 import ./square { Coordinate, Landmark, Point }
+import ./track { Call }
 
 // Where a member is after each centimeter that the column goes, and the step that it's part of.
 fn walk(rehearsal: Rehearsal, member: Size) -> List<(Int, Vector)> {
@@ -60,4 +61,44 @@ test "whoever meets something on their way is named, and nobody who passes it" (
   named = Review(Rehearsal(plan)).hazards.first_where(hazard => hazard.members.has(member))
   if met is some(step) { expect named is some(hazard) and hazard.step <= step }
   if touched is none { expect named is none }
+}
+
+// The least ground that's ever between a member and the one ahead, along the line that they follow.
+fn closest_behind(rehearsal: Rehearsal, member: Size) -> F64 {
+  (ranks, route) = (rehearsal.plan.ranks, rehearsal.route)
+  var walked: List<F64> = [0.0], last = rehearsal.pose(member, 0).spot
+  for traveled in 1..=rehearsal.march.finish().traveled + ranks.distance {
+    spot = route.locate(ranks.station(member, traveled)).spot
+    walked.push(walked[traveled - 1] + (spot - last).length())
+    last = spot
+  }
+
+  var closest = F64(ranks.distance)
+  for i in ranks.distance..walked.size {
+    closest = min(closest, walked[i] - walked[i - ranks.distance])
+  }
+
+  closest
+}
+
+test "crowding is reported just when someone comes too close to the one ahead" (
+  shape: Shape,
+  turns: [Turn; 3],
+  absent: u8,
+  halt: u8,
+) {
+  var plan = plan_of(shape, turns)
+  plan.ranks.members.truncate(2 * shape.files - Int(absent) % (shape.files + 1))
+  _ = plan.track.add(Call { step: 9 + Int(halt) % 40, drill: :halt })
+  rehearsal = Rehearsal(plan)
+  var closest = 200.0
+  for member in shape.files..plan.ranks.members.size {
+    closest = min(closest, closest_behind(rehearsal, member))
+  }
+
+  // The reported distance is rounded up, as a stride is.
+  match Review(rehearsal).squeezes.map(squeeze => squeeze.distance).min() {
+    some(reported) => expect reported < 45 and -0.01 < F64(reported) - closest < 3.0
+    none => expect closest > 42.0
+  }
 }
