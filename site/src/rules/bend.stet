@@ -56,7 +56,7 @@ fn Bend.overlap(self, across: Int, from: Int, to: Int) -> Int {
 
 // How much further a file walks than the middle does, while the middle covers this much of the
 // bend. It's negative on the inside, and is rounded up so that no long stride can hide.
-pub fn Bend.extra(self, across: Int, covered: Int) -> Int {
+fn Bend.extra(self, across: Int, covered: Int) -> Int {
   // Arcs through the same angle are in proportion to their radii.
   spec arc = covered * (@radius + @outward(across))
   claim (covered + result - 1) * @radius < arc <= (covered + result) * @radius

@@ -1,4 +1,5 @@
 // What can go wrong on the ground, other than a stride that's too long.
+import ./bend { Bend, stride }
 import ./ranks { Station }
 import ./rehearsal { Rehearsal }
 import ./square { Kind }
@@ -81,15 +82,27 @@ fn search(
 pub data Squeeze { key call: Size, distance: Int }
 
 fn squeezes_of(rehearsal: Rehearsal) -> List<Squeeze> {
-  ranks = rehearsal.plan.ranks
-  if ranks.rank_count() == 1 { return [] }
   rehearsal.march.bends
-    .map(bend => {
-      covered = min(ranks.distance, bend.length)
-      lost = ranks.file_offsets().map(across => bend.extra(across, covered)).min() else 0
-      Squeeze { call: bend.call, distance: ranks.distance + lost }
-    })
+    .filter_map(bend => squeeze_in(rehearsal, bend))
     .filter(squeeze => squeeze.distance < least_distance)
+}
+
+// The second rank goes further than those behind it, so nobody is more crowded than they are.
+fn squeeze_in(rehearsal: Rehearsal, bend: Bend) -> Squeeze? {
+  (march, ranks) = (rehearsal.march, rehearsal.plan.ranks)
+  if march.finish().traveled <= bend.start { return none }
+
+  // They're closest as they go into the wheel, or as the front rank comes out or stops short.
+  var gaps = List<Int>()
+  for along in [bend.start + ranks.distance, bend.end()] {
+    front = min(along, march.finish().traveled)
+    for member in ranks.files..min(2 * ranks.files, ranks.members.size) {
+      own = ranks.station(member, front)
+      gaps.push(stride(march.bends, own.across, own.along, front))
+    }
+  }
+
+  Squeeze { call: bend.call, distance: try gaps.min() }
 }
 
 // `count` is of everything that's to be put right, including long strides and unheeded commands.

@@ -96,9 +96,10 @@ test "crowding is reported just when someone comes too close to the one ahead" (
     closest = min(closest, closest_behind(rehearsal, member))
   }
 
-  // The reported distance is rounded up, as a stride is.
+  // The distance is rounded up once for each wheel that it's in, and so is that wheel's length.
+  rounding = 2.0 * F64(rehearsal.march.bends.size)
   match Review(rehearsal).squeezes.map(squeeze => squeeze.distance).min() {
-    some(reported) => expect reported < 45 and -0.01 < F64(reported) - closest < 3.0
-    none => expect closest > 42.0
+    some(reported) => expect reported < 45 and -0.01 < F64(reported) - closest < rounding
+    none => expect closest > 45.0 - rounding - 0.01
   }
 }
