@@ -1,5 +1,6 @@
 import test_tabs { BrowserTab, css, role }
 import ../page { calls, one_wheel, open_plan, small_plan }
+import ../rules/track { Wheel }
 
 with test_tabs
 
@@ -75,4 +76,22 @@ test "a command on the right foot says so, and so does its pin" {
   expect tab.texts(css(".timing")) == ["Right… on step 12, then Wheel on the right foot."]
   expect tab.texts(css(".call-pin .pin-head.left")) == ["1"]
   expect tab.texts(css(".call-pin .pin-head.right")) == ["2"]
+}
+
+test "a wheel shows the long strides that follow a change of pace inside it" {
+  tab = open_plan(small_plan([
+    (5, :step_off), (9, :step_short), (13, :left_wheel), (21, :forward), (35, :halt),
+  ]))
+  tab.click("Show Cy")
+  expect tab.texts(css(".too-long p"))
+    == ["Cy strides up to 75 cm on steps 23–28, against a limit of 70 cm."]
+  expect tab.texts(css(".wheel-strides dd")) == ["23 cm", "30–60 cm", "75 cm"]
+}
+
+test "showing a long stride chooses its wheel, even one that's over within that stride" {
+  var plan = one_wheel()
+  plan.track.set_wheel(1, Wheel { degrees: 15, inside_radius: 50 })
+  tab = open_plan(plan)
+  tab.click("Show Cy")
+  expect tab.texts(css(".inspector h2")) == ["2. Left wheel"]
 }
