@@ -1,6 +1,6 @@
 import test_tabs { BrowserTab, css, role }
 import ../page { calls, one_wheel, open_plan, small_plan }
-import ../rules/track { Wheel }
+import ../rules/track { Call, Wheel }
 
 with test_tabs
 
@@ -94,4 +94,26 @@ test "showing a long stride chooses its wheel, even one that's over within that 
   tab = open_plan(plan)
   tab.click("Show Cy")
   expect tab.texts(css(".inspector h2")) == ["2. Left wheel"]
+}
+
+test "the wheel that Show chooses has the very stride that's flagged" {
+  set_time_limit(120s)
+
+  // The pace picks up before the wheel, inside it, or once only the rear rank is still in it.
+  (wheel, forward) = each(
+    (Wheel {}, 13),
+    (Wheel {}, 25),
+    (Wheel {}, 37),
+    (Wheel { degrees: 15, inside_radius: 50 }, 13),
+    (Wheel { degrees: 20, inside_radius: 100 }, 21),
+  )
+  var plan = small_plan([(5, :step_off), (9, :step_short), (forward, :forward), (51, :halt)])
+  position = plan.track.add(Call { step: 17, drill: :left_wheel, wheel })
+  plan.ranks.members[2].limit = none
+  plan.ranks.members[5].limit = 60
+  tab = open_plan(plan)
+  tab.click("Show Flo")
+  expect tab.texts(css(".inspector h2")) == ["{position + 1}. Left wheel"]
+  expect tab.texts(css(".wheel-strides dd")) is [_, _, longest]
+    and tab.has_text(css(".too-long p"), "Flo strides up to {longest} on")
 }
