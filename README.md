@@ -45,7 +45,7 @@ Work is kept in the browser, and changes can be undone until the page is closed.
 
 **Any stride beyond a member's stated limit is flagged by name.**
 - *Proved, of the measured stride:* on the straight it's the pace. Within a wheel it's the pace in proportion to the file's radius, rounded up to a centimeter. One that's partly in a wheel, or in several, gains or loses that share for each part.
-- *Proved, of the rehearsal that the page draws:* every step on which that stride is over a member's limit is flagged under their name, and no other step is. Someone with no name goes by their place. The preview's figures are marked on just those steps. Each place's longest stride is the longest that it takes. The count of things to put right is never 0 while anyone is flagged, a command isn't obeyed, or the parade doesn't halt.
+- *Proved, of the rehearsal that the page draws:* every step on which that stride is over a member's limit is flagged under their name, and no other step is. Someone with no name goes by their place. The preview's figures are marked on just those steps. Each place's longest stride is the longest that it takes, and a chosen wheel gives the shortest and the longest that anyone takes in it. The count of things to put right is never 0 while anyone is flagged, a command isn't obeyed, or the parade doesn't halt.
 - *Proved, of a swap:* one is offered whenever there's someone with whom both would be within their limits, given the longest stride of each place. It's such a person, from the nearest rank that has one.
 - *Only tested:* that the measured stride is the ground that's covered. On generated parades it's never less, and at most 3 cm more. Also that making the swap clears both members and flags nobody else, and the way that names and flags are shown. Each section that names them is read back at the limit and a centimeter over it.
 
@@ -56,7 +56,6 @@ The proofs are about calls that return, and don't rule out a panic. They stop at
 - Odd steps are the left foot's, and even steps the right's. The beat goes on at the halt.
 - The word to step off falls on the first step. Any other command takes effect on the step after its word, or after its run-on steps.
 - Each rank wheels on the spot where the front rank did. The middle of the column holds the pace, so the outside stretches and the inside shortens and closes up. A tradition in which the outside file holds the pace isn't modeled.
-- The strides that a chosen wheel shows are the front rank's as it goes in. The flags go by every step, including any after a change of pace in the wheel.
 - A left or right turn is made at the halt, as to face a memorial. The ranks have to turn back before they step off again.
 - A command that makes no sense, such as a wheel at the halt, stays on the track. It isn't obeyed, and is pointed out.
 - The two preset traditions are starting points, and haven't been checked against a drill manual.

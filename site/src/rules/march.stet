@@ -196,6 +196,20 @@ pub fn March.stride(self, ranks: Ranks, member: Size, step: Int) -> Int {
   bend.stride(@bends, from.across, from.along, @station(ranks, member, step).along)
 }
 
+// Whether a member gains any ground in the bend on this step.
+pub fn March.is_wheeling_in(self, bend: Bend, ranks: Ranks, member: Size, step: Int) -> Bool {
+  require 1 <= step < @beats.size
+
+  spec behind = member / ranks.files * ranks.distance
+  spec before = @beats[step - 1].traveled - behind
+  spec after = @beats[step].traveled - behind
+  claim result == (before < after and bend.length > 0 and bend.touches(before, after))
+
+  from = @station(ranks, member, step - 1).along
+  to = @station(ranks, member, step).along
+  max(from, bend.start) < min(to, bend.end())
+}
+
 // The whole march is measured as one stride, so that rounding doesn't add up.
 pub fn March.distance_marched(self, ranks: Ranks, member: Size) -> Int {
   from = @station(ranks, member, 0)

@@ -1,4 +1,5 @@
 // Holds each member's strides up against the limit that they've stated.
+import ./bend { Bend }
 import ./march { March }
 import ./ranks { Ranks }
 
@@ -108,6 +109,62 @@ fn longest_of(march: March, ranks: Ranks, member: Size) -> Int {
   var most = march.stride(ranks, member, 0)
   for step in 1..march.beats.size { most = max(most, march.stride(ranks, member, step)) }
   most
+}
+
+// The least and the most of some lengths.
+pub data Spread { least: Int, most: Int }
+
+fn widened(spread: Spread?, length: Int) -> Spread {
+  so_far = spread else Spread { least: length, most: length }
+  Spread { least: min(so_far.least, length), most: max(so_far.most, length) }
+}
+
+// The shortest and the longest stride that anyone takes in a wheel, if anyone gets that far.
+pub fn strides_in(march: March, ranks: Ranks, bend: Bend) -> Spread? {
+  claim every member in 0..ranks.members.size {
+    every step in 1..march.beats.size {
+      if march.is_wheeling_in(bend, ranks, member, step) {
+        result is some(spread) and spread.least <= march.stride(ranks, member, step) <= spread.most
+      }
+    }
+  }
+
+  claim if result is some(spread) {
+    is_taken_in(march, ranks, bend, spread.least) and is_taken_in(march, ranks, bend, spread.most)
+  }
+
+  var spread: Spread? = none
+  for member in 0..ranks.members.size {
+    for step in 1..march.beats.size {
+      if march.is_wheeling_in(bend, ranks, member, step) {
+        spread = widened(spread, march.stride(ranks, member, step))
+      }
+    }
+  }
+
+  spread
+}
+
+spec fn is_taken_in(march: March, ranks: Ranks, bend: Bend, stride: Int) -> Bool {
+  any member in 0..ranks.members.size {
+    any step in 1..march.beats.size {
+      march.is_wheeling_in(bend, ranks, member, step) and march.stride(ranks, member, step) == stride
+    }
+  }
+}
+
+// The paces at which the column goes through a wheel, from its front rank to its rear.
+pub fn paces_in(march: March, ranks: Ranks, bend: Bend) -> Spread? {
+  var spread: Spread? = none
+  for step in 1..march.beats.size {
+    for rank in 0..ranks.rank_count() {
+      if march.is_wheeling_in(bend, ranks, rank * ranks.files, step) {
+        spread = widened(spread, march.beats[step].traveled - march.beats[step - 1].traveled)
+      }
+    }
+  }
+
+  spread
 }
 
 // The nearest member who could change places with this one, leaving both within their limits.

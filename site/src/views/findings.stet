@@ -84,8 +84,12 @@ view Overstride(flag: Flag) {
 fn show_worst_stride(flag: Flag) {
   (march, ranks) = (editor.rehearsal.march, editor.plan.ranks)
   step = flag.steps.min_by(step => -march.stride(ranks, flag.member, step)) else return
-  along = march.station(ranks, flag.member, step).along
-  show(step, march.bends.first_where(bend => bend.start < along <= bend.end())?.call)
+  across = march.station(ranks, flag.member, step).across
+  cause = march.bends.first_where(bend => {
+    bend.outward(across) > 0 and march.is_wheeling_in(bend, ranks, flag.member, step)
+  })
+
+  show(step, cause?.call)
 }
 
 fn show(step: Int, call: Size?) {

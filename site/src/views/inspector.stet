@@ -2,6 +2,7 @@
 import icons { Icon }
 import ../rules/bend { Bend }
 import ../rules/cues { Cue }
+import ../rules/strides { paces_in, strides_in }
 import ../rules/track { Wheel }
 import ../state/commands
 import ../state/editor
@@ -77,16 +78,15 @@ view WheelFields(wheel: Wheel) {
   />
 }
 
-// These are the front rank's strides as it goes into the wheel.
 view WheelStrides(bend: Bend) {
   (march, ranks) = (editor.rehearsal.march, editor.plan.ranks)
-  first = march.step_into(bend) else return
-  advance = march.beats[first].traveled - march.beats[first - 1].traveled
-  strides = List.filled_by(ranks.abreast(), member => march.stride(ranks, member, first))
+  strides = strides_in(march, ranks, bend) else return
+  paces = paces_in(march, ranks, bend) else return
+  pace = if paces.least == paces.most { "{paces.most}" } else { "{paces.least}–{paces.most}" }
 
   <dl class="wheel-strides">
-    <div><dt>"Inside stride"</dt><dd>"{strides.min() else advance} cm"</dd></div>
-    <div><dt>"Middle"</dt><dd>"{advance} cm"</dd></div>
-    <div><dt>"Outside stride"</dt><dd>"{strides.max() else advance} cm"</dd></div>
+    <div><dt>"Shortest stride"</dt><dd>"{strides.least} cm"</dd></div>
+    <div><dt>"Pace"</dt><dd>"{pace} cm"</dd></div>
+    <div><dt>"Longest stride"</dt><dd>"{strides.most} cm"</dd></div>
   </dl>
 }
