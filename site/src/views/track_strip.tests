@@ -122,3 +122,10 @@ test "another tab's change shows here, and can't be undone or mistaken for the c
   first.press("delete")
   expect calls(first).size == 3 and calls(first) == calls(second) and first.is_disabled("Undo")
 }
+
+test "Delete removes the command that has the focus, and not one that was chosen before" {
+  tab = open_plan(one_wheel())
+  tab.click("Step off, step 5, left foot")
+  for key in ["tab", "tab", "delete"] { tab.press(key) }
+  expect calls(tab) == ["Step off, step 5, left foot", "Left wheel, step 9, left foot"]
+}
