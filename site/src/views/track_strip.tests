@@ -129,3 +129,17 @@ test "Delete removes the command that has the focus, and not one that was chosen
   for key in ["tab", "tab", "delete"] { tab.press(key) }
   expect calls(tab) == ["Step off, step 5, left foot", "Left wheel, step 9, left foot"]
 }
+
+test "no key changes a command other than the one that has the focus, even if it's repeated" {
+  set_time_limit(120s)
+  key = each("delete", "backspace", "left", "right")
+  tab = open_plan(small_plan([(7, :step_off), (19, :eyes_left), (31, :halt)]))
+  before = calls(tab)
+  for (chosen, focused) in [(0, 1), (1, 1), (2, 0), (0, 2)] {
+    tab.press_in(css("#call-{chosen}"), "enter")
+    tab.press_in(css("#call-{focused}"), key)
+    tab.press(key)
+    expect before.filter(call => not calls(tab).has(call)) == [before[focused]]
+    while not tab.is_disabled("Undo") { tab.click("Undo") }
+  }
+}
