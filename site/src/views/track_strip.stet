@@ -35,6 +35,7 @@ pub view TrackStrip() {
     class="track"
     role="group"
     aria-label="Track of steps"
+    tabindex="-1"
     on.scroll={@scrolled = event.left.to_int_clamped()}
   >
     <div
@@ -89,6 +90,15 @@ view Chip(cue: Cue, on.grab: F64) {
     focus_selected()
   }
 
+  fn remove() {
+    // In a drag the focus stays on one button, while the command that's held may pass to another.
+    if not commands.is_dragging { commands.select(cue.position) }
+    commands.remove()
+
+    // The next command takes over this button, and a second press would remove that too.
+    Window.focus("track")
+  }
+
   <button
     id="call-{cue.position}"
     class="plain chip-call {cue.foot.name}"
@@ -105,7 +115,7 @@ view Chip(cue: Cue, on.grab: F64) {
       // A pointer has chosen it already, as it went down.
       if event.click_count == 0 { commands.select(cue.position) }
     }
-    on.keydown.backspace={commands.remove()}
+    on.keydown={if event.key == "Delete" or event.key == "Backspace" { remove() }}
     on.keydown.left.prevent={nudge(:earlier)}
     on.keydown.right.prevent={nudge(:later)}
   >
