@@ -143,3 +143,14 @@ test "no key changes a command other than the one that has the focus, even if it
     while not tab.is_disabled("Undo") { tab.click("Undo") }
   }
 }
+
+test "a click on the last step that's drawn is where the next command goes" {
+  tab = open_plan(small_plan([]))
+  last = tab.count(css(".print"))
+  tab.resize(2000, 800)
+  tab.point_at(css(".lanes"), F64(left_edge(last)) + 5.0, 80.0)
+  tab.pointer_down()
+  tab.pointer_up()
+  tab.click("Add Left turn")
+  expect calls(tab) == ["Left turn, step {last}, right foot"]
+}
