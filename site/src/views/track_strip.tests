@@ -144,6 +144,13 @@ test "no key changes a command other than the one that has the focus, even if it
   }
 }
 
+test "the track draws just the steps that the preview can reach, however the parade ends" {
+  tab = open_plan(
+    each(small_plan([]), small_plan([(5, :step_off)]), one_wheel(), small_plan([(71, :halt)]))
+  )
+  expect tab.attribute("Step", "max") == "{tab.count(css(".print"))}"
+}
+
 test "a click on the last step that's drawn is where the next command goes" {
   tab = open_plan(small_plan([]))
   last = tab.count(css(".print"))
