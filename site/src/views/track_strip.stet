@@ -8,8 +8,7 @@ import ./track_lanes { Footprints, StrainBands, WheelBands, left_edge, step_unde
 
 pub view TrackStrip() {
   live march = editor.rehearsal.march
-  live length =
-    max(playback.last_step, if commands.is_dragging { @length_when_grabbed } else { 60 })
+  live length = max(playback.last_step, if commands.is_dragging { @length_when_grabbed } else { 0 })
 
   var scrolled = 0
 

@@ -154,7 +154,6 @@ test "the track draws just the steps that the preview can reach, however the par
 test "a click on the last step that's drawn is where the next command goes" {
   tab = open_plan(small_plan([]))
   last = tab.count(css(".print"))
-  tab.resize(2000, 800)
   tab.point_at(css(".lanes"), F64(left_edge(last)) + 5.0, 80.0)
   tab.pointer_down()
   tab.pointer_up()
