@@ -148,7 +148,8 @@ pub fn strides_in(march: March, ranks: Ranks, bend: Bend) -> Spread? {
 spec fn is_taken_in(march: March, ranks: Ranks, bend: Bend, stride: Int) -> Bool {
   any member in 0..ranks.members.size {
     any step in 1..march.beats.size {
-      march.is_wheeling_in(bend, ranks, member, step) and march.stride(ranks, member, step) == stride
+      march.is_wheeling_in(bend, ranks, member, step)
+        and march.stride(ranks, member, step) == stride
     }
   }
 }

@@ -54,3 +54,9 @@ test "a swap that's offered clears both members, and flags nobody else" (
   expect Rehearsal(plan).flags
     == before.flags.filter(it => it.member != flag.member and it.member != partner)
 }
+
+test "a name that's only a space of any kind is no name" {
+  var ranks = limited([none, none, 70])
+  ranks.members[2].name = each("\u{a0}", "\u{3000}", "\u{200b}")
+  expect flags(left_wheel(), ranks).map(flag => flag.name) == ["Rank 1, file 3"]
+}
