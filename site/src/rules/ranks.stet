@@ -73,11 +73,11 @@ pub fn Ranks.name_of(self, member: Size) -> Text {
   require member < @members.size
 
   spec given = @members[member].name.trim()
-  claim if given.is_empty() { result == @place_name(member) } else { result == given }
-  claim not result.is_empty()
+  claim if given.is_blank() { result == @place_name(member) } else { result == given }
+  claim not result.is_blank()
 
   name = @members[member].name.trim()
-  if name.is_empty() { @place_name(member) } else { name }
+  if name.is_blank() { @place_name(member) } else { name }
 }
 
 pub fn Ranks.is_within_limit(self, member: Size, stride: Int) -> Bool {
