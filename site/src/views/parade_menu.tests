@@ -62,3 +62,13 @@ test "saved work that can't be read is reported" {
   tab.reload()
   expect tab.is_visible("The parade that was saved here couldn't be read, so this is the example.")
 }
+
+test "clearing the commands keeps a marcher that another tab added meanwhile" {
+  first = open_plan(one_wheel())
+  second = open_tab("/")
+  pick(first, "Clear the commands")
+  second.click(role(:tab, "Ranks"))
+  second.click("Add a marcher")
+  first.click("Replace")
+  expect calls(second) == [] and second.count(css(".member")) == 7
+}
