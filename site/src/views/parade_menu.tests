@@ -72,3 +72,20 @@ test "clearing the commands keeps a marcher that another tab added meanwhile" {
   first.click("Replace")
   expect calls(second) == [] and second.count(css(".member")) == 7
 }
+
+test "a question that's answered late does what it would if it were asked then" {
+  set_time_limit(120s)
+  choice = each("Start a blank parade", "Load the example", "Clear the commands")
+  tab = open_plan(one_wheel())
+  pick(tab, choice)
+  newer = json.encode(example.memorial_parade()).replace("Market Square", "The Green")
+  tab.store(:local, "parade", newer)
+  tab.click("Replace")
+  answered_late = tab.stored(:local, "parade")
+  tab.click("Undo")
+  expect tab.stored(:local, "parade") == newer
+
+  pick(tab, choice)
+  tab.click("Replace")
+  expect tab.stored(:local, "parade") == answered_late
+}
