@@ -4,6 +4,7 @@ import json
 import widgets/dialog
 import widgets/toasts
 import ../rules/plan { Plan }
+import ../rules/track { Track }
 import ./editor
 import ./playback
 
@@ -20,14 +21,22 @@ pub action open(file: File) {
   plan = json.try_decode<Plan>(text)
     else return toasts.show("That file isn't a parade that this page can read.", kind: :error)
 
-  switch_to(plan, "Open this parade?")
+  switch_to(:parade(plan), "Open this parade?")
 }
 
-pub action switch_to(plan: Plan, question: Text) {
+// An empty track keeps the rest of the plan, which another tab can change while the question is
+// open.
+pub type Replacement = parade(Plan) | empty_track
+
+pub action switch_to(replacement: Replacement, question: Text) {
   skip if running
 
   detail = "It takes the place of the one that you have now. Undo brings that back, until you leave the page."
   if not await dialog.confirm(question, detail: detail, accept: "Replace") { return }
-  editor.swap_for(plan)
+  editor.swap_for(match replacement {
+    :parade(plan) => plan
+    :empty_track => Plan { ..editor.plan, track: Track(editor.plan.track.tradition) }
+  })
+
   playback.stop_at(0)
 }

@@ -3,22 +3,25 @@ import icons { Icon }
 import uploads
 import widgets/menus
 import ../rules/example
-import ../rules/plan { Plan }
-import ../rules/track { Track }
-import ../state/editor
-import ../state/plan_files
+import ../state/plan_files { Replacement }
 
 pub view ParadeMenu() {
   <menus.Popover class="ghost" popup_label="Parade">
     view label() { <Icon name={icons.folder_open}/>"Parade" }
     <div class="choices">
-      <button class="ghost" on.click={start_over(example.blank_parade(), "Start a blank parade?")}>
+      <button
+        class="ghost"
+        on.click={start_over(:parade(example.blank_parade()), "Start a blank parade?")}
+      >
         <Icon name={icons.file_plus}/>"Start a blank parade"
       </button>
-      <button class="ghost" on.click={start_over(example.memorial_parade(), "Load the example?")}>
+      <button
+        class="ghost"
+        on.click={start_over(:parade(example.memorial_parade()), "Load the example?")}
+      >
         <Icon name={icons.landmark}/>"Load the example"
       </button>
-      <button class="ghost" on.click={start_over(without_commands(), "Start an empty track?")}>
+      <button class="ghost" on.click={start_over(:empty_track, "Start an empty track?")}>
         <Icon name={icons.eraser}/>"Clear the commands"
       </button>
       <hr/>
@@ -47,11 +50,7 @@ pub view ParadeMenu() {
   </menus.Popover>
 }
 
-fn without_commands() -> Plan {
-  Plan { ..editor.plan, track: Track(editor.plan.track.tradition) }
-}
-
-fn start_over(plan: Plan, question: Text) {
+fn start_over(replacement: Replacement, question: Text) {
   menus.close_popover()
-  plan_files.switch_to(plan, question)
+  plan_files.switch_to(replacement, question)
 }
