@@ -18,7 +18,8 @@ pub data Bend { call: Size, side: Side, start: Int, length: Size, radius: Positi
 // its length is its arc, rounded up. Pi is between 3.14159 and 3.14160.
 pub spec fn Bend.is_laid_out_as(self, wheel: Wheel, ranks: Ranks) -> Bool {
   @degrees == wheel.degrees
-    and @radius == wheel.inside_radius + (min(ranks.files, ranks.members.size) - 1) * ranks.interval / 2
+    and @radius
+      == wheel.inside_radius + (min(ranks.files, ranks.members.size) - 1) * ranks.interval / 2
     and @length * 18_000_000 >= @radius * @degrees * 314_159
     and (@length - 1) * 18_000_000 <= @radius * @degrees * 314_160
 }

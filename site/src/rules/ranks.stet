@@ -31,7 +31,8 @@ pub fn Ranks.abreast(self) -> Size { min(@files, @members.size) }
 // path, so each wheels on the same spot.
 pub fn Ranks.station(self, member: Size, traveled: Int) -> Station {
   claim result.along == traveled - member / @files * @distance
-  claim result.across == member % @files * @interval - (min(@files, @members.size) - 1) * @interval / 2
+  claim result.across
+    == member % @files * @interval - (min(@files, @members.size) - 1) * @interval / 2
 
   Station {
     along: traveled - @rank_of(member) * @distance,

@@ -18,7 +18,9 @@ pub view Guide() {
         <div class="stack">
           <h2>"Keyboard shortcuts"</h2>
           <shortcuts.Sheet commands={keys.all}/>
-          <p>"The arrow keys move the command, corner or landmark that has the focus, and Delete removes it."</p>
+          <p>
+            "The arrow keys move the command, corner or landmark that has the focus, and Delete removes it."
+          </p>
           <button on.click={@shows_keys = false}>"Done"</button>
         </div>
       </dialog.Dialog>
