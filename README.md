@@ -19,7 +19,7 @@ It opens on an example, in which two members are asked for too much.
 - **Tradition.** Enter your own words for each command, its foot, and how long its warning takes.
 - **Finish** gives each marcher's last spot as measurements, and **Calling card** is what to print.
 
-Work is kept in the browser, and changes can be undone until the page is closed. The Parade menu saves a file, opens one, or starts over.
+Work is kept in the browser. The last 200 changes can be undone, until the page is closed or another tab changes the parade. The Parade menu saves a file, opens one, or starts over.
 
 ## The rules that it keeps
 

@@ -31,7 +31,7 @@ pub type Replacement = parade(Plan) | empty_track
 pub action switch_to(replacement: Replacement, question: Text) {
   skip if running
 
-  detail = "It takes the place of the one that you have now. Undo brings that back, until you leave the page."
+  detail = "It takes the place of the one that you have now. Undo can bring that back for a while, but save it to a file first if you want to keep it."
   if not await dialog.confirm(question, detail: detail, accept: "Replace") { return }
   editor.swap_for(match replacement {
     :parade(plan) => plan
