@@ -26,3 +26,14 @@ test "each word is called as its step lands" with test_tabs, Band = Listener {} 
   expect Band.beat.calls.map(call => call.args.foot)
     == [:left, :right, :left, :right, :left, :right]
 }
+
+test "no word is skipped when the frames come slowly" with test_tabs, Band = Listener {} {
+  var plan = small_plan([(5, :step_off), (14, :mark_time)])
+  plan.pace.cadence = 140
+  tab = open_plan(plan)
+  tab.set_frame_rate(2)
+  for button in ["Drum and voice", "2×", "Rehearse"] { tab.click(button) }
+  wait(10s)
+  expect Band.call.calls.map(call => call.args.words)
+    == ["By the left, quick", "March", "Mark", "Time"]
+}
