@@ -37,3 +37,16 @@ test "no word is skipped when the frames come slowly" with test_tabs, Band = Lis
   expect Band.call.calls.map(call => call.args.words)
     == ["By the left, quick", "March", "Mark", "Time"]
 }
+
+test "every step is drummed, at any speed and however slow the frames"
+    with test_tabs, Band = Listener {} {
+  set_time_limit(120s)
+  var plan = small_plan([(5, :step_off), (23, :halt)])
+  plan.pace.cadence = 140
+  tab = open_plan(plan)
+  tab.set_frame_rate(each(2, 4, 10))
+  for button in ["Drum and voice", each("1×", "2×"), "Rehearse"] { tab.click(button) }
+  wait(25s)
+  expect Band.beat.calls.map(call => call.args.foot)
+    == List.filled_by(20, i => if i % 2 == 0 { Foot.left } else { Foot.right })
+}
