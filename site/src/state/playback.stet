@@ -43,7 +43,9 @@ task march_on {
     // A hidden tab gets no frames, so a long gap counts as a short one.
     minutes = min(now - last_frame, 250.0) / 60_000.0
     last_frame = now
-    @clock = @time + minutes * F64(editor.plan.pace.cadence) * @speed.factor
+
+    // However slow the frame, it takes one step at most, so that every step is sounded.
+    @clock = @time + min(minutes * F64(editor.plan.pace.cadence) * @speed.factor, 1.0)
   }
 
   stop_at(@last_step)
