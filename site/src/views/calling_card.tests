@@ -1,6 +1,7 @@
 import test_tabs { BrowserTab, css, role }
 import ../page { one_wheel, open_plan, small_plan }
 import ../rules/plan { Plan }
+import ../rules/track { Call }
 
 with test_tabs
 
@@ -52,4 +53,18 @@ test "the count starts at the last word, and not after its run-on" {
 test "the sketch follows the middle of the column" {
   route = open_card(one_wheel()).attribute(css(".route"), "d") else ""
   expect route.starts_with("M 500 1500 ") and route.ends_with(" L 1200 708")
+}
+
+// They halt near the north edge, and turn on the spot.
+fn ceremony(turns: Int) -> Plan {
+  var plan = small_plan([(5, :step_off), (21, :halt)])
+  plan.square.start.y = 200
+  for _ in 0..turns { _ = plan.track.add(Call { step: 25, drill: :right_turn }) }
+  plan
+}
+
+test "the pins for a ceremony at the halt aren't printed over the card's words" {
+  tab = open_card(ceremony(3))
+  words = tab.bounding_box(css(".particulars"))
+  expect tab.bounding_boxes(css(".pin-head")).count(pin => pin.overlaps(words)) == 0
 }
