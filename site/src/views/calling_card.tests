@@ -1,6 +1,7 @@
 import test_tabs { BrowserTab, css, role }
 import ../page { one_wheel, open_plan, small_plan }
 import ../rules/plan { Plan }
+import ../rules/square { Point }
 import ../rules/track { Call }
 
 with test_tabs
@@ -67,4 +68,26 @@ test "the pins for a ceremony at the halt aren't printed over the card's words" 
   tab = open_card(ceremony(3))
   words = tab.bounding_box(css(".particulars"))
   expect tab.bounding_boxes(css(".pin-head")).count(pin => pin.overlaps(words)) == 0
+}
+
+test "every pin is inside its drawing, on the card and in the preview" {
+  set_time_limit(120s)
+  var plan = ceremony(8)
+  (plan.square.start, plan.square.bearing) = each(
+    (Point { x: 500, y: 200 }, 90),
+    (Point { x: 2800, y: 200 }, 180),
+    (Point { x: 2500, y: 1800 }, 270),
+    (Point { x: 200, y: 1800 }, 0),
+  )
+  tab = open_plan(plan)
+  for (section, drawing) in [("Rehearsal", ".ground svg[role]"), ("Calling card", ".desk svg")] {
+    tab.click(role(:tab, section))
+    frame = tab.bounding_box(css(drawing))
+    pins = tab.bounding_boxes(css("{drawing} .pin-head"))
+    expect pins.size == 10
+    for pin in pins {
+      expect frame.x <= pin.x and pin.x + pin.width <= frame.x + frame.width
+      expect frame.y <= pin.y and pin.y + pin.height <= frame.y + frame.height
+    }
+  }
 }
