@@ -4,7 +4,7 @@ import ../rules/cues { Cue }
 import ../rules/strides { runs_of }
 import ../rules/vector { compass_point }
 import ../state/editor
-import ./call_pins { Pin }
+import ./call_pins { Pin, with_pins }
 import ./drawing
 import ./wording
 
@@ -83,7 +83,9 @@ view CardLine(cue: Cue) {
 // The route in outline, which takes little ink.
 view Sketch() {
   live rehearsal = editor.rehearsal
-  live frame = @rehearsal.bounds().padded(60.0)
+  live ground = @rehearsal.bounds().padded(60.0)
+  live pin_scale = drawing.label_scale(@ground) * 1.8
+  live frame = with_pins(@ground, @rehearsal, editor.cues, @pin_scale)
   live route = List.filled_by(@rehearsal.march.beats.size, step => @rehearsal.front(step).spot)
 
   <svg viewBox={drawing.view_box(@frame)} role="img" aria-label="The route">
@@ -100,12 +102,7 @@ view Sketch() {
     }
     <path class="route" d={drawing.line_through(@route)}/>
     for cue in editor.cues {
-      <Pin
-        rehearsal={@rehearsal}
-        cues={editor.cues}
-        cue={cue}
-        scale={drawing.label_scale(@frame) * 1.8}
-      />
+      <Pin rehearsal={@rehearsal} cues={editor.cues} cue={cue} scale={@pin_scale}/>
     }
   </svg>
 }

@@ -6,7 +6,7 @@ import ../rules/drill { Foot, foot_of }
 import ../rules/vector { Bounds, Vector }
 import ../state/editor
 import ../state/playback
-import ./call_pins { CallPins }
+import ./call_pins { CallPins, with_pins }
 import ./drawing
 import ./marchers { Marcher, NameTag, Trails }
 import ./scenery { Compass, LandmarkPicture, Paving }
@@ -15,7 +15,9 @@ var is_close_up = false
 
 pub view Preview() {
   live figures = editor.rehearsal.figures(playback.time)
-  live whole = editor.rehearsal.bounds().padded(90.0)
+  live ground = editor.rehearsal.bounds().padded(90.0)
+  live pin_scale = drawing.label_scale(@ground)
+  live whole = with_pins(@ground, editor.rehearsal, editor.cues, @pin_scale)
   live framed = if @is_close_up { close_up(@figures.map(figure => figure.spot)) } else { @whole }
 
   <div class="stage">
@@ -34,7 +36,7 @@ pub view Preview() {
             <LandmarkPicture landmark={landmark}/>
           }
           <Trails rehearsal={editor.rehearsal}/>
-          if not @is_close_up { <CallPins scale={drawing.label_scale(@whole)}/> }
+          if not @is_close_up { <CallPins scale={@pin_scale}/> }
           for figure in @figures { <Marcher figure={figure}/> }
           if @is_close_up {
             for figure in @figures { <NameTag figure={figure} ranks={editor.plan.ranks}/> }
