@@ -1,5 +1,6 @@
 import test_tabs { BrowserTab, css, role }
 import ../page { attributes, one_wheel, open_plan }
+import ./track_lanes { left_edge }
 
 with test_tabs
 
@@ -77,4 +78,20 @@ test "the parade forms up facing the way that's set" {
   tab = open_square()
   tab.type("Form up facing", "180")
   expect attributes(tab, ".marcher", "transform")[3] == "translate(600 1380) rotate(180)"
+}
+
+fn hold_the_halt(tab: BrowserTab) {
+  tab.point_at(css(".lanes"), F64(left_edge(25)) + 5.0, 20.0)
+  tab.pointer_down()
+}
+
+test "Escape gives up a corner's drag after a command was deleted in the middle of its own" {
+  tab = open_square()
+  hold_the_halt(tab)
+  tab.press("delete")
+  tab.pointer_up()
+  pull(tab, 30.0, 20.0, -5.0, -5.0)
+  tab.press("escape")
+  tab.pointer_up()
+  expect sides(tab) == ["30.0 m", "20.0 m", "30.0 m", "20.0 m"]
 }
