@@ -95,3 +95,21 @@ test "Escape gives up a corner's drag after a command was deleted in the middle 
   tab.pointer_up()
   expect sides(tab) == ["30.0 m", "20.0 m", "30.0 m", "20.0 m"]
 }
+
+test "a command's drag that's cut short has no part in the next drag" {
+  set_time_limit(120s)
+  tab = open_square()
+  tab.click("Add a tree")
+  hold_the_halt(tab)
+  tab.press(each("ctrl+z", "right", "delete", "escape"))
+  tab.pointer_up()
+  if tab.is_visible("Close") { tab.click("Close") }
+  before = (tab.stored(:local, "parade"), tab.value("Step"))
+
+  pull(tab, 30.0, 20.0, -5.0, -5.0)
+  expect tab.count(css(".lanes.dragging")) == 0
+  tab.press("escape")
+  tab.pointer_up()
+  expect (tab.stored(:local, "parade"), tab.value("Step")) == before
+  expect tab.count(css(".inspector")) == 0
+}
