@@ -9,7 +9,6 @@ import ./playback
 data Choice { position: Size, swaps: Int }
 
 var choice: Choice? = none
-var dragged_from: Size? = none
 
 pub var carries_later = false
 
@@ -19,7 +18,7 @@ pub live selected = if @choice is some(choice) and choice.swaps == editor.swaps 
   none
 }
 
-pub live is_dragging = @dragged_from is not none and editor.is_drafting
+pub live is_dragging = editor.hold is some(:command(_))
 
 // The preview goes to the command too, to show where the ranks are when it's called.
 pub fn select(position: Size) {
@@ -75,13 +74,11 @@ pub fn set_wheel(wheel: Wheel) {
 
 pub fn pick_up(position: Size) {
   select(position)
-  @dragged_from = position
-  editor.begin_draft()
+  editor.begin_draft(:command(position))
 }
 
 pub fn drag_to(step: Int) {
-  if not @is_dragging { return }
-  from = @dragged_from else return
+  some(:command(from)) = editor.hold else return
   var landed = from
   editor.try_draft(plan => landed = relocate(edit plan.track, from, step))
   select(landed)
@@ -89,14 +86,10 @@ pub fn drag_to(step: Int) {
 
 pub fn drop() {
   if @is_dragging { editor.keep_draft() }
-  @dragged_from = none
 }
 
 pub fn put_back() {
-  if @is_dragging and @dragged_from is some(from) {
-    editor.drop_draft()
-    select(from)
-  }
-
-  @dragged_from = none
+  some(:command(from)) = editor.hold else return
+  editor.drop_draft()
+  select(from)
 }

@@ -6,24 +6,32 @@ import ../rules/example
 import ../rules/hazards { Review }
 import ../rules/plan { Plan }
 import ../rules/rehearsal { Rehearsal }
+import ../rules/vector { Vector }
 
 live store = storage.slot("parade", example.memorial_parade(), on.outside_change: forget_history())
 
 var history = History<Plan>.new(max_steps: 200)
 var last_group: Text? = none
 
-// A drag shows its result here, and nothing is saved until it ends.
-var draft: Plan? = none
+// A command is held by the position that it was picked up from, and a piece of the square by what
+// leads from the pointer to its middle.
+pub type Hold = command(Size) | piece(Vector)
+
+// A drag shows its result here, and nothing is saved until it ends. What's held goes with the
+// draft, however that ends.
+data Draft { plan: Plan, hold: Hold }
+
+var draft: Draft? = none
 
 // This goes up whenever the plan is swapped for another, after which a position in it means
 // nothing.
 pub var swaps = 0
 
-pub live plan = @draft else @store.value
+pub live plan = @draft?.plan else @store.value
 pub live rehearsal = Rehearsal(@plan)
 pub live review = Review(@rehearsal)
 pub live cues = cues_of(@plan.track)
-pub live is_drafting = @draft is not none
+pub live hold = @draft?.hold
 pub live is_unreadable = @store.is_unreadable
 pub live can_undo = @history.can_undo()
 pub live can_redo = @history.can_redo()
@@ -51,9 +59,9 @@ pub fn swap_for(other: Plan) {
 }
 
 // A second finger can begin a drag during the first one's, whose work is then kept.
-pub fn begin_draft() {
+pub fn begin_draft(held: Hold) {
   keep_draft()
-  @draft = @plan
+  @draft = Draft { plan: @plan, hold: held }
 }
 
 pub fn keep_draft() { save(@plan, none) }
@@ -62,10 +70,10 @@ pub fn drop_draft() { @draft = none }
 // Each try starts again from the saved plan. Any other change ends the draft, and then this does
 // nothing.
 pub fn try_draft(make_change: fn(edit Plan)) {
-  if not @is_drafting { return }
+  held = @hold else return
   var next = @store.value
   make_change(edit next)
-  @draft = next
+  @draft = Draft { plan: next, hold: held }
 }
 
 pub fn undo() {

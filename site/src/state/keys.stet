@@ -34,7 +34,7 @@ pub fn press(event: KeyEvent) {
 }
 
 fn cancel() {
-  if not editor.is_drafting { commands.deselect() }
+  if editor.hold is none { commands.deselect() }
   commands.put_back()
   layout.put_back()
 }

@@ -8,39 +8,33 @@ data Choice { piece: Piece, swaps: Int }
 
 var choice: Choice? = none
 
-// While a piece is held, this leads from the pointer to its middle.
-var grip: Vector? = none
-
 pub live chosen: Piece? = if @choice is some(choice) and choice.swaps == editor.swaps {
   choice.piece
 } else {
   none
 }
 
-pub live is_dragging = @grip is not none and editor.is_drafting
+pub live is_dragging = editor.hold is some(:piece(_))
 
 pub fn choose(piece: Piece) { @choice = Choice { piece, swaps: editor.swaps } }
 
 pub fn pick_up(piece: Piece, pointer: Vector) {
   point = editor.plan.square.point_of(piece) else return
   choose(piece)
-  @grip = point.spot() - pointer
-  editor.begin_draft()
+  editor.begin_draft(:piece(point.spot() - pointer))
 }
 
 pub fn drag_to(pointer: Vector) {
-  (some(piece), some(offset)) = (@chosen, @grip) else return
+  (some(piece), some(:piece(offset))) = (@chosen, editor.hold) else return
   editor.try_draft(plan => plan.square.move(piece, Point.nearest(pointer + offset)))
 }
 
 pub fn drop() {
   if @is_dragging { editor.keep_draft() }
-  @grip = none
 }
 
 pub fn put_back() {
   if @is_dragging { editor.drop_draft() }
-  @grip = none
 }
 
 pub fn nudge(piece: Piece, offset: Vector) {
