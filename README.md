@@ -9,6 +9,16 @@ It's a web page with no server, written in Stet. Stet's pages are experimental, 
     stet prove          # proves the claims
     stet release        # writes the site to site/dist
 
+## Open questions
+
+The spec doesn't settle these, and each could mislead a marshal.
+
+1. **Should a column that crosses itself be pointed out?** It isn't. 96 marchers who wheel through 270° walk through their own rear ranks, and the page says "Ready for parade". Only the preview shows it.
+2. **Should a wheel that's cut short by the halt be pointed out?** It counts as obeyed, and the card gives its whole angle, even if nobody has gone into it. The finishing spots show where they really stop.
+3. **Who holds the pace in a wheel?** Here it's the middle of the column. Where the outside file holds it, nobody overstrides, and the wheel takes more steps than the card allows for.
+4. **Should changing a rule back move the commands back?** They only ever move later, so setting Halt to the right foot and then to the left again leaves it two steps on. The page says so each time, and Undo restores it.
+5. **Should a saved parade that can't be read be offered as a file?** The page says that it can't read it, and shows the example. After the next change the old text is kept only under "parade.unread" in the browser's storage.
+
 ## Using it
 
 It opens on an example, in which two members are asked for too much.
@@ -39,7 +49,7 @@ Work is kept in the browser. The last 200 changes can be undone, until the page 
 - *Only tested:* the reason that's given for not obeying, and how long the march goes on after its last command.
 
 **Marchers keep their places in the ranks through a wheel.**
-- *Proved, along the route and across it:* everyone stays level with their rank, at the set interval and the set distance behind the rank ahead. In a wheel, each keeps to a circle one interval from their neighbor's. Nobody is more than a centimeter inside the radius that was set. While the ranks march, nobody is left standing or sent backward, and otherwise nobody gains ground.
+- *Proved, along the route and across it:* everyone stays level with their rank, at the set interval and the set distance behind the rank ahead. In a wheel, each keeps to a circle one interval from their neighbor's. To within a centimeter, the route runs down the middle of the front rank, its inside marcher walks the radius that was set, and nobody is inside that. While the ranks march, nobody is left standing or sent backward, and otherwise nobody gains ground.
 - *Proved, on the ground:* a rank faces one way, and everyone comes to the very spot where the one ahead of them was.
 - *Only tested:* where on the ground those spots are, which takes sines and cosines, and the preview's figures that are placed from them. On generated parades, each rank stays straight, square and evenly spaced at every step, and each figure follows the one ahead. Everyone is within a millimeter of where walking the route a centimeter at a time puts them.
 
@@ -49,17 +59,19 @@ Work is kept in the browser. The last 200 changes can be undone, until the page 
 - *Proved, of a swap:* one is offered whenever there's someone with whom both would be within their limits, given the longest stride of each place. It's such a person, from the nearest rank that has one.
 - *Only tested:* that the measured stride is the ground that's covered. On generated parades it's never less, and at most 3 cm more. Also that making the swap clears both members and flags nobody else, and the way that names and flags are shown. Each section that names them is read back at the limit and a centimeter over it.
 
-The proofs are about calls that return, and don't rule out a panic. They stop at rules/, so it's only tested that the page hands them the plan that's being edited, and draws what they give back. The warnings about edges, landmarks and crowding, and the finishing measurements, are only tested too. Nobody has listened to the drum or the voice.
+The proofs are about calls that return, and don't rule out a panic. They stop at rules/, so it's only tested that the page hands them the plan that's being edited, and draws what they give back. The finishing measurements are only tested too, and so are the warnings about edges, landmarks and crowding. On generated parades those are compared with walking the route, and a graze of less than 10 cm can be missed. Nobody has listened to the drum or the voice.
 
 ## What it decides for you
 
 - Odd steps are the left foot's, and even steps the right's. The beat goes on at the halt.
 - The word to step off falls on the first step. Any other command takes effect on the step after its word, or after its run-on steps.
-- Each rank wheels on the spot where the front rank did. The middle of the column holds the pace, so the outside stretches and the inside shortens and closes up. A tradition in which the outside file holds the pace isn't modeled.
+- Each rank wheels on the spot where the front rank did. The middle of the column holds the pace, so the outside stretches and the inside shortens and closes up.
+- If there are too few marchers to fill a rank, the column is only as wide as they are.
 - A left or right turn is made at the halt, as to face a memorial. The ranks have to turn back before they step off again.
 - A command that makes no sense, such as a wheel at the halt, stays on the track. It isn't obeyed, and is pointed out.
+- The track ends 16 steps after the last command takes effect, or 48 if the ranks haven't halted. For a longer wait, add a command and type its step. That takes effect on Enter or on leaving the field, and is dropped if another command is pressed first.
 - The two preset traditions are starting points, and haven't been checked against a drill manual.
-- There can be 96 marchers, 8 abreast, and 2,000 steps. With all of those and 39 wheels, an edit took about half a second.
+- There can be 96 marchers, 8 abreast, and 2,000 steps. With all of those and 40 wheels, each letter of a name took over a second in a test's browser, and with 500 wheels about four.
 
 ## The code
 

@@ -24,7 +24,7 @@ pub view Findings() {
     } else if @review.count == 0 {
       <h2 class="clear"><Icon name={icons.circle_check}/>"Ready for parade"</h2>
       <p class="muted">
-        "Every command is obeyed, the way is clear, and nobody strides beyond a stated limit."
+        "Every command is obeyed, nobody meets an edge or a landmark, and nobody strides beyond a stated limit."
       </p>
     } else {
       <h2>"{@review.count.with_noun("thing", "things")} to put right"</h2>
