@@ -29,6 +29,8 @@ pub fn open_plan(plan: Plan) -> BrowserTab {
   tab
 }
 
+pub fn findings(tab: BrowserTab) -> List<Text> { tab.texts(css(".findings li p")) }
+
 // One attribute of each element that matches. They have to share a parent.
 pub fn attributes(tab: BrowserTab, selector: Str, name: Str) -> List<Text> {
   List.filled_by(tab.count(css(selector)), index => {

@@ -110,7 +110,13 @@ pub data Review { hazards: List<Hazard>, squeezes: List<Squeeze>, never_halts: B
 
 pub fn Review.new(rehearsal: Rehearsal) -> Review {
   // The page says "Ready for parade" when the count is 0.
-  claim result.count >= rehearsal.flags.size + rehearsal.march.unheeded.size
+  claim result.count
+    == rehearsal.flags.size
+      + rehearsal.march.unheeded.size
+      + result.hazards.size
+      + result.squeezes.size
+      + Int(result.never_halts)
+  claim result.never_halts == (rehearsal.march.finish().gait != :halted)
   claim if result.count == 0 { rehearsal.march.finish().gait == :halted }
 
   (hazards, squeezes) = (hazards_of(rehearsal), squeezes_of(rehearsal))

@@ -4,7 +4,8 @@ import ./example
 import ./march { Pace, Stride }
 import ./plan { Plan }
 import ./ranks { Files, Member, Ranks, Spacing }
-import ./track { Call, Step, Track, Wheel }
+import ./square { Point, Square }
+import ./track { Call, Degrees, Radius, Step, Track, Wheel }
 import ./tradition { Preset }
 
 pub const easy_pace = Pace { cadence: 120, stride: 60, short_percent: 50 }
@@ -19,6 +20,25 @@ pub fn track_of(calls: [(Step, Drill)]) -> Track {
 pub fn threes() -> Ranks {
   members = ["Ann", "Bob", "Cy", "Dee", "Ed", "Flo"].map(name => Member { name })
   Ranks { members, files: 3, interval: 100, distance: 120 }
+}
+
+pub fn left_wheel(step: Step, degrees: Degrees, inside_radius: Radius) -> Call {
+  Call { step, drill: :left_wheel, wheel: Wheel { degrees, inside_radius } }
+}
+
+// Nameless marchers in threes, facing east in the middle of an empty square of 100 m by 100 m.
+pub fn open_ground(marchers: Size, calls: [(Step, Drill)], wheels: [Call] = []) -> Plan {
+  var track = track_of(calls)
+  for wheel in wheels { _ = track.add(wheel) }
+  corners = [(0, 0), (10_000, 0), (10_000, 10_000), (0, 10_000)].map(((x, y)) => Point { x, y })
+  members = List.filled(marchers, Member { name: "" })
+  Plan {
+    title: "Trial",
+    square: Square { corners, landmarks: [], start: Point { x: 5000, y: 5000 }, bearing: 90 },
+    ranks: Ranks { members, files: 3, interval: 110, distance: 130 },
+    pace: Pace { cadence: 108, stride: 64 },
+    track,
+  }
 }
 
 pub data Shape { files: Files, interval: Spacing, distance: Spacing, stride: Stride }

@@ -1,12 +1,10 @@
-import test_tabs { BrowserTab, css, open_tab }
-import ../page { one_wheel, open_plan, small_plan }
+import test_tabs { css, open_tab }
+import ../page { findings, one_wheel, open_plan, small_plan }
 import ../rules/ranks { Member }
 import ../rules/square { Landmark, Point }
 import ../rules/track { Wheel }
 
 with test_tabs
-
-fn findings(tab: BrowserTab) -> List<Text> { tab.texts(css(".findings li p")) }
 
 test "a long stride is flagged by name, and the swap that's offered mends it" {
   tab = open_plan(one_wheel())

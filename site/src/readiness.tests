@@ -1,0 +1,90 @@
+// The heading, the list under it and the card's cautions have to agree, whatever is wrong.
+import test_tabs { BrowserTab, css, role }
+import ./page { findings, open_plan }
+import ./rules/plan { Plan }
+import ./rules/samples { left_wheel, open_ground }
+import ./rules/square { Landmark, Point }
+import ./rules/track { Call }
+
+with test_tabs
+
+fn heading(tab: BrowserTab) -> Text { tab.texts(css(".findings h2")).join("") }
+
+fn cautions(tab: BrowserTab) -> List<Text> {
+  tab.click(role(:tab, "Calling card"))
+  tab.texts(css(".caution"))
+}
+
+fn expect_ready(plan: Plan) {
+  tab = open_plan(plan)
+  expect heading(tab) == "Ready for parade" and findings(tab) == []
+  expect cautions(tab) == []
+}
+
+fn expect_one_fault(plan: Plan, finding: Str) {
+  tab = open_plan(plan)
+  expect findings(tab) == [finding]
+  expect heading(tab) == "1 thing to put right"
+  expect cautions(tab) == ["The rehearsal found 1 fault in the route or the commands."]
+}
+
+test "a parade with nothing listed is ready, and its card has no caution" {
+  expect_ready(open_ground(9, [(5, :step_off), (21, :halt)]))
+}
+
+test "a parade that marches off the square isn't ready" {
+  expect_one_fault(
+    open_ground(9, [(5, :step_off), (91, :halt)]),
+    "Off the square on step 83: Rank 1, file 1, Rank 1, file 2, Rank 1, file 3 and 6 others.",
+  )
+}
+
+test "a parade that runs into a landmark isn't ready" {
+  var plan = open_ground(3, [(5, :step_off), (21, :halt)])
+  plan.square.landmarks = [Landmark { kind: :tree, at: Point { x: 5500, y: 5000 }, radius: 50 }]
+  expect_one_fault(plan, "Into the tree on step 11: Rank 1, file 2.")
+}
+
+test "a column that's crowded as it turns back beside itself isn't ready" {
+  expect_one_fault(
+    open_ground(60, [(5, :step_off), (55, :halt)], [left_wheel(9, 180, 50)]),
+    "Left wheel on step 9 closes the ranks up to 41 cm on the inside.",
+  )
+}
+
+test "a parade with a command that isn't obeyed isn't ready" {
+  expect_one_fault(
+    open_ground(9, [(5, :step_off), (21, :halt), (31, :halt)]),
+    "Halt on step 31 isn't obeyed, because the ranks are at the halt.",
+  )
+}
+
+test "a parade that never halts isn't ready" {
+  expect_one_fault(
+    open_ground(9, [(5, :step_off)]),
+    "The parade never halts. Add a halt where it should finish.",
+  )
+}
+
+test "a parade with too long a stride isn't ready" {
+  var plan = open_ground(9, [(5, :step_off), (21, :halt)])
+  plan.ranks.members[0].limit = 63
+  tab = open_plan(plan)
+  expect findings(tab).size == 1 and heading(tab) == "1 thing to put right"
+  expect cautions(tab) == ["Rank 1, file 1 is asked for too long a stride on steps 5–22."]
+}
+
+test "the heading and the card count all that's listed, when there's some of every kind" {
+  var plan = open_ground(
+    60,
+    [(5, :step_off), (31, :forward), (35, :step_off)],
+    [left_wheel(9, 180, 50), left_wheel(21, 90, 50)],
+  )
+  plan.ranks.members[2].limit = 70
+  plan.ranks.members[5].limit = 70
+  plan.square.start.x = 1000
+  plan.square.landmarks = [Landmark { kind: :tree, at: Point { x: 1200, y: 5000 }, radius: 50 }]
+  tab = open_plan(plan)
+  expect findings(tab).size == 9 and heading(tab) == "9 things to put right"
+  expect cautions(tab) is [_, _, "The rehearsal found 7 faults in the route or the commands."]
+}
