@@ -88,3 +88,35 @@ test "the heading and the card count all that's listed, when there's some of eve
   expect findings(tab).size == 9 and heading(tab) == "9 things to put right"
   expect cautions(tab) is [_, _, "The rehearsal found 7 faults in the route or the commands."]
 }
+
+test "a wheel that the halt cuts short is listed, with how far the front rank has turned" {
+  (halt, turned) = each((13, 44), (17, 80))
+  expect_one_fault(
+    open_ground(9, [(5, :step_off), (9, :left_wheel), (halt, :halt)]),
+    "Left wheel on step 9 is cut short by the halt, at {turned}° of its 90°.",
+  )
+}
+
+test "a wheel that nobody goes into before the halt is cut short at 0°" {
+  expect_one_fault(
+    open_ground(9, [(5, :step_off), (10, :mark_time), (15, :left_wheel), (19, :halt)]),
+    "Left wheel on step 15 is cut short by the halt, at 0° of its 90°.",
+  )
+}
+
+test "a wheel isn't cut short if only the ranks behind are still in it" {
+  expect_ready(open_ground(9, [(5, :step_off), (9, :left_wheel), (19, :halt)]))
+}
+
+test "a wheel isn't cut short if it's finished after stepping off again" {
+  expect_ready(open_ground(9, [
+    (5, :step_off), (9, :left_wheel), (13, :halt), (21, :step_off), (41, :halt),
+  ]))
+}
+
+test "a wheel isn't cut short in a parade that never halts" {
+  expect_one_fault(
+    open_ground(9, [(5, :step_off), (9, :left_wheel), (14, :mark_time)]),
+    "The parade never halts. Add a halt where it should finish.",
+  )
+}

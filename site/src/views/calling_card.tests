@@ -1,6 +1,7 @@
 import test_tabs { BrowserTab, css, role }
 import ../page { one_wheel, open_plan, small_plan }
 import ../rules/plan { Plan }
+import ../rules/samples { open_ground }
 import ../rules/square { Point }
 import ../rules/track { Call }
 
@@ -29,6 +30,14 @@ test "the card says what's still wrong" {
     "Cy is asked for too long a stride on steps 10–19.",
     "The rehearsal found 1 fault in the route or the commands.",
   ]
+}
+
+test "the card says where a wheel is cut short, on that wheel's line alone" {
+  tab = open_card(open_ground(9, [
+    (5, :step_off), (10, :right_wheel), (23, :left_wheel), (27, :halt),
+  ]))
+  expect tab.texts(css(".remark")).filter(remark => remark != "")
+    == ["90° right, inside radius 3.0 m", "90° left, inside radius 3.0 m. Cut short at 44°"]
 }
 
 test "the card takes the parade's name, and says when it's empty" {

@@ -1,6 +1,7 @@
 import test_tabs { css, open_tab }
 import ../page { findings, one_wheel, open_plan, small_plan }
 import ../rules/ranks { Member }
+import ../rules/samples { open_ground }
 import ../rules/square { Landmark, Point }
 import ../rules/track { Wheel }
 
@@ -110,4 +111,10 @@ test "a tight wheel crowds nobody if the ranks halt before they go into it" {
   var plan = small_plan([(5, :step_off), (10, :mark_time), (15, :left_wheel), (21, :halt)])
   plan.track.set_wheel(2, Wheel { inside_radius: 50 })
   expect findings(open_plan(plan)) == []
+}
+
+test "showing a wheel that's cut short chooses it" {
+  tab = open_plan(open_ground(9, [(5, :step_off), (9, :left_wheel), (13, :halt)]))
+  tab.click("Show step 9")
+  expect tab.texts(css(".inspector h2, .position b")) == ["2. Left wheel", "Step 9"]
 }
