@@ -117,7 +117,13 @@ pub fn Review.new(rehearsal: Rehearsal) -> Review {
       + result.squeezes.size
       + Int(result.never_halts)
   claim result.never_halts == (rehearsal.march.finish().gait != :halted)
-  claim if result.count == 0 { rehearsal.march.finish().gait == :halted }
+
+  // A parade that's called ready ends at the halt, with its front rank through every wheel.
+  spec finish = rehearsal.march.finish()
+  claim if result.count == 0 { finish.gait == :halted }
+  claim every bend in rehearsal.march.bends {
+    if result.count == 0 { finish.traveled >= bend.start + bend.length }
+  }
 
   (hazards, squeezes) = (hazards_of(rehearsal), squeezes_of(rehearsal))
   never_halts = rehearsal.march.finish().gait != :halted
