@@ -41,6 +41,13 @@ pub fn Bend.new(call: Size, side: Side, start: Int, wheel: Wheel, ranks: Ranks) 
 
 pub fn Bend.end(self) -> Int { @start + @length }
 
+// How far someone has turned by this point in the bend, in degrees and rounded down.
+pub fn Bend.degrees_at(self, along: Int) -> Int {
+  require @start <= along < @end()
+
+  (F64(along - @start) / F64(@radius)).to_degrees().floor().to_int() else panic("it's a few degrees")
+}
+
 // How much further from the wheel's center a file is than the middle of the column.
 pub fn Bend.outward(self, across: Int) -> Int {
   claim result == (if @side == :left { across } else { -across })

@@ -1,5 +1,6 @@
 // What can go wrong on the ground, other than a stride that's too long.
 import ./bend { Bend, stride }
+import ./march { March }
 import ./ranks { Station }
 import ./rehearsal { Rehearsal }
 import ./square { Kind }
@@ -105,8 +106,36 @@ fn squeeze_in(rehearsal: Rehearsal, bend: Bend) -> Squeeze? {
   Squeeze { call: bend.call, distance: try gaps.min() }
 }
 
+// A wheel of `degrees` that the front rank is still in at the last halt, having `turned` so many.
+pub data CutShort { call: Size, turned: Int, degrees: Int }
+
+fn cut_short_in(march: March) -> CutShort? {
+  spec finish = march.finish()
+  claim (result is not none)
+    == (finish.gait == :halted
+      and any bend in march.bends { finish.traveled < bend.start + bend.length })
+  claim if result is some(cut) {
+    any bend in march.bends {
+      finish.traveled < bend.start + bend.length
+        and cut.call == bend.call
+        and cut.degrees == bend.degrees
+    }
+  }
+
+  if march.finish().gait != :halted { return none }
+  traveled = march.finish().traveled
+  bend = try march.bends.first_where(it => traveled < it.end())
+  CutShort { call: bend.call, turned: bend.degrees_at(traveled), degrees: bend.degrees }
+}
+
 // `count` is of everything that's to be put right, including long strides and unheeded commands.
-pub data Review { hazards: List<Hazard>, squeezes: List<Squeeze>, never_halts: Bool, count: Int }
+pub data Review {
+  hazards: List<Hazard>,
+  squeezes: List<Squeeze>,
+  cut_short: CutShort?,
+  never_halts: Bool,
+  count: Int,
+}
 
 pub fn Review.new(rehearsal: Rehearsal) -> Review {
   // The page says "Ready for parade" when the count is 0.
@@ -115,6 +144,7 @@ pub fn Review.new(rehearsal: Rehearsal) -> Review {
       + rehearsal.march.unheeded.size
       + result.hazards.size
       + result.squeezes.size
+      + Int(result.cut_short is not none)
       + Int(result.never_halts)
   claim result.never_halts == (rehearsal.march.finish().gait != :halted)
 
@@ -126,8 +156,9 @@ pub fn Review.new(rehearsal: Rehearsal) -> Review {
   }
 
   (hazards, squeezes) = (hazards_of(rehearsal), squeezes_of(rehearsal))
+  cut_short = cut_short_in(rehearsal.march)
   never_halts = rehearsal.march.finish().gait != :halted
-  on_the_ground = hazards.size + squeezes.size + Int(never_halts)
+  on_the_ground = hazards.size + squeezes.size + Int(never_halts) + Int(cut_short is not none)
   count = on_the_ground + rehearsal.flags.size + rehearsal.march.unheeded.size
-  Review { hazards, squeezes, never_halts, count }
+  Review { hazards, squeezes, cut_short, never_halts, count }
 }

@@ -103,3 +103,28 @@ test "crowding is reported just when someone comes too close to the one ahead" (
     none => expect closest > 45.0 - rounding - 0.01
   }
 }
+
+test "a wheel that's cut short gives the angle that the front rank has turned on the ground" (
+  shape: Shape,
+  turns: [Turn; 2],
+  halt: u8,
+) {
+  var plan = plan_of(shape, turns)
+  _ = plan.track.add(Call { step: 9 + Int(halt) % 60, drill: :halt })
+  rehearsal = Rehearsal(plan)
+  cut_short = Review(rehearsal).cut_short
+  last = rehearsal.march.bends.last() else {
+    expect cut_short is none
+    return
+  }
+
+  facing = rehearsal.front(rehearsal.march.last_step()).bearing
+  turned = (facing - rehearsal.route.pose_at(F64(last.start)).bearing).abs() + 1e-9
+  if turned >= F64(last.degrees) {
+    expect cut_short is none
+  } else {
+    expect cut_short is some(cut)
+      and (cut.call, cut.degrees) == (last.call, last.degrees)
+      and F64(cut.turned) == turned.floor()
+  }
+}

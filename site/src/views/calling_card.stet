@@ -74,6 +74,9 @@ view CardLine(cue: Cue) {
       } else if @march.bend_of(cue.position) is some(bend)
           and editor.plan.track.calls.get(cue.position) is some(call) {
         "{bend.degrees}° {bend.side.name}, inside radius {wording.meters(F64(call.wheel.inside_radius))}"
+        if editor.review.cut_short is some(cut) and cut.call == cue.position {
+          ". "<strong>"Cut short at {cut.turned}°"</strong>
+        }
       }
     </p>
     <p class="footing"><b>{cue.foot.label}</b>" "<span>{cue.step}</span></p>

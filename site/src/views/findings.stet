@@ -37,6 +37,11 @@ pub view Findings() {
           "closes the ranks up to {squeeze.distance} cm on the inside."
         </AboutCall>
       }
+      if @review.cut_short is some(cut) {
+        <AboutCall position={cut.call}>
+          "is cut short by the halt, at {cut.turned}° of its {cut.degrees}°."
+        </AboutCall>
+      }
       for unheeded in @march.unheeded key unheeded.call {
         <AboutCall position={unheeded.call}>
           "isn't obeyed, because {unheeded.objection.reason}."

@@ -110,7 +110,8 @@ test "a tight wheel doesn't crowd someone who's alone in the inside file" {
 test "a tight wheel crowds nobody if the ranks halt before they go into it" {
   var plan = small_plan([(5, :step_off), (10, :mark_time), (15, :left_wheel), (21, :halt)])
   plan.track.set_wheel(2, Wheel { inside_radius: 50 })
-  expect findings(open_plan(plan)) == []
+  expect findings(open_plan(plan))
+    == ["Left wheel on step 15 is cut short by the halt, at 0° of its 90°."]
 }
 
 test "showing a wheel that's cut short chooses it" {
