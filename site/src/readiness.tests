@@ -120,3 +120,32 @@ test "a wheel isn't cut short in a parade that never halts" {
     "The parade never halts. Add a halt where it should finish.",
   )
 }
+
+// They turn back, and then wheel across the line that they came along.
+fn crossing(marchers: Size) -> Plan {
+  open_ground(
+    marchers,
+    [(5, :step_off), (55, :halt)],
+    [left_wheel(9, 180, 200), left_wheel(25, 90, 200)],
+  )
+}
+
+test "a column that marches through its own rear isn't ready" {
+  expect_one_fault(
+    crossing(60),
+    "The column runs into itself on step 36: Rank 1, file 1 and Rank 16, file 1.",
+  )
+}
+
+test "a column may cross its own path once its rear has gone by" { expect_ready(crossing(30)) }
+
+test "those who meet are given by name, and Show goes to their step" {
+  var plan = crossing(60)
+  plan.ranks.members[0].name = "Zoe"
+  plan.ranks.members[45].name = "Abe"
+  tab = open_plan(plan)
+  expect findings(tab) == ["The column runs into itself on step 36: Zoe and Abe."]
+  tab.click(role(:tab, "Square"))
+  tab.click(css(".findings button", text: "Show"))
+  expect tab.texts(css(".position b")) == ["Step 36"] and tab.is_visible("Close-up")
+}
