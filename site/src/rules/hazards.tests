@@ -1,6 +1,10 @@
+import ./drill { Drill }
+import ./march { March }
+import ./plan { Plan }
+import ./ranks { Member }
 import ./samples { Shape, Turn, plan_of }
 import ./square { Coordinate, Landmark, Point }
-import ./track { Call }
+import ./track { Call, Wheel }
 
 // Where a member is after each centimeter that the column goes, and the step that it's part of.
 fn walk(rehearsal: Rehearsal, member: Size) -> List<(Int, Vector)> {
@@ -127,4 +131,90 @@ test "a wheel that's cut short gives the angle that the front rank has turned on
       and (cut.call, cut.degrees) == (last.call, last.degrees)
       and F64(cut.turned) == turned.floor()
   }
+}
+
+// A long column that goes from one tight wheel to the next, mostly to one side, and so often comes
+// back on itself. It may step short or mark time on the way.
+data Winding { shape: Shape, absent: u8, is_left: Bool, coils: [Coil; 4], last_wait: u8 }
+data Coil { side: u8, angle: u8, radius: u8, wait: u8, pace: u8 }
+
+fn winding_plan(winding: Winding) -> Plan {
+  var plan = plan_of(winding.shape, [])
+  marchers = min(16 * winding.shape.files, 48) - Int(winding.absent) % 12
+  plan.ranks.members = List.filled(marchers, Member { name: "" })
+  var step = 5
+  for coil in winding.coils {
+    wheel = Wheel {
+      degrees: 180 - Int(coil.angle) % 166,
+      inside_radius: 50 + Int(coil.radius) % 150,
+    }
+
+    is_left = winding.is_left != (coil.side % 5 == 4)
+    drill = if is_left { Drill.left_wheel } else { Drill.right_wheel }
+    position = plan.track.add(Call { step: step + Int(coil.wait) % 6, drill, wheel })
+    march = March(plan.track, plan.ranks, plan.pace)
+    step = march.step_out_of(march.bend_of(position) else break) else break
+    if coil.pace % 8 == 7 {
+      _ = plan.track.add(Call {
+        step,
+        drill: if coil.pace % 16 == 7 { :step_short } else { :mark_time },
+      })
+
+      step = plan.track.calls[plan.track.add(Call { step: step + 5, drill: :forward })].step
+    }
+  }
+
+  _ = plan.track.add(Call { step: step + Int(winding.last_wait) % 20, drill: :halt })
+  plan
+}
+
+// The first step on which any two meet, and all the pairs who do at that moment. This measures
+// everyone against everyone else, after each centimeter that the column goes.
+fn slow_meeting(rehearsal: Rehearsal) -> (Int, List<(Size, Size)>)? {
+  ranks = rehearsal.plan.ranks
+  everyone = List.filled_by(ranks.members.size, member => member)
+
+  // Each file's line from the rear rank's start, and how long it is up to each spot.
+  var lines = List<List<Vector>>(), ways = List<List<F64>>()
+  for across in ranks.file_offsets() {
+    line = List.filled_by(ranks.length() + rehearsal.march.finish().traveled + 1, i => {
+      rehearsal.route.locate(Station { along: i - ranks.length(), across }).spot
+    })
+
+    var way: List<F64> = [0.0]
+    for i in 1..line.size { way.push(way[i - 1] + (line[i] - line[i - 1]).length()) }
+    lines.push(line)
+    ways.push(way)
+  }
+
+  for traveled in 0..=rehearsal.march.finish().traveled {
+    at = everyone.map(member => ranks.station(member, traveled).along + ranks.length())
+    spots = everyone.map(member => lines[member % ranks.files][at[member]])
+    var pairs = List<(Size, Size)>()
+    for behind in everyone {
+      for ahead in 0..behind {
+        if (spots[ahead].x - spots[behind].x).abs() >= 45.0 { continue }
+        if (spots[ahead] - spots[behind]).length() >= 45.0 { continue }
+        way = ways[ahead % ranks.files]
+        is_crowding =
+          ahead % ranks.files == behind % ranks.files and way[at[ahead]] - way[at[behind]] < 100.0
+        if not is_crowding { pairs.push((ahead, behind)) }
+      }
+    }
+
+    if not pairs.is_empty() {
+      return (try rehearsal.march.beats.find_where(beat => beat.traveled >= traveled), pairs)
+    }
+  }
+
+  none
+}
+
+test "a parade in which any two meet is never ready" (winding: Winding) {
+  set_time_limit(120s)
+  var plan = winding_plan(winding)
+  plan.square.corners =
+    [(-1, -1), (1, -1), (1, 1), (-1, 1)].map(((x, y)) => Point { x: x * 50_000, y: y * 50_000 })
+  rehearsal = Rehearsal(plan)
+  if slow_meeting(rehearsal) is not none { expect Review(rehearsal).count > 0 }
 }
