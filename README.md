@@ -9,15 +9,6 @@ It's a web page with no server, written in Stet. Stet's pages are experimental, 
     stet prove          # proves the claims
     stet release        # writes the site to site/dist
 
-## Open questions
-
-The spec doesn't settle these, and each could mislead a marshal.
-
-1. **Should a column that crosses itself be pointed out?** It isn't. 96 marchers who wheel through 270° walk through their own rear ranks, and the page says "Ready for parade". Only the preview shows it.
-2. **Who holds the pace in a wheel?** Here it's the middle of the column. Where the outside file holds it, nobody overstrides, and the wheel takes more steps than the card allows for.
-3. **Should changing a rule back move the commands back?** They only ever move later, so setting Halt to the right foot and then to the left again leaves it two steps on. The page says so each time, and Undo restores it.
-4. **Should a saved parade that can't be read be offered as a file?** The page says that it can't read it, and shows the example. After the next change the old text is kept only under "parade.unread" in the browser's storage.
-
 ## Using it
 
 It opens on an example, in which two members are asked for too much.
@@ -68,6 +59,7 @@ The proofs are about calls that return, and don't rule out a panic. They stop at
 - If there are too few marchers to fill a rank, the column is only as wide as they are.
 - A left or right turn is made at the halt, as to face a memorial. The ranks have to turn back before they step off again.
 - A command that makes no sense, such as a wheel at the halt, stays on the track. It isn't obeyed, and is pointed out.
+- Two marchers meet if they're ever less than 45 cm apart on the ground, between footfalls too. Only the first two who meet are listed. Two of one file who are under a meter apart along their own way don't meet: that's crowding.
 - A wheel is cut short if the front rank is still in it when the parade has halted for the last time. That's listed, and the card gives the angle that was turned, rounded down. The ranks behind may finish inside a wheel.
 - The track ends 16 steps after the last command takes effect, or 48 if the ranks haven't halted. For a longer wait, add a command and type its step. That takes effect on Enter or on leaving the field, and is dropped if another command is pressed first.
 - The two preset traditions are starting points, and haven't been checked against a drill manual.

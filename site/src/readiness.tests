@@ -84,9 +84,17 @@ test "the heading and the card count all that's listed, when there's some of eve
   plan.ranks.members[5].limit = 70
   plan.square.start.x = 1000
   plan.square.landmarks = [Landmark { kind: :tree, at: Point { x: 1200, y: 5000 }, radius: 50 }]
+
+  // It either never halts, or halts in a wheel.
+  if each(false, true) {
+    for call in [left_wheel(61, 90, 300), Call { step: 65, drill: :halt }] {
+      _ = plan.track.add(call)
+    }
+  }
+
   tab = open_plan(plan)
-  expect findings(tab).size == 9 and heading(tab) == "9 things to put right"
-  expect cautions(tab) is [_, _, "The rehearsal found 7 faults in the route or the commands."]
+  expect findings(tab).size == 10 and heading(tab) == "10 things to put right"
+  expect cautions(tab) is [_, _, "The rehearsal found 8 faults in the route or the commands."]
 }
 
 test "a wheel that the halt cuts short is listed, with how far the front rank has turned" {

@@ -45,7 +45,8 @@ pub fn Bend.end(self) -> Int { @start + @length }
 pub fn Bend.degrees_at(self, along: Int) -> Int {
   require @start <= along < @end()
 
-  (F64(along - @start) / F64(@radius)).to_degrees().floor().to_int() else panic("it's a few degrees")
+  (F64(along - @start) / F64(@radius)).to_degrees().floor().to_int()
+    else panic("it's a few degrees")
 }
 
 // How much further from the wheel's center a file is than the middle of the column.

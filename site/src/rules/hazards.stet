@@ -1,6 +1,7 @@
 // What can go wrong on the ground, other than a stride that's too long.
 import ./bend { Bend, stride }
 import ./march { March }
+import ./meetings { Meeting, first_meeting }
 import ./ranks { Station }
 import ./rehearsal { Rehearsal }
 import ./square { Kind }
@@ -132,6 +133,7 @@ fn cut_short_in(march: March) -> CutShort? {
 pub data Review {
   hazards: List<Hazard>,
   squeezes: List<Squeeze>,
+  meeting: Meeting?,
   cut_short: CutShort?,
   never_halts: Bool,
   count: Int,
@@ -144,6 +146,7 @@ pub fn Review.new(rehearsal: Rehearsal) -> Review {
       + rehearsal.march.unheeded.size
       + result.hazards.size
       + result.squeezes.size
+      + Int(result.meeting is not none)
       + Int(result.cut_short is not none)
       + Int(result.never_halts)
   claim result.never_halts == (rehearsal.march.finish().gait != :halted)
@@ -156,9 +159,13 @@ pub fn Review.new(rehearsal: Rehearsal) -> Review {
   }
 
   (hazards, squeezes) = (hazards_of(rehearsal), squeezes_of(rehearsal))
-  cut_short = cut_short_in(rehearsal.march)
+  (meeting, cut_short) = (first_meeting(rehearsal), cut_short_in(rehearsal.march))
   never_halts = rehearsal.march.finish().gait != :halted
-  on_the_ground = hazards.size + squeezes.size + Int(never_halts) + Int(cut_short is not none)
+  on_the_ground = hazards.size
+    + squeezes.size
+    + Int(never_halts)
+    + Int(meeting is not none)
+    + Int(cut_short is not none)
   count = on_the_ground + rehearsal.flags.size + rehearsal.march.unheeded.size
-  Review { hazards, squeezes, cut_short, never_halts, count }
+  Review { hazards, squeezes, meeting, cut_short, never_halts, count }
 }

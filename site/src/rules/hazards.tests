@@ -210,11 +210,19 @@ fn slow_meeting(rehearsal: Rehearsal) -> (Int, List<(Size, Size)>)? {
   none
 }
 
-test "a parade in which any two meet is never ready" (winding: Winding) {
+test "the first two who meet are named with their step, and that parade is never ready" (
+  winding: Winding,
+) {
   set_time_limit(120s)
   var plan = winding_plan(winding)
   plan.square.corners =
     [(-1, -1), (1, -1), (1, 1), (-1, 1)].map(((x, y)) => Point { x: x * 50_000, y: y * 50_000 })
   rehearsal = Rehearsal(plan)
-  if slow_meeting(rehearsal) is not none { expect Review(rehearsal).count > 0 }
+  review = Review(rehearsal)
+  if slow_meeting(rehearsal) is some((step, pairs)) {
+    expect review.count > 0
+    expect review.meeting is some(met) and met.step == step and pairs.has((met.ahead, met.behind))
+  } else {
+    expect review.meeting is none
+  }
 }

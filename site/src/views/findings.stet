@@ -1,7 +1,7 @@
 // What the rehearsal has turned up, with a way to see each thing and, where there is one, to mend
 // it.
 import icons { Icon }
-import ../rules/hazards { Hazard }
+import ../rules/hazards { Trouble }
 import ../rules/strides { Flag, runs_of, swap_partner }
 import ../state/commands
 import ../state/editor
@@ -31,7 +31,16 @@ pub view Findings() {
     }
     <ul tabindex="-1">
       for flag in editor.rehearsal.flags { <Overstride flag={flag}/> }
-      for i, hazard in @review.hazards key i { <OnTheGround hazard={hazard}/> }
+      for i, hazard in @review.hazards key i {
+        <OnTheGround what={name_of(hazard.trouble)} step={hazard.step} members={hazard.members}/>
+      }
+      if @review.meeting is some(meeting) {
+        <OnTheGround
+          what="The column runs into itself"
+          step={meeting.step}
+          members={[meeting.ahead, meeting.behind]}
+        />
+      }
       for squeeze in @review.squeezes {
         <AboutCall position={squeeze.call}>
           "closes the ranks up to {squeeze.distance} cm on the inside."
@@ -103,21 +112,23 @@ fn show(step: Int, call: Size?) {
   playback.stop_at(step)
 }
 
-view OnTheGround(hazard: Hazard) {
-  live what = match hazard.trouble {
+fn name_of(trouble: Trouble) -> Text {
+  match trouble {
     :off_the_square => "Off the square"
     :runs_into(kind) => "Into the {kind.label.lower_ascii()}"
   }
+}
 
-  live when = if hazard.step == 0 { "when formed up" } else { "on step {hazard.step}" }
+view OnTheGround(what: Str, step: Int, members: [Size]) {
+  live when = if step == 0 { "when formed up" } else { "on step {step}" }
 
   <li>
     <p>
-      <b>"{@what} {@when}:"</b>
-      " {wording.some_of(hazard.members.map(member => editor.plan.ranks.name_of(member)))}."
+      <b>"{what} {@when}:"</b>
+      " {wording.some_of(members.map(member => editor.plan.ranks.name_of(member)))}."
     </p>
     <div class="remedies">
-      <button class="small" aria-label="Show {@what} {@when}" on.click={show(hazard.step, none)}>
+      <button class="small" aria-label="Show {what} {@when}" on.click={show(step, none)}>
         "Show"
       </button>
     </div>
