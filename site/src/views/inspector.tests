@@ -1,4 +1,4 @@
-import test_tabs { BrowserTab, css, role }
+import test_tabs { BrowserTab, css, open_tab, role }
 import ../page { calls, one_wheel, open_plan, small_plan }
 import ../rules/track { Call, Wheel }
 
@@ -116,4 +116,20 @@ test "the wheel that Show chooses has the very stride that's flagged" {
   expect tab.texts(css(".inspector h2")) == ["{position + 1}. Left wheel"]
   expect tab.texts(css(".wheel-strides dd")) is [_, _, longest]
     and tab.has_text(css(".too-long p"), "Flo strides up to {longest} on")
+}
+
+test "a step that's typed takes effect when another command is pressed" {
+  tab = open_tab("/")
+  before = calls(tab)
+  tab.click("Eyes right, step 9, left foot")
+  tab.type("On step", "41")
+  tab.click("Eyes front, step 25, left foot")
+  expect calls(tab)[1..4] == [
+    "Eyes front, step 25, left foot",
+    "Left wheel, step 35, left foot",
+    "Eyes right, step 41, left foot",
+  ]
+  expect tab.texts(css(".inspector h2")) == ["2. Eyes front"] and tab.value("On step") == "25"
+  tab.click("Undo")
+  expect calls(tab) == before
 }
