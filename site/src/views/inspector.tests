@@ -133,3 +133,64 @@ test "a step that's typed takes effect when another command is pressed" {
   tab.click("Undo")
   expect calls(tab) == before
 }
+
+type Press = click | tap | shaky_click | click_pin | tap_pin
+
+fn press_command(tab: BrowserTab, position: Size, press: Press) {
+  chip = css("#call-{position}")
+  pin = css(".call-pin:nth-child({position + 1} of .call-pin) .pin-head")
+  match press {
+    :click => tab.click(chip)
+    :tap => tab.tap(chip)
+    :click_pin => tab.click(pin)
+    :tap_pin => tab.tap(pin)
+    :shaky_click => {
+      // The timeline doesn't scroll, so this stays on the same spot of the screen.
+      (box, timeline) = (tab.bounding_box(chip), tab.bounding_box(css(".timeline")))
+      (x, y) = (box.x - timeline.x + 30.0, box.y - timeline.y + 10.0)
+      tab.point_at(css(".timeline"), x, y)
+      tab.pointer_down()
+      tab.point_at(css(".timeline"), x + 2.0, y)
+      tab.pointer_up()
+    }
+  }
+}
+
+fn start_typing(step: Str, carries_later: Bool) -> BrowserTab {
+  tab = open_plan(small_plan([
+    (5, :step_off), (15, :eyes_left), (23, :eyes_right), (31, :eyes_front), (39, :halt),
+  ]))
+  tab.click(css("#call-2"))
+  if carries_later { tab.click("Later commands move with it") }
+  tab.type("On step", step)
+  tab
+}
+
+test "however a command is pressed, it's chosen, and a typed step does what Enter would" {
+  set_time_limit(300s)
+
+  // The typed command passes the pressed one each way, stops short of it, goes off the screen,
+  // carries it along, is itself the one that's pressed, or is given no number.
+  (typed, carries_later, pressed, name) = each(
+    ("35", false, 3, "Eyes front"),
+    ("9", false, 1, "Eyes left"),
+    ("19", false, 3, "Eyes front"),
+    ("151", false, 3, "Eyes front"),
+    ("29", true, 3, "Eyes front"),
+    ("35", false, 2, "Eyes right"),
+    ("35x", false, 3, "Eyes front"),
+  )
+  press = each(Press.click, Press.tap, Press.shaky_click, Press.click_pin, Press.tap_pin)
+  entered = start_typing(typed, carries_later)
+  entered.press("enter")
+  expected = calls(entered)
+  entered.close()
+
+  tab = start_typing(typed, carries_later)
+  before = calls(tab)
+  press_command(tab, pressed, press)
+  expect calls(tab) == expected
+  expect tab.has_text(css(".inspector h2"), name)
+  if expected != before { tab.click("Undo") }
+  expect calls(tab) == before and tab.is_disabled("Undo")
+}
