@@ -5,8 +5,9 @@ import ../rules/track { Call, Direction, Step, Track, Wheel, last_step }
 import ./editor
 import ./playback
 
-// A position on the track, as of one of the editor's swaps.
-data Choice { position: Size, swaps: Int }
+// A position on the track, as of one of the editor's swaps, and any step that has been typed for
+// that command but not yet entered.
+data Choice { position: Size, swaps: Int, typed_step: Int? = none }
 
 var choice: Choice? = none
 
@@ -52,9 +53,31 @@ fn relocate(edit track: Track, position: Size, step: Int) -> Size {
   position
 }
 
-pub fn move_to(step: Int) {
+fn move_to(step: Int) {
   position = @selected else return
   select(editor.change(plan => relocate(edit plan.track, position, step)))
+}
+
+pub fn set_typed_step(step: Int?) {
+  if edit @choice is some(choice) { choice.typed_step = step }
+}
+
+pub fn enter_typed_step() {
+  if @choice?.typed_step is some(step) { move_to(step) }
+}
+
+// A press chooses a command before the step's field is left, so it has to enter that step itself.
+// That can change the order of the commands.
+pub fn press(position: Size) {
+  from = @selected else return select(position)
+  enter_typed_step()
+  select(position_after_move(position, from, @selected else from))
+}
+
+fn position_after_move(position: Size, from: Size, to: Size) -> Size {
+  if position == from { return to }
+  if from < position <= to { return position - 1 }
+  if to <= position < from { position + 1 } else { position }
 }
 
 pub fn nudge(direction: Direction) {
@@ -72,9 +95,13 @@ pub fn set_wheel(wheel: Wheel) {
   editor.change(plan => plan.track.set_wheel(position, wheel), group: "wheel {position}")
 }
 
+// If a typed step takes the command from under the pointer, it's only chosen.
 pub fn pick_up(position: Size) {
-  select(position)
-  editor.begin_draft(:command(position))
+  step = editor.plan.track.calls[position].step
+  press(position)
+  if @selected is some(chosen) and editor.plan.track.calls[chosen].step == step {
+    editor.begin_draft(:command(chosen))
+  }
 }
 
 pub fn drag_to(step: Int) {

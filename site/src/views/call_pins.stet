@@ -7,14 +7,18 @@ import ../state/editor
 import ./drawing
 
 pub view CallPins(scale: F64) {
-  for cue in editor.cues {
+  // A mouse's press enters a typed step before the pin hears of it. The key keeps the pin with its
+  // command, which keeps its position if the others move with it, and otherwise its step.
+  for cue in editor.cues key (if commands.carries_later { Int(cue.position) } else { cue.step }) {
     <g
       class="call-pin"
       class.chosen={commands.selected == cue.position}
       role="presentation"
       data-tip="{cue.drill.label}, step {cue.step}"
-      on.pointerdown={event.stop_propagation()}
-      on.click={commands.select(cue.position)}
+      on.pointerdown={
+        event.stop_propagation()
+        if event.button == 0 { commands.press(cue.position) }
+      }
     >
       <Pin rehearsal={editor.rehearsal} cues={editor.cues} cue={cue} scale={scale}/>
     </g>

@@ -35,10 +35,8 @@ pub view Inspector(cue: Cue) {
       <p class="alert danger">"This isn't obeyed, because {objection.reason}."</p>
     }
     <div class="moving">
-      <label>
-        "On step"
-        <input inputmode="numeric" value={Int(cue.step)} on.change={commands.move_to(value)}/>
-      </label>
+      // There's one field for every command, so it keeps the focus as its command passes another.
+      <StepField key="chosen" cue={cue}/>
       <button class="small" on.click={commands.nudge(:earlier)}>"Earlier"</button>
       <button class="small" on.click={commands.nudge(:later)}>"Later"</button>
     </div>
@@ -55,6 +53,30 @@ pub view Inspector(cue: Cue) {
       if @march.bend_of(cue.position) is some(bend) { <WheelStrides bend={bend}/> }
     }
   </section>
+}
+
+view StepField(cue: Cue) {
+  var typed: Int = cue.step
+
+  task follow_the_command {
+    restart on cue
+
+    @typed = cue.step
+  }
+
+  <label>
+    "On step"
+    <input
+      inputmode="numeric"
+      value={edit @typed}
+      on.input={commands.set_typed_step(@typed)}
+      on.change={
+        commands.enter_typed_step()
+        @typed = cue.step
+      }
+      on.blur={commands.set_typed_step(none)}
+    />
+  </label>
 }
 
 view WheelFields(wheel: Wheel) {

@@ -1,6 +1,7 @@
 import test_tabs { BrowserTab, css, open_tab, role }
 import ../page { calls, one_wheel, open_plan, small_plan }
 import ../rules/track { Call, Wheel }
+import ./track_lanes { left_edge }
 
 with test_tabs
 
@@ -134,63 +135,80 @@ test "a step that's typed takes effect when another command is pressed" {
   expect calls(tab) == before
 }
 
-type Press = click | tap | shaky_click | click_pin | tap_pin
+type Press = click | shaky_click | tap
 
-fn press_command(tab: BrowserTab, position: Size, press: Press) {
-  chip = css("#call-{position}")
-  pin = css(".call-pin:nth-child({position + 1} of .call-pin) .pin-head")
-  match press {
-    :click => tab.click(chip)
-    :tap => tab.tap(chip)
-    :click_pin => tab.click(pin)
-    :tap_pin => tab.tap(pin)
-    :shaky_click => {
-      // The timeline doesn't scroll, so this stays on the same spot of the screen.
-      (box, timeline) = (tab.bounding_box(chip), tab.bounding_box(css(".timeline")))
-      (x, y) = (box.x - timeline.x + 30.0, box.y - timeline.y + 10.0)
-      tab.point_at(css(".timeline"), x, y)
-      tab.pointer_down()
-      tab.point_at(css(".timeline"), x + 2.0, y)
-      tab.pointer_up()
-    }
+// This keeps to one spot of the screen, as a person does, whatever the press moves there.
+fn press_on(tab: BrowserTab, target: Str, press: Press) {
+  (box, page) = (tab.bounding_box(target), tab.bounding_box(css(".app")))
+  (x, y) = (box.x + box.width / 2.0 - page.x, box.y + box.height / 2.0 - page.y)
+  if press == :tap {
+    tab.finger_down(css(".app"), x, y)
+    return tab.finger_up()
   }
+
+  tab.point_at(css(".app"), x, y)
+  tab.pointer_down()
+  if press == :shaky_click { tab.point_at(css(".app"), x + 2.0, y) }
+  tab.pointer_up()
 }
 
-fn start_typing(step: Str, carries_later: Bool) -> BrowserTab {
-  tab = open_plan(small_plan([
-    (5, :step_off), (15, :eyes_left), (23, :eyes_right), (31, :eyes_front), (39, :halt),
+fn open_five_commands() -> BrowserTab {
+  open_plan(small_plan([
+    (5, :step_off), (13, :eyes_left), (23, :eyes_right), (29, :eyes_front), (39, :halt),
   ]))
+}
+
+fn type_for_eyes_right(tab: BrowserTab, step: Str) {
   tab.click(css("#call-2"))
-  if carries_later { tab.click("Later commands move with it") }
   tab.type("On step", step)
-  tab
 }
 
 test "however a command is pressed, it's chosen, and a typed step does what Enter would" {
-  set_time_limit(300s)
+  set_time_limit(120s)
 
   // The typed command passes the pressed one each way, stops short of it, goes off the screen,
-  // carries it along, is itself the one that's pressed, or is given no number.
+  // carries it each way, is itself the one that's pressed, or is given no number.
   (typed, carries_later, pressed, name) = each(
     ("35", false, 3, "Eyes front"),
     ("9", false, 1, "Eyes left"),
     ("19", false, 3, "Eyes front"),
     ("151", false, 3, "Eyes front"),
     ("29", true, 3, "Eyes front"),
+    ("17", true, 3, "Eyes front"),
     ("35", false, 2, "Eyes right"),
     ("35x", false, 3, "Eyes front"),
   )
-  press = each(Press.click, Press.tap, Press.shaky_click, Press.click_pin, Press.tap_pin)
-  entered = start_typing(typed, carries_later)
-  entered.press("enter")
-  expected = calls(entered)
-  entered.close()
-
-  tab = start_typing(typed, carries_later)
+  chip = css("#call-{pressed} .pin")
+  pin = css(".call-pin:nth-child({pressed + 1} of .call-pin) .pin-head")
+  tab = open_five_commands()
   before = calls(tab)
-  press_command(tab, pressed, press)
-  expect calls(tab) == expected
-  expect tab.has_text(css(".inspector h2"), name)
-  if expected != before { tab.click("Undo") }
-  expect calls(tab) == before and tab.is_disabled("Undo")
+  type_for_eyes_right(tab, "23")
+  if carries_later { tab.click("Later commands move with it") }
+  enter_step(tab, typed)
+  entered = calls(tab)
+
+  for (target, press) in [
+    (chip, Press.click),
+    (chip, Press.shaky_click),
+    (chip, Press.tap),
+    (pin, Press.click),
+    (pin, Press.tap),
+  ] {
+    if entered != before { tab.click("Undo") }
+    expect tab.is_disabled("Undo")
+    type_for_eyes_right(tab, typed)
+    press_on(tab, target, press)
+    expect calls(tab) == entered
+    expect tab.has_text(css(".inspector h2"), name)
+  }
+}
+
+test "a command can be dragged straight after a step is typed for another" {
+  tab = open_five_commands()
+  type_for_eyes_right(tab, "35")
+  tab.point_at(css(".lanes"), F64(left_edge(29)) + 13.0, 20.0)
+  tab.pointer_down()
+  tab.point_at(css(".lanes"), F64(left_edge(21)) + 13.0, 20.0)
+  tab.pointer_up()
+  expect calls(tab)[2..4] == ["Eyes front, step 21, left foot", "Eyes right, step 35, left foot"]
 }
