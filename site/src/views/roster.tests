@@ -1,4 +1,4 @@
-import test_tabs { BrowserTab, css, role }
+import test_tabs { BrowserTab, css, open_tab, role }
 import ../page { attributes, one_wheel, open_plan, small_plan }
 
 with test_tabs
@@ -36,6 +36,20 @@ test "a limit can be stated, changed and withdrawn, and a silly one is turned do
   enter_limit(tab, "Cy", "")
   enter_limit(tab, "Flo", "740")
   expect flagged(tab) == ["Flo"]
+}
+
+test "a limit that's out of range is refused with the range, and the old one is kept" {
+  tab = open_tab("/")
+  tab.click(role(:tab, "Ranks"))
+  enter_limit(tab, "Arthur Bell", each("15", "151"))
+  expect tab.has_text(css("body"), "Give a stride from 20 to 150 cm")
+  expect tab.value("Stride limit for Arthur Bell") == "70" and tab.is_disabled("Undo")
+  for limit in ["20", "150"] {
+    enter_limit(tab, "Arthur Bell", limit)
+    tab.reload()
+    tab.click(role(:tab, "Ranks"))
+    expect tab.value("Stride limit for Arthur Bell") == limit
+  }
 }
 
 test "a member's card is marked only once the limit is under the stride that's needed" {
