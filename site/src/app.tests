@@ -1,4 +1,4 @@
-import test_tabs { css, open_tab, role }
+import test_tabs { css, open_tab, role, wait }
 import ./page { calls, one_wheel, open_plan }
 import ./state/sections { Section }
 
@@ -33,6 +33,28 @@ test "taking away the end of the march doesn't strand the preview" {
   tab.type("Step", "42")
   tab.click("Redo")
   expect tab.texts(css(".position")) == ["Step 40 of 40 · 0:20 / 0:20"]
+}
+
+test "each field with a range takes just that range, and gives it when it refuses a number" {
+  set_time_limit(120s)
+  (section, field, least, most, range) = each(
+    ("Square", "Width in meters", 5, 300, "Give a length from 5 to 300 meters."),
+    ("Square", "Depth in meters", 5, 300, "Give a length from 5 to 300 meters."),
+    ("Ranks", "Stride limit for Cy", 20, 150, "Give a stride from 20 to 150 cm."),
+  )
+  tab = open_plan(one_wheel())
+  tab.click(role(:tab, section))
+  for key in ["enter", "tab"] {
+    for number in [least, least - 1, -most, most, most + 1] {
+      before = (tab.value(field), tab.stored(:local, "parade"))
+      tab.type(field, "{number}")
+      tab.press(key)
+      is_taken = least <= number <= most
+      expect tab.has_text(css("body"), range) != is_taken
+      expect ((tab.value(field), tab.stored(:local, "parade")) != before) == is_taken
+      wait(10s)
+    }
+  }
 }
 
 test "work goes on when the browser can't save it" {
