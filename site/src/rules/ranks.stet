@@ -5,7 +5,7 @@ pub const most_files = 8
 
 pub type Files = Int where 1 <= it <= most_files
 pub type Spacing = Int where 60 <= it <= 200
-pub type StrideLimit = Int where 20 <= it <= 150, "Give a stride from 20 to 150 cm."
+pub type StrideLimit = Int where 20 <= it <= 150
 pub type Members = List<Member> where 1 <= it.size <= most_members
 
 // A member who has stated no limit is never flagged.

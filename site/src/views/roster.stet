@@ -1,5 +1,6 @@
 // The members in their places, as they'd look from behind with the front rank at the top.
 import icons { Icon }
+import widgets/toasts
 import ../rules/ranks { Member, StrideLimit, most_members }
 import ../state/editor
 import ../state/playback
@@ -67,7 +68,14 @@ fn rename(index: Size, name: Str) {
   editor.change(plan => plan.ranks.members[index].name = name, group: "name {index}")
 }
 
-fn set_limit(index: Size, limit: StrideLimit?) {
+// The field takes any number, since one that knew the range would only say "This isn't valid".
+fn set_limit(index: Size, typed: Int?) {
+  var limit: StrideLimit? = none
+  if typed is some(stride) {
+    limit = StrideLimit.of(stride)
+      else return toasts.show("Give a stride from 20 to 150 cm.", kind: :error)
+  }
+
   editor.change(plan => plan.ranks.members[index].limit = limit)
 }
 
@@ -117,7 +125,7 @@ view MemberCard(index: Size, member: Member) {
           inputmode="numeric"
           aria-label="Stride limit for {name}"
           placeholder="none"
-          value={member.limit}
+          value={member.limit.map(limit => Int(limit))}
           on.change={set_limit(index, value)}
         />
         "cm"

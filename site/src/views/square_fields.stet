@@ -1,5 +1,6 @@
 // The square's size, its landmarks, and the way that the parade faces at the start.
 import icons { Icon }
+import widgets/toasts
 import ../rules/square { Bearing, Kind, Piece }
 import ../rules/vector { Vector, compass_point }
 import ../state/editor
@@ -7,7 +8,7 @@ import ../state/layout
 import ./slider { Slider }
 import ./wording
 
-type Meters = F64 where 5.0 <= it <= 300.0, "Give a length from 5 to 300 meters."
+type Meters = F64 where 5.0 <= it <= 300.0
 
 pub view SquareFields() {
   live square = editor.plan.square
@@ -61,12 +62,23 @@ fn face(bearing: Bearing) {
 }
 
 view LengthField(label: Str, length: F64, on.enter: F64) {
+  // The field takes any number, since one that knew the range would only say "This isn't valid".
+  live shown: F64? = Meters.of(length / 100.0)
+
+  fn enter(typed: F64?) {
+    meters = Meters.of(typed else return) else {
+      return toasts.show("Give a length from 5 to 300 meters.", kind: :error)
+    }
+
+    on.enter(meters * 100.0)
+  }
+
   <label>
     {label}
     <input
       inputmode="decimal"
-      value={Meters.of(length / 100.0)}
-      on.change={if value is some(meters) { on.enter(meters * 100.0) }}
+      value={@shown}
+      on.change={enter(value)}
     />
   </label>
 }
