@@ -65,3 +65,11 @@ test "a command that's pushed onto its twin's old step counts as moved" {
   tab.type("Steps of warning for Left turn", "5 steps")
   expect tab.is_visible("2 commands moved later to fit.")
 }
+
+test "the warnings are shown whole in a window 1366 pixels wide" {
+  tab = open_tradition(one_wheel())
+  tab.resize(1366, 768)
+  expect tab.count(css(".warning-words")) == 12
+  expect not tab.overflows_horizontally(css("td:has(.warning-words)"))
+  expect not tab.overflows_horizontally(css(".warning-words"))
+}
