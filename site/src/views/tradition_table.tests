@@ -73,3 +73,14 @@ test "the warnings are shown whole in a window 1366 pixels wide" {
   expect not tab.overflows_horizontally(css("td:has(.warning-words)"))
   expect not tab.overflows_horizontally(css(".warning-words"))
 }
+
+test "no cell cuts off what's in it, at any width, and a laptop shows every column" {
+  set_time_limit(120s)
+  tab = open_tradition(one_wheel())
+  for width in [390, 700, 800, 899, 900, 1024, 1280, 1366, 1536, 1920] {
+    tab.resize(width, 768)
+    expect not tab.overflows_horizontally(css(".rule-book :is(th, td, input)"))
+    expect not tab.overflows_horizontally(css("html"))
+    if width >= 1280 { expect not tab.overflows_horizontally(css(".rule-book")) }
+  }
+}
