@@ -45,9 +45,15 @@ Work is kept in the browser. The last 200 changes can be undone, until the page 
 
 **Any stride beyond a member's stated limit is flagged by name.**
 - *Proved, of the measured stride:* on the straight it's the pace. Within a wheel it's the pace in proportion to the file's radius, rounded up to a centimeter. One that's partly in a wheel, or in several, gains or loses that share for each part.
-- *Proved, of the rehearsal that the page draws:* every step on which that stride is over a member's limit is flagged under their name, and no other step is. Someone with no name goes by their place. The preview's figures are marked on just those steps. Each place's longest stride is the longest that it takes, and a chosen wheel gives the shortest and the longest that anyone takes in it. The count of things to put right is never 0 while anyone is flagged, a command isn't obeyed, or the parade doesn't halt.
+- *Proved, of the rehearsal that the page draws:* every step on which that stride is over a member's limit is flagged under their name, and no other step is. Someone with no name goes by their place. The preview's figures are marked on just those steps. Each place's longest stride is the longest that it takes, and a chosen wheel gives the shortest and the longest that anyone takes in it.
 - *Proved, of a swap:* one is offered whenever there's someone with whom both would be within their limits, given the longest stride of each place. It's such a person, from the nearest rank that has one.
 - *Only tested:* that the measured stride is the ground that's covered. On generated parades it's never less, and at most 3 cm more. Also that making the swap clears both members and flags nobody else, and the way that names and flags are shown. Each section that names them is read back at the limit and a centimeter over it.
+
+**A parade with anything listed is never called ready.**
+- *Proved, of the count that the heading and the card go by:* it's the number of things that were found, of every kind: long strides, commands that aren't obeyed, edges and landmarks, crowding, a column that runs into itself, a wheel that's cut short, and a parade that never halts. It's 0 only if the parade ends at the halt, with its front rank through every wheel.
+- *Proved, of wheels:* one is found to be cut short just when the parade ends at the halt with its front rank short of finishing it.
+- *Only tested:* the angle that it's cut short at, and finding marchers who meet. On generated parades, the step and the pair are compared with measuring everyone against everyone else after each centimeter that the column goes. A graze that's over within one of those can be missed.
+- *Only tested:* that the heading gives the number of things listed, and that the card has a caution whenever anything is. Each kind is read back alone, and with the others.
 
 The proofs are about calls that return, and don't rule out a panic. They stop at rules/, so it's only tested that the page hands them the plan that's being edited, and draws what they give back. The finishing measurements are only tested too, and so are the warnings about edges, landmarks and crowding. On generated parades those are compared with walking the route, and a graze of less than 10 cm can be missed. Nobody has listened to the drum or the voice.
 
@@ -55,13 +61,17 @@ The proofs are about calls that return, and don't rule out a panic. They stop at
 
 - Odd steps are the left foot's, and even steps the right's. The beat goes on at the halt.
 - The word to step off falls on the first step. Any other command takes effect on the step after its word, or after its run-on steps.
-- Each rank wheels on the spot where the front rank did. The middle of the column holds the pace, so the outside stretches and the inside shortens and closes up.
+- Each rank wheels on the spot where the front rank did. The middle of the column holds the pace in a wheel, and not the outside file, so the outside stretches and the inside shortens and closes up.
 - If there are too few marchers to fill a rank, the column is only as wide as they are.
 - A left or right turn is made at the halt, as to face a memorial. The ranks have to turn back before they step off again.
 - A command that makes no sense, such as a wheel at the halt, stays on the track. It isn't obeyed, and is pointed out.
 - Two marchers meet if they're ever less than 45 cm apart on the ground, between footfalls too. Only the first two who meet are listed. Two of one file who are under a meter apart along their own way don't meet: that's crowding.
 - A wheel is cut short if the front rank is still in it when the parade has halted for the last time. That's listed, and the card gives the angle that was turned, rounded down. The ranks behind may finish inside a wheel.
 - The track ends 16 steps after the last command takes effect, or 48 if the ranks haven't halted. For a longer wait, add a command and type its step. That takes effect on Enter or on leaving the field, even by pressing another command.
+- A track with no commands is headed "No commands yet", and is never called ready. Anything wrong with the forming up is still listed.
+- A change of rules only ever moves commands later, and changing the rule back doesn't move them back. The page says when any have moved, and Undo restores them.
+- A saved parade that can't be read isn't offered as a file. The page says so, and shows the example. After the next change, the old text is kept only under "parade.unread" in the browser's storage.
+- A stride limit is from 20 to 150 cm, and a typed width or depth from 5 to 300 m. Any other number is answered with that range, and changes nothing.
 - The two preset traditions are starting points, and haven't been checked against a drill manual.
 - There can be 96 marchers, 8 abreast, and 2,000 steps. With all of those and 40 wheels, each letter of a name took over a second in a test's browser, and with 500 wheels about four.
 

@@ -66,6 +66,15 @@ test "a parade that never halts isn't ready" {
   )
 }
 
+test "an empty track still lists what's wrong with the forming up, and so does its card" {
+  var plan = open_ground(4, [])
+  plan.square.start.x = 100
+  tab = open_plan(plan)
+  expect findings(tab) == ["Off the square when formed up: Rank 2, file 1."]
+  expect heading(tab) == "No commands yet"
+  expect cautions(tab) == ["The rehearsal found 1 fault in the route or the commands."]
+}
+
 test "a parade with too long a stride isn't ready" {
   var plan = open_ground(9, [(5, :step_off), (21, :halt)])
   plan.ranks.members[0].limit = 63

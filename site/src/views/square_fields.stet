@@ -66,20 +66,15 @@ view LengthField(label: Str, length: F64, on.enter: F64) {
   live shown: F64? = Meters.of(length / 100.0)
 
   fn enter(typed: F64?) {
-    meters = Meters.of(typed else return) else {
-      return toasts.show("Give a length from 5 to 300 meters.", kind: :error)
-    }
+    meters = Meters.of(typed else return)
+      else return toasts.show("Give a length from 5 to 300 meters.", kind: :error)
 
     on.enter(meters * 100.0)
   }
 
   <label>
     {label}
-    <input
-      inputmode="decimal"
-      value={@shown}
-      on.change={enter(value)}
-    />
+    <input inputmode="decimal" value={@shown} on.change={enter(value)}/>
   </label>
 }
 
