@@ -14,12 +14,22 @@ It's a web page with no server, written in Stet. Stet's pages are experimental, 
 It opens on an example, in which two members are asked for too much.
 
 - **Rehearsal.** Press Rehearse to watch, with a drum and a voice if you like. Click a step on the track, and add a command from the row below. Drag a command to move it, or click it to set a wheel's angle and radius. The side panel lists what needs putting right.
-- **Square.** Drag the corners, the landmarks and the starting point.
+- **Peg the route,** above the track, fixes the route to the ground. The steps then follow every change, as set out under "Pegging".
+- **Square.** Drag the corners, the landmarks, the starting point and any pegs.
 - **Ranks.** Enter the members and their stride limits, change their places, and set the pace and spacing.
 - **Tradition.** Enter your own words for each command, its foot, and how long its warning takes.
 - **Finish** gives each marcher's last spot as measurements, and **Calling card** is what to print.
 
 Work is kept in the browser. The last 200 changes can be undone, until the page is closed or another tab changes the parade. The Parade menu saves a file, opens one, or starts over.
+
+## Pegging
+
+Ticking "Peg the route" moves nothing. It notes each command's *count*, the steps from the word before it or from step 0. It puts a *peg* on the spot of each command that's obeyed *on the move*, which is when the ranks gained ground on the step before it takes effect. The *spot* is where the middle of the front rank stands after that step. A wheel's is its corner, where the straights into and out of it would cross, and one of over 90° counts as 90°. Unticking forgets the pegs and counts, and leaves the steps.
+
+- **Every change re-times the commands,** first to last. One with a peg takes the step that brings its spot nearest, or the earlier of two that tie, of those that are on its foot, have room and have it obeyed on the move. With no peg or no such step, it follows the word before by its count, or as little more as its foot and room need. If the commands then don't fit in 2,000 steps, the change is refused. One Undo takes back a change with its re-timing.
+- **Adding, moving or removing commands** first works as it does unpegged. Then those that were added or moved, and any without a peg, are pegged afresh. All the counts are noted afresh, and the track is re-timed.
+- **A peg is missed** if its command is obeyed with its spot over 1.5 m away. That's a thing to put right, and a fault on the card.
+- **The card** gives each peg from the square's west and north edges, as Finish does.
 
 ## The rules that it keeps
 
@@ -69,9 +79,9 @@ The proofs are about calls that return, and don't rule out a panic. They stop at
 - A wheel is cut short if the front rank is still in it when the parade has halted for the last time. That's listed, and the card gives the angle that was turned, rounded down. The ranks behind may finish inside a wheel.
 - The track ends 16 steps after the last command takes effect, or 48 if the ranks haven't halted. For a longer wait, add a command and type its step. That takes effect on Enter or on leaving the field, even by pressing another command.
 - A track with no commands is headed "No commands yet", and is never called ready. Anything wrong with the forming up is still listed.
-- A change of rules only ever moves commands later, and changing the rule back doesn't move them back. The page says when any have moved, and Undo restores them.
+- Unpegged, a change of rules only ever moves commands later, and changing the rule back doesn't move them back. The page says when any have moved, and Undo restores them.
 - A saved parade that can't be read isn't offered as a file. The page says so, and shows the example. After the next change, the old text is kept only under "parade.unread" in the browser's storage.
-- A stride limit is from 20 to 150 cm, and a typed width or depth from 5 to 300 m. Any other number is answered with that range, and changes nothing.
+- A stride limit is from 20 to 150 cm, and a typed width or depth from 5 to 300 m. Anything else, such as a limit of 70.5, is answered with that range, and changes nothing.
 - The two preset traditions are starting points, and haven't been checked against a drill manual.
 - There can be 96 marchers, 8 abreast, and 2,000 steps. With all of those and 40 wheels, each letter of a name took over a second in a test's browser, and with 500 wheels about four.
 
