@@ -1,4 +1,4 @@
-import test_tabs { css, open_tab, role, wait }
+import test_tabs { css, open_blank_tab, open_tab, role, wait }
 import ./page { calls, one_wheel, open_plan }
 import ./state/sections { Section }
 
@@ -55,6 +55,35 @@ test "each field with a range takes just that range, and gives it when it refuse
       wait(10s)
     }
   }
+}
+
+test "text that isn't a fitting number is answered with the range too, and changes nothing" {
+  set_time_limit(120s)
+  (section, field, kept, unfit, range) = each(
+    ("Square", "Width in meters", "30", "", "Give a length from 5 to 300 meters."),
+    ("Square", "Depth in meters", "20", "40 m", "Give a length from 5 to 300 meters."),
+    ("Ranks", "Stride limit for Cy", "70", "70.5", "Give a stride from 20 to 150 cm."),
+  )
+  tab = open_plan(one_wheel())
+  tab.click(role(:tab, section))
+  for text in [unfit, "wide", "NaN", "30,000", "1e999"] {
+    tab.type(field, text)
+    tab.press("enter")
+    expect tab.has_text(css("body"), range) and not tab.has_text(css("body"), "isn't valid")
+    expect tab.value(field) == kept and tab.is_disabled("Undo")
+    wait(10s)
+  }
+}
+
+test "a size can be typed in the reader's own digits, and with their decimal mark" {
+  (language, text) = each(("fr", "40,5"), ("fr", " 40.5 "), ("ar-EG", "٤٠٫٥"), ("ja", "４０.５"))
+  tab = open_blank_tab()
+  tab.set_language(language)
+  tab.visit("/")
+  tab.click(role(:tab, "Square"))
+  tab.type("Width in meters", text)
+  tab.press("enter")
+  expect tab.texts(css(".side-label")).has("40.5 m")
 }
 
 test "work goes on when the browser can't save it" {

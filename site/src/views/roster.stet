@@ -4,6 +4,7 @@ import widgets/toasts
 import ../rules/ranks { Member, StrideLimit, most_members }
 import ../state/editor
 import ../state/playback
+import ./typed
 
 // The member who's waiting for someone to change places with.
 var swapping: Size? = none
@@ -68,12 +69,11 @@ fn rename(index: Size, name: Str) {
   editor.change(plan => plan.ranks.members[index].name = name, group: "name {index}")
 }
 
-// The field takes any number, since one that knew the range would only say "This isn't valid".
-fn set_limit(index: Size, typed: Int?) {
-  var limit: StrideLimit? = none
-  if typed is some(stride) {
-    limit = StrideLimit.of(stride)
-      else return toasts.show("Give a stride from 20 to 150 cm.", kind: :error)
+// A blank withdraws the limit.
+fn set_limit(index: Size, text: Str) {
+  limit = if typed.whole_number(text) is some(stride) { StrideLimit.of(stride) } else { none }
+  if limit is none and not text.is_blank() {
+    return toasts.show("Give a stride from 20 to 150 cm.", kind: :error)
   }
 
   editor.change(plan => plan.ranks.members[index].limit = limit)
@@ -125,7 +125,7 @@ view MemberCard(index: Size, member: Member) {
           inputmode="numeric"
           aria-label="Stride limit for {name}"
           placeholder="none"
-          value={member.limit.map(limit => Int(limit))}
+          value={member.limit.map(limit => "{limit}") else ""}
           on.change={set_limit(index, value)}
         />
         "cm"

@@ -6,6 +6,7 @@ import ../rules/vector { Vector, compass_point }
 import ../state/editor
 import ../state/layout
 import ./slider { Slider }
+import ./typed
 import ./wording
 
 type Meters = F64 where 5.0 <= it <= 300.0
@@ -62,14 +63,14 @@ fn face(bearing: Bearing) {
 }
 
 view LengthField(label: Str, length: F64, on.enter: F64) {
-  // The field takes any number, since one that knew the range would only say "This isn't valid".
-  live shown: F64? = Meters.of(length / 100.0)
+  live shown: Text = if Meters.of(length / 100.0) is some(meters) { "{meters}" } else { "" }
 
-  fn enter(typed: F64?) {
-    meters = Meters.of(typed else return)
-      else return toasts.show("Give a length from 5 to 300 meters.", kind: :error)
-
-    on.enter(meters * 100.0)
+  fn enter(text: Str) {
+    if typed.number(text) is some(number) and Meters.of(number) is some(meters) {
+      on.enter(meters * 100.0)
+    } else {
+      toasts.show("Give a length from 5 to 300 meters.", kind: :error)
+    }
   }
 
   <label>
