@@ -24,6 +24,8 @@ pub spec fn Bend.is_laid_out_as(self, wheel: Wheel, ranks: Ranks) -> Bool {
     and (@length - 1) * 18_000_000 <= @radius * @degrees * 314_160
 }
 
+pub fn middle_radius(wheel: Wheel, ranks: Ranks) -> Int { wheel.inside_radius + ranks.width() / 2 }
+
 pub fn Bend.new(call: Size, side: Side, start: Int, wheel: Wheel, ranks: Ranks) -> Bend {
   claim result.start == start
   claim result.call == call and result.side == side
@@ -34,7 +36,7 @@ pub fn Bend.new(call: Size, side: Side, start: Int, wheel: Wheel, ranks: Ranks) 
     result.radius + result.outward(ranks.station(member, 0).across) > 0
   }
 
-  radius = wheel.inside_radius + ranks.width() / 2
+  radius = middle_radius(wheel, ranks)
   length = (F64(radius) * F64(wheel.degrees) * pi / 180.0).ceil().to_int_clamped(0, 10_000)
   Bend { call, side, start, length, radius, degrees: wheel.degrees }
 }

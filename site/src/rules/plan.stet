@@ -3,7 +3,24 @@ import json { Json }
 import ./march { Pace }
 import ./ranks { Ranks }
 import ./square { Square }
-import ./track { Track }
+import ./track { Step, Track }
+import ./vector { Vector }
 
-pub data Plan { title: Text, square: Square, ranks: Ranks, pace: Pace, track: Track }
+// What a command keeps to while the route is pegged. `count` is the steps from the word before it.
+pub data Anchor { count: Step, peg: Vector? = none }
+
+// While the route is pegged, `anchors` has one for each of the track's calls.
+pub data Plan {
+  title: Text,
+  square: Square,
+  ranks: Ranks,
+  pace: Pace,
+  track: Track,
+  anchors: List<Anchor>? = none,
+} where (anchors?.size else track.calls.size) == track.calls.size
+
 pub Plan is Json
+
+pub fn Plan.is_pegged(self) -> Bool { @anchors is not none }
+
+pub fn Plan.peg_of(self, call: Size) -> Vector? { try @anchors?.get(call)?.peg }

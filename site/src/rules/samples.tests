@@ -2,6 +2,7 @@
 import ./drill { Drill }
 import ./example
 import ./march { Pace, Stride }
+import ./pegs
 import ./plan { Plan }
 import ./ranks { Files, Member, Ranks, Spacing }
 import ./square { Point, Square }
@@ -39,6 +40,11 @@ pub fn open_ground(marchers: Size, calls: [(Step, Drill)], wheels: [Call] = []) 
     pace: Pace { cadence: 108, stride: 64 },
     track,
   }
+}
+
+// The wheel's peg is at (67.5 m, 50 m), and the halt's at (67.5 m, 32.5 m).
+pub fn pegged_corner() -> Plan {
+  pegs.pegged(open_ground(9, [(5, :step_off), (25, :left_wheel), (55, :halt), (61, :left_turn)]))
 }
 
 pub data Shape { files: Files, interval: Spacing, distance: Spacing, stride: Stride }

@@ -1,0 +1,45 @@
+// Pegs a route to the ground. Lengths are in centimeters.
+import ./bend { middle_radius }
+import ./drill { Drill }
+import ./march { March, first_step_of }
+import ./plan { Anchor, Plan }
+import ./ranks { Ranks }
+import ./route { Pose, Route }
+import ./track { Wheel }
+import ./vector { Vector }
+
+// A command's spot, given where the front rank stands on the step before it takes effect. A wheel's
+// is its corner, where the straights into and out of it would cross.
+pub fn spot_from(front: Pose, drill: Drill, wheel: Wheel, ranks: Ranks) -> Vector {
+  if not drill.is_wheel() { return front.spot }
+  half_angle = F64(min(wheel.degrees, 90)).to_radians() / 2.0
+  front.ahead(F64(middle_radius(wheel, ranks)) * half_angle.tan()).spot
+}
+
+fn spot_of(plan: Plan, march: March, route: Route, position: Size) -> Vector {
+  call = plan.track.calls[position]
+  before = march.beats[first_step_of(call, plan.track) - 1]
+  spot_from(route.pose_at(F64(before.traveled)), call.drill, call.wheel, plan.ranks)
+}
+
+fn is_obeyed_on_the_move(plan: Plan, march: March, position: Size) -> Bool {
+  before = first_step_of(plan.track.calls[position], plan.track) - 1
+  march.objection_to(position) is none
+    and march.beats[before].traveled > march.beats[before - 1].traveled
+}
+
+pub fn pegged(plan: Plan) -> Plan {
+  march = March(plan.track, plan.ranks, plan.pace)
+  route = Route(plan.square.start_pose(), march.bends)
+  calls = plan.track.calls
+  anchors = List.filled_by(calls.size, position => Anchor {
+    count: calls[position].step - (if position == 0 { 0 } else { calls[position - 1].step }),
+    peg: if is_obeyed_on_the_move(plan, march, position) {
+      spot_of(plan, march, route, position)
+    } else {
+      none
+    },
+  })
+
+  Plan { ..plan, anchors }
+}
