@@ -4,6 +4,7 @@ import ./drill { Drill }
 import ./orders
 import ./ranks { Ranks, Station }
 import ./track { Call, Track }
+import ./tradition { Tradition }
 
 // The march goes on for this long after its last command, which leaves room to add the next.
 const steps_after_halt = 16
@@ -62,7 +63,12 @@ pub type March {
 
 // The first step that's taken in the new way. The word to step off falls on that very step.
 pub fn first_step_of(call: Call, track: Track) -> Int {
-  if call.drill == :step_off { call.step } else { call.closes(track.tradition) + 1 }
+  call.step + delay_of(call.drill, track.tradition)
+}
+
+// The steps from a command's word to the one on which it takes effect.
+pub fn delay_of(drill: Drill, tradition: Tradition) -> Int {
+  if drill == :step_off { 0 } else { tradition.rule(drill).run_on_steps + 1 }
 }
 
 fn objection_to(drill: Drill, beat: Beat, is_wheeling: Bool) -> Objection? {
@@ -81,8 +87,21 @@ fn objection_to(drill: Drill, beat: Beat, is_wheeling: Bool) -> Objection? {
   }
 }
 
+// Whether the front rank still has a wheel to finish, once it has gone this far.
+pub fn March.is_wheeling_at(self, traveled: Int) -> Bool { @bends.any(bend => traveled < bend.end()) }
+
+// Whether the ranks are gaining ground, and would obey this command once out of any wheel.
+pub fn March.would_obey_on_the_move(self, drill: Drill) -> Bool {
+  @finish().gait is :full | :short and objection_to(drill, @finish(), false) is none
+}
+
+// How far the column will have gone by a later step, if it's given no more commands.
+pub fn March.traveled_by(self, step: Int, pace: Pace) -> Int {
+  @finish().traveled + (step - @last_step()) * advance(@finish().gait, pace)
+}
+
 // Takes the step on which a command comes into effect.
-fn March.obey(edit self, position: Size, call: Call, ranks: Ranks, pace: Pace) {
+pub fn March.obey(edit self, position: Size, call: Call, ranks: Ranks, pace: Pace) {
   spec before = old @finish()
   spec was_wheeling = any bend in old @bends { before.traveled < bend.start + bend.length }
   spec is_heeded = orders.makes_sense(call.drill, before, was_wheeling)
@@ -109,8 +128,7 @@ fn March.obey(edit self, position: Size, call: Call, ranks: Ranks, pace: Pace) {
   }
 
   var beat = copy @finish()
-  is_wheeling = @bends.any(bend => beat.traveled < bend.end())
-  if objection_to(call.drill, beat, is_wheeling) is some(objection) {
+  if objection_to(call.drill, beat, @is_wheeling_at(beat.traveled)) is some(objection) {
     @unheeded.push(Unheeded { call: position, objection })
     return @take_step(beat, pace)
   }
@@ -137,7 +155,7 @@ fn March.take_step(edit self, beat: Beat, pace: Pace) {
 }
 
 // Goes on as before, up to the step before this one.
-fn March.carry_on_until(edit self, step: Int, pace: Pace) {
+pub fn March.carry_on_until(edit self, step: Int, pace: Pace) {
   claim @beats.size == max(old @beats.size, step) and (old @beats).is_prefix_of(@beats)
   claim @bends == old @bends and @unheeded == old @unheeded
   claim every taken in old @beats.size..@beats.size {
@@ -149,10 +167,12 @@ fn March.carry_on_until(edit self, step: Int, pace: Pace) {
   while @beats.size < step { @take_step(copy @finish(), pace) }
 }
 
+pub fn March.formed_up() -> March { March { beats: [Beat {}], bends: [], unheeded: [] } }
+
 pub fn March.new(track: Track, ranks: Ranks, pace: Pace) -> March {
   claim orders.is_march_of(result, track, ranks, pace)
 
-  var march = March { beats: [Beat {}], bends: [], unheeded: [] }
+  var march = March.formed_up()
   for position, call in track.calls {
     invariant march.last_step()
       == (if position == 0 { 0 } else { orders.takes_effect_on(track, position - 1) })

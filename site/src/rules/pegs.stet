@@ -8,6 +8,9 @@ import ./route { Pose, Route }
 import ./track { Wheel }
 import ./vector { Vector }
 
+// Sines and cosines aren't exact, so two lengths that are this close count as the same.
+pub const hair = 0.000_001
+
 // A command's spot, given where the front rank stands on the step before it takes effect. A wheel's
 // is its corner, where the straights into and out of it would cross.
 pub fn spot_from(front: Pose, drill: Drill, wheel: Wheel, ranks: Ranks) -> Vector {

@@ -29,12 +29,13 @@ pub type Route { start: Pose, legs: List<Leg> }
 
 pub fn Route.new(start: Pose, bends: [Bend]) -> Route {
   var route = Route { start, legs: [] }
-  for bend in bends {
-    entry = route.pose_at(F64(bend.start))
-    route.legs.push(Leg { bend, entry })
-  }
-
+  for bend in bends { route.add(bend) }
   route
+}
+
+pub fn Route.add(edit self, bend: Bend) {
+  entry = @pose_at(F64(bend.start))
+  @legs.push(Leg { bend, entry })
 }
 
 // The rear ranks form up behind the start, where `along` is negative.

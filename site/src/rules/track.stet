@@ -235,6 +235,21 @@ pub fn Track.set_wheel(edit self, position: Size, wheel: Wheel) {
   @calls[position].wheel = wheel
 }
 
+// The first step after the last command that's on this one's foot, has room for its warning, and is
+// no earlier than `wanted`. It may be beyond the end of the track.
+pub fn Track.first_room_from(self, drill: Drill, wanted: Int) -> Int {
+  rule = @tradition.rule(drill)
+  taken = @calls.last()?.closes(@tradition) else 0
+  earliest = max(wanted, taken + rule.warning_steps + 1)
+  if rule.footing.allows(earliest) { earliest } else { earliest + 1 }
+}
+
+// Puts a command after all the others, on the first step from `wanted` on that suits it.
+pub fn Track.append(edit self, drill: Drill, wheel: Wheel, wanted: Int) {
+  step = Step.of(@first_room_from(drill, wanted)) else fail NoRoom {}
+  @calls.push(Call { step, drill, wheel })
+}
+
 // Whether `other` keeps to these rules with the same commands in the same order, none of them
 // earlier than it is now.
 spec fn Track.could_become(self, other: Track, tradition: Tradition) -> Bool {

@@ -1,0 +1,78 @@
+// Finds the steps on which a pegged route's commands have to be called.
+import ./drill { Drill }
+import ./march { March, Pace, delay_of, first_step_of }
+import ./pegs { hair, spot_from }
+import ./plan { Anchor, Plan }
+import ./ranks { Ranks }
+import ./route { Pose, Route }
+import ./track { Track, Wheel, last_step }
+import ./tradition { Tradition }
+import ./vector { Vector }
+
+// A command without its step. Re-timing is given only these, so it can't depend on the old steps.
+data Order { drill: Drill, wheel: Wheel, anchor: Anchor }
+
+// The plan under these rules, with its commands on the steps that their pegs and counts call for.
+// It's none if they wouldn't fit on the track.
+pub fn retimed(plan: Plan, tradition: Tradition) -> Plan? {
+  require plan.is_pegged()
+
+  track = try lay_out(orders_of(plan), tradition, plan.ranks, plan.pace, plan.square.start_pose())
+  Plan { ..plan, track }
+}
+
+fn orders_of(plan: Plan) -> List<Order> {
+  anchors = plan.anchors else panic("the route is pegged")
+  calls = plan.track.calls
+  List.filled_by(calls.size, i => {
+    Order { drill: calls[i].drill, wheel: calls[i].wheel, anchor: anchors[i] }
+  })
+}
+
+fn lay_out(orders: [Order], tradition: Tradition, ranks: Ranks, pace: Pace, start: Pose) -> Track? {
+  var track = Track(tradition), march = March.formed_up(), route = Route(start, [])
+  for position, order in orders {
+    wanted = if order.anchor.peg is some(peg) and march.would_obey_on_the_move(order.drill) {
+      nearest_step(order, peg, track, march, route, ranks, pace)
+    } else {
+      (track.calls.last()?.step else 0) + order.anchor.count
+    }
+
+    track.append(order.drill, order.wheel, wanted) catch _ { return none }
+    march.carry_on_until(first_step_of(track.calls[position], track), pace)
+    march.obey(position, track.calls[position], ranks, pace)
+    if march.bends.last() is some(bend) and bend.call == position { route.add(bend) }
+  }
+
+  track
+}
+
+// The step that brings the next command's spot nearest its peg, or the earlier of two that tie. If
+// that's beyond the end of the track, this gives some step that is.
+fn nearest_step(
+  order: Order,
+  peg: Vector,
+  track: Track,
+  march: March,
+  route: Route,
+  ranks: Ranks,
+  pace: Pace,
+) -> Int {
+  var step = 0, nearest = 0, least_gap = F64.infinity(), gap_on_the_straight = F64.infinity()
+  while nearest <= last_step {
+    step = track.first_room_from(order.drill, step + 1)
+    traveled = march.traveled_by(step + delay_of(order.drill, track.tradition) - 1, pace)
+    is_wheeling = march.is_wheeling_at(traveled)
+    if is_wheeling and order.drill.is_wheel() { continue }
+
+    gap = (spot_from(route.pose_at(F64(traveled)), order.drill, order.wheel, ranks) - peg).length()
+    if nearest == 0 or gap < least_gap - hair { (nearest, least_gap) = (step, gap) }
+
+    // A wheel can bring them round toward the peg again, but the straight can't.
+    if is_wheeling { continue }
+    if not (gap < gap_on_the_straight) { break }
+    gap_on_the_straight = gap
+  }
+
+  nearest
+}
