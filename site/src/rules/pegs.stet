@@ -5,7 +5,7 @@ import ./march { March, first_step_of }
 import ./plan { Anchor, Plan }
 import ./ranks { Ranks }
 import ./route { Pose, Route }
-import ./track { Wheel }
+import ./track { Call, Step, Track, Wheel }
 import ./vector { Vector }
 
 // Sines and cosines aren't exact, so two lengths that are this close count as the same.
@@ -32,17 +32,79 @@ fn is_obeyed_on_the_move(plan: Plan, march: March, position: Size) -> Bool {
 }
 
 pub fn pegged(plan: Plan) -> Plan {
+  Plan { ..plan, anchors: fresh_anchors(plan, List.filled(plan.track.calls.size, none)) }
+}
+
+// Notes every count, and pegs each command that comes on the move, unless it has a peg to keep.
+fn fresh_anchors(plan: Plan, kept: [Vector?]) -> List<Anchor> {
+  require kept.size == plan.track.calls.size
+
   march = March(plan.track, plan.ranks, plan.pace)
   route = Route(plan.square.start_pose(), march.bends)
   calls = plan.track.calls
-  anchors = List.filled_by(calls.size, position => Anchor {
+  List.filled_by(calls.size, position => Anchor {
     count: calls[position].step - (if position == 0 { 0 } else { calls[position - 1].step }),
-    peg: if is_obeyed_on_the_move(plan, march, position) {
+    peg: if kept[position] is none and is_obeyed_on_the_move(plan, march, position) {
       spot_of(plan, march, route, position)
     } else {
-      none
+      kept[position]
     },
   })
-
-  Plan { ..plan, anchors }
 }
+
+fn pegs_in(plan: Plan) -> List<Vector?> {
+  List.filled_by(plan.track.calls.size, position => plan.peg_of(position))
+}
+
+// Puts in a track that has been edited by hand. If the plan is pegged, it has yet to be re-timed.
+fn set_track(edit plan: Plan, take track: Track, kept: [Vector?]) {
+  was_pegged = plan.is_pegged()
+  plan.anchors = none
+  plan.track = track
+  if was_pegged { plan.anchors = fresh_anchors(plan, kept) }
+}
+
+// Adds a command as Track.add does, and returns its position.
+pub fn add_call(edit plan: Plan, call: Call) -> Size {
+  var track = copy plan.track, kept = pegs_in(plan)
+  position = track.add(call)
+  kept.insert(position, none)
+  set_track(edit plan, track, kept)
+  position
+}
+
+pub fn remove_call(edit plan: Plan, position: Size) {
+  require position < plan.track.calls.size
+
+  var track = copy plan.track, kept = pegs_in(plan)
+  _ = track.remove(position)
+  _ = kept.remove(position)
+  set_track(edit plan, track, kept)
+}
+
+// Moves a command toward a step, and returns its new position. If it stays where it is, nothing is
+// noted afresh.
+pub fn move_call(edit plan: Plan, position: Size, step: Step) -> Size {
+  require position < plan.track.calls.size
+
+  var track = copy plan.track, kept = pegs_in(plan)
+  landed = track.move(position, step)
+  if track.calls[landed].step == plan.track.calls[position].step { return position }
+  _ = kept.remove(position)
+  kept.insert(landed, none)
+  set_track(edit plan, track, kept)
+  landed
+}
+
+// The same for a command and all those after it.
+pub fn shift_calls(edit plan: Plan, position: Size, step: Step) {
+  require position < plan.track.calls.size
+
+  var track = copy plan.track
+  track.shift_from(position, step)
+  if track.calls[position].step == plan.track.calls[position].step { return }
+  kept = List.filled_by(track.calls.size, i => if i < position { plan.peg_of(i) } else { none })
+  set_track(edit plan, track, kept)
+}
+
+pub fn clear_calls(edit plan: Plan) { set_track(edit plan, Track(plan.track.tradition), []) }

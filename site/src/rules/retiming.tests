@@ -105,6 +105,26 @@ fn drawn_plan(setting: Setting, placings: [Placing]) -> Plan {
   pegged(plan)
 }
 
+// Edits leave pegs on commands that are no longer obeyed, or no longer come on the move.
+type Edit = add(Drill, u8) | remove(u8) | move(u8, u8) | shift(u8, u8)
+
+fn edited(take plan: Plan, edits: [Edit]) -> Plan {
+  for change in edits {
+    size = plan.track.calls.size
+    var next = copy plan
+    match change {
+      :add(drill, step) => _ = pegs.add_call(edit next, Call { step: Int(step) / 2 + 1, drill })
+      :remove(which) => pegs.remove_call(edit next, Int(which) % size)
+      :move(which, step) => _ = pegs.move_call(edit next, Int(which) % size, Int(step) + 1)
+      :shift(which, step) => pegs.shift_calls(edit next, Int(which) % size, Int(step) + 1)
+    }
+
+    plan = retimed(next, next.track.tradition) else continue
+  }
+
+  plan
+}
+
 // Where the straights into and out of a wheel cross, if it begins here.
 fn slow_corner(entry: Pose, call: Call, ranks: Ranks) -> Vector {
   wheel = Wheel { ..call.wheel, degrees: min(call.wheel.degrees, 90) }
@@ -170,10 +190,11 @@ fn slow_steps(plan: Plan, tradition: Tradition) -> List<Int>? {
 test "re-timing agrees with trying every step" (
   first: Setting,
   placings: [Placing; 7],
+  edits: [Edit; 3],
   next: Setting,
 ) {
   set_time_limit(180s)
-  plan = next.applied_to(drawn_plan(first, placings))
+  plan = next.applied_to(edited(drawn_plan(first, placings), edits))
   expected = slow_steps(plan, next.tradition()) else return
   expect retimed(plan, next.tradition())?.track.calls.map(call => Int(call.step)) == expected
 }
@@ -181,14 +202,17 @@ test "re-timing agrees with trying every step" (
 test "going through other settings and back restores every step" (
   first: Setting,
   placings: [Placing; 12],
+  edits: [Edit; 3],
   others: [Setting; 3],
 ) {
   ticked = drawn_plan(first, placings)
   expect retimed(ticked, first.tradition()) == ticked
-  var plan = ticked
-  for other in others {
-    plan = retimed(other.applied_to(plan), other.tradition()) else continue
-  }
+  for before in [ticked, edited(ticked, edits)] {
+    var plan = before
+    for other in others {
+      plan = retimed(other.applied_to(plan), other.tradition()) else continue
+    }
 
-  expect retimed(first.applied_to(plan), first.tradition()) == ticked
+    expect retimed(first.applied_to(plan), first.tradition()) == before
+  }
 }
