@@ -40,3 +40,9 @@ pub fn attributes(tab: BrowserTab, selector: Str, name: Str) -> List<Text> {
 
 // Each command on the track, as in "Halt, step 25, left foot".
 pub fn calls(tab: BrowserTab) -> List<Text> { attributes(tab, ".chip-call", "aria-label") }
+
+pub fn steps(tab: BrowserTab) -> List<Int> {
+  calls(tab).filter_map(call => call.split_text(", ").list()[1].strip_prefix("step ")?.to_int())
+}
+
+pub fn heading(tab: BrowserTab) -> Text { tab.texts(css(".findings h2")).join("") }

@@ -1,14 +1,12 @@
 // The heading, the list under it and the card's cautions have to agree, whatever is wrong.
 import test_tabs { BrowserTab, css, role }
-import ./page { findings, open_plan }
+import ./page { findings, heading, open_plan }
 import ./rules/plan { Plan }
 import ./rules/samples { left_wheel, open_ground }
 import ./rules/square { Landmark, Point }
 import ./rules/track { Call }
 
 with test_tabs
-
-fn heading(tab: BrowserTab) -> Text { tab.texts(css(".findings h2")).join("") }
 
 fn cautions(tab: BrowserTab) -> List<Text> {
   tab.click(role(:tab, "Calling card"))

@@ -88,7 +88,9 @@ fn objection_to(drill: Drill, beat: Beat, is_wheeling: Bool) -> Objection? {
 }
 
 // Whether the front rank still has a wheel to finish, once it has gone this far.
-pub fn March.is_wheeling_at(self, traveled: Int) -> Bool { @bends.any(bend => traveled < bend.end()) }
+pub fn March.is_wheeling_at(self, traveled: Int) -> Bool {
+  @bends.any(bend => traveled < bend.end())
+}
 
 // Whether the ranks are gaining ground, and would obey this command once out of any wheel.
 pub fn March.would_obey_on_the_move(self, drill: Drill) -> Bool {

@@ -107,4 +107,7 @@ pub fn shift_calls(edit plan: Plan, position: Size, step: Step) {
   set_track(edit plan, track, kept)
 }
 
-pub fn clear_calls(edit plan: Plan) { set_track(edit plan, Track(plan.track.tradition), []) }
+pub fn cleared(take plan: Plan) -> Plan {
+  set_track(edit plan, Track(plan.track.tradition), [])
+  plan
+}

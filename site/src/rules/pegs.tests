@@ -95,7 +95,7 @@ test "no edit pegs a route, or unpegs one" {
   _ = move_call(edit plan, 1, 21)
   shift_calls(edit plan, 1, 23)
   remove_call(edit plan, 1)
-  clear_calls(edit plan)
+  plan = cleared(plan)
   _ = add_call(edit plan, Call { step: 5, drill: :step_off })
   expect plan.is_pegged() == is_pegged and plan.track.calls.size == 1
 }

@@ -1,7 +1,9 @@
 // Adding, choosing and moving the commands on the track.
 import widgets/toasts
 import ../rules/drill { Drill }
-import ../rules/track { Call, Direction, Step, Track, Wheel, last_step }
+import ../rules/pegs
+import ../rules/plan { Plan }
+import ../rules/track { Call, Direction, Step, Wheel, last_step }
 import ./editor
 import ./playback
 
@@ -34,28 +36,27 @@ fn on_track(step: Int) -> Step { step.clamp(1, last_step) }
 
 pub fn add(drill: Drill) {
   call = Call { step: on_track(playback.step), drill }
-  position = editor.change(plan => plan.track.add(call)) catch _ {
+  position = editor.attempt(plan => pegs.add_call(edit plan, call)) catch _ {
     return toasts.show("There's no room left on the track for that command.", kind: :error)
   }
 
-  select(position)
+  select(position else return)
 }
 
 pub fn remove() {
   position = @selected else return
-  deselect()
-  editor.change(plan => _ = plan.track.remove(position))
+  if editor.attempt(plan => pegs.remove_call(edit plan, position)) is not none { deselect() }
 }
 
-fn relocate(edit track: Track, position: Size, step: Int) -> Size {
-  if not @carries_later { return track.move(position, on_track(step)) }
-  track.shift_from(position, on_track(step))
+fn relocate(edit plan: Plan, position: Size, step: Int) -> Size {
+  if not @carries_later { return pegs.move_call(edit plan, position, on_track(step)) }
+  pegs.shift_calls(edit plan, position, on_track(step))
   position
 }
 
 fn move_to(step: Int) {
   position = @selected else return
-  select(editor.change(plan => relocate(edit plan.track, position, step)))
+  select(editor.attempt(plan => relocate(edit plan, position, step)) else position)
 }
 
 pub fn set_typed_step(step: Int?) {
@@ -106,9 +107,7 @@ pub fn pick_up(position: Size) {
 
 pub fn drag_to(step: Int) {
   some(:command(from)) = editor.hold else return
-  var landed = from
-  editor.try_draft(plan => landed = relocate(edit plan.track, from, step))
-  select(landed)
+  select(editor.try_draft(plan => relocate(edit plan, from, step)) else from)
 }
 
 pub fn drop() {

@@ -1,11 +1,15 @@
 // The plan that's being worked on. It's saved in the browser, and each change can be undone.
 import storage
 import extra/undo { History }
+import widgets/toasts
 import ../rules/cues { cues_of }
 import ../rules/example
 import ../rules/hazards { Review }
+import ../rules/pegs { pegged }
 import ../rules/plan { Plan }
 import ../rules/rehearsal { Rehearsal }
+import ../rules/retiming { retimed }
+import ../rules/tradition { Tradition }
 import ../rules/vector { Vector }
 
 live store = storage.slot("parade", example.memorial_parade(), on.outside_change: forget_history())
@@ -37,12 +41,36 @@ pub live can_undo = @history.can_undo()
 pub live can_redo = @history.can_redo()
 
 // Changes that follow one another in the same `group` are undone together, as for typing a name.
-pub fn change<R: Owned, E>(make_change: fn(edit Plan) -> R fails E, group: Text? = none) -> R
+pub fn change(make_change: fn(edit Plan), group: Text? = none) {
+  _ = attempt(plan => make_change(edit plan), group: group)
+}
+
+// The same for a change that has an outcome. It's none if the change is refused.
+pub fn attempt<R: Owned, E>(make_change: fn(edit Plan) -> R fails E, group: Text? = none) -> R?
     fails E {
   var next = copy @plan
   outcome = make_change(edit next)
-  save(next, group)
+  save(try timed(next, next.track.tradition), group)
   outcome
+}
+
+// A pegged plan is re-timed, or else refused if it wouldn't fit on the track.
+pub fn timed(changed: Plan, tradition: Tradition) -> Plan? {
+  if not changed.is_pegged() { return changed }
+  fitted = retimed(changed, tradition)
+  if fitted is none { say_refused() }
+  fitted
+}
+
+// A slider or a drag can be refused many times a second, and one notice does for them all.
+action say_refused() {
+  skip if running
+
+  _ = await toasts.show_with_button("The pegged route wouldn't fit on the track.", "OK", kind: :error)
+}
+
+pub fn set_pegged(is_on: Bool) {
+  save(if is_on { pegged(@plan) } else { Plan { ..@plan, anchors: none } }, none)
 }
 
 fn save(next: Plan, group: Text?) {
@@ -67,13 +95,15 @@ pub fn begin_draft(held: Hold) {
 pub fn keep_draft() { save(@plan, none) }
 pub fn drop_draft() { @draft = none }
 
-// Each try starts again from the saved plan. Any other change ends the draft, and then this does
-// nothing.
-pub fn try_draft(make_change: fn(edit Plan)) {
-  held = @hold else return
-  var next = @store.value
-  make_change(edit next)
-  @draft = Draft { plan: next, hold: held }
+// Each try starts again from the saved plan, and one that's refused shows that. Any other change
+// ends the draft, and then this does nothing.
+pub fn try_draft<R: Owned>(make_change: fn(edit Plan) -> R) -> R? {
+  held = try @hold
+  var next = copy @store.value
+  outcome = make_change(edit next)
+  fitted = timed(next, next.track.tradition)
+  @draft = Draft { plan: fitted else @store.value, hold: held }
+  if fitted is none { none } else { outcome }
 }
 
 pub fn undo() {

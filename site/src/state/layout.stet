@@ -26,7 +26,7 @@ pub fn pick_up(piece: Piece, pointer: Vector) {
 
 pub fn drag_to(pointer: Vector) {
   (some(piece), some(:piece(offset))) = (@chosen, editor.hold) else return
-  editor.try_draft(plan => plan.square.move(piece, Point.nearest(pointer + offset)))
+  _ = editor.try_draft(plan => plan.square.move(piece, Point.nearest(pointer + offset)))
 }
 
 pub fn drop() {
@@ -54,11 +54,11 @@ pub fn name_of(piece: Piece) -> Text {
 }
 
 pub fn add_landmark(kind: Kind) {
-  choose(editor.change(plan => plan.square.add_landmark(kind)))
+  choose(editor.attempt(plan => plan.square.add_landmark(kind)) else return)
 }
 
-pub fn add_corner(side: Size) -> Piece {
-  piece = editor.change(plan => plan.square.split_side(side))
+pub fn add_corner(side: Size) -> Piece? {
+  piece = try editor.attempt(plan => plan.square.split_side(side))
   choose(piece)
   piece
 }

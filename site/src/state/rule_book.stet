@@ -7,8 +7,12 @@ import ./editor
 // The marshal is told if any command had to move, since that changes the route.
 pub fn adopt(tradition: Tradition, group: Text? = none) {
   before = editor.plan.track
-  after = before.under(tradition) catch _ {
-    return toasts.show("That would push a command off the end of the track.", kind: :error)
+  after = if editor.plan.is_pegged() {
+    (editor.timed(editor.plan, tradition) else return).track
+  } else {
+    before.under(tradition) catch _ {
+      return toasts.show("That would push a command off the end of the track.", kind: :error)
+    }
   }
 
   var moved = 0
@@ -18,7 +22,8 @@ pub fn adopt(tradition: Tradition, group: Text? = none) {
 
   editor.change(plan => plan.track = copy after, group: group)
   if moved > 0 {
-    toasts.show("{moved.with_noun("command", "commands")} moved later to fit.")
+    why = if editor.plan.is_pegged() { "to keep to the pegged route" } else { "later to fit" }
+    toasts.show("{moved.with_noun("command", "commands")} moved {why}.")
   }
 }
 

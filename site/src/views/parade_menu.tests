@@ -1,6 +1,7 @@
 import json
 import test_tabs { BrowserTab, css, open_tab, role }
 import ../page { calls, one_wheel, open_plan }
+import ../rules/samples { pegged_corner }
 
 with test_tabs
 
@@ -45,6 +46,23 @@ test "a parade that's saved to a file opens in another browser" {
   open_file(other, file.text())
   other.click("Replace")
   expect calls(other) == calls(tab) and other.texts(css(".too-long b")) == ["Cy"]
+}
+
+test "a file keeps its pegs and counts, and the example opens unpegged" {
+  tab = open_plan(pegged_corner())
+  pick(tab, "Save to a file")
+  other = open_tab("/", browser: "phone")
+  open_file(other, tab.downloads()[0].text())
+  other.click("Replace")
+  expect other.is_checked("Peg the route")
+  expect other.stored(:local, "parade") == tab.stored(:local, "parade")
+
+  pick(tab, "Clear the commands")
+  tab.click("Replace")
+  expect calls(tab) == [] and tab.is_checked("Peg the route")
+  pick(tab, "Load the example")
+  tab.click("Replace")
+  expect not tab.is_checked("Peg the route")
 }
 
 fn on_the_wrong_foot() -> Text { json.encode(one_wheel()).replace(`"step":25`, `"step":26`) }

@@ -29,7 +29,7 @@ fn pick_up(event: PointerEvent) {
   pointer = drawing.spot_under(event, @frame)
   match press {
     :piece(piece) => layout.pick_up(piece, pointer)
-    :side(side) => layout.pick_up(layout.add_corner(side), pointer)
+    :side(side) => layout.pick_up(layout.add_corner(side) else return, pointer)
   }
 }
 

@@ -95,7 +95,11 @@ pub view TraditionNotes() {
       " that falls on one foot. After the word, the ranks can run on for a step or more before they act."
     </p>
     <p class="muted">
-      "When you change a rule, any command that no longer fits moves later, to the first step that suits it."
+      if editor.plan.is_pegged() {
+        "When you change a rule, the commands move earlier or later to keep to the pegged route."
+      } else {
+        "When you change a rule, any command that no longer fits moves later, to the first step that suits it."
+      }
     </p>
   </section>
   <section>

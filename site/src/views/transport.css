@@ -4,3 +4,4 @@
 input[type="range"] { flex: 1 1 8rem; width: auto; min-width: 0 }
 .position { margin: 0; min-width: 13rem; color: var(--muted-foreground); font-variant-numeric: tabular-nums; white-space: nowrap }
 .position b { color: var(--foreground) }
+.pegging { margin: 0; white-space: nowrap }

@@ -54,6 +54,14 @@ pub view Transport() {
     <p class="position">
       <b>"Step {playback.step}"</b>" of {playback.last_step} · {@elapsed} / {@total}"
     </p>
+    <label class="pegging" data-tip="Fix the route to the ground, and have the steps follow">
+      <input
+        type="checkbox"
+        checked={editor.plan.is_pegged()}
+        on.change={editor.set_pegged(checked)}
+      />
+      "Peg the route"
+    </label>
     <button class="ghost" aria-pressed={sound.is_on} on.click={sound.toggle()}>
       <Icon name={if sound.is_on { icons.volume_2 } else { icons.volume_x }}/>"Drum and voice"
     </button>

@@ -2,7 +2,8 @@
 // with its range. One that took only numbers would just say "This isn't valid".
 import unicode
 
-// It may be in the reader's own digits, and have a decimal comma. But "10,000" could be two numbers.
+// It may be in the reader's own digits, and have a decimal comma. But "10,000" could be two
+// numbers.
 pub fn number(text: Str) -> F64? {
   var plain = ""
   for letter in unicode.trim(text).replace("٫", ".").chars {
