@@ -1,5 +1,7 @@
 import test_tabs { BrowserTab, css, open_tab, role }
 import ../page { calls, one_wheel, open_plan, small_plan }
+import ../rules/pegs { pegged }
+import ../rules/samples { open_ground }
 import ../rules/track { Call, Wheel }
 import ./track_lanes { left_edge }
 
@@ -200,6 +202,32 @@ test "however a command is pressed, it's chosen, and a typed step does what Ente
     press_on(tab, target, press)
     expect calls(tab) == entered
     expect tab.has_text(css(".inspector h2"), name)
+  }
+}
+
+test "a pressed command is chosen even if the typed step re-times it" {
+  set_time_limit(120s)
+
+  // The typed command passes the pressed one, pushes another onto its step, or takes the route away
+  // from under it.
+  (chosen, typed, pressed, name) =
+    each((1, "41", 2, "Left wheel"), (0, "9", 2, "Left wheel"), (2, "45", 3, "Halt"))
+  tab = open_plan(pegged(open_ground(9, [
+    (5, :step_off), (25, :step_short), (29, :left_wheel), (73, :halt), (79, :left_turn),
+  ])))
+  chip = css("#call-{pressed} .pin")
+  pin = css(".call-pin:nth-child({pressed + 1} of .call-pin) .pin-head")
+  tab.click(css("#call-{chosen}"))
+  enter_step(tab, typed)
+  entered = calls(tab)
+
+  for (target, press) in [(chip, Press.click), (pin, Press.click), (pin, Press.tap)] {
+    tab.click("Undo")
+    expect tab.is_disabled("Undo")
+    tab.click(css("#call-{chosen}"))
+    tab.type("On step", typed)
+    press_on(tab, target, press)
+    expect calls(tab) == entered and tab.has_text(css(".inspector h2"), name)
   }
 }
 
