@@ -82,6 +82,16 @@ test "a wider wheel begins sooner, and the next may have to wait for it" {
   expect tab.texts(css(".findings li b")) == ["Harold Finch", "Edith Marsh"]
   tab.type("Inside file's radius", "700")
   expect steps(tab) == [5, 9, 25, 31, 51, 71, 86, 93, 99]
+  expect heading(tab) == "6 things to put right"
+  expect tab.texts(css(".findings li b"))[..3]
+    == ["Harold Finch", "Edith Marsh", "Into the memorial on step 78:"]
+  expect findings(tab)[3..] == [
+    "Left wheel on step 51 misses its peg by 2.2 m.",
+    "Step short on step 71 misses its peg by 2.2 m.",
+    "Mark time on step 86 misses its peg by 2.2 m.",
+  ]
+  tab.click("Show step 71")
+  expect tab.texts(css(".inspector h2")) == ["6. Step short"]
 }
 
 test "a wider column begins its wheel sooner" {

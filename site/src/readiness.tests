@@ -1,10 +1,12 @@
 // The heading, the list under it and the card's cautions have to agree, whatever is wrong.
 import test_tabs { BrowserTab, css, role }
 import ./page { findings, heading, open_plan }
+import ./rules/pegs { pegged }
 import ./rules/plan { Plan }
-import ./rules/samples { left_wheel, open_ground }
+import ./rules/samples { left_wheel, open_ground, pegged_corner }
 import ./rules/square { Landmark, Point }
 import ./rules/track { Call }
+import ./rules/vector { Vector }
 
 with test_tabs
 
@@ -57,6 +59,12 @@ test "a parade with a command that isn't obeyed isn't ready" {
   )
 }
 
+test "a parade that misses a peg isn't ready" {
+  var plan = pegged_corner()
+  plan.move_peg(2, Vector { x: 7100.0, y: 3250.0 })
+  expect_one_fault(plan, "Halt on step 55 misses its peg by 3.5 m.")
+}
+
 test "a parade that never halts isn't ready" {
   expect_one_fault(
     open_ground(9, [(5, :step_off)]),
@@ -99,9 +107,11 @@ test "the heading and the card count all that's listed, when there's some of eve
     }
   }
 
+  plan = pegged(plan)
+  plan.move_peg(1, Vector { x: 1400.0, y: 5500.0 })
   tab = open_plan(plan)
-  expect findings(tab).size == 10 and heading(tab) == "10 things to put right"
-  expect cautions(tab) is [_, _, "The rehearsal found 8 faults in the route or the commands."]
+  expect findings(tab).size == 11 and heading(tab) == "11 things to put right"
+  expect cautions(tab) is [_, _, "The rehearsal found 9 faults in the route or the commands."]
 }
 
 test "a wheel that the halt cuts short is listed, with how far the front rank has turned" {

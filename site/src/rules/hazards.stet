@@ -2,6 +2,7 @@
 import ./bend { Bend, stride }
 import ./march { March }
 import ./meetings { Meeting, first_meeting }
+import ./pegs { Miss, misses_of }
 import ./ranks { Station }
 import ./rehearsal { Rehearsal }
 import ./square { Kind }
@@ -135,6 +136,7 @@ pub data Review {
   squeezes: List<Squeeze>,
   meeting: Meeting?,
   cut_short: CutShort?,
+  misses: List<Miss>,
   never_halts: Bool,
   count: Int,
 }
@@ -146,6 +148,7 @@ pub fn Review.new(rehearsal: Rehearsal) -> Review {
       + rehearsal.march.unheeded.size
       + result.hazards.size
       + result.squeezes.size
+      + result.misses.size
       + Int(result.meeting is not none)
       + Int(result.cut_short is not none)
       + Int(result.never_halts)
@@ -160,12 +163,14 @@ pub fn Review.new(rehearsal: Rehearsal) -> Review {
 
   (hazards, squeezes) = (hazards_of(rehearsal), squeezes_of(rehearsal))
   (meeting, cut_short) = (first_meeting(rehearsal), cut_short_in(rehearsal.march))
+  misses = misses_of(rehearsal)
   never_halts = rehearsal.march.finish().gait != :halted
   on_the_ground = hazards.size
     + squeezes.size
+    + misses.size
     + Int(never_halts)
     + Int(meeting is not none)
     + Int(cut_short is not none)
   count = on_the_ground + rehearsal.flags.size + rehearsal.march.unheeded.size
-  Review { hazards, squeezes, meeting, cut_short, never_halts, count }
+  Review { hazards, squeezes, meeting, cut_short, misses, never_halts, count }
 }

@@ -4,12 +4,16 @@ import ./drill { Drill }
 import ./march { March, first_step_of }
 import ./plan { Anchor, Plan }
 import ./ranks { Ranks }
+import ./rehearsal { Rehearsal }
 import ./route { Pose, Route }
 import ./track { Call, Step, Track, Wheel }
 import ./vector { Vector }
 
 // Sines and cosines aren't exact, so two lengths that are this close count as the same.
 pub const hair = 0.000_001
+
+// A command whose spot is further than this from its peg has missed it.
+const leeway = 150.0
 
 // A command's spot, given where the front rank stands on the step before it takes effect. A wheel's
 // is its corner, where the straights into and out of it would cross.
@@ -110,4 +114,20 @@ pub fn shift_calls(edit plan: Plan, position: Size, step: Step) {
 pub fn cleared(take plan: Plan) -> Plan {
   set_track(edit plan, Track(plan.track.tradition), [])
   plan
+}
+
+// A command that's obeyed, but with its spot this far from its peg.
+pub data Miss { key call: Size, distance: F64 }
+
+pub fn misses_of(rehearsal: Rehearsal) -> List<Miss> {
+  (plan, march) = (rehearsal.plan, rehearsal.march)
+  var misses = List<Miss>()
+  for position in 0..plan.track.calls.size {
+    peg = plan.peg_of(position) else continue
+    if march.objection_to(position) is not none { continue }
+    distance = (spot_of(plan, march, rehearsal.route, position) - peg).length()
+    if distance > leeway + hair { misses.push(Miss { call: position, distance }) }
+  }
+
+  misses
 }

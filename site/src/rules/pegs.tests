@@ -1,6 +1,7 @@
 import json
 import ./example
 import ./samples { left_wheel, open_ground, pegged_corner }
+import ./vector { toward }
 
 // Each command's peg, to the nearest centimeter.
 fn pegs_of(plan: Plan) -> List<(Int, Int)?> {
@@ -98,4 +99,22 @@ test "no edit pegs a route, or unpegs one" {
   plan = cleared(plan)
   _ = add_call(edit plan, Call { step: 5, drill: :step_off })
   expect plan.is_pegged() == is_pegged and plan.track.calls.size == 1
+}
+
+test "a peg is missed only from over 1.5 m away, whichever way the parade faces" {
+  var plan = open_ground(9, [(5, :step_off), (25, :left_wheel), (55, :halt)])
+  (position, away) = (each(1, 2), each(149.0, 150.0, 150.1))
+  for bearing in 0..360 by 5 {
+    plan.square.bearing = bearing
+    var moved = pegged(plan)
+    peg = moved.peg_of(position) else panic("it comes on the move")
+    moved.move_peg(position, peg + toward(F64(bearing)) * away)
+    expect misses_of(Rehearsal(moved)).map(miss => miss.call).has(position) == (away > 150.0)
+  }
+}
+
+test "a command that's obeyed while marking time can miss its peg" {
+  var plan = pegged(open_ground(9, [(5, :step_off), (25, :halt)]))
+  _ = add_call(edit plan, Call { step: 14, drill: :mark_time })
+  expect misses_of(Rehearsal(plan)) is [miss] and miss.call == 2 and miss.distance.round() == 704.0
 }

@@ -24,3 +24,9 @@ pub Plan is Json
 pub fn Plan.is_pegged(self) -> Bool { @anchors is not none }
 
 pub fn Plan.peg_of(self, call: Size) -> Vector? { try @anchors?.get(call)?.peg }
+
+pub fn Plan.move_peg(edit self, call: Size, to: Vector) {
+  require @peg_of(call) is not none
+
+  if edit @anchors is some(anchors) { anchors[call].peg = to }
+}

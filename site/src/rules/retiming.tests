@@ -16,7 +16,7 @@ fn at_stride(plan: Plan, stride: Stride) -> Plan {
 }
 
 fn with_peg(take plan: Plan, position: Size, x: F64, y: F64) -> Plan {
-  if edit plan.anchors is some(anchors) { anchors[position].peg = Vector { x, y } }
+  plan.move_peg(position, Vector { x, y })
   plan
 }
 

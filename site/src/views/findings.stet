@@ -51,6 +51,9 @@ pub view Findings() {
           "is cut short by the halt, at {cut.turned}° of its {cut.degrees}°."
         </AboutCall>
       }
+      for miss in @review.misses {
+        <AboutCall position={miss.call}>"misses its peg by {wording.meters(miss.distance)}."</AboutCall>
+      }
       for unheeded in @march.unheeded key unheeded.call {
         <AboutCall position={unheeded.call}>
           "isn't obeyed, because {unheeded.objection.reason}."
