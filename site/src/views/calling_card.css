@@ -14,7 +14,7 @@
 .calling-card p { margin: 0 }
 header, .particulars { text-align: center }
 .calling-card h2 { margin: 0; font-size: 1.6rem; overflow-wrap: anywhere }
-.particulars, .legend, .remark, .footing span { color: #555; font-size: 0.85rem }
+.particulars, .legend, .remark, .chalk, .footing span { color: #555; font-size: 0.85rem }
 
 .calling-card svg { display: block; width: 100%; height: 15rem; margin: 0.6rem 0; overflow: visible }
 .outline, .route { fill: none; stroke-linejoin: round; vector-effect: non-scaling-stroke }
@@ -59,6 +59,8 @@ li {
   vertical-align: 0.1em;
 }
 .remark strong, .caution { color: #a81c22 }
+.chalk, .missed { grid-column: 2 / -1 }
+.missed { color: #a81c22; font-size: 0.85rem; font-weight: 700 }
 .caution { font-size: 0.9rem }
 .footing { white-space: nowrap }
 .footing b { color: var(--foot) }

@@ -80,6 +80,17 @@ view CardLine(cue: Cue) {
       }
     </p>
     <p class="footing"><b>{cue.foot.label}</b>" "<span>{cue.step}</span></p>
+    if editor.plan.peg_of(cue.position) is some(peg) {
+      offset = peg - editor.plan.square.bounds().low
+      <p class="chalk">
+        "Peg {wording.meters(offset.x)} from west, {wording.meters(offset.y)} from north"
+      </p>
+    }
+    if editor.review.misses.first_where(it => it.call == cue.position) is some(miss) {
+      <p class="missed">
+        "{cue.drill.label} on step {cue.step} misses its peg by {wording.meters(miss.distance)}."
+      </p>
+    }
   </li>
 }
 

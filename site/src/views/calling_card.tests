@@ -1,9 +1,12 @@
 import test_tabs { BrowserTab, css, role }
 import ../page { one_wheel, open_plan, small_plan }
+import ../rules/example
+import ../rules/pegs { pegged }
 import ../rules/plan { Plan }
-import ../rules/samples { open_ground }
+import ../rules/samples { open_ground, pegged_corner }
 import ../rules/square { Point }
 import ../rules/track { Call }
+import ../rules/vector { Vector }
 
 with test_tabs
 
@@ -38,6 +41,34 @@ test "the card says where a wheel is cut short, on that wheel's line alone" {
   ]))
   expect tab.texts(css(".remark")).filter(remark => remark != "")
     == ["90° right, inside radius 3.0 m", "90° left, inside radius 3.0 m. Cut short at 44°"]
+}
+
+test "a pegged command's line gives its peg" {
+  tab = open_card(pegged(example.memorial_parade()))
+  lines = List.filled_by(9, i => tab.texts(css(".calling-card li:nth-child({i + 1}) .chalk")))
+  expect lines.map(line => line.size) == [0, 1, 1, 1, 1, 1, 1, 0, 0]
+  expect lines[1] == ["Peg 11.8 m from west, 16.5 m from north"]
+  expect lines[3] == ["Peg 32.9 m from west, 16.5 m from north"]
+}
+
+test "a peg is measured from the square's edges, and a miss is marked on its line alone" {
+  var plan = pegged_corner()
+  plan.square.corners[0] = Point { x: -1000, y: -200 }
+  plan.move_peg(2, Vector { x: 7100.0, y: 3250.0 })
+  tab = open_card(plan)
+  expect tab.texts(css(".chalk"))
+    == ["Peg 77.5 m from west, 52.0 m from north", "Peg 81.0 m from west, 34.5 m from north"]
+  expect tab.texts(css(".missed")) == ["Halt on step 55 misses its peg by 3.5 m."]
+  expect tab.count(css("li:nth-child(3) .missed")) == 1
+}
+
+test "the pegged example fits one A4 sheet" {
+  // That's 794 by 1123 pixels, less margins of 2 cm.
+  tab = open_card(pegged(example.memorial_parade()))
+  tab.resize(642, 971)
+  tab.set_printing(true)
+  card = tab.bounding_box(css(".calling-card"))
+  expect tab.count(css(".chalk")) == 6 and card.y + card.height <= 971.0
 }
 
 test "the card takes the parade's name, and says when it's empty" {
