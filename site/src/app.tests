@@ -1,5 +1,6 @@
 import test_tabs { css, open_blank_tab, open_tab, role, wait }
 import ./page { calls, one_wheel, open_plan }
+import ./rules/pegs { pegged }
 import ./state/sections { Section }
 
 with test_tabs
@@ -99,5 +100,13 @@ test "nothing that's pressed at random breaks the page" {
   tab = open_plan(one_wheel())
   tab.set_frame_rate(4)
   tab.click(role(:tab, each("Rehearsal", "Square", "Ranks")))
+  tab.run_random_steps(40)
+}
+
+test "nor does it while the route is pegged" {
+  set_time_limit(180s)
+  tab = open_plan(pegged(one_wheel()))
+  tab.set_frame_rate(4)
+  tab.click(role(:tab, "Square"))
   tab.run_random_steps(40)
 }

@@ -1,6 +1,6 @@
 // What the page's tests share.
 import json
-import test_tabs { BrowserTab, css, open_blank_tab }
+import test_tabs { BrowserTab, css, open_blank_tab, role }
 import ./rules/drill { Drill }
 import ./rules/plan { Plan }
 import ./rules/samples { easy_pace, threes, track_of }
@@ -46,3 +46,9 @@ pub fn steps(tab: BrowserTab) -> List<Int> {
 }
 
 pub fn heading(tab: BrowserTab) -> Text { tab.texts(css(".findings h2")).join("") }
+
+// Opens the card, and reads the pegs that it gives.
+pub fn chalked(tab: BrowserTab) -> List<Text> {
+  tab.click(role(:tab, "Calling card"))
+  tab.texts(css(".chalk"))
+}

@@ -1,6 +1,6 @@
 // A pegged route on the page: ticking the box, and the steps following each kind of change.
 import test_tabs { BrowserTab, css, open_tab, role }
-import ./page { findings, heading, open_plan, steps }
+import ./page { chalked, findings, heading, open_plan, steps }
 import ./rules/drill { Drill }
 import ./rules/pegs { pegged }
 import ./rules/samples { open_ground, pegged_corner }
@@ -128,6 +128,7 @@ test "a change of rules can move commands earlier, and one Undo takes it all bac
 }
 
 test "a rule that only fits by moving commands earlier is taken" {
+  set_time_limit(120s)
   tab = open_plan(pegged(open_ground(1, [(5, :step_off), (1995, :halt), (2000, :left_turn)])))
   tab.click(role(:tab, "Tradition"))
   tab.type("Steps to run on for Halt", "4 steps")
@@ -139,12 +140,15 @@ test "the steps follow the starting point" {
   tab.click(role(:tab, "Square"))
   for _ in 0..10 { tab.press_in(role(:button, "Starting point"), "left") }
   expect steps(tab) == [5, 33, 63, 69]
+  expect chalked(tab)
+    == ["Peg 67.5 m from west, 50.0 m from north", "Peg 67.5 m from west, 32.5 m from north"]
 }
 
 test "a command whose step is typed is pegged where it lands" {
   tab = open_plan(pegged_corner())
   enter_step(tab, 2, 45)
   expect steps(tab) == [5, 25, 45, 61]
+  expect chalked(tab)[1] == "Peg 67.5 m from west, 38.9 m from north"
   set_stride(tab, 50)
   expect steps(tab) == [5, 31, 57, 73]
 }

@@ -2,7 +2,7 @@
 import json { Json }
 import ./march { Pace }
 import ./ranks { Ranks }
-import ./square { Square }
+import ./square { Piece, Point, Square, on_the_grid }
 import ./track { Step, Track }
 import ./vector { Vector }
 
@@ -29,4 +29,23 @@ pub fn Plan.move_peg(edit self, call: Size, to: Vector) {
   require @peg_of(call) is not none
 
   if edit @anchors is some(anchors) { anchors[call].peg = to }
+}
+
+pub fn Plan.spot_of(self, piece: Piece) -> Vector? {
+  match piece {
+    :corner(index) => @square.corners.get(index)?.spot()
+    :landmark(index) => @square.landmarks.get(index)?.at.spot()
+    :start => @square.start.spot()
+    :peg(call) => @peg_of(call)
+  }
+}
+
+// A route can go further than a Point reaches, and so can its pegs.
+pub fn Plan.move(edit self, piece: Piece, to: Vector) {
+  match piece {
+    :corner(index) => @square.corners[index] = Point.nearest(to)
+    :landmark(index) => @square.landmarks[index].at = Point.nearest(to)
+    :start => @square.start = Point.nearest(to)
+    :peg(call) => @move_peg(call, on_the_grid(to))
+  }
 }

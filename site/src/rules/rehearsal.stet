@@ -52,10 +52,11 @@ pub fn Rehearsal.trail(self, member: Size) -> List<Vector> {
   List.filled_by(@march.beats.size, step => @pose(member, step).spot)
 }
 
-// The ground that the square and the whole march take up.
+// The ground that the square, the pegs and the whole march take up.
 pub fn Rehearsal.bounds(self) -> Bounds {
   var spots = @plan.square.corners.map(corner => corner.spot()) + @trail(0)
   spots.append(@trail(@plan.ranks.members.size - 1))
+  if @plan.anchors is some(anchors) { spots.append(anchors.filter_map(anchor => anchor.peg)) }
   for landmark in @plan.square.landmarks {
     extent = Bounds.around([landmark.at.spot()]).padded(F64(landmark.radius))
     spots.extend([extent.low, extent.high])

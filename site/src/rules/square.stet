@@ -16,10 +16,13 @@ pub data Point { x: Coordinate, y: Coordinate }
 
 pub fn Point.spot(self) -> Vector { Vector { x: F64(@x), y: F64(@y) } }
 
-pub fn Point.nearest(spot: Vector) -> Point { Point { x: snapped(spot.x), y: snapped(spot.y) } }
+pub fn Point.nearest(spot: Vector) -> Point {
+  Vector { x, y } = on_the_grid(spot)
+  Point { x: x.to_int_clamped(-reach, reach), y: y.to_int_clamped(-reach, reach) }
+}
 
-fn snapped(length: F64) -> Coordinate {
-  ((length / F64(grid)).round() * F64(grid)).to_int_clamped(-reach, reach)
+pub fn on_the_grid(spot: Vector) -> Vector {
+  Vector { x: (spot.x / F64(grid)).round(), y: (spot.y / F64(grid)).round() } * F64(grid)
 }
 
 pub type LandmarkRadius = Int where 25 <= it <= 600
@@ -77,24 +80,8 @@ pub fn Square.resize(edit self, size: Vector) {
   }
 }
 
-// Something on the square that can be picked up.
-pub type Piece = corner(Size) | landmark(Size) | start
-
-pub fn Square.point_of(self, piece: Piece) -> Point? {
-  match piece {
-    :corner(index) => @corners.get(index)
-    :landmark(index) => @landmarks.get(index)?.at
-    :start => @start
-  }
-}
-
-pub fn Square.move(edit self, piece: Piece, to: Point) {
-  match piece {
-    :corner(index) => @corners[index] = to
-    :landmark(index) => @landmarks[index].at = to
-    :start => @start = to
-  }
-}
+// Something on the square that can be picked up. A peg goes by its command's position.
+pub type Piece = corner(Size) | landmark(Size) | start | peg(Size)
 
 pub fn Square.can_remove(self, piece: Piece) -> Bool {
   piece is :landmark(_) or (piece is :corner(_) and @corners.size > 3)

@@ -24,7 +24,7 @@ test "resizing keeps the outline's shape" {
 test "the last side is split between the last corner and the first" {
   var square = ell()
   piece = square.split_side(5)
-  expect square.point_of(piece) == Point { x: 0, y: 1000 }
+  expect piece is :corner(index) and square.corners[index] == Point { x: 0, y: 1000 }
 }
 
 test "a triangle keeps its corners" {

@@ -66,7 +66,11 @@ pub fn timed(changed: Plan, tradition: Tradition) -> Plan? {
 action say_refused() {
   skip if running
 
-  _ = await toasts.show_with_button("The pegged route wouldn't fit on the track.", "OK", kind: :error)
+  _ = await toasts.show_with_button(
+    "The pegged route wouldn't fit on the track.",
+    "OK",
+    kind: :error,
+  )
 }
 
 pub fn set_pegged(is_on: Bool) {

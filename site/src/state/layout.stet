@@ -1,5 +1,5 @@
 // Choosing and moving the pieces of the square.
-import ../rules/square { Kind, LandmarkRadius, Piece, Point }
+import ../rules/square { Kind, LandmarkRadius, Piece, on_the_grid }
 import ../rules/vector { Vector }
 import ./editor
 
@@ -19,14 +19,18 @@ pub live is_dragging = editor.hold is some(:piece(_))
 pub fn choose(piece: Piece) { @choice = Choice { piece, swaps: editor.swaps } }
 
 pub fn pick_up(piece: Piece, pointer: Vector) {
-  point = editor.plan.square.point_of(piece) else return
+  spot = editor.plan.spot_of(piece) else return
   choose(piece)
-  editor.begin_draft(:piece(point.spot() - pointer))
+  editor.begin_draft(:piece(spot - pointer))
 }
 
 pub fn drag_to(pointer: Vector) {
   (some(piece), some(:piece(offset))) = (@chosen, editor.hold) else return
-  _ = editor.try_draft(plan => plan.square.move(piece, Point.nearest(pointer + offset)))
+  _ = editor.try_draft(plan => {
+    // A peg may be off the grid, and a shaky press mustn't snap it on.
+    from = plan.spot_of(piece) else return
+    if on_the_grid(pointer + offset - from) != Vector {} { plan.move(piece, pointer + offset) }
+  })
 }
 
 pub fn drop() {
@@ -38,11 +42,8 @@ pub fn put_back() {
 }
 
 pub fn nudge(piece: Piece, offset: Vector) {
-  point = editor.plan.square.point_of(piece) else return
-  editor.change(
-    plan => plan.square.move(piece, Point.nearest(point.spot() + offset)),
-    group: "nudge {name_of(piece)}",
-  )
+  spot = editor.plan.spot_of(piece) else return
+  editor.change(plan => plan.move(piece, spot + offset), group: "nudge {name_of(piece)}")
 }
 
 pub fn name_of(piece: Piece) -> Text {
@@ -50,6 +51,7 @@ pub fn name_of(piece: Piece) -> Text {
     :corner(index) => "Corner {index + 1}"
     :landmark(index) => editor.plan.square.landmarks.get(index)?.kind.label else ""
     :start => "Starting point"
+    :peg(call) => "Peg {call + 1}"
   }
 }
 

@@ -52,7 +52,9 @@ pub view Findings() {
         </AboutCall>
       }
       for miss in @review.misses {
-        <AboutCall position={miss.call}>"misses its peg by {wording.meters(miss.distance)}."</AboutCall>
+        <AboutCall position={miss.call}>
+          "misses its peg by {wording.meters(miss.distance)}."
+        </AboutCall>
       }
       for unheeded in @march.unheeded key unheeded.call {
         <AboutCall position={unheeded.call}>

@@ -19,7 +19,7 @@ pub view Guide() {
           <h2>"Keyboard shortcuts"</h2>
           <shortcuts.Sheet commands={keys.all}/>
           <p>
-            "The arrow keys move the command, corner or landmark that has the focus, and Delete removes it."
+            "The arrow keys move the command, corner or landmark that has the focus, and Delete removes it. They move a peg too."
           </p>
           <button on.click={@shows_keys = false}>"Done"</button>
         </div>

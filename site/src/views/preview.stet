@@ -9,6 +9,7 @@ import ../state/playback
 import ./call_pins { CallPins, with_pins }
 import ./drawing
 import ./marchers { Marcher, NameTag, Trails }
+import ./peg { Pegs }
 import ./scenery { Compass, LandmarkPicture, Paving }
 
 var is_close_up = false
@@ -36,6 +37,7 @@ pub view Preview() {
             <LandmarkPicture landmark={landmark}/>
           }
           <Trails rehearsal={editor.rehearsal}/>
+          <Pegs scale={if @is_close_up { drawing.label_scale(@framed) } else { @pin_scale }}/>
           if not @is_close_up { <CallPins scale={@pin_scale}/> }
           for figure in @figures { <Marcher figure={figure}/> }
           if @is_close_up {

@@ -13,6 +13,7 @@
   stroke-width: 4px;
   stroke-dasharray: none;
 }
+.handle:is([aria-pressed="true"], :hover, :focus-visible) { --peg-edge: #1668e3; --peg-edge-width: 4px }
 
 /* The drawing shrinks on a phone, but a finger doesn't. */
 @media (max-width: 640px) {

@@ -6,6 +6,7 @@ import ../state/layout
 import ../state/playback
 import ./drawing
 import ./marchers { Marcher, Trails }
+import ./peg { Peg }
 import ./scenery { Compass, LandmarkPicture, Paving }
 import ./wording
 
@@ -60,6 +61,9 @@ pub view SquareEditor() {
       for corner in 0..@square.corners.size {
         <Handle piece={:corner(corner)}><circle class="knob" r={50.0 * @scale}/></Handle>
       }
+      for cue in editor.cues {
+        <Handle piece={:peg(cue.position)}><Peg call={cue.position} scale={@scale}/></Handle>
+      }
       <Handle piece={:start}>
         <g transform="rotate({@square.bearing}) scale({@scale})">
           <circle class="knob start" r="75"/>
@@ -72,7 +76,7 @@ pub view SquareEditor() {
 }
 
 view Handle(piece: Piece, children: view()) {
-  point = editor.plan.square.point_of(piece) else return
+  spot = editor.plan.spot_of(piece) else return
 
   <g
     class="handle"
@@ -80,7 +84,7 @@ view Handle(piece: Piece, children: view()) {
     tabindex="0"
     aria-label={layout.name_of(piece)}
     aria-pressed={layout.chosen == piece}
-    transform={drawing.placed(point.spot())}
+    transform={drawing.placed(spot)}
     on.focus={layout.choose(piece)}
     on.pointerdown={@pressed = :piece(piece)}
     on.keydown={press_key(piece, event)}

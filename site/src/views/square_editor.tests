@@ -1,11 +1,14 @@
 import test_tabs { BrowserTab, css, role }
-import ../page { attributes, one_wheel, open_plan }
+import ../page { attributes, chalked, findings, heading, one_wheel, open_plan, steps }
+import ../rules/pegs { pegged }
+import ../rules/plan { Plan }
+import ../rules/samples { open_ground, pegged_corner }
 import ./track_lanes { left_edge }
 
 with test_tabs
 
-fn open_square() -> BrowserTab {
-  tab = open_plan(one_wheel())
+fn open_square(plan: Plan = one_wheel()) -> BrowserTab {
+  tab = open_plan(plan)
   tab.click(role(:tab, "Square"))
   tab
 }
@@ -112,4 +115,75 @@ test "a command's drag that's cut short has no part in the next drag" {
   tab.pointer_up()
   expect (tab.stored(:local, "parade"), tab.value("Step")) == before
   expect tab.count(css(".inspector")) == 0
+}
+
+test "the pegs are drawn where they are, with their commands' numbers" {
+  tab = open_plan(pegged_corner())
+  spots: List<Text> = ["translate(6754 5000) rotate(0)", "translate(6754 3250) rotate(0)"]
+  expect tab.texts(css(".peg")) == ["2", "3"] and attributes(tab, ".planted", "transform") == spots
+  tab.click(role(:tab, "Square"))
+  expect tab.texts(css(".peg")) == ["2", "3"]
+  expect ["Peg 2", "Peg 3"].map(peg => tab.attribute(role(:button, peg), "transform") else "")
+    == spots
+  tab.click("Peg the route")
+  expect tab.count(css(".peg")) == 0
+}
+
+test "the route follows a peg that's dragged, as far as it can" {
+  set_time_limit(120s)
+  tab = open_square(pegged_corner())
+  pull(tab, 67.5, 32.5, 0.0, -7.5)
+  expect steps(tab) == [5, 25, 67, 73]
+  tab.pointer_up()
+  expect steps(tab) == [5, 25, 67, 73] and heading(tab) == "Ready for parade"
+
+  pull(tab, 67.5, 25.0, 3.5, 0.0)
+  tab.pointer_up()
+  expect steps(tab) == [5, 25, 67, 73] and heading(tab) == "1 thing to put right"
+  expect findings(tab) == ["Halt on step 67 misses its peg by 3.5 m."]
+  expect chalked(tab)[1] == "Peg 71.0 m from west, 25.0 m from north"
+  expect tab.texts(css(".caution")) == ["The rehearsal found 1 fault in the route or the commands."]
+
+  tab.click(role(:tab, "Square"))
+  tab.click("Peg the route")
+  expect steps(tab) == [5, 25, 67, 73] and heading(tab) == "Ready for parade"
+  expect chalked(tab) == [] and tab.count(css(".caution")) == 0
+}
+
+test "a peg stays where it is after a shaky press, a drag that's given up, or Delete" {
+  tab = open_square(pegged_corner())
+  pull(tab, 67.5, 32.5, 0.1, 0.1)
+  tab.pointer_up()
+  pull(tab, 67.5, 32.5, 0.0, -7.5)
+  tab.press("escape")
+  tab.pointer_up()
+  tab.press_in(role(:button, "Peg 3"), "delete")
+  expect steps(tab) == [5, 25, 55, 61] and tab.is_disabled("Undo")
+}
+
+test "a peg is nudged along the grid, however far away it is, and that's undone in one go" {
+  set_time_limit(120s)
+  tab = open_square(pegged(open_ground(1, [(5, :step_off), (805, :halt)])))
+  for _ in 0..3 { tab.press_in(role(:button, "Peg 2"), "left") }
+  expect steps(tab) == [5, 803] and tab.is_focused(role(:button, "Peg 2"))
+  expect chalked(tab) == ["Peg 562.0 m from west, 50.0 m from north"]
+  tab.click("Undo")
+  expect chalked(tab) == ["Peg 563.3 m from west, 50.0 m from north"] and tab.is_disabled("Undo")
+}
+
+test "a peg can't be dragged to where the route wouldn't fit" {
+  set_time_limit(120s)
+  tab = open_square(pegged(open_ground(9, [(5, :step_off), (25, :halt), (1999, :left_turn)])))
+  pull(tab, 64.1, 50.0, 10.0, 0.0)
+  tab.pointer_up()
+  expect tab.is_visible("The pegged route wouldn't fit on the track.")
+  expect steps(tab) == [5, 25, 1999] and tab.is_disabled("Undo")
+}
+
+test "a peg that's off the square is still in the drawing" {
+  var plan = pegged_corner()
+  plan.move_peg(2, Vector { x: 6750.0, y: 16_000.0 })
+  tab = open_square(plan)
+  (board, peg) = (tab.bounding_box(css(".drawing-board")), tab.bounding_box(role(:button, "Peg 3")))
+  expect peg.y + peg.height / 2.0 < board.y + board.height
 }

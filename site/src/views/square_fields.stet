@@ -19,6 +19,7 @@ pub view SquareFields() {
     <h2>"The square"</h2>
     <p class="muted">
       "Drag a corner, a landmark or the gold starting point. Pull on a side's length to add a corner."
+      if editor.plan.is_pegged() { " Drag a peg, and the route follows." }
     </p>
     <div class="size">
       <LengthField
