@@ -2,7 +2,7 @@
 import ./bend { Bend, stride }
 import ./march { March }
 import ./meetings { Meeting, first_meeting }
-import ./pegs { Miss, misses_of }
+import ./pegs { Miss, misses_its_peg, misses_of }
 import ./ranks { Station }
 import ./rehearsal { Rehearsal }
 import ./square { Kind }
@@ -159,6 +159,11 @@ pub fn Review.new(rehearsal: Rehearsal) -> Review {
   claim if result.count == 0 { finish.gait == :halted }
   claim every bend in rehearsal.march.bends {
     if result.count == 0 { finish.traveled >= bend.start + bend.length }
+  }
+
+  // Nor does it miss any peg.
+  claim every position in 0..rehearsal.plan.track.calls.size {
+    if result.count == 0 { not misses_its_peg(rehearsal, position) }
   }
 
   (hazards, squeezes) = (hazards_of(rehearsal), squeezes_of(rehearsal))

@@ -35,7 +35,23 @@ fn is_obeyed_on_the_move(plan: Plan, march: March, position: Size) -> Bool {
     and march.beats[before].traveled > march.beats[before - 1].traveled
 }
 
+// Whether it's pegged, and each count is the steps from the word before, or from step 0.
+spec fn is_freshly_counted(plan: Plan) -> Bool {
+  calls = plan.track.calls
+  plan.anchors is some(anchors) and every i, anchor in anchors {
+    calls[i].step == anchor.count + (if i == 0 { 0 } else { calls[i - 1].step })
+  }
+}
+
+// Whether a command that had a peg has it still, at its new position.
+spec fn keeps_its_peg(before: Plan, from: Size, after: Plan, to: Size) -> Bool {
+  before.peg_of(from) is none or identical(after.peg_of(to), before.peg_of(from))
+}
+
 pub fn pegged(plan: Plan) -> Plan {
+  claim identical(result, Plan { ..plan, anchors: result.anchors })
+  claim is_freshly_counted(result)
+
   Plan { ..plan, anchors: fresh_anchors(plan, List.filled(plan.track.calls.size, none)) }
 }
 
@@ -70,6 +86,14 @@ fn set_track(edit plan: Plan, take track: Track, kept: [Vector?]) {
 
 // Adds a command as Track.add does, and returns its position.
 pub fn add_call(edit plan: Plan, call: Call) -> Size {
+  claim plan.is_pegged() == (old plan).is_pegged()
+  claim if succeeds and plan.is_pegged() { is_freshly_counted(plan) }
+  claim every i in 0..(old plan).track.calls.size {
+    if succeeds {
+      keeps_its_peg(old plan, i, plan, if i < result { i } else { i + 1 })
+    }
+  }
+
   var track = copy plan.track, kept = pegs_in(plan)
   position = track.add(call)
   kept.insert(position, none)
@@ -79,6 +103,11 @@ pub fn add_call(edit plan: Plan, call: Call) -> Size {
 
 pub fn remove_call(edit plan: Plan, position: Size) {
   require position < plan.track.calls.size
+  claim plan.is_pegged() == (old plan).is_pegged()
+  claim if plan.is_pegged() { is_freshly_counted(plan) }
+  claim every i in 0..plan.track.calls.size {
+    keeps_its_peg(old plan, if i < position { i } else { i + 1 }, plan, i)
+  }
 
   var track = copy plan.track, kept = pegs_in(plan)
   _ = track.remove(position)
@@ -90,6 +119,12 @@ pub fn remove_call(edit plan: Plan, position: Size) {
 // noted afresh.
 pub fn move_call(edit plan: Plan, position: Size, step: Step) -> Size {
   require position < plan.track.calls.size
+  claim plan.is_pegged() == (old plan).is_pegged()
+  claim if plan.is_pegged() { identical(plan, old plan) or is_freshly_counted(plan) }
+  claim every other in 0..plan.track.calls.size - 1 {
+    (from, to) = (other + Int(other >= position), other + Int(other >= result))
+    keeps_its_peg(old plan, from, plan, to)
+  }
 
   var track = copy plan.track, kept = pegs_in(plan)
   landed = track.move(position, step)
@@ -103,6 +138,9 @@ pub fn move_call(edit plan: Plan, position: Size, step: Step) -> Size {
 // The same for a command and all those after it.
 pub fn shift_calls(edit plan: Plan, position: Size, step: Step) {
   require position < plan.track.calls.size
+  claim plan.is_pegged() == (old plan).is_pegged()
+  claim if plan.is_pegged() { identical(plan, old plan) or is_freshly_counted(plan) }
+  claim every i in 0..position { keeps_its_peg(old plan, i, plan, i) }
 
   var track = copy plan.track
   track.shift_from(position, step)
@@ -119,10 +157,36 @@ pub fn cleared(take plan: Plan) -> Plan {
 // A command that's obeyed, but with its spot this far from its peg.
 pub data Miss { key call: Size, distance: F64 }
 
+// Whether a command is obeyed with its spot over 1.5 m from its peg.
+pub spec fn misses_its_peg(rehearsal: Rehearsal, position: Size) -> Bool {
+  (plan, march) = (rehearsal.plan, rehearsal.march)
+  position < plan.track.calls.size
+    and plan.peg_of(position) is some(peg)
+    and (every unheeded in march.unheeded { unheeded.call != position })
+    and (spot_of(plan, march, rehearsal.route, position) - peg).length() > 150.000_001
+}
+
 pub fn misses_of(rehearsal: Rehearsal) -> List<Miss> {
+  claim every position in 0..rehearsal.plan.track.calls.size {
+    misses_its_peg(rehearsal, position) == any miss in result { miss.call == position }
+  }
+
+  // Each is listed once.
+  claim every i in 1..result.size { result[i - 1].call < result[i].call }
+
   (plan, march) = (rehearsal.plan, rehearsal.march)
   var misses = List<Miss>()
   for position in 0..plan.track.calls.size {
+    invariant every miss in misses {
+      miss.call < position and misses_its_peg(rehearsal, miss.call)
+    }
+
+    invariant every done in 0..position {
+      if misses_its_peg(rehearsal, done) {
+        any miss in misses { miss.call == done }
+      }
+    }
+
     peg = plan.peg_of(position) else continue
     if march.objection_to(position) is not none { continue }
     distance = (spot_of(plan, march, rehearsal.route, position) - peg).length()

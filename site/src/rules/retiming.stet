@@ -5,7 +5,7 @@ import ./pegs { hair, spot_from }
 import ./plan { Anchor, Plan }
 import ./ranks { Ranks }
 import ./route { Pose, Route }
-import ./track { Track, Wheel, last_step }
+import ./track { Call, Track, Wheel, could_follow, last_step }
 import ./tradition { Tradition }
 import ./vector { Vector }
 
@@ -17,8 +17,47 @@ data Order { drill: Drill, wheel: Wheel, anchor: Anchor }
 pub fn retimed(plan: Plan, tradition: Tradition) -> Plan? {
   require plan.is_pegged()
 
+  // Only the track changes. Being a Track, it has each command on its foot, with room for its
+  // warning.
+  claim if result is some(timed) {
+    identical(timed, Plan { ..plan, track: timed.track })
+      and identical(timed.track.tradition, tradition)
+      and have_the_same_commands(timed.track, plan.track)
+  }
+
+  claim if result is some(timed) and plan.anchors is some(anchors) {
+    every i, anchor in anchors {
+      if anchor.peg is none { follows_by(timed.track.calls, tradition, i, anchor.count) }
+    }
+  }
+
   track = try lay_out(orders_of(plan), tradition, plan.ranks, plan.pace, plan.square.start_pose())
   Plan { ..plan, track }
+}
+
+// The same commands in the same order, on whatever steps.
+spec fn have_the_same_commands(a: Track, b: Track) -> Bool {
+  a.calls.size == b.calls.size and every i, call in a.calls {
+    call.drill == b.calls[i].drill and call.wheel == b.calls[i].wheel
+  }
+}
+
+// Whether a command follows the word before by this count, or as little more as it needs.
+spec fn follows_by(calls: [Call], tradition: Tradition, position: Int, count: Int) -> Bool {
+  require 0 <= position < calls.size
+
+  ahead = if position == 0 { none } else { some(calls[position - 1]) }
+  counted = (ahead?.step else 0) + count
+  calls[position].step >= counted and every step in counted..calls[position].step {
+    not could_follow(tradition, ahead, calls[position].drill, step)
+  }
+}
+
+// Wherever other settings have left the commands, going back to the first settings gives the same
+// track as they did before.
+pub proof fn changing_back_restores(plan: Plan, meanwhile: Track, tradition: Tradition) {
+  require plan.is_pegged(), have_the_same_commands(meanwhile, plan.track)
+  claim identical(retimed(Plan { ..plan, track: meanwhile }, tradition), retimed(plan, tradition))
 }
 
 fn orders_of(plan: Plan) -> List<Order> {
@@ -29,9 +68,24 @@ fn orders_of(plan: Plan) -> List<Order> {
   })
 }
 
+spec fn carries_out(calls: [Call], orders: [Order], tradition: Tradition) -> Bool {
+  calls.size == orders.size and every i, order in orders {
+    calls[i].drill == order.drill
+      and calls[i].wheel == order.wheel
+      and (if order.anchor.peg is none { follows_by(calls, tradition, i, order.anchor.count) })
+  }
+}
+
 fn lay_out(orders: [Order], tradition: Tradition, ranks: Ranks, pace: Pace, start: Pose) -> Track? {
+  claim if result is some(laid) {
+    identical(laid.tradition, tradition) and carries_out(laid.calls, orders, tradition)
+  }
+
   var track = Track(tradition), march = March.formed_up(), route = Route(start, [])
   for position, order in orders {
+    invariant identical(track.tradition, tradition)
+    invariant carries_out(track.calls, orders[..position], tradition)
+
     wanted = if order.anchor.peg is some(peg) and march.would_obey_on_the_move(order.drill) {
       nearest_step(order, peg, track, march, route, ranks, pace)
     } else {

@@ -235,9 +235,19 @@ pub fn Track.set_wheel(edit self, position: Size, wheel: Wheel) {
   @calls[position].wheel = wheel
 }
 
+// Whether a command would be on its foot on this step, with room after the command ahead.
+pub spec fn could_follow(tradition: Tradition, ahead: Call?, drill: Drill, step: Int) -> Bool {
+  own = tradition.rule(drill)
+  taken = if ahead is some(call) { call.step + tradition.rule(call.drill).run_on_steps } else { 0 }
+  step - own.warning_steps > taken and own.footing.allows(step)
+}
+
 // The first step after the last command that's on this one's foot, has room for its warning, and is
 // no earlier than `wanted`. It may be beyond the end of the track.
 pub fn Track.first_room_from(self, drill: Drill, wanted: Int) -> Int {
+  claim result >= wanted and could_follow(@tradition, @calls.last(), drill, result)
+  claim every step in wanted..result { not could_follow(@tradition, @calls.last(), drill, step) }
+
   rule = @tradition.rule(drill)
   taken = @calls.last()?.closes(@tradition) else 0
   earliest = max(wanted, taken + rule.warning_steps + 1)
@@ -246,6 +256,15 @@ pub fn Track.first_room_from(self, drill: Drill, wanted: Int) -> Int {
 
 // Puts a command after all the others, on the first step from `wanted` on that suits it.
 pub fn Track.append(edit self, drill: Drill, wheel: Wheel, wanted: Int) {
+  spec found = (old self).first_room_from(drill, wanted)
+  claim fails == (found > last_step)
+  claim identical(@tradition, old @tradition)
+  claim if succeeds {
+    @calls.last() is some(added)
+      and @calls == old @calls + [added]
+      and (added.step, added.drill, added.wheel) == (found, drill, wheel)
+  }
+
   step = Step.of(@first_room_from(drill, wanted)) else fail NoRoom {}
   @calls.push(Call { step, drill, wheel })
 }
