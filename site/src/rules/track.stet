@@ -302,14 +302,7 @@ pub fn Track.under(self, tradition: Tradition) -> Track {
     }
   }
 
-  var calls = List<Call>()
-  for call in @calls {
-    rule = tradition.rule(call.drill)
-    taken = calls.last()?.closes(tradition) else 0
-    earliest = max(call.step, taken + rule.warning_steps + 1)
-    step = if rule.footing.allows(earliest) { earliest } else { earliest + 1 }
-    calls.push(Call { ..call, step: Step.of(step) else fail NoRoom {} })
-  }
-
-  Track { tradition, calls }
+  var track = Track(tradition)
+  for call in @calls { track.append(call.drill, call.wheel, call.step) }
+  track
 }
