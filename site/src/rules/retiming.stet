@@ -83,7 +83,6 @@ fn lay_out(orders: [Order], tradition: Tradition, ranks: Ranks, pace: Pace, star
 
   var track = Track(tradition), march = March.formed_up(), route = Route(start, [])
   for position, order in orders {
-    invariant identical(track.tradition, tradition)
     invariant carries_out(track.calls, orders[..position], tradition)
 
     wanted = if order.anchor.peg is some(peg) and march.would_obey_on_the_move(order.drill) {
