@@ -35,13 +35,19 @@ Ticking "Peg the route" moves nothing. It notes each command's *count*, the step
 
 **Every command falls on a whole step and on the foot set for it, with room for its warning word.**
 - *Proved, of the track:* this holds however it's edited. No warning begins before step 1, or before the command ahead of it is over.
-- *Proved, of each edit:*
+- *Proved, of each edit to a track,* before any re-timing:
   - A command that's added or moved goes to the nearest step that has room, and a nudge finds the next such step. A new one is refused only if no step has room. The other commands stay as they were, as they do when one is removed or its wheel is changed.
   - Commands that move together go by pairs of steps, as far as they're asked to or have room to.
-  - A change of rules loses no command, keeps their order, and moves none earlier, or later than it has to. It's refused only if moving commands later can't meet it.
+  - Unpegged, a change of rules loses no command, keeps their order, and moves none earlier, or later than it has to. It's refused only if moving commands later can't meet it.
 - *Proved, of the list that the track, the caption and the card are drawn from:* it has the tradition's words, each command's step, and the foot that lands on that step. Counting as the card says reaches each warning and word on its step. Each is due to be spoken on that step, and nothing is due on any other.
 - *Checked as it's read:* a saved parade or a file that breaks this rule is turned down.
-- *Only tested:* which of two equally near steps is chosen, dragging and the keys, what the track, the caption and the card show, and when the drum and the voice are sounded.
+- *Only tested:* that the plan is given the edited track, which of two equally near steps is chosen, dragging and the keys, what the track, the caption and the card show, and when the drum and the voice are sounded.
+
+**Re-timing loses no command and keeps their order, and changing a setting back restores every step.**
+- *Proved, of a re-timing that isn't refused:* it changes only the steps, and any rules that it's given. Each command is on its foot with room for its warning. One with no peg follows the word before by its count, or as little more as it needs.
+- *Proved, of changing back:* re-timing gives the same answer whatever steps the commands were on. So the same settings, pegs and counts always give the same steps.
+- *Proved, of ticking and of edits by hand:* ticking moves nothing, and notes each count. An edit that changes anything notes each count afresh, and takes no peg from a command that it didn't move or remove.
+- *Only tested:* which commands get a peg and where it's put, the step that a command with a peg takes, and when a change is refused. On generated parades the steps are compared with trying every step up to 1,900. It's also only tested that re-timing a route that has just been pegged gives the steps that it had, which changing back relies on until the first edit.
 
 **The ranks do what the track says.**
 - *Proved:* a command that makes sense takes effect on its step, as set out under "What it decides for you". Any other is listed as not obeyed, and changes nothing. Between commands, the ranks carry on as they were. The middle of the column gains the pace on each step, or the short step, or nothing at the halt and when marking time.
@@ -60,7 +66,8 @@ Ticking "Peg the route" moves nothing. It notes each command's *count*, the step
 - *Only tested:* that the measured stride is the ground that's covered. On generated parades it's never less, and at most 3 cm more. Also that making the swap clears both members and flags nobody else, and the way that names and flags are shown. Each section that names them is read back at the limit and a centimeter over it.
 
 **A parade with anything listed is never called ready.**
-- *Proved, of the count that the heading and the card go by:* it's the number of things that were found, of every kind: long strides, commands that aren't obeyed, edges and landmarks, crowding, a column that runs into itself, a wheel that's cut short, and a parade that never halts. It's 0 only if the parade ends at the halt, with its front rank through every wheel.
+- *Proved, of the count that the heading and the card go by:* it's the number of things that were found, of every kind: long strides, commands that aren't obeyed, edges and landmarks, crowding, a column that runs into itself, a wheel that's cut short, missed pegs, and a parade that never halts. It's 0 only if the parade ends at the halt, with its front rank through every wheel, and misses no peg.
+- *Proved, of pegs:* a command is found to miss its peg, once, just when it's obeyed with its spot over 1.5 m away. Working out that spot is only tested, and so is the distance that's shown.
 - *Proved, of wheels:* one is found to be cut short just when the parade ends at the halt with its front rank short of finishing it.
 - *Only tested:* the angle that it's cut short at, and finding marchers who meet. On generated parades, the step and the pair are compared with measuring everyone against everyone else after each centimeter that the column goes. A graze that's over within one of those can be missed.
 - *Only tested:* that the heading gives the number of things listed, and that the card has a caution whenever anything is. Each kind is read back alone, and with the others.
@@ -80,10 +87,14 @@ The proofs are about calls that return, and don't rule out a panic. They stop at
 - The track ends 16 steps after the last command takes effect, or 48 if the ranks haven't halted. For a longer wait, add a command and type its step. That takes effect on Enter or on leaving the field, even by pressing another command.
 - A track with no commands is headed "No commands yet", and is never called ready. Anything wrong with the forming up is still listed.
 - Unpegged, a change of rules only ever moves commands later, and changing the rule back doesn't move them back. The page says when any have moved, and Undo restores them.
+- If the step that's nearest a peg is beyond step 2,000, the change is refused. The command isn't left short of its peg at the end of the track. A drag to such a place shows the route as it was.
+- A command that's put back on its own step hasn't been moved, so no peg or count changes. With "Later commands move with it", all of those are pegged afresh.
+- A peg is planted on the very spot, and goes onto the landmarks' half-meter grid once it's dragged or nudged. It can't be removed by itself. Lengths within a millionth of a centimeter count as equal, for a tie and for the 1.5 m.
+- Clearing the commands leaves the box ticked. Pegs stay on the ground when the square is redrawn, so their measurements change if its west or north edge moves.
 - A saved parade that can't be read isn't offered as a file. The page says so, and shows the example. After the next change, the old text is kept only under "parade.unread" in the browser's storage.
-- A stride limit is from 20 to 150 cm, and a typed width or depth from 5 to 300 m. Anything else, such as a limit of 70.5, is answered with that range, and changes nothing.
+- A stride limit is from 20 to 150 cm, and a typed width or depth from 5 to 300 m. Anything else, such as a limit of 70.5, is answered with that range, and changes nothing. A blank withdraws a limit. A comma is read as a decimal mark, unless three digits follow it.
 - The two preset traditions are starting points, and haven't been checked against a drill manual.
-- There can be 96 marchers, 8 abreast, and 2,000 steps. With all of those and 40 wheels, each letter of a name took over a second in a test's browser, and with 500 wheels about four.
+- There can be 96 marchers, 8 abreast, and 2,000 steps. With all of those and 40 wheels, each letter of a name took over a second in a test's browser, and with 500 wheels about four. Re-timing is under 1% of the work that a change takes. With 60 marchers and 30 commands over 600 steps, a built page took about 50 ms for each move of a slider, pegged or not.
 
 ## The code
 
