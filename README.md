@@ -94,7 +94,7 @@ The proofs are about calls that return, and don't rule out a panic. They stop at
 - A saved parade that can't be read isn't offered as a file. The page says so, and shows the example. After the next change, the old text is kept only under "parade.unread" in the browser's storage.
 - A stride limit is from 20 to 150 cm, and a typed width or depth from 5 to 300 m. Anything else, such as a limit of 70.5, is answered with that range, and changes nothing. A blank withdraws a limit. A comma is read as a decimal mark, unless three digits follow it.
 - The two preset traditions are starting points, and haven't been checked against a drill manual.
-- There can be 96 marchers, 8 abreast, and 2,000 steps. With all of those and 40 wheels, each letter of a name took over a second in a test's browser, and with 500 wheels about four. Re-timing is under 1% of the work that a change takes. With 60 marchers and 30 commands over 600 steps, a built page took about 50 ms for each move of a slider, pegged or not.
+- There can be 96 marchers, 8 abreast, and 2,000 steps. With all of those and 40 wheels, each letter of a name took over a second in a test's browser, and with 500 wheels about four. Re-timing is about 1% of the work that a change takes. With 60 marchers and 30 commands over 600 steps, a built page took about 50 ms for each move of a slider, pegged or not.
 
 ## The code
 
