@@ -13,7 +13,7 @@ It's a web page with no server, written in Stet. Stet's pages are experimental, 
 
 It opens on an example, in which two members are asked for too much.
 
-- **Rehearsal.** Press Rehearse to watch, with a drum and a voice if you like. Click a step on the track, and add a command from the row below. Drag a command to move it, or click it to set a wheel's angle and radius. The side panel lists what needs putting right.
+- **Rehearsal.** Press Rehearse to watch, with a drum and a voice if you like. Click a step on the track, and add a command from the row below. Drag a command to move it, or click it to set a wheel's angle and radius, or a wait in seconds. The side panel lists what needs putting right.
 - **Peg the route,** above the track, fixes the route to the ground. The steps then follow every change, as set out under "Pegging".
 - **Square.** Drag the corners, the landmarks, the starting point and any pegs.
 - **Ranks.** Enter the members and their stride limits, change their places, and set the pace and spacing.
@@ -30,6 +30,15 @@ Ticking "Peg the route" moves nothing. It notes each command's *count*, the step
 - **Adding, moving or removing commands** first works as it does unpegged. Then those that were added or moved, and any without a peg, are pegged afresh. All the counts are noted afresh, and the track is re-timed.
 - **A peg is missed** if its command is obeyed with its spot over 1.5 m away. That's a thing to put right, and a fault on the card.
 - **The card** gives each peg from the square's west and north edges, as Finish does.
+
+## Waits
+
+A command that doesn't come on the move, as at the halt or while marking time, has a *wait*, whether or not it's obeyed. That's the time from the word before, or from step 0, to its own word, rounded down to a second. Its panel shows it under "Wait in seconds", and its line of the card gives it if it's 10 seconds or more.
+
+- **Typing a whole number from 1 to 600** sets it, on Enter or on leaving the field. Anything else is answered with that range. The word goes on the first step by which that time has passed, and all later commands move by as many steps. If they wouldn't fit in 2,000 steps, the change is refused. One Undo takes it all back.
+- **Feet and warnings come first.** If that step leaves no room for the warning, or would put this command or a later one on the wrong foot, the word goes on the next step that suits them all. So a wait can come out longer than was typed, and the field then shows that.
+- **While the route is pegged,** only that command's count is noted afresh, even if it stays on its step. Every peg stays where it is.
+- **A wait is kept in steps,** so changing the steps a minute changes its time, and moves no command.
 
 ## The rules that it keeps
 
@@ -48,6 +57,8 @@ Ticking "Peg the route" moves nothing. It notes each command's *count*, the step
 - *Proved, of changing back:* re-timing gives the same answer whatever steps the commands were on. So the same settings, pegs and counts always give the same steps.
 - *Proved, of ticking and of edits by hand:* ticking moves nothing, and notes each count. An edit that changes anything notes each count afresh, and takes no peg from a command that it didn't move or remove.
 - *Only tested:* which commands get a peg and where it's put, the step that a command with a peg takes, and when a change is refused. On generated parades the steps are compared with trying every step up to 1,900. It's also only tested that re-timing a route that has just been pegged gives the steps that it had, which changing back relies on until the first edit.
+
+**A wait that has just been set is never shorter than what was typed. Setting it changes nobody's path or finishing spot, and moves no peg.**
 
 **The ranks do what the track says.**
 - *Proved:* a command that makes sense takes effect on its step, as set out under "What it decides for you". Any other is listed as not obeyed, and changes nothing. Between commands, the ranks carry on as they were. The middle of the column gains the pace on each step, or the short step, or nothing at the halt and when marking time.
@@ -85,6 +96,7 @@ The proofs are about calls that return, and don't rule out a panic. They stop at
 - Two marchers meet if they're ever less than 45 cm apart on the ground, between footfalls too. Only the first two who meet are listed. Two of one file who are under a meter apart along their own way don't meet: that's crowding.
 - A wheel is cut short if the front rank is still in it when the parade has halted for the last time. That's listed, and the card gives the angle that was turned, rounded down. The ranks behind may finish inside a wheel.
 - The track ends 16 steps after the last command takes effect, or 48 if the ranks haven't halted. For a longer wait, add a command and type its step. That takes effect on Enter or on leaving the field, even by pressing another command.
+- A list of marchers has semicolons for its commas if anyone that it shows goes by their place. Those who are only counted, as in "and 6 others", make no difference.
 - A track with no commands is headed "No commands yet", and is never called ready. Anything wrong with the forming up is still listed.
 - Unpegged, a change of rules only ever moves commands later, and changing the rule back doesn't move them back. The page says when any have moved, and Undo restores them.
 - If the step that's nearest a peg is beyond step 2,000, the change is refused. The command isn't left short of its peg at the end of the track. A drag to such a place shows the route as it was.
