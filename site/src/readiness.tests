@@ -35,7 +35,7 @@ test "a parade with nothing listed is ready, and its card has no caution" {
 test "a parade that marches off the square isn't ready" {
   expect_one_fault(
     open_ground(9, [(5, :step_off), (91, :halt)]),
-    "Off the square on step 83: Rank 1, file 1, Rank 1, file 2, Rank 1, file 3 and 6 others.",
+    "Off the square on step 83: Rank 1, file 1; Rank 1, file 2; Rank 1, file 3 and 6 others.",
   )
 }
 

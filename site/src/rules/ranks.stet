@@ -70,6 +70,8 @@ pub fn Ranks.place_name(self, member: Size) -> Text {
 }
 
 // Someone whose name hasn't been filled in goes by their place.
+pub fn Ranks.goes_by_place(self, member: Size) -> Bool { @members[member].name.trim().is_blank() }
+
 pub fn Ranks.name_of(self, member: Size) -> Text {
   require member < @members.size
 
@@ -77,8 +79,7 @@ pub fn Ranks.name_of(self, member: Size) -> Text {
   claim if given.is_blank() { result == @place_name(member) } else { result == given }
   claim not result.is_blank()
 
-  name = @members[member].name.trim()
-  if name.is_blank() { @place_name(member) } else { name }
+  if @goes_by_place(member) { @place_name(member) } else { @members[member].name.trim() }
 }
 
 pub fn Ranks.is_within_limit(self, member: Size, stride: Int) -> Bool {

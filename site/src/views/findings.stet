@@ -130,7 +130,7 @@ view OnTheGround(what: Str, step: Int, members: [Size]) {
   <li>
     <p>
       <b>"{what} {@when}:"</b>
-      " {wording.some_of(members.map(member => editor.plan.ranks.name_of(member)))}."
+      " {wording.some_of(editor.plan.ranks, members)}."
     </p>
     <div class="remedies">
       <button class="small" aria-label="Show {what} {@when}" on.click={show(step, none)}>

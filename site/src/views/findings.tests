@@ -71,6 +71,20 @@ test "the track names just those who overstride on each step" {
   expect open_plan(plan).texts(css(".strain")) == ["Cy", "Cy, Flo", "Flo"]
 }
 
+test "the track keeps marchers apart with semicolons, where one goes by their place" {
+  var plan = one_wheel()
+  plan.ranks.members[5] = Member { name: "", limit: 70 }
+  tab = open_plan(plan)
+  expect tab.texts(css(".strain")) == ["Cy", "Cy; Rank 2, file 3", "Rank 2, file 3"]
+  expect tab.attribute(css(".strain", text: "Cy; Rank 2, file 3"), "data-tip")
+    == "Too long a stride for Cy; Rank 2, file 3"
+}
+
+test "unnamed marchers who leave the square are listed with semicolons" {
+  expect findings(open_plan(open_ground(9, [(5, :step_off), (105, :halt)])))
+    == ["Off the square on step 83: Rank 1, file 1; Rank 1, file 2; Rank 1, file 3 and 6 others."]
+}
+
 test "two marchers wheel as a pair, however many could stand abreast" {
   // They're 3 m and 4 m from the center, and the pace of 60 cm is held halfway between them.
   var plan = one_wheel()

@@ -1,7 +1,9 @@
 // The lanes under the commands: a footprint for each step, and the wheels and long strides.
 import ../rules/drill { foot_of }
 import ../rules/march { Gait, March }
+import ../rules/ranks { Ranks }
 import ../rules/strides { Flag, runs_of }
+import ./wording
 
 // In pixels.
 pub const step_width = 26
@@ -47,9 +49,9 @@ pub view WheelBands(march: March, column_length: Int) {
 }
 
 // A new band begins wherever the names change.
-pub view StrainBands(flags: [Flag]) {
+pub view StrainBands(flags: [Flag], ranks: Ranks) {
   <div class="bands">
-    for names, steps in steps_by_names(flags) key names {
+    for names, steps in steps_by_names(flags, ranks) key names {
       for run in runs_of(steps) key run.first {
         <Band
           class="strain"
@@ -64,14 +66,14 @@ pub view StrainBands(flags: [Flag]) {
   </div>
 }
 
-fn steps_by_names(flags: [Flag]) -> Map<Text, List<Int>> {
-  var names_at = Map<Int, List<Text>>()
+fn steps_by_names(flags: [Flag], ranks: Ranks) -> Map<Text, List<Int>> {
+  var members_at = Map<Int, List<Size>>()
   for flag in flags {
-    for step in flag.steps { names_at.get_or_insert(step, []).push(flag.name) }
+    for step in flag.steps { members_at.get_or_insert(step, []).push(flag.member) }
   }
 
   var steps = Map<Text, List<Int>>()
-  for step, names in names_at { steps.get_or_insert(names.join(", "), []).push(step) }
+  for step, members in members_at { steps.get_or_insert(wording.all_of(ranks, members), []).push(step) }
   steps
 }
 

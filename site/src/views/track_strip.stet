@@ -69,7 +69,7 @@ pub view TrackStrip() {
       </div>
       <Footprints march={@march} length={@length}/>
       <WheelBands march={@march} column_length={editor.plan.ranks.length()}/>
-      <StrainBands flags={editor.rehearsal.flags}/>
+      <StrainBands flags={editor.rehearsal.flags} ranks={editor.plan.ranks}/>
     </div>
   </div>
 }
