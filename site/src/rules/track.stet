@@ -222,9 +222,63 @@ pub fn Track.shift_from(edit self, position: Size, wanted: Step) {
   room_before = first.opens(@tradition) - taken - 1
   room_after = last_step - @calls[@calls.size - 1].step
   shift = (wanted - first.step).clamp(-room_before, room_after) / 2 * 2
-  @calls = List.filled_by(@calls.size, i => {
-    Call { ..@calls[i], step: if i < position { @calls[i].step } else { @calls[i].step + shift } }
+  @calls = shifted(@calls, position, shift)
+}
+
+fn shifted(calls: [Call], position: Size, shift: Int) -> List<Call> {
+  List.filled_by(calls.size, i => {
+    Call { ..calls[i], step: if i < position { calls[i].step } else { calls[i].step + shift } }
   })
+}
+
+// Whether a command could be on this step, with all those after it moved by as many steps. Each
+// needs room, and has to stay on its foot.
+pub spec fn Track.could_carry(self, position: Size, step: Int) -> Bool {
+  require position < @calls.size
+
+  shift = step - @calls[position].step
+  @could_shift(position, shift) and every i in position..@calls.size {
+    @tradition.rule(@calls[i].drill).footing.allows(@calls[i].step + shift)
+  }
+}
+
+// Whether these are another track's commands, with those from `position` on all moved by as many
+// steps.
+pub spec fn Track.is_shifted_from(self, other: Track, position: Size) -> Bool {
+  require position < other.calls.size
+
+  identical(@tradition, other.tradition)
+    and @calls.size == other.calls.size
+    and every i, call in @calls {
+      moved = if i < position { 0 } else { @calls[position].step - other.calls[position].step }
+      call.step == other.calls[i].step + moved
+        and call.drill == other.calls[i].drill
+        and call.wheel == other.calls[i].wheel
+    }
+}
+
+// Moves a command and all those after it, so that it's on the first step from `wanted` on that
+// suits them all.
+pub fn Track.carry_from(edit self, position: Size, wanted: Step) {
+  require position < @calls.size
+  claim if fails { identical(self, old self) }
+  claim if succeeds {
+    @is_shifted_from(old self, position) and @calls[position].step >= wanted
+  }
+
+  claim every step in wanted..=last_step {
+    if (old self).could_carry(position, step) { succeeds and @calls[position].step <= step }
+  }
+
+  first = @calls[position]
+  taken = if position == 0 { 0 } else { @calls[position - 1].closes(@tradition) }
+  least = max(wanted - first.step, taken + 1 - first.opens(@tradition))
+
+  // An odd number of steps puts every command on its other foot.
+  may_change_feet = @calls[position..].all(call => @tradition.rule(call.drill).footing == :either)
+  shift = if may_change_feet { least } else { least + least.floor_mod(2) }
+  if @calls[@calls.size - 1].step + shift > last_step { fail NoRoom {} }
+  @calls = shifted(@calls, position, shift)
 }
 
 pub fn Track.set_wheel(edit self, position: Size, wheel: Wheel) {

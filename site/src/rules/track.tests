@@ -57,6 +57,29 @@ test "later commands shift together, until they meet the one before or the end" 
   expect steps(track) == [5, 1988, 1999]
 }
 
+test "commands are carried by an odd number of steps only if they can all change feet" {
+  var track = track_of([(5, :left_turn), (11, :step_off), (21, :halt), (31, :left_turn)])
+  track.carry_from(3, 34)
+  expect steps(track) == [5, 11, 21, 34]
+  track.carry_from(2, 24)
+  expect steps(track) == [5, 11, 25, 38]
+  track.carry_from(0, 8)
+  expect steps(track) == [9, 15, 29, 42]
+  track.carry_from(0, 6)
+  expect steps(track) == [7, 13, 27, 40]
+}
+
+test "commands that are carried keep room for a warning, and stay on the track" {
+  var track = track_of([(15, :step_off), (25, :halt), (41, :left_turn), (51, :right_turn)])
+  track.carry_from(0, 1)
+  expect steps(track) == [5, 15, 31, 41]
+  track.carry_from(2, 16)
+  expect steps(track) == [5, 15, 19, 29]
+  track.carry_from(2, 1990)
+  expect track.carry_from(2, 1991) fails NoRoom {}
+  expect steps(track) == [5, 15, 1990, 2000]
+}
+
 test "a new rule moves only the commands that it has to" {
   track = track_of([(5, :step_off), (9, :left_wheel), (12, :right_wheel), (31, :halt)])
   rule = Rule { ..track.tradition.rule(:left_wheel), footing: :right }
