@@ -29,10 +29,14 @@ fn spot_of(plan: Plan, march: March, route: Route, position: Size) -> Vector {
   spot_from(route.pose_at(F64(before.traveled)), call.drill, call.wheel, plan.ranks)
 }
 
-fn is_obeyed_on_the_move(plan: Plan, march: March, position: Size) -> Bool {
+// Whether the ranks gained ground on the step before the command takes effect.
+pub fn comes_on_the_move(plan: Plan, march: March, position: Size) -> Bool {
   before = first_step_of(plan.track.calls[position], plan.track) - 1
-  march.objection_to(position) is none
-    and march.beats[before].traveled > march.beats[before - 1].traveled
+  march.beats[before].traveled > march.beats[before - 1].traveled
+}
+
+fn is_obeyed_on_the_move(plan: Plan, march: March, position: Size) -> Bool {
+  march.objection_to(position) is none and comes_on_the_move(plan, march, position)
 }
 
 // Whether it's pegged, and each count is the steps from the word before, or from step 0.
