@@ -45,6 +45,12 @@ pub fn steps(tab: BrowserTab) -> List<Int> {
   calls(tab).filter_map(call => call.split_text(", ").list()[1].strip_prefix("step ")?.to_int())
 }
 
+pub fn set_wait(tab: BrowserTab, position: Int, text: Str) {
+  tab.click(css("#call-{position}"))
+  tab.type("Wait in seconds", text)
+  tab.press("enter")
+}
+
 pub fn heading(tab: BrowserTab) -> Text { tab.texts(css(".findings h2")).join("") }
 
 // Opens the card, and reads the pegs that it gives.

@@ -4,12 +4,16 @@ import ../rules/drill { Drill }
 import ../rules/pegs
 import ../rules/plan { Plan }
 import ../rules/track { Call, Direction, Step, Wheel, last_step }
+import ../rules/waits { Seconds }
 import ./editor
 import ./playback
 
-// A position on the track, as of one of the editor's swaps, and any step that has been typed for
+// A wait is none if its text isn't a whole number.
+pub type Typed = step(Int) | wait(Int?)
+
+// A position on the track, as of one of the editor's swaps, and anything that has been typed for
 // that command but not yet entered.
-data Choice { position: Size, swaps: Int, typed_step: Int? = none }
+data Choice { position: Size, swaps: Int, typed: Typed? = none }
 
 var choice: Choice? = none
 
@@ -59,19 +63,40 @@ fn move_to(step: Int) {
   select(editor.attempt(plan => relocate(edit plan, position, step)) else position)
 }
 
-pub fn set_typed_step(step: Int?) {
-  if edit @choice is some(choice) { choice.typed_step = step }
+fn set_wait(number: Int?) {
+  position = @selected else return
+  seconds = Seconds.of(number else 0)
+    else return toasts.show("Give a wait from 1 to 600 seconds.", kind: :error)
+
+  editor.set_wait(position, seconds) catch _ {
+    return toasts.show("That wait wouldn't fit on the track.", kind: :error)
+  }
+
+  select(position)
 }
 
-pub fn enter_typed_step() {
-  if @choice?.typed_step is some(step) { move_to(step) }
+pub fn set_typed(typed: Typed?) {
+  if edit @choice is some(choice) { choice.typed = typed }
 }
 
-// A press chooses a command before the step's field is left, so it has to enter that step itself.
-// That can change the order of the commands.
+pub fn enter_typed() {
+  typed = @choice?.typed else return
+  set_typed(none)
+  match typed {
+    :step(step) => move_to(step)
+    :wait(number) => set_wait(number)
+  }
+}
+
+pub fn enter_typed_wait() {
+  if @choice?.typed is some(:wait(_)) { enter_typed() }
+}
+
+// A press chooses a command before a field is left, so it has to enter what was typed itself. A
+// step can change the order of the commands.
 pub fn press(position: Size) {
   from = @selected else return select(position)
-  enter_typed_step()
+  enter_typed()
   select(position_after_move(position, from, @selected else from))
 }
 
@@ -96,7 +121,7 @@ pub fn set_wheel(wheel: Wheel) {
   editor.change(plan => plan.track.set_wheel(position, wheel), group: "wheel {position}")
 }
 
-// If a typed step takes the command from under the pointer, it's only chosen.
+// If a typed step or wait takes the command from under the pointer, it's only chosen.
 pub fn pick_up(position: Size) {
   step = editor.plan.track.calls[position].step
   press(position)

@@ -11,6 +11,7 @@ import ../rules/rehearsal { Rehearsal }
 import ../rules/retiming { retimed }
 import ../rules/tradition { Tradition }
 import ../rules/vector { Vector }
+import ../rules/waits { Seconds, with_wait }
 
 live store = storage.slot("parade", example.memorial_parade(), on.outside_change: forget_history())
 
@@ -76,6 +77,8 @@ action say_refused() {
 pub fn set_pegged(is_on: Bool) {
   save(if is_on { pegged(@plan) } else { Plan { ..@plan, anchors: none } }, none)
 }
+
+pub fn set_wait(position: Size, seconds: Seconds) { save(with_wait(@plan, position, seconds), none) }
 
 fn save(next: Plan, group: Text?) {
   @draft = none

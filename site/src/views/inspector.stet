@@ -4,9 +4,11 @@ import ../rules/bend { Bend }
 import ../rules/cues { Cue }
 import ../rules/strides { paces_in, strides_in }
 import ../rules/track { Wheel }
+import ../rules/waits { wait_of }
 import ../state/commands
 import ../state/editor
 import ./slider { Slider }
+import ./typed { whole_number }
 import ./wording
 
 pub view Inspector(cue: Cue) {
@@ -48,6 +50,9 @@ pub view Inspector(cue: Cue) {
       />
       "Later commands move with it"
     </label>
+    if wait_of(editor.rehearsal, cue.position) is some(seconds) {
+      <WaitField key={cue.position} seconds={seconds}/>
+    }
     if cue.drill.is_wheel() {
       <WheelFields wheel={editor.plan.track.calls[cue.position].wheel}/>
       if @march.bend_of(cue.position) is some(bend) { <WheelStrides bend={bend}/> }
@@ -69,12 +74,40 @@ view StepField(cue: Cue) {
     <input
       inputmode="numeric"
       value={edit @typed}
-      on.input={commands.set_typed_step(@typed)}
+      on.input={commands.set_typed(:step(@typed))}
       on.change={
-        commands.enter_typed_step()
+        commands.enter_typed()
         @typed = cue.step
       }
-      on.blur={commands.set_typed_step(none)}
+      on.blur={commands.set_typed(none)}
+    />
+  </label>
+}
+
+// What's shown is rounded down, so typing it again can still shorten the wait. A browser wouldn't
+// call that a change.
+view WaitField(seconds: Int) {
+  var text: Text = "{seconds}"
+
+  task follow_the_wait {
+    restart on seconds
+
+    @text = "{seconds}"
+  }
+
+  fn enter() {
+    commands.enter_typed()
+    @text = "{seconds}"
+  }
+
+  <label class="waiting">
+    "Wait in seconds"
+    <input
+      inputmode="numeric"
+      value={edit @text}
+      on.input={commands.set_typed(:wait(whole_number(@text)))}
+      on.keydown.enter={enter()}
+      on.blur={enter()}
     />
   </label>
 }

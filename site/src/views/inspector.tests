@@ -1,5 +1,5 @@
 import test_tabs { BrowserTab, css, open_tab, role }
-import ../page { calls, one_wheel, open_plan, small_plan }
+import ../page { calls, one_wheel, open_plan, small_plan, steps }
 import ../rules/pegs { pegged }
 import ../rules/samples { open_ground }
 import ../rules/track { Call, Wheel }
@@ -228,6 +228,40 @@ test "a pressed command is chosen even if the typed step re-times it" {
     tab.type("On step", typed)
     press_on(tab, target, press)
     expect calls(tab) == entered and tab.has_text(css(".inspector h2"), name)
+  }
+}
+
+test "however a command is pressed, it's chosen, and a typed wait does what Enter would" {
+  set_time_limit(120s)
+
+  // The pressed command stays, is carried later or earlier, or is the one that waits. The first
+  // move puts each command on the step that the next one had.
+  (typed, pressed, name, expected) = each(
+    ("9", 1, "2. Halt", [5, 15, 33, 41, 49]),
+    ("9", 3, "4. Right turn", [5, 15, 33, 41, 49]),
+    ("2", 4, "5. Step off", [5, 15, 19, 27, 35]),
+    ("9", 2, "3. Left turn", [5, 15, 33, 41, 49]),
+    ("soon", 3, "4. Right turn", [5, 15, 25, 33, 41]),
+  )
+  tab = open_plan(small_plan([
+    (5, :step_off), (15, :halt), (25, :left_turn), (33, :right_turn), (41, :step_off),
+  ]))
+  chip = css("#call-{pressed} .pin")
+  pin = css(".call-pin:nth-child({pressed + 1} of .call-pin) .pin-head")
+
+  for (target, press) in [
+    (chip, Press.click),
+    (chip, Press.shaky_click),
+    (chip, Press.tap),
+    (pin, Press.click),
+    (pin, Press.tap),
+  ] {
+    tab.click(css("#call-2"))
+    tab.type("Wait in seconds", typed)
+    press_on(tab, target, press)
+    expect steps(tab) == expected and tab.texts(css(".inspector h2")) == [name]
+    if typed != "soon" { tab.click("Undo") }
+    expect tab.is_disabled("Undo")
   }
 }
 

@@ -1,6 +1,7 @@
 // The square, with a handle on everything that can be dragged.
 import ../rules/square { Piece, grid, most_corners }
 import ../rules/vector { Bounds, Vector }
+import ../state/commands
 import ../state/editor
 import ../state/layout
 import ../state/playback
@@ -26,6 +27,9 @@ var pressed: Press? = none
 fn pick_up(event: PointerEvent) {
   press = replace(edit @pressed, none) else return
   if event.button != 0 { return }
+
+  // Its field is about to be left, and setting the wait then would end the drag.
+  commands.enter_typed_wait()
   @held_frame = @frame
   pointer = drawing.spot_under(event, @frame)
   match press {

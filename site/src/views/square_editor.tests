@@ -187,3 +187,12 @@ test "a peg that's off the square is still in the drawing" {
   (board, peg) = (tab.bounding_box(css(".drawing-board")), tab.bounding_box(role(:button, "Peg 3")))
   expect peg.y + peg.height / 2.0 < board.y + board.height
 }
+
+test "a corner can be dragged straight after a wait is typed" {
+  tab = open_square()
+  tab.click(css("#call-0"))
+  tab.type("Wait in seconds", "10")
+  pull(tab, 30.0, 20.0, 6.0, -12.0)
+  tab.pointer_up()
+  expect steps(tab) == [21, 25, 41] and tab.value("Width in meters") == "36"
+}
