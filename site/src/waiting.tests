@@ -21,6 +21,15 @@ fn shown_wait(tab: BrowserTab, position: Int) -> Text? {
   if tab.is_visible(field) { tab.value(field) } else { none }
 }
 
+// Opens the card, and reads each wait with the number of its line.
+fn card_waits(tab: BrowserTab) -> List<Text> {
+  tab.click(role(:tab, "Calling card"))
+  lines = tab.texts(css("li:has(.wait) .ordinal"))
+  waits = tab.texts(css(".wait"))
+  tab.click(role(:tab, "Rehearsal"))
+  List.filled_by(waits.size, i => "{lines[i]}: {waits[i]}")
+}
+
 fn finishing_spots(tab: BrowserTab) -> List<Text> {
   tab.click(role(:tab, "Finish"))
   spots = tab.texts(css(".finish-report [role=row], .finish-report tr"))
@@ -32,9 +41,11 @@ test "the field shows the wait of each command that doesn't come on the move" {
   tab = open_tab("/")
   expect List.filled_by(9, position => shown_wait(tab, position))
     == ["2", none, none, none, none, none, none, "3", "3"]
+  expect card_waits(tab) == []
 }
 
 test "two minutes' silence moves only its own command, and one Undo takes it back" {
+  set_time_limit(120s)
   tab = open_tab("/")
   listed = findings(tab)
   tab.type("Step", "103")
@@ -42,6 +53,7 @@ test "two minutes' silence moves only its own command, and one Undo takes it bac
   set_wait(tab, 9, "120")
   expect steps(tab) == example_steps + [313] and tab.value(field) == "120"
   expect findings(tab) == listed and listed.size == 2
+  expect card_waits(tab) == ["10: Wait 2:00"]
   tab.click("Undo")
   expect steps(tab) == example_steps + [103]
 }
@@ -56,17 +68,20 @@ test "later commands move with a wait, whether or not the box is ticked, and fin
   expect steps(tab) == [5, 9, 25, 35, 49, 69, 84, 93, 99]
   set_wait(tab, 0, "15")
   expect steps(tab) == [27, 31, 47, 57, 71, 91, 106, 115, 121]
+  expect card_waits(tab) == ["1: Wait 0:15"]
   expect finishing_spots(tab) == spots and spots.size == 16
 }
 
 test "a wait is kept in steps, and can be made shorter" {
+  set_time_limit(120s)
   tab = open_tab("/")
   set_wait(tab, 8, "13")
   expect steps(tab)[8] == 115
   set_slider(tab, "Steps a minute", 60)
   expect steps(tab)[8] == 115 and shown_wait(tab, 8) == "24"
+  expect card_waits(tab) == ["9: Wait 0:24"]
   set_wait(tab, 8, "8")
-  expect steps(tab) == example_steps[..8] + [99]
+  expect steps(tab) == example_steps[..8] + [99] and card_waits(tab) == []
 }
 
 test "a pegged route keeps its pegs and its wait" {

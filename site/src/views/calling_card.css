@@ -52,6 +52,7 @@ li {
 .count {
   display: inline-block;
   min-width: 1.8rem;
+  padding: 0 0.15rem;
   border: 1px solid #8b8574;
   border-radius: 4px;
   font: 600 0.95rem/1.45 var(--font-sans);
@@ -59,7 +60,8 @@ li {
   vertical-align: 0.1em;
 }
 .remark strong, .caution { color: #a81c22 }
-.chalk, .missed { grid-column: 2 / -1 }
+.wait, .chalk, .missed { grid-column: 2 / -1 }
+.wait { font-weight: 700 }
 .missed { color: #a81c22; font-size: 0.85rem; font-weight: 700 }
 .caution { font-size: 0.9rem }
 .footing { white-space: nowrap }
@@ -72,6 +74,7 @@ li {
   li { grid-template-columns: 1.5rem 1fr auto }
   .spoken { font-size: 1.1rem }
   .remark { grid-area: 2 / 2 / 3 / 4 }
+  .wait ~ .remark { grid-row: 3 }
 }
 
 @media print {

@@ -3,10 +3,14 @@ import icons { Icon }
 import ../rules/cues { Cue }
 import ../rules/strides { runs_of }
 import ../rules/vector { compass_point }
+import ../rules/waits { wait_of }
 import ../state/editor
 import ./call_pins { Pin, with_pins }
 import ./drawing
 import ./wording
+
+// In seconds. A shorter wait is easy to count.
+const least_wait_given = 10
 
 pub view CardDesk() {
   <div class="desk"><CallingCard/></div>
@@ -21,7 +25,7 @@ pub view CardDesk() {
         <Icon name={icons.printer}/>"Print the card"
       </button>
       <p class="muted">
-        "To use it, count from the step after your last word. Begin the warning on the first number, and give the word on the second."
+        "To use it, count from the step after your last word. Begin the warning on the first number, and give the word on the second. A wait is the time from your last word to that one."
       </p>
     </section>
   </aside>
@@ -63,6 +67,9 @@ view CardLine(cue: Cue) {
   live march = editor.rehearsal.march
 
   <li class={cue.foot.name}>
+    if wait_of(editor.rehearsal, cue.position) is some(seconds) and seconds >= least_wait_given {
+      <p class="wait">"Wait {wording.clock(seconds)}"</p>
+    }
     <span class="ordinal">{cue.position + 1}</span>
     <p class="spoken">
       <span class="count">{cue.warning_count}</span>" "<i>"{cue.warning}…"</i>" "

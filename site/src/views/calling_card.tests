@@ -43,6 +43,17 @@ test "the card says where a wheel is cut short, on that wheel's line alone" {
     == ["90° right, inside radius 3.0 m", "90° left, inside radius 3.0 m. Cut short at 44°"]
 }
 
+test "a wait of 10 seconds or more is given beside the boxes, but not a time on the move" {
+  // At 108 steps a minute, 18 steps take 10 seconds, and 17 take 9.4.
+  tab = open_card(open_ground(9, [
+    (5, :step_off), (45, :halt), (62, :left_turn), (80, :right_turn), (197, :halt),
+  ]))
+  lines = List.filled_by(5, i => tab.texts(css(".calling-card li:nth-child({i + 1}) .wait")))
+  expect lines == [[], [], [], ["Wait 0:10"], ["Wait 1:05"]]
+  expect tab.texts(css(".spoken"))[3] == "16 Right… 18 Turn"
+  expect tab.texts(css("li:nth-child(5) .remark")) == ["Not obeyed: the ranks are at the halt"]
+}
+
 test "a pegged command's line gives its peg" {
   tab = open_card(pegged(example.memorial_parade()))
   lines = List.filled_by(9, i => tab.texts(css(".calling-card li:nth-child({i + 1}) .chalk")))
