@@ -78,7 +78,9 @@ pub fn set_pegged(is_on: Bool) {
   save(if is_on { pegged(@plan) } else { Plan { ..@plan, anchors: none } }, none)
 }
 
-pub fn set_wait(position: Size, seconds: Seconds) { save(with_wait(@plan, position, seconds), none) }
+pub fn set_wait(position: Size, seconds: Seconds) {
+  save(with_wait(@plan, position, seconds), none)
+}
 
 fn save(next: Plan, group: Text?) {
   @draft = none

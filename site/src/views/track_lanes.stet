@@ -73,7 +73,10 @@ fn steps_by_names(flags: [Flag], ranks: Ranks) -> Map<Text, List<Int>> {
   }
 
   var steps = Map<Text, List<Int>>()
-  for step, members in members_at { steps.get_or_insert(wording.all_of(ranks, members), []).push(step) }
+  for step, members in members_at {
+    steps.get_or_insert(wording.all_of(ranks, members), []).push(step)
+  }
+
   steps
 }
 
