@@ -171,13 +171,23 @@ pub fn March.carry_on_until(edit self, step: Int, pace: Pace) {
 
 pub fn March.formed_up() -> March { March { beats: [Beat {}], bends: [], unheeded: [] } }
 
+// A wheel that's ordered from the same place always comes out the same, to the centimeter.
+pub spec fn are_laid_out_alike(bends: [Bend], track: Track, ranks: Ranks) -> Bool {
+  every bend in bends {
+    bend.call < track.calls.size
+      and bend == Bend(bend.call, bend.side, bend.start, track.calls[bend.call].wheel, ranks)
+  }
+}
+
 pub fn March.new(track: Track, ranks: Ranks, pace: Pace) -> March {
   claim orders.is_march_of(result, track, ranks, pace)
+  claim are_laid_out_alike(result.bends, track, ranks)
 
   var march = March.formed_up()
   for position, call in track.calls {
     invariant march.last_step()
       == (if position == 0 { 0 } else { orders.takes_effect_on(track, position - 1) })
+    invariant are_laid_out_alike(march.bends, track, ranks)
     invariant orders.keeps_pace(march.beats, pace)
     invariant orders.changes_only_on_command(march.beats, track)
     invariant every unheeded in march.unheeded { unheeded.call < position }

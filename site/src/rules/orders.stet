@@ -9,6 +9,7 @@ import ./track { Track }
 pub spec fn is_march_of(march: March, track: Track, ranks: Ranks, pace: Pace) -> Bool {
   keeps_pace(march.beats, pace)
     and changes_only_on_command(march.beats, track)
+    and ends_in_time(march.beats, track)
     and (every position in 0..track.calls.size { is_answered(march, track, position) })
     and (every bend in march.bends { was_ordered(bend, march.beats, track, ranks) })
     and every unheeded in march.unheeded { unheeded.call < track.calls.size }
@@ -46,6 +47,14 @@ pub spec fn changes_only_on_command(beats: [Beat], track: Track) -> Bool {
     carries_on(beats[step - 1], beats[step])
       or any position in 0..track.calls.size { takes_effect_on(track, position) == step }
   }
+}
+
+// From the step on which the last command takes effect, it lasts 16 steps, or 48 if it hasn't
+// halted.
+pub spec fn ends_in_time(beats: [Beat], track: Track) -> Bool {
+  last = if track.calls.is_empty() { 1 } else { takes_effect_on(track, track.calls.size - 1) }
+  beats.last() is some(finish)
+    and beats.size == last + (if finish.gait == :halted { 16 } else { 48 })
 }
 
 spec fn gait_after(drill: Drill, gait: Gait) -> Gait {

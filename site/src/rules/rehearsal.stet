@@ -1,6 +1,6 @@
 // A plan, marched through from start to finish.
 import math { pi }
-import ./march { March }
+import ./march { March, are_laid_out_alike }
 import ./orders
 import ./plan { Plan }
 import ./route { Pose, Route }
@@ -17,6 +17,7 @@ pub type Rehearsal {
   // All that the page draws belongs to this plan.
   claim @march == March(@plan.track, @plan.ranks, @plan.pace)
   claim orders.is_march_of(@march, @plan.track, @plan.ranks, @plan.pace)
+  claim are_laid_out_alike(@march.bends, @plan.track, @plan.ranks)
   claim identical(@route, Route(@plan.square.start_pose(), @march.bends))
   claim strides.miss_nothing(@flags, @march, @plan.ranks)
   claim strides.are_all_true(@flags, @march, @plan.ranks)
