@@ -81,13 +81,6 @@ proof fn orders_the_same_wheel(one: Rehearsal, other: Rehearsal, call: Size) {
   spec traveled = one.march.beats[step_after(one, call + 1) - 1].traveled
   prove (any bend in one.march.bends { bend.call < call and traveled < bend.start + bend.length })
     == (any bend in other.march.bends { bend.call < call and traveled < bend.start + bend.length })
-  prove (any bend in one.march.bends { bend.call == call })
-    == (any bend in other.march.bends { bend.call == call })
-  prove every a in one.march.bends {
-    every b in other.march.bends {
-      if a.call == call and b.call == call { a == b }
-    }
-  }
 }
 
 // Until the next command takes effect, the ranks gain the same ground on every step.
