@@ -8,8 +8,7 @@ import ./waits { Seconds, wait_of, with_wait }
 // The two differ only in that a command which has a wait has moved, and the later ones with it.
 spec fn differ_by_a_wait(before: Rehearsal, after: Rehearsal, position: Size) -> Bool {
   position < before.plan.track.calls.size
-    and before.march.beats[takes_effect_on(before.plan.track, position) - 1].gait is :halted
-      | :marking
+    and before.march.beats[step_after(before, position + 1) - 1].gait is :halted | :marking
     and after.plan.track.is_shifted_from(before.plan.track, position)
     and identical(after.plan.ranks, before.plan.ranks)
     and after.plan.pace == before.plan.pace
@@ -29,6 +28,8 @@ spec fn has_wheels_of(march: March, other: March, commands: Int) -> Bool {
   }
 }
 
+// The same wheels begin at the same points of the route, and the column ends just as far along it,
+// turned the same way.
 pub proof fn a_wait_changes_no_path(
   before: Rehearsal,
   after: Rehearsal,
@@ -58,6 +59,13 @@ proof fn marches_agree(before: Rehearsal, after: Rehearsal, position: Size, comm
   marches_agree(before, after, position, commands - 1)
   goes_steadily(before, commands - 1, step_after(before, commands) - 1)
   goes_steadily(after, commands - 1, step_after(after, commands) - 1)
+
+  // The command comes as many steps after the last in both, unless it's the one that waits. Then
+  // no ground is gained in between.
+  spec gait = before.march.beats[step_after(before, commands - 1)].gait
+  prove ground_gained(gait, before.plan.pace) == 0
+    or step_after(after, commands) - step_after(after, commands - 1)
+      == step_after(before, commands) - step_after(before, commands - 1)
   prove after.march.beats[step_after(after, commands) - 1]
     == before.march.beats[step_after(before, commands) - 1]
   orders_the_same_wheel(before, after, commands - 1)
@@ -95,5 +103,12 @@ proof fn goes_steadily(rehearsal: Rehearsal, commands: Size, step: Int) {
   claim rehearsal.march.beats[step].traveled
     == first.traveled + (step - from) * ground_gained(first.gait, rehearsal.plan.pace)
 
-  if step > step_after(rehearsal, commands) { goes_steadily(rehearsal, commands, step - 1) }
+  if step == step_after(rehearsal, commands) { return }
+  goes_steadily(rehearsal, commands, step - 1)
+
+  // The commands take effect in their order, so none does on this step.
+  prove every i in 0..commands { takes_effect_on(rehearsal.plan.track, i) < step }
+  prove every i in commands..rehearsal.plan.track.calls.size {
+    takes_effect_on(rehearsal.plan.track, i) > step
+  }
 }
