@@ -37,7 +37,7 @@ A command that doesn't come on the move, as at the halt or while marking time, h
 
 - **Typing a whole number from 1 to 600** sets it, on Enter or on leaving the field. Anything else is answered with that range. The word goes on the first step by which that time has passed, and all later commands move by as many steps. If they wouldn't fit in 2,000 steps, the change is refused. One Undo takes it all back.
 - **Feet and warnings come first.** If that step leaves no room for the warning, or would put this command or a later one on the wrong foot, the word goes on the next step that suits them all. So a wait can come out longer than was typed, and the field then shows that.
-- **While the route is pegged,** only that command's count is noted afresh, even if it stays on its step. Every peg stays where it is.
+- **While the route is pegged,** only that command's count is noted afresh, even if it stays on its step. Every peg stays where it is, and nothing needs re-timing.
 - **A wait is kept in steps,** so changing the steps a minute changes its time, and moves no command.
 
 ## The rules that it keeps
@@ -59,11 +59,16 @@ A command that doesn't come on the move, as at the halt or while marking time, h
 - *Only tested:* which commands get a peg and where it's put, the step that a command with a peg takes, and when a change is refused. On generated parades the steps are compared with trying every step up to 1,900. It's also only tested that re-timing a route that has just been pegged gives the steps that it had, which changing back relies on until the first edit.
 
 **A wait that has just been set is never shorter than what was typed. Setting it changes nobody's path or finishing spot, and moves no peg.**
+- *Proved, of setting a wait:* at least that many seconds pass from the word before to this one. The word is on the first such step on which it and the later commands have room and are on their feet, and the change is refused only if there's none. Later commands move by as many steps, and earlier ones stay. Every peg stays, that command's count is noted afresh, and nothing else in the plan changes.
+- *Proved, of the march afterward:* it has the same wheels, which begin at the same points along the route. The column ends just as far along it, turned the same way.
+- *Proved, of the wait that's shown:* a command has one just when the ranks are at the halt or marking time on the step before it takes effect. It's the time from the word before, rounded down.
+- *Only tested:* where that puts everyone on the ground, and that re-timing a pegged route leaves the new steps alone. On generated parades, everyone comes to the very same spots in the same order. Reading what's typed is only tested too, and so is what the field and the card show.
 
 **The ranks do what the track says.**
 - *Proved:* a command that makes sense takes effect on its step, as set out under "What it decides for you". Any other is listed as not obeyed, and changes nothing. Between commands, the ranks carry on as they were. The middle of the column gains the pace on each step, or the short step, or nothing at the halt and when marking time.
 - *Proved, of wheels:* each has the side, angle and radius that were set, and begins where the front rank stood. Its length is its arc, rounded up to a centimeter. No two overlap along the route.
-- *Only tested:* the reason that's given for not obeying, and how long the march goes on after its last command.
+- *Proved, of its end:* the march goes on after its last command for as long as "What it decides for you" says.
+- *Only tested:* the reason that's given for not obeying.
 
 **Marchers keep their places in the ranks through a wheel.**
 - *Proved, along the route and across it:* everyone stays level with their rank, at the set interval and the set distance behind the rank ahead. In a wheel, each keeps to a circle one interval from their neighbor's. To within a centimeter, the route runs down the middle of the front rank, its inside marcher walks the radius that was set, and nobody is inside that. While the ranks march, nobody is left standing or sent backward, and otherwise nobody gains ground.
@@ -95,7 +100,8 @@ The proofs are about calls that return, and don't rule out a panic. They stop at
 - A command that makes no sense, such as a wheel at the halt, stays on the track. It isn't obeyed, and is pointed out.
 - Two marchers meet if they're ever less than 45 cm apart on the ground, between footfalls too. Only the first two who meet are listed. Two of one file who are under a meter apart along their own way don't meet: that's crowding.
 - A wheel is cut short if the front rank is still in it when the parade has halted for the last time. That's listed, and the card gives the angle that was turned, rounded down. The ranks behind may finish inside a wheel.
-- The track ends 16 steps after the last command takes effect, or 48 if the ranks haven't halted. For a longer wait, add a command and type its step. That takes effect on Enter or on leaving the field, even by pressing another command.
+- The track ends 16 steps after the last command takes effect, or 48 if the ranks haven't halted. For a longer wait, add a command and type its wait or its step. That takes effect on Enter or on leaving the field, even by pressing another command.
+- Typing the number that a wait already shows still sets it. That number was rounded down, so the command may move earlier. Passing through the field without typing changes nothing.
 - A list of marchers has semicolons for its commas if anyone that it shows goes by their place. Those who are only counted, as in "and 6 others", make no difference.
 - A track with no commands is headed "No commands yet", and is never called ready. Anything wrong with the forming up is still listed.
 - Unpegged, a change of rules only ever moves commands later, and changing the rule back doesn't move them back. The page says when any have moved, and Undo restores them.
@@ -110,7 +116,7 @@ The proofs are about calls that return, and don't rule out a panic. They stop at
 
 ## The code
 
-In site/src, rules/ has the rules and their claims, with no vars or views. state/ has what the page remembers, and views/ has what it draws. Two files in rules/ are only for proofs: orders.stet says what it means for a march to follow its track, and promises.stet joins the claims up from the plan to the marchers.
+In site/src, rules/ has the rules and their claims, with no vars or views. state/ has what the page remembers, and views/ has what it draws. Three files in rules/ are only for proofs: orders.stet says what it means for a march to follow its track, promises.stet joins the claims up from the plan to the marchers, and same_path.stet shows that a wait leaves the route alone.
 
 It uses Stet's look, tabs, dialogs, popover, toasts, tooltips, shortcuts, icons, file button, undo, data_table and zoomable. These parts were left:
 - **sortable** inserts a row and shifts the rest, which would move most of the ranks to another file. Members swap places instead. Commands are dragged to a step, and not into an order.
