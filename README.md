@@ -42,53 +42,57 @@ A command that doesn't come on the move, as at the halt or while marking time, h
 
 ## The rules that it keeps
 
+What's *proved* holds for every parade. The proofs cover how the page works out its answers, and don't rule out an error that leaves it with no answer. The controls and the display are *only tested*, under every rule below: reading what's typed, dragged or pressed, applying it to the parade, and showing, printing or sounding the answers. Nobody has listened to the drum or the voice.
+
 **Every command falls on a whole step and on the foot set for it, with room for its warning word.**
 - *Proved, of the track:* this holds however it's edited. No warning begins before step 1, or before the command ahead of it is over.
-- *Proved, of each edit to a track,* before any re-timing:
-  - A command that's added or moved goes to the nearest step that has room, and a nudge finds the next such step. A new one is refused only if no step has room. The other commands stay as they were, as they do when one is removed or its wheel is changed.
+- *Proved, of each edit,* before a pegged route is re-timed:
+  - A command that's added or moved goes to the nearest step that has room, and a nudge finds the next such step. A new one is refused only if no step has room.
+  - Adding, moving or removing one command, or changing its wheel, leaves the others as they were.
   - Commands that move together go by pairs of steps, as far as they're asked to or have room to.
   - Unpegged, a change of rules loses no command, keeps their order, and moves none earlier, or later than it has to. It's refused only if moving commands later can't meet it.
-- *Proved, of the list that the track, the caption and the card are drawn from:* it has the tradition's words, each command's step, and the foot that lands on that step. Counting as the card says reaches each warning and word on its step. Each is due to be spoken on that step, and nothing is due on any other.
+- *Proved, of what the marshal calls:* each command has the tradition's words, and the foot that lands on its step. The card's counts reach each warning and word on its step. The voice is given each on that step, and nothing on any other.
 - *Checked as it's read:* a saved parade or a file that breaks this rule is turned down.
-- *Only tested:* that the plan is given the edited track, which of two equally near steps is chosen, dragging and the keys, what the track, the caption and the card show, and when the drum and the voice are sounded.
+- *Only tested:* which of two equally near steps is chosen.
 
 **Re-timing loses no command and keeps their order, and changing a setting back restores every step.**
-- *Proved, of a re-timing that isn't refused:* it changes only the steps, and any rules that it's given. Each command is on its foot with room for its warning. One with no peg follows the word before by its count, or as little more as it needs.
-- *Proved, of changing back:* re-timing gives the same answer whatever steps the commands were on. So the same settings, pegs and counts always give the same steps.
-- *Proved, of ticking and of edits by hand:* ticking moves nothing, and notes each count. An edit that changes anything notes each count afresh, and takes no peg from a command that it didn't move or remove.
-- *Only tested:* which commands get a peg and where it's put, the step that a command with a peg takes, and when a change is refused. On generated parades the steps are compared with trying every step up to 1,900. It's also only tested that re-timing a route that has just been pegged gives the steps that it had, which changing back relies on until the first edit.
+- *Proved, of a re-timing that isn't refused:* it changes nothing about the commands but their steps. One with no peg follows the word before by its count, or as little more as it needs.
+- *Proved, of changing back:* the same settings, pegs and counts are always re-timed to the same steps.
+- *Proved, of pegs and counts:* ticking the box moves nothing, and notes each count. Adding, moving or removing a command notes each count afresh, and the commands that weren't moved or removed keep their pegs.
+- *Only tested:* changing back to steps that didn't come from re-timing, as when the box has just been ticked or a wait has just been set.
+- *Only tested:* which commands get a peg and where it's put, the step that a command with a peg takes, and when a change is refused. On generated parades the steps are compared with trying every step up to 1,900.
 
 **A wait that has just been set is never shorter than what was typed. Setting it changes nobody's path or finishing spot, and moves no peg.**
-- *Proved, of setting a wait:* at least that many seconds pass from the word before to this one. The word is on the first such step on which it and the later commands have room and are on their feet, and the change is refused only if there's none. Later commands move by as many steps, and earlier ones stay. Every peg stays, that command's count is noted afresh, and nothing else in the plan changes.
+- *Proved, of setting a wait:* at least that many seconds pass from the word before to this one. The word goes on the first such step that leaves every command on its foot and with room, and the wait is refused only if there's none. Later commands move by as many steps, and earlier ones stay. That command's count is noted afresh, and nothing else changes, so every peg stays.
 - *Proved, of the march afterward:* it has the same wheels, which begin at the same points along the route. The column ends just as far along it, turned the same way.
-- *Proved, of the wait that's shown:* a command has one just when the ranks are at the halt or marking time on the step before it takes effect. It's the time from the word before, rounded down.
-- *Only tested:* where that puts everyone on the ground, and that re-timing a pegged route leaves the new steps alone. On generated parades, everyone comes to the very same spots in the same order. Reading what's typed is only tested too, and so is what the field and the card show.
+- *Proved, of a command's wait:* it has one just when the ranks are at the halt or marking time on the step before it takes effect. It's the time from the word before, rounded down.
+- *Only tested:* that everyone comes to the very same spots on the ground, in the same order.
+- *Not promised:* that it stays that long. A quicker pace, a change of rules, or moving or adding a command can shorten it.
 
 **The ranks do what the track says.**
 - *Proved:* a command that makes sense takes effect on its step, as set out under "What it decides for you". Any other is listed as not obeyed, and changes nothing. Between commands, the ranks carry on as they were. The middle of the column gains the pace on each step, or the short step, or nothing at the halt and when marking time.
-- *Proved, of wheels:* each has the side, angle and radius that were set, and begins where the front rank stood. Its length is its arc, rounded up to a centimeter. No two overlap along the route.
-- *Proved, of its end:* the march goes on after its last command for as long as "What it decides for you" says.
+- *Proved, of wheels:* each has the side, angle and radius that were set, and begins where the front rank stood. Its length is its arc, rounded up to a centimeter. Each ends before the next begins.
+- *Proved, of its end:* the march lasts 16 steps from its last command, counting the one on which that takes effect, or 48 if the ranks haven't halted.
 - *Only tested:* the reason that's given for not obeying.
 
 **Marchers keep their places in the ranks through a wheel.**
-- *Proved, along the route and across it:* everyone stays level with their rank, at the set interval and the set distance behind the rank ahead. In a wheel, each keeps to a circle one interval from their neighbor's. To within a centimeter, the route runs down the middle of the front rank, its inside marcher walks the radius that was set, and nobody is inside that. While the ranks march, nobody is left standing or sent backward, and otherwise nobody gains ground.
-- *Proved, on the ground:* a rank faces one way, and everyone comes to the very spot where the one ahead of them was.
-- *Only tested:* where on the ground those spots are, which takes sines and cosines, and the preview's figures that are placed from them. On generated parades, each rank stays straight, square and evenly spaced at every step, and each figure follows the one ahead. Everyone is within a millimeter of where walking the route a centimeter at a time puts them.
+- *Proved, of the spacing:* everyone stays level with their rank, at the set interval from their neighbor. The ranks keep the set distance along the middle of the column, so in a wheel the inside files close up.
+- *Proved, of wheels:* each file keeps to a circle one interval from the next. To within a centimeter, the route runs down the middle of the front rank, its inside marcher walks the radius that was set, and nobody is inside that.
+- *Proved, of moving together:* while the ranks march, nobody is left standing or sent backward, and otherwise nobody gains ground. A rank faces one way, and everyone follows in the very path of the one ahead.
+- *Only tested:* where on the ground that puts everyone, and so the preview's figures and the measurements under Finish. On generated parades, each rank stays straight, square and evenly spaced at every step. Everyone is within a millimeter of where walking the route a centimeter at a time puts them.
 
 **Any stride beyond a member's stated limit is flagged by name.**
-- *Proved, of the measured stride:* on the straight it's the pace. Within a wheel it's the pace in proportion to the file's radius, rounded up to a centimeter. One that's partly in a wheel, or in several, gains or loses that share for each part.
-- *Proved, of the rehearsal that the page draws:* every step on which that stride is over a member's limit is flagged under their name, and no other step is. Someone with no name goes by their place. The preview's figures are marked on just those steps. Each place's longest stride is the longest that it takes, and a chosen wheel gives the shortest and the longest that anyone takes in it.
+- *Proved, of how a stride is measured:* on the straight it's the pace. Within a wheel it's the pace in proportion to the file's radius, rounded up to a centimeter. One that's partly in a wheel, or in several, gains or loses that share for each part.
+- *Proved, of the flags:* every step on which that stride is over a member's limit is flagged under their name, and no other step is. Someone with no name goes by their place. The preview's figures are marked on just those steps.
+- *Proved, of the strides that are given:* each place's longest is the longest that it takes, and a wheel's are the shortest and the longest that anyone takes in it.
 - *Proved, of a swap:* one is offered whenever there's someone with whom both would be within their limits, given the longest stride of each place. It's such a person, from the nearest rank that has one.
-- *Only tested:* that the measured stride is the ground that's covered. On generated parades it's never less, and at most 3 cm more. Also that making the swap clears both members and flags nobody else, and the way that names and flags are shown. Each section that names them is read back at the limit and a centimeter over it.
+- *Only tested:* that the measured stride is the ground that's covered. On generated parades it's never less, and at most 3 cm more. Also that making the swap clears both members, and flags nobody else.
 
 **A parade with anything listed is never called ready.**
-- *Proved, of the count that the heading and the card go by:* it's the number of things that were found, of every kind: long strides, commands that aren't obeyed, edges and landmarks, crowding, a column that runs into itself, a wheel that's cut short, missed pegs, and a parade that never halts. It's 0 only if the parade ends at the halt, with its front rank through every wheel, and misses no peg.
-- *Proved, of pegs:* a command is found to miss its peg, once, just when it's obeyed with its spot over 1.5 m away. Working out that spot is only tested, and so is the distance that's shown.
-- *Proved, of wheels:* one is found to be cut short just when the parade ends at the halt with its front rank short of finishing it.
-- *Only tested:* the angle that it's cut short at, and finding marchers who meet. On generated parades, the step and the pair are compared with measuring everyone against everyone else after each centimeter that the column goes. A graze that's over within one of those can be missed.
-- *Only tested:* that the heading gives the number of things listed, and that the card has a caution whenever anything is. Each kind is read back alone, and with the others.
-
-The proofs are about calls that return, and don't rule out a panic. They stop at rules/, so it's only tested that the page hands them the plan that's being edited, and draws what they give back. The finishing measurements are only tested too, and so are the warnings about edges, landmarks and crowding. On generated parades those are compared with walking the route, and a graze of less than 10 cm can be missed. Nobody has listened to the drum or the voice.
+- *Proved, of the count that the heading and the card go by:* it includes everything that was found, of every kind. Those are long strides, commands that aren't obeyed, edges and landmarks, crowding, a column that runs into itself, a wheel that's cut short, missed pegs, and a parade that never halts. It's 0 only if the parade ends at the halt, with its front rank through every wheel, and misses no peg.
+- *Proved, of pegs:* a command is found to miss its peg, once, just when it's obeyed with its spot over 1.5 m away. Working out that spot is only tested, and so is the distance that's given.
+- *Proved, of wheels:* one is found to be cut short just when the parade ends at the halt with its front rank short of finishing it. The angle that it's cut short at is only tested.
+- *Only tested:* finding who leaves the square, meets a landmark, is crowded or runs into another marcher. So "Ready for parade" is no proof that nobody does. On generated parades these are compared with walking the route. A graze of an edge or a landmark that's under 10 cm long can be missed, and so can one between marchers that's over before the column has gone a centimeter.
 
 ## What it decides for you
 
@@ -100,7 +104,7 @@ The proofs are about calls that return, and don't rule out a panic. They stop at
 - A command that makes no sense, such as a wheel at the halt, stays on the track. It isn't obeyed, and is pointed out.
 - Two marchers meet if they're ever less than 45 cm apart on the ground, between footfalls too. Only the first two who meet are listed. Two of one file who are under a meter apart along their own way don't meet: that's crowding.
 - A wheel is cut short if the front rank is still in it when the parade has halted for the last time. That's listed, and the card gives the angle that was turned, rounded down. The ranks behind may finish inside a wheel.
-- The track ends 16 steps after the last command takes effect, or 48 if the ranks haven't halted. For a longer wait, add a command and type its wait or its step. That takes effect on Enter or on leaving the field, even by pressing another command.
+- The track runs for 16 steps from the last command, counting the one on which it takes effect, or 48 if the ranks haven't halted. For a longer wait, add a command and type its wait or its step. That takes effect on Enter or on leaving the field, even by pressing another command.
 - Typing the number that a wait already shows still sets it. That number was rounded down, so the command may move earlier. Passing through the field without typing changes nothing.
 - A list of marchers has semicolons for its commas if anyone that it shows goes by their place. Those who are only counted, as in "and 6 others", make no difference.
 - A track with no commands is headed "No commands yet", and is never called ready. Anything wrong with the forming up is still listed.
