@@ -41,3 +41,42 @@ Each begins with the example, in a window of 1280 by 800.
 - **"Ready for parade" can leave the column bent.** With no landmarks or limits, use Step off on 5, Left wheel on 19 and Halt on 29. It's ready, with two ranks facing north and three north-east. README.md allows this. A track with only an Eyes left is ready too, though it never steps off.
 - **Names that have commas run together,** as in "Bell, A., Lund, P. and Reid, W..". Semicolons are only for those who go by their place.
 - **Saved work that can't be read is out of the marshal's reach** after his next change, and the warning goes. It's then only in the browser's storage, as README.md says.
+
+## 2027-01-09, a second look, of 25f8a8d
+
+The code is as it was above, so those four bugs are still open. This looks where that review didn't.
+
+**Tried,** on the built page in Chromium:
+- 681 random parades of up to 70 marchers, against a separate model that walks the route a centimeter at a time. Finishing spots, longest strides, who's flagged, how many commands aren't obeyed, and meetings all agreed. No edge or landmark was missed, though nine were given one step late. Three times, two of one file came up to 6 mm inside the 45 cm, and no crowding was listed. Pegging each parade and then renaming it moved nothing.
+- Square: adding, dragging, resizing and removing, by mouse and keys, and dragging by touch. Typed widths, and shortcuts behind a dialog.
+- Ranks and Tradition: swaps, removals, double clicks, and names in other scripts, with a reload. Odd text under "On step". Moving pegged commands there and back.
+- The drum and the voice, by recording what the browser was asked to play. The example's words all came, in order and evenly timed. Nobody listened.
+- Sorting Finish, long words on the card, the print styles in dark mode, and small windows.
+- 96 marchers, 40 landmarks and 30 wheels over 2,000 steps. No change took much over a second.
+
+Nothing that's proved was found false. Other browsers weren't tried.
+
+### Bugs, worst first
+
+Each begins with the example, under Square, in a window of 1280 by 800.
+
+1. **Delete, pressed for a new corner or landmark, removes a command instead.**
+   - *Input:* click the Left wheel on step 35. Pull the north side's "30.0 m" to make a corner, which is then ringed as the chosen piece. Press Delete.
+   - *Right:* the corner goes, as it does if it's clicked first. At the least, the route is left alone, since the marshal has gone on to something else.
+   - *Seen:* the corner stays, and the wheel is removed with no notice. Undo brings it back, if he sees it in time.
+   - The wheel also goes if Delete follows adding a tree, or clicking the fountain and its "Across" slider. With no command chosen, Delete does nothing to the new corner or tree.
+2. **Escape doesn't cancel pulling out a corner.**
+   - *Input:* pull on the north side's "30.0 m", and press Escape before letting go.
+   - *Right:* the square is as it was, with six corners. The list of shortcuts says that Escape cancels a drag, and it does for the starting point.
+   - *Seen:* a seventh corner is left in the middle of that side, and is saved. One Undo after a finished pull leaves such a corner too.
+
+### For the owner to decide
+
+- **On a pegged route, moving Step short past a wheel puts its peg off the route.** Peg the example, and type 15 as Step short's step, which makes it ready. Type 69 to put it back. It goes to 53, and "misses its peg by 7.5 m", though that peg was planted by this very move. README.md's rule allows it: the peg is placed before the wheels are re-timed. Should a command that has just been moved always be on its peg?
+- **The card leaves out things that its route depends on.** It doesn't give the short step, the spacing or the starting point's measurements. With the short step at 50% and not 70%, its words are just the same, though Arthur Bell finishes 1.9 m away. Forming up at 70°, 85° or 90° is "facing east" each time.
+- **One Undo can take back several changes.** Set the stride to 54 cm, rehearse, look at the card, and set 75 cm. Undo gives 64 cm, and neither Undo nor Redo reaches 54. A wheel's angle and then its radius are undone together too.
+- **A command can be added ahead of the one before it.** On an empty track, add Step off, add Halt on 25, and press "Add Left turn". It goes on 22, the nearest step with room, and isn't obeyed.
+- **The arrow keys on a rule's foot move commands for good.** Going down from "Left foot" to "Either foot" for Left wheel passes "Right foot". Unpegged, the wheels are left on 36 and 50, though 35 and 49 suit the rule that was wanted.
+- **A name with a rank in front loses the name in the pictures.** Under Finish, "Sgt. Arthur Bell" is tagged "Sgt.", like every other sergeant.
+- **A limit that's typed but not entered is lost on a reload,** and flags nobody until then. A name is kept letter by letter.
+- **A double click can act twice, on different things.** On Joan Okafor's Remove, it also removes Colin Frost, who has filled her place. On the footprint of step 44, it goes to step 77, since the track scrolls in between.
