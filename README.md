@@ -29,7 +29,13 @@ Ticking "Peg the route" moves nothing. It notes each command's *count*, the step
 - **Every change re-times the commands,** first to last. One with a peg takes the step that brings its spot nearest, or the earlier of two that tie, of those that are on its foot, have room and have it obeyed on the move. With no peg or no such step, it follows the word before by its count, or as little more as its foot and room need. If the commands then don't fit in 2,000 steps, the change is refused. One Undo takes back a change with its re-timing.
 - **Adding, moving or removing commands** first works as it does unpegged. Then those that were added or moved, and any without a peg, are pegged afresh. All the counts are noted afresh, and the track is re-timed.
 - **A peg is missed** if its command is obeyed with its spot over 1.5 m away. That's a thing to put right, and a fault on the card.
-- **The card** gives each peg from the square's west and north edges, as Finish does.
+- **The card** gives each peg as set out under "Measuring".
+
+## Measuring
+
+Everything is measured from one real corner of the square. That's the furthest north-west, which has the least sum of its distances east and south, or the more northerly of two that tie. It's marked under Square and on the card's map. Finish, and a card that has pegs, say to measure from it.
+
+They give the distance east or west of it, and then south or north, as in "11.2 m east" and "6.9 m south". One that rounds to 0.0 is east, or south.
 
 ## Waits
 
@@ -88,6 +94,10 @@ What's *proved* holds for every parade. The proofs cover how the page works out 
 - *Proved, of a swap:* one is offered whenever there's someone with whom both would be within their limits, given the longest stride of each place. It's such a person, from the nearest rank that has one.
 - *Only tested:* that the measured stride is the ground that's covered. On generated parades it's never less, and at most 3 cm more. Also that making the swap clears both members, and flags nobody else.
 
+**Measuring as Finish or the card says finds the spot, whatever the square's shape.**
+- *Proved:* the corner to measure from is one of the square's own. None is further north-west, and none that ties with it is more northerly.
+- *Only tested:* the figures, and the mark. On generated squares, walking them from the corner that's named leads to within 5 cm of the spot each way.
+
 **A parade with anything listed is never called ready.**
 - *Proved, of the count that the heading and the card go by:* it includes everything that was found, of every kind. Those are long strides, commands that aren't obeyed, edges and landmarks, crowding, a column that runs into itself, a wheel that's cut short, missed pegs, and a parade that never halts. It's 0 only if the parade ends at the halt, with its front rank through every wheel, and misses no peg.
 - *Proved, of pegs:* a command is found to miss its peg, once, just when it's obeyed with its spot over 1.5 m away. Working out that spot is only tested, and so is the distance that's given.
@@ -112,7 +122,7 @@ What's *proved* holds for every parade. The proofs cover how the page works out 
 - If the step that's nearest a peg is beyond step 2,000, the change is refused. The command isn't left short of its peg at the end of the track. A drag to such a place shows the route as it was.
 - A command that's put back on its own step hasn't been moved, so no peg or count changes. With "Later commands move with it", all of those are pegged afresh.
 - A peg is planted on the very spot, and goes onto the landmarks' half-meter grid once it's dragged or nudged. It can't be removed by itself. Lengths within a millionth of a centimeter count as equal, for a tie and for the 1.5 m.
-- Clearing the commands leaves the box ticked. Pegs stay on the ground when the square is redrawn, so their measurements change if its west or north edge moves.
+- Clearing the commands leaves the box ticked. Pegs stay on the ground when the square is redrawn, so their measurements change if the marked corner moves, or another takes its place.
 - A saved parade that can't be read isn't offered as a file. The page says so, and shows the example. After the next change, the old text is kept only under "parade.unread" in the browser's storage.
 - A stride limit is from 20 to 150 cm, and a typed width or depth from 5 to 300 m. Anything else, such as a limit of 70.5, is answered with that range, and changes nothing. A blank withdraws a limit. A comma is read as a decimal mark, unless three digits follow it.
 - The two preset traditions are starting points, and haven't been checked against a drill manual.

@@ -1,6 +1,7 @@
 // Measuring as Finish or the card says has to find the spot.
+import random
 import test_tabs { BrowserTab, css, open_tab, role }
-import ./page { chalked, one_wheel, open_plan }
+import ./page { chalked, one_wheel, open_plan, small_plan }
 import ./rules/pegs { pegged }
 import ./rules/square { Point }
 import ./rules/vector { Vector }
@@ -20,17 +21,53 @@ fn nudge(tab: BrowserTab, corner: Str, key: Str, meters: Int) {
   for _ in 0..meters * 2 { tab.press_in(role(:button, corner), key) }
 }
 
+// Where the mark is, under Square and on the card's map, as in "400 0".
+fn marks(tab: BrowserTab) -> List<Text> {
+  ["Square", "Calling card"].map(section => {
+    tab.click(role(:tab, section))
+    placing = tab.attribute(css("main .origin"), "transform") else ""
+    Text(placing.cut(')').0.strip_prefix("translate(") else "")
+  })
+}
+
 test "moving the south-west corner changes no measurement" {
   set_time_limit(120s)
   tab = open_tab("/")
   tab.click("Peg the route")
-  before = (finish_of(tab, "Joan Okafor"), chalked(tab))
-  nudge(tab, "Corner 5", "left", 5)
-  expect (finish_of(tab, "Joan Okafor"), chalked(tab)) == before
+  pegs = chalked(tab)
+  for meters in [0, 5] {
+    nudge(tab, "Corner 5", "left", meters)
+    expect marks(tab) == ["400 0", "400 0"] and chalked(tab) == pegs
+    expect tab.texts(css("li:nth-child(5) .chalk")) == ["Peg 28.9 m east, 6.9 m south"]
+    expect finish_of(tab, "Arthur Bell") == "11.2 m east, 8.0 m south"
+    expect finish_of(tab, "Joan Okafor") == "11.2 m east, 6.9 m south"
+    expect finish_of(tab, "Sam Whitlock") == "11.2 m east, 5.8 m south"
+  }
 }
 
-// Corners are drawn from a few lines on each side of the route, so that they often tie.
-type Line = Int where 0 <= it <= 5
+test "the more northerly of two corners that tie is marked, until the other is further out" {
+  set_time_limit(120s)
+  tab = open_tab("/")
+  tab.click("Peg the route")
+  nudge(tab, "Corner 1", "right", 3)
+  expect marks(tab) == ["700 0", "700 0"]
+  expect finish_of(tab, "Joan Okafor") == "8.2 m east, 6.9 m south"
+
+  nudge(tab, "Corner 1", "right", 1)
+  expect marks(tab) == ["0 700", "0 700"]
+  expect tab.texts(css("li:nth-child(5) .chalk")) == ["Peg 32.9 m east, 0.1 m north"]
+  expect finish_of(tab, "Arthur Bell") == "15.2 m east, 1.0 m south"
+  expect finish_of(tab, "Sam Whitlock") == "15.2 m east, 1.2 m north"
+}
+
+test "the card says where to measure from only if it has pegs" {
+  tab = open_plan(pegged(one_wheel()))
+  expect chalked(tab).size == 2 and tab.is_visible(css(".measuring"))
+  for plan in [one_wheel(), pegged(small_plan([(5, :step_off)]))] {
+    other = open_plan(plan)
+    expect chalked(other) == [] and not other.is_visible(css(".measuring"))
+  }
+}
 
 // Where someone gets to by following words such as "11.2 m east, 6.9 m south".
 fn walk(from: Point, directions: Str) -> Vector? {
@@ -55,12 +92,12 @@ fn is_near(found: Vector?, x: F64, y: F64) -> Bool {
   found is some(spot) and (spot.x - x).abs() <= 5.0 and (spot.y - y).abs() <= 5.0
 }
 
-test "whatever the square's shape, measuring as the page says finds the spot" (
-  drawn: [(Line, Line); 5],
-) {
+test "whatever the square's shape, measuring as the page says finds the spot" {
   set_time_limit(240s)
-  var plan = pegged(one_wheel())
-  corners = drawn.map(((x, y)) => Point { x: x * 700 - 700, y: y * 700 - 700 })
+
+  // The corners are drawn from a few lines on each side of the route, so that they often tie.
+  var plan = pegged(one_wheel()), rng = random.new(each(0..16))
+  corners = List.filled_by(5, _ => Point { x: rng.below(5) * 700, y: rng.below(5) * 700 })
   plan.square.corners = corners
   tab = open_plan(plan)
 
@@ -69,6 +106,7 @@ test "whatever the square's shape, measuring as the page says finds the spot" (
   expect named.size == 1
   from = corners[named[0]]
   expect is_near(walk(from, cy), 1300.0, 708.0)
+  expect marks(tab) == ["{from.x} {from.y}", "{from.x} {from.y}"]
 
   pegs = chalked(tab).map(line => walk(from, line.strip_prefix("Peg ") else ""))
   expect tab.has_text(css(".calling-card"), "from Corner {named[0] + 1}")

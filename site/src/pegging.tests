@@ -140,15 +140,14 @@ test "the steps follow the starting point" {
   tab.click(role(:tab, "Square"))
   for _ in 0..10 { tab.press_in(role(:button, "Starting point"), "left") }
   expect steps(tab) == [5, 33, 63, 69]
-  expect chalked(tab)
-    == ["Peg 67.5 m from west, 50.0 m from north", "Peg 67.5 m from west, 32.5 m from north"]
+  expect chalked(tab) == ["Peg 67.5 m east, 50.0 m south", "Peg 67.5 m east, 32.5 m south"]
 }
 
 test "a command whose step is typed is pegged where it lands" {
   tab = open_plan(pegged_corner())
   enter_step(tab, 2, 45)
   expect steps(tab) == [5, 25, 45, 61]
-  expect chalked(tab)[1] == "Peg 67.5 m from west, 38.9 m from north"
+  expect chalked(tab)[1] == "Peg 67.5 m east, 38.9 m south"
   set_stride(tab, 50)
   expect steps(tab) == [5, 31, 57, 73]
 }

@@ -93,7 +93,7 @@ test "a pegged route keeps its pegs and its wait" {
   set_wait(tab, 0, "15")
   expect steps(tab) == [27, 33, 51, 63, 79, 103, 120, 127, 133]
   expect chalked(tab) == pegs
-  expect tab.texts(css("li:nth-child(4) .chalk")) == ["Peg 32.9 m from west, 16.5 m from north"]
+  expect tab.texts(css("li:nth-child(4) .chalk")) == ["Peg 28.9 m east, 16.5 m south"]
   set_slider(tab, "Stride", 64)
   expect steps(tab) == [27, 31, 47, 57, 71, 91, 106, 113, 119]
 }

@@ -51,6 +51,26 @@ pub fn Square.start_pose(self) -> Pose { Pose { spot: @start.spot(), bearing: F6
 
 pub fn Square.bounds(self) -> Bounds { Bounds.around(@corners.map(corner => corner.spot())) }
 
+// The corner that everything is measured from, which is the furthest north-west.
+pub fn Square.origin(self) -> Size {
+  claim result < @corners.size
+  claim every other in @corners {
+    own = @corners[result]
+    own.x + own.y < other.x + other.y or (own.x + own.y == other.x + other.y and own.y <= other.y)
+  }
+
+  var best = 0
+  for i, corner in @corners {
+    held = @corners[best]
+    if (Int(corner.x) + corner.y, corner.y) < (Int(held.x) + held.y, held.y) { best = i }
+  }
+
+  best
+}
+
+// How far a spot is east and south of that corner.
+pub fn Square.measure(self, spot: Vector) -> Vector { spot - @corners[@origin()].spot() }
+
 // The two ends of the side that begins at this corner.
 pub fn Square.side(self, corner: Size) -> (Vector, Vector) {
   (@corners[corner].spot(), @corners[(corner + 1) % @corners.size].spot())

@@ -12,9 +12,9 @@
   color: #14161c;
 }
 .calling-card p { margin: 0 }
-header, .particulars { text-align: center }
+header, .particulars, .measuring { text-align: center }
 .calling-card h2 { margin: 0; font-size: 1.6rem; overflow-wrap: anywhere }
-.particulars, .legend, .remark, .chalk, .footing span { color: #555; font-size: 0.85rem }
+.particulars, .measuring, .legend, .remark, .chalk, .footing span { color: #555; font-size: 0.85rem }
 
 .calling-card svg { display: block; width: 100%; height: 15rem; margin: 0.6rem 0; overflow: visible }
 .outline, .route { fill: none; stroke-linejoin: round; vector-effect: non-scaling-stroke }

@@ -7,6 +7,7 @@ import ../rules/waits { wait_of }
 import ../state/editor
 import ./call_pins { Pin, with_pins }
 import ./drawing
+import ./origin { Origin, with_origin }
 import ./wording
 
 // In seconds. A shorter wait is easy to count.
@@ -47,6 +48,11 @@ pub view CallingCard() {
       </p>
     </header>
     <Sketch/>
+    if editor.cues.any(cue => @plan.peg_of(cue.position) is not none) {
+      <p class="measuring">
+        "Measure from Corner {@plan.square.origin() + 1}, which is marked on the map, to find each peg."
+      </p>
+    }
     if editor.cues.is_empty() {
       <p class="particulars">"There are no commands on the track yet."</p>
     } else {
@@ -88,9 +94,9 @@ view CardLine(cue: Cue) {
     </p>
     <p class="footing"><b>{cue.foot.label}</b>" "<span>{cue.step}</span></p>
     if editor.plan.peg_of(cue.position) is some(peg) {
-      offset = peg - editor.plan.square.bounds().low
+      offset = editor.plan.square.measure(peg)
       <p class="chalk">
-        "Peg {wording.meters(offset.x)} from west, {wording.meters(offset.y)} from north"
+        "Peg {wording.east_or_west(offset.x)}, {wording.south_or_north(offset.y)}"
       </p>
     }
     if editor.review.misses.first_where(it => it.call == cue.position) is some(miss) {
@@ -106,7 +112,8 @@ view Sketch() {
   live rehearsal = editor.rehearsal
   live ground = @rehearsal.bounds().padded(60.0)
   live pin_scale = drawing.label_scale(@ground) * 1.8
-  live frame = with_pins(@ground, @rehearsal, editor.cues, @pin_scale)
+  live marked = with_origin(@ground, editor.plan.square, @pin_scale)
+  live frame = with_pins(@marked, @rehearsal, editor.cues, @pin_scale)
   live route = List.filled_by(@rehearsal.march.beats.size, step => @rehearsal.front(step).spot)
 
   <svg viewBox={drawing.view_box(@frame)} role="img" aria-label="The route">
@@ -122,6 +129,7 @@ view Sketch() {
       </g>
     }
     <path class="route" d={drawing.line_through(@route)}/>
+    <Origin square={editor.plan.square} scale={@pin_scale}/>
     for cue in editor.cues {
       <Pin rehearsal={@rehearsal} cues={editor.cues} cue={cue} scale={@pin_scale}/>
     }

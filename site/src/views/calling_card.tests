@@ -58,17 +58,17 @@ test "a pegged command's line gives its peg" {
   tab = open_card(pegged(example.memorial_parade()))
   lines = List.filled_by(9, i => tab.texts(css(".calling-card li:nth-child({i + 1}) .chalk")))
   expect lines.map(line => line.size) == [0, 1, 1, 1, 1, 1, 1, 0, 0]
-  expect lines[1] == ["Peg 11.8 m from west, 16.5 m from north"]
-  expect lines[3] == ["Peg 32.9 m from west, 16.5 m from north"]
+  expect lines[1] == ["Peg 7.8 m east, 16.5 m south"]
+  expect lines[3] == ["Peg 28.9 m east, 16.5 m south"]
 }
 
-test "a peg is measured from the square's edges, and a miss is marked on its line alone" {
+test "a peg is measured from the north-west corner, and a miss is marked on its line alone" {
   var plan = pegged_corner()
   plan.square.corners[0] = Point { x: -1000, y: -200 }
   plan.move_peg(2, Vector { x: 7100.0, y: 3250.0 })
   tab = open_card(plan)
   expect tab.texts(css(".chalk"))
-    == ["Peg 77.5 m from west, 52.0 m from north", "Peg 81.0 m from west, 34.5 m from north"]
+    == ["Peg 77.5 m east, 52.0 m south", "Peg 81.0 m east, 34.5 m south"]
   expect tab.texts(css(".missed")) == ["Halt on step 55 misses its peg by 3.5 m."]
   expect tab.count(css("li:nth-child(3) .missed")) == 1
 }

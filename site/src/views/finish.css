@@ -1,4 +1,4 @@
-.finish-report { grid-column: 1 / -1; display: grid; grid-template: minmax(0, 1fr) / minmax(0, 55rem) minmax(30%, 1fr) }
+.finish-report { grid-column: 1 / -1; display: grid; grid-template: minmax(0, 1fr) / minmax(0, 56rem) minmax(30%, 1fr) }
 .ground svg { position: absolute; inset: 0 }
 
 @media print {

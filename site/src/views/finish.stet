@@ -9,8 +9,7 @@ import ./marchers { Marcher, NameTag }
 import ./scenery { LandmarkPicture, Paving }
 import ./wording
 
-// Lengths are in centimeters. `east` and `south` are from the square's westmost and northmost
-// points.
+// Lengths are in centimeters. `east` and `south` are from the square's origin.
 data Finisher {
   member: Int,
   name: Text,
@@ -28,7 +27,7 @@ live figures = editor.rehearsal.figures(F64(editor.rehearsal.march.last_step()))
 
 fn finisher(figure: Figure) -> Finisher {
   (ranks, member) = (editor.plan.ranks, figure.member)
-  offset = figure.spot - editor.plan.square.bounds().low
+  offset = editor.plan.square.measure(figure.spot)
   Finisher {
     member,
     name: ranks.name_of(member),
@@ -50,12 +49,13 @@ pub view Finish() {
       <header>
         <hgroup>
           <h2>"Where everyone ends up"</h2>
+          if not @has_halted {
+            <p>"The parade never halts, so this is only where the preview leaves it."</p>
+          }
           <p>
-            if @has_halted {
-              "Measure from the west and north edges of the square, and chalk each spot."
-            } else {
-              "The parade never halts, so this is only where the preview leaves it."
-            }
+            "Measure from Corner {editor.plan.square.origin() + 1}, the furthest north-west"
+            if @has_halted { ", and chalk each spot" }
+            ". It's marked under Square, and on the card's map."
           </p>
         </hgroup>
       </header>
@@ -77,8 +77,8 @@ pub view Finish() {
 view FinishTable() {
   live columns = [
     column("name", "Marcher", width: 140),
-    column("east", "From west", width: 118),
-    column("south", "From north", width: 122),
+    column("east", "East or west", width: 124),
+    column("south", "South or north", width: 136),
     column("facing", "Facing", width: 128),
     column("marched", "Marched", width: 108),
     column("longest", "Longest stride", width: 144),
@@ -90,8 +90,8 @@ view FinishTable() {
   <data_table.Table table={@finishers} label="Finishing places">
     view cell(row, field) {
       match field {
-        "east" => "{wording.meters(row.east)}"
-        "south" => "{wording.meters(row.south)}"
+        "east" => "{wording.east_or_west(row.east)}"
+        "south" => "{wording.south_or_north(row.south)}"
         "marched" => "{wording.meters(row.marched)}"
         "longest" if row.longest > (row.limit else row.longest) => <b class="danger">
           "{row.longest} cm, too long"

@@ -11,14 +11,15 @@ fn open_finish(plan: Plan) -> BrowserTab {
   tab
 }
 
-test "each marcher's finish is measured from the edges of the square" {
+test "each marcher's finish is measured from the north-west corner" {
   // The middle goes 13.2 m. The outside file goes a quarter of a circle of 1 m further.
   var plan = one_wheel()
   plan.square.corners[0] = Point { x: -200, y: -100 }
   cells = open_finish(plan).texts(css("tbody td")).filter(text => not text.is_empty())
   expect cells.size == 6 * 7
-  expect cells[14..21] == ["Cy", "15.0 m", "8.1 m", "north", "14.8 m", "75 cm, too long", "70 cm"]
-  expect cells[21..28] == ["Dee", "13.0 m", "9.3 m", "north", "11.6 m", "60 cm", "none"]
+  expect cells[14..21]
+    == ["Cy", "15.0 m east", "8.1 m south", "north", "14.8 m", "75 cm, too long", "70 cm"]
+  expect cells[21..28] == ["Dee", "13.0 m east", "9.3 m south", "north", "11.6 m", "60 cm", "none"]
 }
 
 test "a stride of exactly the limit isn't too long, and one centimeter more is" {
@@ -30,6 +31,7 @@ test "a stride of exactly the limit isn't too long, and one centimeter more is" 
 }
 
 test "a parade that never halts has no real finish" {
-  expect open_finish(small_plan([(5, :step_off)]))
-    .is_visible("The parade never halts, so this is only where the preview leaves it.")
+  tab = open_finish(small_plan([(5, :step_off)]))
+  expect tab.is_visible("The parade never halts, so this is only where the preview leaves it.")
+  expect tab.has_text(css(".finish-report"), "Measure from Corner 1")
 }

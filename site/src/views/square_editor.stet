@@ -7,6 +7,7 @@ import ../state/layout
 import ../state/playback
 import ./drawing
 import ./marchers { Marcher, Trails }
+import ./origin { Origin }
 import ./peg { Peg }
 import ./scenery { Compass, LandmarkPicture, Paving }
 import ./wording
@@ -61,6 +62,7 @@ pub view SquareEditor() {
           <circle class="halo" r={F64(landmark.radius) + 30.0 * @scale}/>
         </Handle>
       }
+      <Origin square={@square} scale={@scale}/>
       for side in 0..@square.corners.size { <SideLabel side={side}/> }
       for corner in 0..@square.corners.size {
         <Handle piece={:corner(corner)}><circle class="knob" r={50.0 * @scale}/></Handle>

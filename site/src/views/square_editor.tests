@@ -141,7 +141,7 @@ test "the route follows a peg that's dragged, as far as it can" {
   tab.pointer_up()
   expect steps(tab) == [5, 25, 67, 73] and heading(tab) == "1 thing to put right"
   expect findings(tab) == ["Halt on step 67 misses its peg by 3.5 m."]
-  expect chalked(tab)[1] == "Peg 71.0 m from west, 25.0 m from north"
+  expect chalked(tab)[1] == "Peg 71.0 m east, 25.0 m south"
   expect tab.texts(css(".caution")) == ["The rehearsal found 1 fault in the route or the commands."]
 
   tab.click(role(:tab, "Square"))
@@ -166,9 +166,9 @@ test "a peg is nudged along the grid, however far away it is, and that's undone 
   tab = open_square(pegged(open_ground(1, [(5, :step_off), (805, :halt)])))
   for _ in 0..3 { tab.press_in(role(:button, "Peg 2"), "left") }
   expect steps(tab) == [5, 803] and tab.is_focused(role(:button, "Peg 2"))
-  expect chalked(tab) == ["Peg 562.0 m from west, 50.0 m from north"]
+  expect chalked(tab) == ["Peg 562.0 m east, 50.0 m south"]
   tab.click("Undo")
-  expect chalked(tab) == ["Peg 563.3 m from west, 50.0 m from north"] and tab.is_disabled("Undo")
+  expect chalked(tab) == ["Peg 563.3 m east, 50.0 m south"] and tab.is_disabled("Undo")
 }
 
 test "a peg can't be dragged to where the route wouldn't fit" {
