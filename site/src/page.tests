@@ -58,3 +58,12 @@ pub fn chalked(tab: BrowserTab) -> List<Text> {
   tab.click(role(:tab, "Calling card"))
   tab.texts(css(".chalk"))
 }
+
+// Takes hold of whatever is at a spot on the ground, and moves it. All of these are in meters.
+pub fn pull(tab: BrowserTab, x: F64, y: F64, east: F64, south: F64) {
+  tab.point_at(css(".drawing-board"), x * 100.0, y * 100.0)
+  tab.pointer_down()
+  for part in [0.5, 1.0] {
+    tab.point_at(css(".drawing-board"), (x + east * part) * 100.0, (y + south * part) * 100.0)
+  }
+}

@@ -1,5 +1,5 @@
 import test_tabs { BrowserTab, css, role }
-import ../page { attributes, chalked, findings, heading, one_wheel, open_plan, steps }
+import ../page { attributes, chalked, findings, heading, one_wheel, open_plan, pull, steps }
 import ../rules/pegs { pegged }
 import ../rules/plan { Plan }
 import ../rules/samples { open_ground, pegged_corner }
@@ -14,15 +14,6 @@ fn open_square(plan: Plan = one_wheel()) -> BrowserTab {
 }
 
 fn sides(tab: BrowserTab) -> List<Text> { tab.texts(css(".side-label")) }
-
-// Takes hold of whatever is at a spot on the ground, and moves it. All of these are in meters.
-fn pull(tab: BrowserTab, x: F64, y: F64, east: F64, south: F64) {
-  tab.point_at(css(".drawing-board"), x * 100.0, y * 100.0)
-  tab.pointer_down()
-  for part in [0.5, 1.0] {
-    tab.point_at(css(".drawing-board"), (x + east * part) * 100.0, (y + south * part) * 100.0)
-  }
-}
 
 test "a corner follows the pointer, even beyond the square" {
   tab = open_square()
