@@ -1,6 +1,10 @@
 // What Delete removes under Square, where both a command and a piece can be chosen.
+import json
 import test_tabs { BrowserTab, css, open_tab, role }
-import ./page { calls, pull }
+import ./page { calls, one_wheel, open_plan, pull }
+import ./rules/pegs { pegged }
+import ./rules/plan { Plan }
+import ./rules/square { Landmark, Point }
 
 with test_tabs
 
@@ -40,4 +44,85 @@ test "Delete removes the tree, the corner or the fountain, and the wheel only if
   tab.click(wheel)
   tab.press("delete")
   expect counts(tab) == (6, 6, 8) and not calls(tab).has(wheel)
+}
+
+// Every corner, landmark and command, each by a name of its own.
+fn everything(tab: BrowserTab) -> List<Text> {
+  plan = json.decode<Plan>(tab.stored(:local, "parade") else "")
+  plan.square.corners.map(corner => "Corner at {corner.x} {corner.y}")
+    + plan.square.landmarks.map(landmark => Text(landmark.kind.label))
+    + plan.track.calls.map(call => Text(call.drill.label))
+}
+
+// A finger's drag leaves the focus where it was.
+fn drag_by_finger(tab: BrowserTab, target: Str, x: F64, y: F64, to_x: F64) {
+  tab.finger_down(target, x, y)
+  tab.finger_move(target, to_x, y)
+  tab.finger_up()
+}
+
+table Way        | removes: Text? {
+  click_command  | "Halt"
+  key_command    | "Halt"
+  touch_command  | "Halt"
+  add_command    | "Eyes left"
+  nudge_command  | "Left wheel"
+  widen_wheel    | "Left wheel"
+  click_landmark | "Flagpole"
+  key_landmark   | "Flagpole"
+  touch_landmark | "Flagpole"
+  add_landmark   | "Tree"
+  press_across   | "Fountain"
+  click_corner   | "Corner at 0 0"
+  pull_corner    | "Corner at 1500 300"
+  key_corner     | "Corner at 1500 0"
+  click_start    | none
+  click_peg      | none
+}
+
+fn choose(tab: BrowserTab, way: Way) {
+  match way {
+    :click_command => tab.click(css("#call-2"))
+    :key_command => tab.focus(css("#call-2"))
+    :touch_command => drag_by_finger(tab, css(".lanes"), 637.0, 20.0, 689.0)
+    :add_command => tab.click("Add Eyes left")
+    :nudge_command => tab.click("Later")
+    :widen_wheel => tab.type("Inside file's radius", "350")
+    :click_landmark => tab.click(role(:button, "Flagpole"))
+    :key_landmark => tab.focus(role(:button, "Flagpole"))
+    :touch_landmark => drag_by_finger(tab, css(".drawing-board"), 2500.0, 500.0, 2700.0)
+    :add_landmark => tab.click("Add a tree")
+    :press_across => tab.click("Across")
+    :click_corner => tab.click(role(:button, "Corner 1"))
+    :pull_corner => {
+      pull(tab, 15.0, 0.0, 0.0, 3.0)
+      tab.pointer_up()
+    }
+    :key_corner => tab.press_in("Add a corner to side 1", "enter")
+    :click_start => tab.click(role(:button, "Starting point"))
+    :click_peg => tab.click(role(:button, "Peg 2"))
+  }
+}
+
+test "however it was chosen, Delete removes just the last thing, and then nothing more" {
+  set_time_limit(240s)
+  var plan = pegged(one_wheel())
+  plan.square.landmarks = [
+    Landmark { kind: :fountain, at: Point { x: 2500, y: 1500 }, radius: 300 },
+    Landmark { kind: :flagpole, at: Point { x: 2500, y: 500 }, radius: 100 },
+    Landmark { kind: :memorial, at: Point { x: 500, y: 500 }, radius: 100 },
+  ]
+  tab = open_plan(plan)
+  tab.click(role(:tab, "Square"))
+  earlier: List<Text> = [css("#call-1"), role(:button, "Fountain")]
+  for target in each(earlier, earlier.reversed()) { tab.click(target) }
+
+  way = Way.all[each(0..Way.all.size)]
+  choose(tab, way)
+  before = everything(tab)
+  expect way.removes is none or before.has(way.removes else "")
+  for _ in 0..2 {
+    tab.press("delete")
+    expect everything(tab) == before.filter(name => way.removes != name)
+  }
 }
