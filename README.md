@@ -15,7 +15,7 @@ It opens on an example, in which two members are asked for too much.
 
 - **Rehearsal.** Press Rehearse to watch, with a drum and a voice if you like. Click a step on the track, and add a command from the row below. Drag a command to move it, or click it to set a wheel's angle and radius, or a wait in seconds. The side panel lists what needs putting right.
 - **Peg the route,** above the track, fixes the route to the ground. The steps then follow every change, as set out under "Pegging".
-- **Square.** Drag the corners, the landmarks, the starting point and any pegs.
+- **Square.** Drag the corners, the landmarks, the starting point and any pegs. Here Delete removes whichever was chosen last, the command or the piece of the square. If that can't be removed, nothing is, and a second Delete removes nothing more.
 - **Ranks.** Enter the members and their stride limits, change their places, and set the pace and spacing.
 - **Tradition.** Enter your own words for each command, its foot, and how long its warning takes.
 - **Finish** gives each marcher's last spot as measurements, and **Calling card** is what to print.
@@ -116,6 +116,7 @@ What's *proved* holds for every parade. The proofs cover how the page works out 
 - A wheel is cut short if the front rank is still in it when the parade has halted for the last time. That's listed, and the card gives the angle that was turned, rounded down. The ranks behind may finish inside a wheel.
 - The track runs for 16 steps from the last command, counting the one on which it takes effect, or 48 if the ranks haven't halted. For a longer wait, add a command and type its wait or its step. That takes effect on Enter or on leaving the field, even by pressing another command.
 - Typing the number that a wait already shows still sets it. That number was rounded down, so the command may move earlier. Passing through the field without typing changes nothing.
+- For Delete, a command or a piece also counts as chosen when it's added or moved, when its slider is used, or while it has the focus. Leaving Square gives the key back to the commands. In a text field, it only edits the text.
 - A list of marchers has semicolons for its commas if anyone that it shows goes by their place. Those who are only counted, as in "and 6 others", make no difference.
 - A track with no commands is headed "No commands yet", and is never called ready. Anything wrong with the forming up is still listed.
 - Unpegged, a change of rules only ever moves commands later, and changing the rule back doesn't move them back. The page says when any have moved, and Undo restores them.

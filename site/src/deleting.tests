@@ -126,3 +126,13 @@ test "however it was chosen, Delete removes just the last thing, and then nothin
     expect everything(tab) == before.filter(name => way.removes != name)
   }
 }
+
+test "Delete leaves the chosen piece alone in a text field, and in another section" {
+  tab = open_square()
+  tab.click("Add a tree")
+  tab.press_in("Width in meters", "delete")
+  tab.click(role(:tab, "Ranks"))
+  tab.press("delete")
+  tab.click(role(:tab, "Square"))
+  expect counts(tab) == (6, 8, 9)
+}

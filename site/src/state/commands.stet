@@ -6,6 +6,7 @@ import ../rules/plan { Plan }
 import ../rules/track { Call, Direction, Step, Wheel, last_step }
 import ../rules/waits { Seconds }
 import ./editor
+import ./layout
 import ./playback
 
 // A wait is none if its text isn't a whole number.
@@ -30,6 +31,7 @@ pub live is_dragging = editor.hold is some(:command(_))
 // The preview goes to the command too, to show where the ranks are when it's called.
 pub fn select(position: Size) {
   @choice = Choice { position, swaps: editor.swaps }
+  layout.give_way_to_command()
   playback.stop_at(editor.plan.track.calls[position].step)
 }
 
@@ -118,6 +120,7 @@ pub fn nudge(direction: Direction) {
 
 pub fn set_wheel(wheel: Wheel) {
   position = @selected else return
+  layout.give_way_to_command()
   editor.change(plan => plan.track.set_wheel(position, wheel), group: "wheel {position}")
 }
 

@@ -12,7 +12,7 @@ pub const all = [
   Command { id: Shortcut.play, label: "Rehearse or pause", keys: "p" },
   Command { id: Shortcut.step_back, label: "One step back", keys: "," },
   Command { id: Shortcut.step_on, label: "One step on", keys: "." },
-  Command { id: Shortcut.remove, label: "Remove the chosen command", keys: "delete" },
+  Command { id: Shortcut.remove, label: "Remove what was chosen last", keys: "delete" },
   Command { id: Shortcut.cancel, label: "Cancel a drag, or let go of a command", keys: "escape" },
   Command { id: Shortcut.undo, label: "Undo", keys: "mod+z" },
   Command { id: Shortcut.redo, label: "Redo", keys: "mod+shift+z" },
@@ -26,11 +26,15 @@ pub fn press(event: KeyEvent) {
     :play => if sections.current.has_timeline { playback.play_or_pause() }
     :step_back => playback.stop_at(playback.step - 1)
     :step_on => playback.stop_at(playback.step + 1)
-    :remove => commands.remove()
+    :remove => remove()
     :cancel => cancel()
     :undo => editor.undo()
     :redo => editor.redo()
   }
+}
+
+fn remove() {
+  if layout.is_chosen_last { layout.remove(layout.chosen else return) } else { commands.remove() }
 }
 
 fn cancel() {

@@ -2,11 +2,15 @@
 import ../rules/square { Kind, LandmarkRadius, Piece, on_the_grid }
 import ../rules/vector { Vector }
 import ./editor
+import ./sections
 
 // A piece, as of one of the editor's swaps.
 data Choice { piece: Piece, swaps: Int }
 
 var choice: Choice? = none
+
+// Whether a piece has been chosen since any command was, even if that piece has now gone.
+var came_last = false
 
 pub live chosen: Piece? = if @choice is some(choice) and choice.swaps == editor.swaps {
   choice.piece
@@ -14,9 +18,15 @@ pub live chosen: Piece? = if @choice is some(choice) and choice.swaps == editor.
   none
 }
 
+pub live is_chosen_last = @came_last and sections.current == :square
 pub live is_dragging = editor.hold is some(:piece(_))
 
-pub fn choose(piece: Piece) { @choice = Choice { piece, swaps: editor.swaps } }
+pub fn choose(piece: Piece) {
+  @choice = Choice { piece, swaps: editor.swaps }
+  @came_last = true
+}
+
+pub fn give_way_to_command() { @came_last = false }
 
 pub fn pick_up(piece: Piece, pointer: Vector) {
   spot = editor.plan.spot_of(piece) else return
@@ -43,6 +53,7 @@ pub fn put_back() {
 
 pub fn nudge(piece: Piece, offset: Vector) {
   spot = editor.plan.spot_of(piece) else return
+  choose(piece)
   editor.change(plan => plan.move(piece, spot + offset), group: "nudge {name_of(piece)}")
 }
 
@@ -66,6 +77,7 @@ pub fn add_corner(side: Size) -> Piece? {
 }
 
 pub fn resize_landmark(index: Size, radius: LandmarkRadius) {
+  choose(:landmark(index))
   editor.change(plan => plan.square.landmarks[index].radius = radius, group: "landmark {index}")
 }
 

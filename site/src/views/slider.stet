@@ -7,6 +7,7 @@ pub view Slider(
   most: Int,
   by_steps_of: Int = 1,
   on.slide: Int,
+  ...input,
 ) {
   <label class="slider">
     <span>{label}</span>
@@ -20,6 +21,7 @@ pub view Slider(
       step={by_steps_of}
       value={number}
       on.input={on.slide(value)}
+      ...
     />
   </label>
 }

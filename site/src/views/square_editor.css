@@ -1,4 +1,4 @@
-.drawing-board { position: absolute; inset: 0; user-select: none; touch-action: none }
+.drawing-board { position: absolute; inset: 0; user-select: none; touch-action: none; outline: none }
 .handle { cursor: grab; outline: none }
 .handle :is(circle, rect) { stroke-width: 2px; vector-effect: non-scaling-stroke }
 .halo { fill: transparent; stroke: var(--chalk); stroke-dasharray: 4 4 }

@@ -44,10 +44,12 @@ pub view SquareEditor() {
 
   <div class="ground">
     <svg
+      id="drawing-board"
       class="drawing-board"
       viewBox={drawing.view_box(@frame)}
       role="group"
       aria-label="Drawing of the square"
+      tabindex="-1"
       on.pointerdown={pick_up(event)}
       on.pointermove={layout.drag_to(drawing.spot_under(event, @frame))}
       on.pointerup={layout.drop()}
@@ -106,12 +108,18 @@ fn press_key(piece: Piece, event: KeyEvent) {
     "ArrowRight" => layout.nudge(piece, Vector { x: reach })
     "ArrowUp" => layout.nudge(piece, Vector { y: -reach })
     "ArrowDown" => layout.nudge(piece, Vector { y: reach })
-    "Delete" | "Backspace" => layout.remove(piece)
+    "Delete" | "Backspace" if layout.is_chosen_last => remove(layout.chosen else piece)
     else => return
   }
 
   event.prevent_default()
   event.stop_propagation()
+}
+
+fn remove(piece: Piece) {
+  // The next piece takes over this handle, and a second press would remove that too.
+  if editor.plan.square.can_remove(piece) { Window.focus("drawing-board") }
+  layout.remove(piece)
 }
 
 // A side's length, which can be pulled out into a new corner.

@@ -97,6 +97,7 @@ view PieceFields(piece: Piece) {
         most={600}
         by_steps_of={25}
         on.slide={layout.resize_landmark(index, value)}
+        on.focus={layout.choose(piece)}
       />
     }
   </section>

@@ -3,6 +3,7 @@ import ../rules/cues { Cue }
 import ../rules/track { Direction }
 import ../state/commands
 import ../state/editor
+import ../state/layout
 import ../state/playback
 import ./track_lanes { Footprints, StrainBands, WheelBands, left_edge, step_under, step_width }
 
@@ -90,6 +91,9 @@ view Chip(cue: Cue, on.grab: F64) {
   }
 
   fn remove() {
+    // A finger can choose a piece of the square, and leave the focus here.
+    if layout.is_chosen_last { return }
+
     // In a drag the focus stays on one button, while the command that's held may pass to another.
     if not commands.is_dragging { commands.select(cue.position) }
     commands.remove()
@@ -108,6 +112,7 @@ view Chip(cue: Cue, on.grab: F64) {
     aria-pressed={commands.selected == cue.position}
     on.pointerdown={if event.button == 0 { on.grab(event.x - F64(@lead_width + step_width / 2)) }}
     on.pointermove={}
+    on.focus={if layout.is_chosen_last { commands.select(cue.position) }}
     on.click={
       event.stop_propagation()
 
