@@ -1,6 +1,8 @@
 // A drag is one change, which isn't made until it's let go.
 import test_tabs { BrowserTab, css, open_tab, role }
-import ./page { pull }
+import ./page { middle_of, one_wheel, open_plan, pull }
+import ./rules/pegs { pegged }
+import ./rules/square { Landmark, Point }
 
 with test_tabs
 
@@ -33,4 +35,33 @@ test "Escape gives up pulling out a corner, and one Undo takes back a whole pull
   tab.click("Redo")
   expect corners(tab) == 7
   expect tab.attribute(role(:button, "Corner 2"), "transform") == "translate(1900 -150) rotate(0)"
+}
+
+type Ending = escape | interrupted | undone
+
+test "whatever is dragged, nothing is saved until it's let go, and then it's one change" {
+  set_time_limit(240s)
+  var plan = pegged(one_wheel())
+  plan.square.landmarks = [Landmark { kind: :tree, at: Point { x: 2500, y: 500 }, radius: 100 }]
+  tab = open_plan(plan)
+  tab.click(role(:tab, "Square"))
+  before = tab.stored(:local, "parade")
+  (kind, ending) = (each(".handle", ".chip-call"), each(Ending.escape, :interrupted, :undone))
+
+  expect tab.count(css(kind)) >= 3
+  for index in 1..=tab.count(css(kind)) {
+    (x, y) = middle_of(tab, css(":nth-child({index} of {kind})"))
+    tab.finger_down(css(".app"), x, y)
+    tab.finger_move(css(".app"), x + 52.0, y + 20.0)
+    expect tab.stored(:local, "parade") == before
+
+    if ending == :escape { tab.press("escape") }
+    if ending == :interrupted { tab.cancel_touch() } else { tab.finger_up() }
+    if ending == :undone {
+      expect tab.stored(:local, "parade") != before
+      tab.click("Undo")
+    }
+
+    expect tab.stored(:local, "parade") == before and tab.is_disabled("Undo") and corners(tab) == 4
+  }
 }

@@ -67,3 +67,9 @@ pub fn pull(tab: BrowserTab, x: F64, y: F64, east: F64, south: F64) {
     tab.point_at(css(".drawing-board"), (x + east * part) * 100.0, (y + south * part) * 100.0)
   }
 }
+
+// The middle of a target, as a spot of `.app`. That stays put, whatever moves on the page.
+pub fn middle_of(tab: BrowserTab, target: Str) -> (F64, F64) {
+  (box, page) = (tab.bounding_box(target), tab.bounding_box(css(".app")))
+  (box.x + box.width / 2.0 - page.x, box.y + box.height / 2.0 - page.y)
+}

@@ -1,5 +1,5 @@
 import test_tabs { BrowserTab, css, open_tab, role }
-import ../page { calls, one_wheel, open_plan, small_plan, steps }
+import ../page { calls, middle_of, one_wheel, open_plan, small_plan, steps }
 import ../rules/pegs { pegged }
 import ../rules/samples { open_ground }
 import ../rules/track { Call, Wheel }
@@ -141,8 +141,7 @@ type Press = click | shaky_click | tap
 
 // This keeps to one spot of the screen, as a person does, whatever the press moves there.
 fn press_on(tab: BrowserTab, target: Str, press: Press) {
-  (box, page) = (tab.bounding_box(target), tab.bounding_box(css(".app")))
-  (x, y) = (box.x + box.width / 2.0 - page.x, box.y + box.height / 2.0 - page.y)
+  (x, y) = middle_of(tab, target)
   if press == :tap {
     tab.finger_down(css(".app"), x, y)
     return tab.finger_up()
