@@ -20,7 +20,7 @@ It opens on an example, in which two members are asked for too much.
 - **Tradition.** Enter your own words for each command, its foot, and how long its warning takes.
 - **Finish** gives each marcher's last spot as measurements, and **Calling card** is what to print.
 
-Work is kept in the browser. The last 200 changes can be undone, until the page is closed or another tab changes the parade. The Parade menu saves a file, opens one, or starts over.
+Work is kept in the browser. The last 200 changes can be undone, until the page is closed or another tab changes the parade. A drag is one change, even if it pulls a new corner out of a side, and Escape gives it up. The Parade menu saves a file, opens one, or starts over.
 
 ## Pegging
 

@@ -1,6 +1,6 @@
 // A drag is one change, which isn't made until it's let go.
 import test_tabs { BrowserTab, css, open_tab, role }
-import ./page { middle_of, one_wheel, open_plan, pull }
+import ./page { middle_of, open_plan, pull, small_plan }
 import ./rules/pegs { pegged }
 import ./rules/square { Landmark, Point }
 
@@ -41,7 +41,7 @@ type Ending = escape | interrupted | undone
 
 test "whatever is dragged, nothing is saved until it's let go, and then it's one change" {
   set_time_limit(240s)
-  var plan = pegged(one_wheel())
+  var plan = pegged(small_plan([(5, :step_off), (13, :left_wheel), (29, :halt)]))
   plan.square.landmarks = [Landmark { kind: :tree, at: Point { x: 2500, y: 500 }, radius: 100 }]
   tab = open_plan(plan)
   tab.click(role(:tab, "Square"))
@@ -64,4 +64,23 @@ test "whatever is dragged, nothing is saved until it's let go, and then it's one
 
     expect tab.stored(:local, "parade") == before and tab.is_disabled("Undo") and corners(tab) == 4
   }
+}
+
+test "a click on a side's length adds a corner, and so does Enter" {
+  tab = open_square()
+  tab.click("Add a corner to side 1")
+  tab.press_in("Add a corner to side 1", "enter")
+  expect tab.texts(css(".side-label"))[..3] == ["7.5 m", "7.5 m", "15.0 m"] and corners(tab) == 8
+  for _ in 0..2 { tab.click("Undo") }
+  expect corners(tab) == 6 and tab.is_disabled("Undo")
+}
+
+test "a pull that's given up leaves no corner chosen for Delete" {
+  tab = open_square()
+  tab.click(css("#call-3"))
+  pull(tab, 19.0, 0.0, 0.0, -1.5)
+  tab.press("escape")
+  tab.pointer_up()
+  tab.press("delete")
+  expect corners(tab) == 6 and tab.is_disabled("Undo")
 }

@@ -18,9 +18,12 @@ live store = storage.slot("parade", example.memorial_parade(), on.outside_change
 var history = History<Plan>.new(max_steps: 200)
 var last_group: Text? = none
 
-// A command is held by the position that it was picked up from, and a piece of the square by what
-// leads from the pointer to its middle.
-pub type Hold = command(Size) | piece(Vector)
+// Where a piece of the square and the pointer were as it was pressed. A corner that's being pulled
+// out of a side isn't in the saved plan yet.
+pub data Grip { spot: Vector, pointer: Vector, side: Size? = none }
+
+// A command is held by the position that it was picked up from.
+pub type Hold = command(Size) | piece(Grip)
 
 // A drag shows its result here, and nothing is saved until it ends. What's held goes with the
 // draft, however that ends.

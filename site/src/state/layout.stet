@@ -1,7 +1,7 @@
 // Choosing and moving the pieces of the square.
 import ../rules/square { Kind, LandmarkRadius, Piece, on_the_grid }
 import ../rules/vector { Vector }
-import ./editor
+import ./editor { Grip }
 import ./sections
 
 // A piece, as of one of the editor's swaps.
@@ -31,15 +31,23 @@ pub fn give_way_to_command() { @came_last = false }
 pub fn pick_up(piece: Piece, pointer: Vector) {
   spot = editor.plan.spot_of(piece) else return
   choose(piece)
-  editor.begin_draft(:piece(spot - pointer))
+  editor.begin_draft(:piece(Grip { spot, pointer }))
+}
+
+pub fn pull_corner(side: Size, pointer: Vector) {
+  (from, to) = editor.plan.square.side(side)
+  editor.begin_draft(:piece(Grip { spot: on_the_grid((from + to) / 2.0), pointer, side }))
+  choose(editor.try_draft(plan => plan.square.split_side(side)) else return editor.drop_draft())
 }
 
 pub fn drag_to(pointer: Vector) {
-  (some(piece), some(:piece(offset))) = (@chosen, editor.hold) else return
+  (some(piece), some(:piece(grip))) = (@chosen, editor.hold) else return
+  moved = pointer - grip.pointer
   _ = editor.try_draft(plan => {
+    if grip.side is some(side) { _ = plan.square.split_side(side) }
+
     // A peg may be off the grid, and a shaky press mustn't snap it on.
-    from = plan.spot_of(piece) else return
-    if on_the_grid(pointer + offset - from) != Vector {} { plan.move(piece, pointer + offset) }
+    if on_the_grid(moved) != Vector {} { plan.move(piece, grip.spot + moved) }
   })
 }
 
@@ -48,7 +56,11 @@ pub fn drop() {
 }
 
 pub fn put_back() {
-  if @is_dragging { editor.drop_draft() }
+  some(:piece(grip)) = editor.hold else return
+  editor.drop_draft()
+
+  // Another corner has the new one's number again.
+  if grip.side is not none { @choice = none }
 }
 
 pub fn nudge(piece: Piece, offset: Vector) {
@@ -70,10 +82,8 @@ pub fn add_landmark(kind: Kind) {
   choose(editor.attempt(plan => plan.square.add_landmark(kind)) else return)
 }
 
-pub fn add_corner(side: Size) -> Piece? {
-  piece = try editor.attempt(plan => plan.square.split_side(side))
-  choose(piece)
-  piece
+pub fn add_corner(side: Size) {
+  choose(editor.attempt(plan => plan.square.split_side(side)) else return)
 }
 
 pub fn resize_landmark(index: Size, radius: LandmarkRadius) {

@@ -1,6 +1,7 @@
 // Which part of the page is open.
 import ./commands
 import ./editor
+import ./layout
 import ./playback
 
 pub table Section | label: Str     | has_timeline: Bool {
@@ -16,6 +17,7 @@ pub var current = Section.rehearsal
 
 pub fn open(section: Section) {
   if section != @current { commands.deselect() }
+  layout.put_back()
   editor.drop_draft()
   if not section.has_timeline { playback.pause() }
   @current = section

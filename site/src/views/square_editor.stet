@@ -35,7 +35,7 @@ fn pick_up(event: PointerEvent) {
   pointer = drawing.spot_under(event, @frame)
   match press {
     :piece(piece) => layout.pick_up(piece, pointer)
-    :side(side) => layout.pick_up(layout.add_corner(side) else return, pointer)
+    :side(side) => layout.pull_corner(side, pointer)
   }
 }
 
@@ -138,7 +138,7 @@ view SideLabel(side: Size) {
     aria-disabled={not @has_room}
     transform="{drawing.placed((from + to) / 2.0)} scale({@scale})"
     on.pointerdown={if @has_room { @pressed = :side(side) }}
-    on.keydown.enter={if @has_room { _ = layout.add_corner(side) }}
+    on.keydown.enter={if @has_room { layout.add_corner(side) }}
   >
     <rect x="-135" y="-48" width="270" height="96" rx="48"/>
     <text y="21">{wording.meters((to - from).length())}</text>
