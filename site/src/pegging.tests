@@ -201,3 +201,28 @@ test "an edit or a rule after which the route wouldn't fit is refused too" {
 
   expect tab.is_visible(refusal) and steps(tab) == [5, 25, 1999] and tab.is_disabled("Undo")
 }
+
+test "a command that's moved past the wheels and back is on its new peg" {
+  set_time_limit(120s)
+  tab = open_pegged_example()
+  enter_step(tab, 5, 15)
+  expect steps(tab) == [5, 9, 15, 29, 45, 65, 110, 117, 123]
+  enter_step(tab, 2, 69)
+  expect steps(tab) == [5, 9, 25, 35, 49, 69, 84, 91, 97]
+  expect not findings(tab).any(it => it.contains("misses its peg"))
+  expect chalked(tab)[4] == "Peg 18.2 m east, 6.9 m south"
+  tab.click("Undo")
+  tab.click(role(:tab, "Rehearsal"))
+  expect steps(tab) == [5, 9, 15, 29, 45, 65, 110, 117, 123]
+}
+
+test "a moved command waits for room after those before it, once they're re-timed" {
+  tab = open_plan(open_ground(9, [
+    (5, :step_off), (9, :step_short), (13, :forward), (25, :left_wheel), (55, :halt),
+  ]))
+  tab.click("Peg the route")
+  enter_step(tab, 2, 29)
+  expect steps(tab) == [5, 9, 29, 33, 61] and heading(tab) == "Ready for parade"
+  expect tab.texts(css(".inspector h2")) == ["4. Forward"]
+  expect chalked(tab)[2] == "Peg 64.1 m east, 49.4 m south"
+}
