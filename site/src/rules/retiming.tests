@@ -2,6 +2,7 @@ import ./bend { Bend }
 import ./example
 import ./march { Percent, Stride }
 import ./pegs { pegged }
+import ./rehearsal { Rehearsal }
 import ./samples { Shape, left_wheel, open_ground, pegged_corner }
 import ./square { Bearing }
 import ./track { Call }
@@ -214,5 +215,20 @@ test "going through other settings and back restores every step" (
     }
 
     expect retimed(first.applied_to(plan), first.tradition()) == before
+  }
+}
+
+test "no edit plants a peg that's missed" (
+  setting: Setting,
+  placings: [Placing; 9],
+  edits: [Edit; 12],
+) {
+  set_time_limit(180s)
+  var plan = drawn_plan(setting, placings)
+  for change in edits {
+    if plan.track.calls.is_empty() { return }
+    standing = (plan.anchors else []).map(anchor => anchor.peg)
+    plan = edited(plan, [change])
+    expect pegs.misses_of(Rehearsal(plan)).all(miss => standing.has(plan.peg_of(miss.call)))
   }
 }
