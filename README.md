@@ -27,7 +27,8 @@ Work is kept in the browser. The last 200 changes can be undone, until the page 
 Ticking "Peg the route" moves nothing. It notes each command's *count*, the steps from the word before it or from step 0. It puts a *peg* on the spot of each command that's obeyed *on the move*, which is when the ranks gained ground on the step before it takes effect. The *spot* is where the middle of the front rank stands after that step. A wheel's is its corner, where the straights into and out of it would cross, and one of over 90° counts as 90°. Unticking forgets the pegs and counts, and leaves the steps.
 
 - **Every change re-times the commands,** first to last. One with a peg takes the step that brings its spot nearest, or the earlier of two that tie, of those that are on its foot, have room and have it obeyed on the move. With no peg or no such step, it follows the word before by its count, or as little more as its foot and room need. If the commands then don't fit in 2,000 steps, the change is refused. One Undo takes back a change with its re-timing.
-- **Adding, moving or removing commands** first works as it does unpegged. Then those that were added or moved, and any without a peg, are pegged afresh. All the counts are noted afresh, and the track is re-timed.
+- **Adding, moving or removing commands** first works as it does unpegged, and the other commands' counts are noted afresh from that. Those before a command that was added or moved are re-timed first. It then takes the step that it would have unpegged, or the first later one that's on its foot and has room. Only then does it get its peg and its count, and the later ones are re-timed.
+- **Any other command that has no peg** gets one after such an edit, if it's then obeyed on the move. If it would be so unpegged, it's re-timed toward the spot that it would have there. Its peg is planted where it lands.
 - **A peg is missed** if its command is obeyed with its spot over 1.5 m away. That's a thing to put right, and a fault on the card.
 - **The card** gives each peg as set out under "Measuring".
 
@@ -65,8 +66,13 @@ What's *proved* holds for every parade. The proofs cover how the page works out 
 - *Proved, of a re-timing that isn't refused:* it changes nothing about the commands but their steps. One with no peg follows the word before by its count, or as little more as it needs.
 - *Proved, of changing back:* the same settings, pegs and counts are always re-timed to the same steps.
 - *Proved, of pegs and counts:* ticking the box moves nothing, and notes each count. Adding, moving or removing a command notes each count afresh, and the commands that weren't moved or removed keep their pegs.
+- *Proved, of a command that's added or moved:* it takes the step that it would have unpegged, or the first later one that's on its foot and has room.
 - *Only tested:* changing back to steps that didn't come from re-timing, as when the box has just been ticked or a wait has just been set.
-- *Only tested:* which commands get a peg and where it's put, the step that a command with a peg takes, and when a change is refused. On generated parades the steps are compared with trying every step up to 1,900.
+- *Only tested:* which commands get a peg, the step that a command with a peg takes, and when a change is refused. On generated parades the steps are compared with trying every step up to 1,900.
+
+**A peg that has just been planted is never missed.**
+- *Proved:* each peg that's planted by ticking the box, or by adding, moving or removing a command, is on its command's very spot in the parade that results. Such a peg isn't found to be missed.
+- *Only tested:* working out that spot, and that re-timing that parade again, as the page does, moves nothing.
 
 **A wait that has just been set is never shorter than what was typed. Setting it changes nobody's path or finishing spot, and moves no peg.**
 - *Proved, of setting a wait:* at least that many seconds pass from the word before to this one. The word goes on the first such step that leaves every command on its foot and with room, and the wait is refused only if there's none. Later commands move by as many steps, and earlier ones stay. That command's count is noted afresh, and nothing else changes, so every peg stays.

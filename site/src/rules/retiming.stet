@@ -5,12 +5,13 @@ import ./pegs { hair, spot_from }
 import ./plan { Anchor, Plan }
 import ./ranks { Ranks }
 import ./route { Pose, Route }
-import ./track { Call, Track, Wheel, could_follow, last_step }
+import ./track { Call, Step, Track, Wheel, could_follow, last_step }
 import ./tradition { Tradition }
 import ./vector { Vector }
 
-// A command without its step. Re-timing is given only these, so it can't depend on the old steps.
-data Order { drill: Drill, wheel: Wheel, anchor: Anchor }
+// Re-timing is given only these, so it can't depend on the old steps. A command has a step here
+// only if it has just been put there by hand.
+data Order { drill: Drill, wheel: Wheel, anchor: Anchor, placed_on: Step? }
 
 // The plan under these rules, with its commands on the steps that their pegs and counts call for.
 // It's none if they wouldn't fit on the track.
@@ -31,8 +32,31 @@ pub fn retimed(plan: Plan, tradition: Tradition) -> Plan? {
     }
   }
 
-  track = try lay_out(orders_of(plan), tradition, plan.ranks, plan.pace, plan.square.start_pose())
+  orders = orders_of(plan, 0, 0)
+  track = try lay_out(orders, tradition, plan.ranks, plan.pace, plan.square.start_pose())
   Plan { ..plan, track }
+}
+
+// The re-timed track, where the commands in `first..end` have just been added or moved. Those keep
+// their steps if the ones before them leave room.
+pub fn retimed_around(plan: Plan, first: Size, end: Size) -> Track? {
+  require plan.is_pegged()
+  claim if result is some(track) { is_laid_around(track, plan.track, first, end) }
+
+  orders = orders_of(plan, first, end)
+  lay_out(orders, plan.track.tradition, plan.ranks, plan.pace, plan.square.start_pose())
+}
+
+// Whether these are an edited track's commands, and those in `first..end` have the steps that they
+// have there, or the first later ones that suit them.
+pub spec fn is_laid_around(track: Track, edited: Track, first: Int, end: Int) -> Bool {
+  identical(track.tradition, edited.tradition)
+    and have_the_same_commands(track, edited)
+    and every i, call in edited.calls {
+      if first <= i < end {
+        has_first_room_from(track.calls, track.tradition, i, call.step)
+      }
+    }
 }
 
 // The same commands in the same order, on whatever steps.
@@ -46,9 +70,16 @@ spec fn have_the_same_commands(a: Track, b: Track) -> Bool {
 spec fn follows_by(calls: [Call], tradition: Tradition, position: Int, count: Int) -> Bool {
   require 0 <= position < calls.size
 
+  word_before = if position == 0 { 0 } else { calls[position - 1].step }
+  has_first_room_from(calls, tradition, position, word_before + count)
+}
+
+// Whether a command is on this step, or the first later one that's on its foot and has room.
+spec fn has_first_room_from(calls: [Call], tradition: Tradition, position: Int, from: Int) -> Bool {
+  require 0 <= position < calls.size
+
   ahead = if position == 0 { none } else { some(calls[position - 1]) }
-  counted = (ahead?.step else 0) + count
-  calls[position].step >= counted and every step in counted..calls[position].step {
+  calls[position].step >= from and every step in from..calls[position].step {
     not could_follow(tradition, ahead, calls[position].drill, step)
   }
 }
@@ -60,11 +91,12 @@ pub proof fn changing_back_restores(plan: Plan, meanwhile: Track, tradition: Tra
   claim identical(retimed(Plan { ..plan, track: meanwhile }, tradition), retimed(plan, tradition))
 }
 
-fn orders_of(plan: Plan) -> List<Order> {
+fn orders_of(plan: Plan, first: Size, end: Size) -> List<Order> {
   anchors = plan.anchors else panic("the route is pegged")
   calls = plan.track.calls
   List.filled_by(calls.size, i => {
-    Order { drill: calls[i].drill, wheel: calls[i].wheel, anchor: anchors[i] }
+    placed_on = if first <= i < end { some(calls[i].step) } else { none }
+    Order { drill: calls[i].drill, wheel: calls[i].wheel, anchor: anchors[i], placed_on }
   })
 }
 
@@ -72,7 +104,11 @@ spec fn carries_out(calls: [Call], orders: [Order], tradition: Tradition) -> Boo
   calls.size == orders.size and every i, order in orders {
     calls[i].drill == order.drill
       and calls[i].wheel == order.wheel
-      and (if order.anchor.peg is none { follows_by(calls, tradition, i, order.anchor.count) })
+      and if order.placed_on is some(step) {
+        has_first_room_from(calls, tradition, i, step)
+      } else {
+        order.anchor.peg is not none or follows_by(calls, tradition, i, order.anchor.count)
+      }
   }
 }
 
@@ -85,7 +121,9 @@ fn lay_out(orders: [Order], tradition: Tradition, ranks: Ranks, pace: Pace, star
   for position, order in orders {
     invariant carries_out(track.calls, orders[..position], tradition)
 
-    wanted = if order.anchor.peg is some(peg) and march.would_obey_on_the_move(order.drill) {
+    wanted: Int = if order.placed_on is some(step) {
+      step
+    } else if order.anchor.peg is some(peg) and march.would_obey_on_the_move(order.drill) {
       nearest_step(order, peg, track, march, route, ranks, pace)
     } else {
       (track.calls.last()?.step else 0) + order.anchor.count

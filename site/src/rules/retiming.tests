@@ -112,15 +112,16 @@ type Edit = add(Drill, u8) | remove(u8) | move(u8, u8) | shift(u8, u8)
 fn edited(take plan: Plan, edits: [Edit]) -> Plan {
   for change in edits {
     size = plan.track.calls.size
-    var next = copy plan
-    match change {
-      :add(drill, step) => _ = pegs.add_call(edit next, Call { step: Int(step) / 2 + 1, drill })
-      :remove(which) => pegs.remove_call(edit next, Int(which) % size)
-      :move(which, step) => _ = pegs.move_call(edit next, Int(which) % size, Int(step) + 1)
-      :shift(which, step) => pegs.shift_calls(edit next, Int(which) % size, Int(step) + 1)
+    {
+      match change {
+        :add(drill, step) => _ = pegs.add_call(edit plan, Call { step: Int(step) / 2 + 1, drill })
+        :remove(which) => pegs.remove_call(edit plan, Int(which) % size)
+        :move(which, step) => _ = pegs.move_call(edit plan, Int(which) % size, Int(step) + 1)
+        :shift(which, step) => pegs.shift_calls(edit plan, Int(which) % size, Int(step) + 1)
+      }
+    } catch pegs.TooLong(_) {
+      continue
     }
-
-    plan = retimed(next, next.track.tradition) else continue
   }
 
   plan
@@ -139,7 +140,7 @@ fn slow_corner(entry: Pose, call: Call, ranks: Ranks) -> Vector {
 }
 
 // The ticket's words, trying every step for each command. It gives up near the end of the track.
-fn slow_steps(plan: Plan, tradition: Tradition) -> List<Int>? {
+fn slow_steps(plan: Plan, tradition: Tradition, just_moved: Size? = none) -> List<Int>? {
   horizon = 1900
   var track = Track(tradition), last_word = 0
   for position, call in plan.track.calls {
@@ -175,7 +176,9 @@ fn slow_steps(plan: Plan, tradition: Tradition) -> List<Int>? {
     }
 
     count = (plan.anchors else [])[position].count
-    last_word = if gaps.map(it => it.1).min() is some(least) {
+    last_word = if just_moved == position {
+      try open.first_where(step => step >= call.step)
+    } else if gaps.map(it => it.1).min() is some(least) {
       (try gaps.first_where(it => it.1 < least + 0.000_001)).0
     } else {
       try open.first_where(step => step >= last_word + count)
@@ -198,6 +201,46 @@ test "re-timing agrees with trying every step" (
   plan = next.applied_to(edited(drawn_plan(first, placings), edits))
   expected = slow_steps(plan, next.tradition()) else return
   expect retimed(plan, next.tradition())?.track.calls.map(call => Int(call.step)) == expected
+}
+
+test "moving a command agrees with trying every step" (
+  setting: Setting,
+  placings: [Placing; 7],
+  edits: [Edit; 2],
+  which: u8,
+  step: u8,
+) {
+  set_time_limit(180s)
+  var plan = edited(drawn_plan(setting, placings), edits)
+  from = Int(which) % plan.track.calls.size
+  var track = copy plan.track
+  to = track.move(from, Int(step) + 1)
+  if track == plan.track { return }
+
+  // The others go by the pegs that they had, or else by what ticking the box would now note.
+  var noted = pegged(Plan { ..plan, track, anchors: none })
+  var had = List.filled_by(track.calls.size, i => plan.peg_of(i))
+  _ = had.remove(from)
+  had.insert(to, none)
+  if edit noted.anchors is some(anchors) {
+    for i, peg in had {
+      if peg is not none { anchors[i].peg = peg }
+    }
+  }
+
+  expected = slow_steps(noted, track.tradition, just_moved: to) else return
+  expect pegs.move_call(edit plan, from, Int(step) + 1) == to
+  expect plan.track.calls.map(call => Int(call.step)) == expected
+  expect plan.peg_of(to) == pegged(plan).peg_of(to)
+}
+
+test "a later command that's given its first peg is on it, once those between are re-timed" {
+  // Forward makes sense once they step short, and the wheel then comes 8 steps later.
+  var plan =
+    pegged(open_ground(9, [(5, :step_off), (25, :left_wheel), (29, :forward), (55, :halt)]))
+  _ = pegs.add_call(edit plan, Call { step: 9, drill: :step_short })
+  expect plan.track.calls.map(call => Int(call.step)) == [5, 9, 33, 37, 65]
+  expect plan.peg_of(3) is not none and pegs.misses_of(Rehearsal(plan)) == []
 }
 
 test "going through other settings and back restores every step" (
@@ -230,5 +273,6 @@ test "no edit plants a peg that's missed" (
     standing = (plan.anchors else []).map(anchor => anchor.peg)
     plan = edited(plan, [change])
     expect pegs.misses_of(Rehearsal(plan)).all(miss => standing.has(plan.peg_of(miss.call)))
+    expect retimed(plan, plan.track.tradition) == plan
   }
 }

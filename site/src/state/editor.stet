@@ -5,7 +5,7 @@ import widgets/toasts
 import ../rules/cues { cues_of }
 import ../rules/example
 import ../rules/hazards { Review }
-import ../rules/pegs { pegged }
+import ../rules/pegs { TooLong, pegged }
 import ../rules/plan { Plan }
 import ../rules/rehearsal { Rehearsal }
 import ../rules/retiming { retimed }
@@ -50,18 +50,31 @@ pub fn change(make_change: fn(edit Plan), group: Text? = none) {
 }
 
 // The same for a change that has an outcome. It's none if the change is refused.
-pub fn attempt<R: Owned, E>(make_change: fn(edit Plan) -> R fails E, group: Text? = none) -> R?
-    fails E {
-  var next = copy @plan
-  outcome = make_change(edit next)
-  save(try timed(next, next.track.tradition), group)
+pub fn attempt<R: Owned, E>(
+  make_change: fn(edit Plan) -> R fails E | TooLong,
+  group: Text? = none,
+) -> R? fails E {
+  (next, outcome) = try changed(@plan, make_change)
+  save(next, group)
   outcome
 }
 
+fn changed<R: Owned, E>(
+  take next: Plan,
+  make_change: fn(edit Plan) -> R fails E | TooLong,
+) -> (Plan, R)? fails E {
+  outcome = make_change(edit next) catch TooLong(_) {
+    say_refused()
+    return none
+  }
+
+  (try timed(next, next.track.tradition), outcome)
+}
+
 // A pegged plan is re-timed, or else refused if it wouldn't fit on the track.
-pub fn timed(changed: Plan, tradition: Tradition) -> Plan? {
-  if not changed.is_pegged() { return changed }
-  fitted = retimed(changed, tradition)
+pub fn timed(next: Plan, tradition: Tradition) -> Plan? {
+  if not next.is_pegged() { return next }
+  fitted = retimed(next, tradition)
   if fitted is none { say_refused() }
   fitted
 }
@@ -109,13 +122,12 @@ pub fn drop_draft() { @draft = none }
 
 // Each try starts again from the saved plan, and one that's refused shows that. Any other change
 // ends the draft, and then this does nothing.
-pub fn try_draft<R: Owned>(make_change: fn(edit Plan) -> R) -> R? {
+pub fn try_draft<R: Owned>(make_change: fn(edit Plan) -> R fails TooLong) -> R? {
   held = try @hold
-  var next = copy @store.value
-  outcome = make_change(edit next)
-  fitted = timed(next, next.track.tradition)
-  @draft = Draft { plan: fitted else @store.value, hold: held }
-  if fitted is none { none } else { outcome }
+  @draft = Draft { plan: @store.value, hold: held }
+  (next, outcome) = try changed(@store.value, make_change)
+  @draft = Draft { plan: next, hold: held }
+  outcome
 }
 
 pub fn undo() {
