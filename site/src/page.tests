@@ -73,3 +73,19 @@ pub fn middle_of(tab: BrowserTab, target: Str) -> (F64, F64) {
   (box, page) = (tab.bounding_box(target), tab.bounding_box(css(".app")))
   (box.x + box.width / 2.0 - page.x, box.y + box.height / 2.0 - page.y)
 }
+
+pub type Press = click | shaky_click | tap
+
+// This keeps to one spot of the screen, as a person does, whatever the press moves there.
+pub fn press_on(tab: BrowserTab, target: Str, press: Press) {
+  (x, y) = middle_of(tab, target)
+  if press == :tap {
+    tab.finger_down(css(".app"), x, y)
+    return tab.finger_up()
+  }
+
+  tab.point_at(css(".app"), x, y)
+  tab.pointer_down()
+  if press == :shaky_click { tab.point_at(css(".app"), x + 2.0, y) }
+  tab.pointer_up()
+}

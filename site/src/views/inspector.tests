@@ -1,5 +1,5 @@
 import test_tabs { BrowserTab, css, open_tab, role }
-import ../page { calls, middle_of, one_wheel, open_plan, small_plan, steps }
+import ../page { Press, calls, one_wheel, open_plan, press_on, small_plan, steps }
 import ../rules/pegs { pegged }
 import ../rules/samples { open_ground }
 import ../rules/track { Call, Wheel }
@@ -135,22 +135,6 @@ test "a step that's typed takes effect when another command is pressed" {
   expect tab.texts(css(".inspector h2")) == ["2. Eyes front"] and tab.value("On step") == "25"
   tab.click("Undo")
   expect calls(tab) == before
-}
-
-type Press = click | shaky_click | tap
-
-// This keeps to one spot of the screen, as a person does, whatever the press moves there.
-fn press_on(tab: BrowserTab, target: Str, press: Press) {
-  (x, y) = middle_of(tab, target)
-  if press == :tap {
-    tab.finger_down(css(".app"), x, y)
-    return tab.finger_up()
-  }
-
-  tab.point_at(css(".app"), x, y)
-  tab.pointer_down()
-  if press == :shaky_click { tab.point_at(css(".app"), x + 2.0, y) }
-  tab.pointer_up()
 }
 
 fn open_five_commands() -> BrowserTab {
