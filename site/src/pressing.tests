@@ -1,6 +1,8 @@
 // A press that comes straight after typing, with no Enter in between.
-import test_tabs { BrowserTab, css, open_tab, role, wait }
-import ./page { Press, calls, middle_of, press_on, pull, steps }
+import test_tabs { BrowserTab, css, in_row, open_tab, role, wait }
+import ./page { Press, calls, middle_of, open_plan, press_on, pull, small_plan, steps }
+import ./rules/pegs { pegged }
+import ./rules/square { Landmark, Point }
 
 with test_tabs
 
@@ -47,4 +49,156 @@ test "the fountain can be dragged straight after a step is typed" {
   tab.pointer_up()
   expect steps(tab)[8] == 101
   expect tab.attribute(role(:button, "Fountain"), "transform") == "translate(2300 1150) rotate(0)"
+}
+
+// Each of these changes what's drawn. The step puts its command ahead of two others, the wait
+// carries them all off the screen, the limit takes away a finding, and the width refits the
+// drawing.
+table Typing | label: Str            | text: Str | chosen: Int {
+  step       | "On step"             | "15"      | 3
+  wait       | "Wait in seconds"     | "30"      | 0
+  limit      | "Stride limit for Cy" | "90"      | 3
+  width      | "Width in meters"     | "60"      | 3
+  depth      | "Depth in meters"     | "wide"    | 3
+}
+
+fn open_and_type(section: Str, typing: Typing) -> BrowserTab {
+  var plan = small_plan([(5, :step_off), (21, :left_wheel), (35, :halt), (41, :eyes_left)])
+  plan.ranks.members[5].limit = 70
+  plan.square.landmarks = [Landmark { kind: :fountain, at: Point { x: 800, y: 600 }, radius: 200 }]
+  tab = open_plan(pegged(plan))
+  tab.resize(1280, 1500)
+  tab.click(role(:tab, section))
+  if section == "Square" { tab.click(role(:button, "Fountain")) }
+  if section == "Ranks" { tab.click("Swap Dee") }
+  tab.click(css("#call-{typing.chosen}"))
+  tab.type("Step", "9")
+  tab.type(typing.label, typing.text)
+  tab
+}
+
+// What's saved, where the preview is, and what's chosen and open.
+fn outcome(tab: BrowserTab) -> (Text?, Text, List<Text>) {
+  chosen = tab.texts(css(`.sidebar header h2, .sheet-of-work [role=status], [aria-selected=true]`))
+  (tab.stored(:local, "parade"), tab.value("Step"), chosen)
+}
+
+const halt = `.chip-call[aria-label^="Halt"]`
+
+type Aim = footprint | step_on | add | swap | drag_halt | drag_fountain | drag_peg | control(Text)
+
+// Does it by the spot on the screen, as a person does.
+fn aim_at(tab: BrowserTab, aim: Aim, press: Press) {
+  match aim {
+    :footprint => press_on(tab, footprint(30), press)
+    :step_on => press_on(tab, "One step on", press)
+    :add => press_on(tab, "Add Eyes front", press)
+    :swap => press_on(tab, "Swap Ann", press)
+    :drag_halt => drag_by(tab, css(halt), 52.0, press)
+    :drag_fountain => drag_by(tab, role(:button, "Fountain"), two_meters(tab), press)
+    :drag_peg => drag_by(tab, role(:button, "Peg 2"), two_meters(tab), press)
+    :control(target) => press_on(tab, target, press)
+  }
+}
+
+fn two_meters(tab: BrowserTab) -> F64 {
+  (middle_of(tab, role(:button, "Corner 2")).0 - middle_of(tab, role(:button, "Corner 1")).0) / 15.0
+}
+
+fn drag_by(tab: BrowserTab, target: Str, east: F64, press: Press) {
+  (x, y) = middle_of(tab, target)
+  if press == :tap {
+    tab.finger_down(css(".app"), x, y)
+    tab.finger_move(css(".app"), x + east, y)
+    return tab.finger_up()
+  }
+
+  tab.point_at(css(".app"), x, y)
+  tab.pointer_down()
+  tab.point_at(css(".app"), x + east, y)
+  tab.pointer_up()
+}
+
+// Presses Enter, and then does the same by name to what the page showed before.
+fn enter_and_do(tab: BrowserTab, aim: Aim) {
+  tab.press("enter")
+  match aim {
+    :footprint => tab.type("Step", "30")
+    :step_on => tab.type("Step", "10")
+    :add => {
+      tab.type("Step", "9")
+      tab.click("Add Eyes front")
+    }
+    :swap => {
+      if not tab.is_visible("Now choose who changes places with Dee.") { tab.click("Swap Dee") }
+      tab.click("Swap Ann")
+    }
+    :drag_halt => tab.press_in(css(halt), "right")
+    :drag_fountain => nudge_two_meters(tab, "Fountain")
+    :drag_peg => {
+      position =
+        calls(tab).find_where(call => call.starts_with("Left wheel")) else panic("it stays")
+      nudge_two_meters(tab, "Peg {position + 1}")
+    }
+    :control(target) => tab.click(target)
+  }
+}
+
+fn nudge_two_meters(tab: BrowserTab, piece: Str) {
+  for _ in 0..4 { tab.press_in(role(:button, piece), "right") }
+}
+
+fn expect_same_as_enter(section: Str, typing: Typing, aim: Aim) {
+  entered = open_and_type(section, typing)
+  enter_and_do(entered, aim)
+  expected = outcome(entered)
+  entered.close()
+  for press in [Press.shaky_click, :tap] {
+    tab = open_and_type(section, typing)
+    aim_at(tab, aim, press)
+    expect outcome(tab) == expected
+    tab.close()
+  }
+}
+
+test "under Square, a press enters what's typed, and acts on what was under the pointer" {
+  set_time_limit(240s)
+  aim = each(
+    Aim.footprint,
+    :step_on,
+    :add,
+    :drag_halt,
+    :drag_fountain,
+    :drag_peg,
+    :control("Later"),
+    :control("Remove this command"),
+    :control("Add a tree"),
+    :control("Across"),
+    :control("Peg the route"),
+    :control(role(:tab, "Tradition")),
+  )
+  expect_same_as_enter("Square", each(Typing.step, :wait, :width), aim)
+}
+
+test "so it does under Ranks" {
+  set_time_limit(240s)
+  aim = each(
+    Aim.drag_halt,
+    :swap,
+    :control("Remove Ann"),
+    :control("Marchers abreast"),
+    :control("Show Flo"),
+    :control(in_row("Flo", css("button:last-child"))),
+  )
+  expect_same_as_enter("Ranks", each(Typing.step, :wait, :limit), aim)
+}
+
+test "so it does for a change of rules, and after a number that's refused" {
+  set_time_limit(240s)
+  (section, typing, aim) = each(
+    ("Tradition", Typing.step, Aim.control("American")),
+    ("Tradition", Typing.wait, Aim.control("American")),
+    ("Square", Typing.depth, Aim.drag_fountain),
+  )
+  expect_same_as_enter(section, typing, aim)
 }
