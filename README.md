@@ -104,6 +104,9 @@ What's *proved* holds for every parade. The proofs cover how the page works out 
 - *Proved:* the corner to measure from is one of the square's own. None is further north-west, and none that ties with it is more northerly.
 - *Only tested:* the figures, and the mark. On generated squares, walking them from the corner that's named leads to within 5 cm of the spot each way.
 
+**A key or a press acts on what was chosen or pointed at, whatever has just been typed.**
+- *Only tested,* by mouse and by finger. Each kind of control is pressed straight after typing, and compared with pressing Enter first. Delete is tried after each way of choosing a command or a piece.
+
 **A parade with anything listed is never called ready.**
 - *Proved, of the count that the heading and the card go by:* it includes everything that was found, of every kind. Those are long strides, commands that aren't obeyed, edges and landmarks, crowding, a column that runs into itself, a wheel that's cut short, missed pegs, and a parade that never halts. It's 0 only if the parade ends at the halt, with its front rank through every wheel, and misses no peg.
 - *Proved, of pegs:* a command is found to miss its peg, once, just when it's obeyed with its spot over 1.5 m away. Working out that spot is only tested, and so is the distance that's given.
@@ -120,7 +123,8 @@ What's *proved* holds for every parade. The proofs cover how the page works out 
 - A command that makes no sense, such as a wheel at the halt, stays on the track. It isn't obeyed, and is pointed out.
 - Two marchers meet if they're ever less than 45 cm apart on the ground, between footfalls too. Only the first two who meet are listed. Two of one file who are under a meter apart along their own way don't meet: that's crowding.
 - A wheel is cut short if the front rank is still in it when the parade has halted for the last time. That's listed, and the card gives the angle that was turned, rounded down. The ranks behind may finish inside a wheel.
-- The track runs for 16 steps from the last command, counting the one on which it takes effect, or 48 if the ranks haven't halted. For a longer wait, add a command and type its wait or its step. That takes effect on Enter or on leaving the field, even by pressing another command.
+- The track runs for 16 steps from the last command, counting the one on which it takes effect, or 48 if the ranks haven't halted. For a longer wait, add a command and type its wait or its step.
+- A typed step, wait, limit, width or depth takes effect on Enter or on leaving the field. A press elsewhere enters it, and then acts on what was under the pointer, as the page showed it. So the buttons that play, wind and add go by the step that the preview was showing, and Show goes to its finding, wherever that now is. If the number moves the very thing that was pressed, a drag takes it on from there, by as far as the pointer goes.
 - Typing the number that a wait already shows still sets it. That number was rounded down, so the command may move earlier. Passing through the field without typing changes nothing.
 - For Delete, a command or a piece also counts as chosen when it's added or moved, when its slider is used, or while it has the focus. Leaving Square gives the key back to the commands. In a text field, it only edits the text.
 - A list of marchers has semicolons for its commas if anyone that it shows goes by their place. Those who are only counted, as in "and 6 others", make no difference.

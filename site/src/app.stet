@@ -5,6 +5,7 @@ import widgets/toasts
 import widgets/tooltips
 import ./state/commands
 import ./state/editor
+import ./state/entries
 import ./state/keys
 import ./state/sections
 import ./state/sound { Band, BrowserBand }
@@ -27,7 +28,12 @@ import ./views/transport { Transport }
 with Band = BrowserBand {}
 
 view Page() {
-  <div class="app" on.keydown={keys.press(event)}>
+  <div
+    class="app"
+    on.keydown={keys.press(event)}
+    on.pointerdown={entries.hold_still()}
+    on.mousedown={entries.hold_still()}
+  >
     <Masthead/>
     if editor.is_unreadable {
       <p class="alert warning" role="alert">

@@ -188,7 +188,7 @@ test "so it does under Ranks" {
     :control("Remove Ann"),
     :control("Marchers abreast"),
     :control("Show Flo"),
-    :control(in_row("Flo", css("button:last-child"))),
+    :control(in_row("Flo", css(".remedies button:last-child"))),
   )
   expect_same_as_enter("Ranks", each(Typing.step, :wait, :limit), aim)
 }
@@ -201,4 +201,78 @@ test "so it does for a change of rules, and after a number that's refused" {
     ("Square", Typing.depth, Aim.drag_fountain),
   )
   expect_same_as_enter(section, typing, aim)
+}
+
+test "the preview's slider keeps its scale while a press on it sets a longer wait" {
+  tab = open_example("Rehearsal", 0)
+  press = each(Press.shaky_click, :tap)
+  press_on(tab, "Step", press)
+  pointed_at = tab.value("Step")
+  tab.click("Back to the start")
+  tab.type("Wait in seconds", "30")
+  press_on(tab, "Step", press)
+  expect steps(tab)[0] == 55 and tab.value("Step") == pointed_at
+}
+
+test "Delete removes the command that was pressed, wherever the typed number has taken it" {
+  set_time_limit(120s)
+
+  // The first gives its button to another command, and the second slides Eyes right under it.
+  (field, text, chosen) = each(("On step", "41", 1), ("Wait in seconds", "11", 0))
+  tab = open_example("Rehearsal", chosen)
+  tab.type(field, text)
+  press_on(tab, css("#call-2 .pin"), each(Press.click, :tap))
+  expect calls(tab).has("Eyes front, step {tab.value("Step")}, left foot")
+  tab.press("delete")
+  expect calls(tab).size == 8 and not calls(tab).any(call => call.starts_with("Eyes front"))
+}
+
+test "a press on nothing, on another field or on a dimmed Undo still enters the number" {
+  set_time_limit(120s)
+  tab = open_example("Rehearsal", 7)
+  target = each(css(".position"), "Wait in seconds", "Undo")
+  tab.type("On step", "103")
+  press_on(tab, target, each(Press.click, :tap))
+  expect calls(tab)[8] == "Halt, step 103, left foot" and tab.value("Step") == "103"
+  if target == "Wait in seconds" { expect tab.is_focused(target) }
+}
+
+test "nothing is entered by a press inside the field, by Escape, or by the end of the march" {
+  tab = open_example("Rehearsal", 8)
+  tab.click("Rehearse")
+  tab.type("Wait in seconds", "30")
+  tab.click("Wait in seconds")
+  wait(12s)
+  expect tab.value("Wait in seconds") == "30" and tab.value("Step") == "113"
+  tab.press("escape")
+  tab.click(css("#call-0"))
+  expect tab.value("Wait in seconds") == "2" and tab.is_disabled("Undo")
+}
+
+test "Show goes to a finding where the typed wait has moved it" {
+  tab = open_example("Rehearsal", 8)
+  tab.click("Add Forward")
+  tab.click(css("#call-0"))
+  tab.resize(1280, 1500)
+  tab.type("Wait in seconds", "30")
+  press_on(tab, "Show step 101", :click)
+  expect tab.texts(css(".inspector h2")) == ["10. Forward"] and tab.value("Step") == "151"
+}
+
+test "a step that doesn't read as a number moves nothing, however the field is left" {
+  tab = open_example("Rehearsal", 0)
+  for leave in ["enter", "tab", footprint(15), css("#call-1")] {
+    tab.type("On step", "61x")
+    if leave is "enter" | "tab" { tab.press(leave) } else { press_on(tab, leave, :click) }
+    expect steps(tab)[0] == 5 and tab.is_disabled("Undo")
+  }
+}
+
+test "Delete removes the piece that was pressed, though the typed width redraws the square" {
+  tab = open_example("Square", 3)
+  tab.type("Width in meters", "70")
+  press_on(tab, role(:button, "Fountain"), each(Press.click, :tap))
+  tab.press("delete")
+  expect tab.count(css(".landmark")) == 6 and not tab.is_visible(role(:button, "Fountain"))
+  expect tab.value("Width in meters") == "70" and calls(tab).size == 9
 }

@@ -6,15 +6,12 @@ import ../rules/plan { Plan }
 import ../rules/track { Call, Direction, Step, Wheel, last_step }
 import ../rules/waits { Seconds }
 import ./editor
+import ./entries
 import ./layout
 import ./playback
 
-// A wait is none if its text isn't a whole number.
-pub type Typed = step(Int) | wait(Int?)
-
-// A position on the track, as of one of the editor's swaps, and anything that has been typed for
-// that command but not yet entered.
-data Choice { position: Size, swaps: Int, typed: Typed? = none }
+// A position on the track, as of one of the editor's swaps.
+data Choice { position: Size, swaps: Int }
 
 var choice: Choice? = none
 
@@ -28,15 +25,43 @@ pub live selected = if @choice is some(choice) and choice.swaps == editor.swaps 
 
 pub live is_dragging = editor.hold is some(:command(_))
 
+// Enters what has been typed, and gives the position of the chosen command after that.
+fn chosen() -> Size? {
+  entries.enter()
+  @selected
+}
+
+// The same for the command that was shown at this position. A step can change their order.
+pub fn position_once_entered(position: Size) -> Size {
+  (some(from), some(to)) = (@selected, chosen()) else return position
+  if position == from { return to }
+  if from < position <= to { return position - 1 }
+  if to <= position < from { position + 1 } else { position }
+}
+
 // The preview goes to the command too, to show where the ranks are when it's called.
-pub fn select(position: Size) {
+pub fn select(shown_at: Size) {
+  position = position_once_entered(shown_at)
   @choice = Choice { position, swaps: editor.swaps }
   layout.give_way_to_command()
   playback.stop_at(editor.plan.track.calls[position].step)
 }
 
-pub fn deselect() { @choice = none }
-pub fn set_carries_later(is_on: Bool) { @carries_later = is_on }
+pub fn deselect() {
+  entries.enter()
+  @choice = none
+}
+
+// This gives up anything that has been typed for the command.
+pub fn let_go() {
+  entries.drop_for_command()
+  @choice = none
+}
+
+pub fn set_carries_later(is_on: Bool) {
+  entries.enter()
+  @carries_later = is_on
+}
 
 fn on_track(step: Int) -> Step { step.clamp(1, last_step) }
 
@@ -50,7 +75,7 @@ pub fn add(drill: Drill) {
 }
 
 pub fn remove() {
-  position = @selected else return
+  position = chosen() else return
   if editor.attempt(plan => pegs.remove_call(edit plan, position)) is not none { deselect() }
 }
 
@@ -60,13 +85,14 @@ fn relocate(edit plan: Plan, position: Size, step: Int) -> Size {
   position
 }
 
-fn move_to(step: Int) {
-  position = @selected else return
+pub fn move_to(step: Int) {
+  position = chosen() else return
   select(editor.attempt(plan => relocate(edit plan, position, step)) else position)
 }
 
-fn set_wait(number: Int?) {
-  position = @selected else return
+// The number is none if the text isn't a whole one.
+pub fn set_wait(number: Int?) {
+  position = chosen() else return
   seconds = Seconds.of(number else 0)
     else return toasts.show("Give a wait from 1 to 600 seconds.", kind: :error)
 
@@ -77,39 +103,8 @@ fn set_wait(number: Int?) {
   select(position)
 }
 
-pub fn set_typed(typed: Typed?) {
-  if edit @choice is some(choice) { choice.typed = typed }
-}
-
-pub fn enter_typed() {
-  typed = @choice?.typed else return
-  set_typed(none)
-  match typed {
-    :step(step) => move_to(step)
-    :wait(number) => set_wait(number)
-  }
-}
-
-pub fn enter_typed_wait() {
-  if @choice?.typed is some(:wait(_)) { enter_typed() }
-}
-
-// A press chooses a command before a field is left, so it has to enter what was typed itself. A
-// step can change the order of the commands.
-pub fn press(position: Size) {
-  from = @selected else return select(position)
-  enter_typed()
-  select(position_after_move(position, from, @selected else from))
-}
-
-fn position_after_move(position: Size, from: Size, to: Size) -> Size {
-  if position == from { return to }
-  if from < position <= to { return position - 1 }
-  if to <= position < from { position + 1 } else { position }
-}
-
 pub fn nudge(direction: Direction) {
-  position = @selected else return
+  position = chosen() else return
   track = editor.plan.track
   if @carries_later {
     move_to(track.calls[position].step + if direction == :later { 2 } else { -2 })
@@ -119,18 +114,18 @@ pub fn nudge(direction: Direction) {
 }
 
 pub fn set_wheel(wheel: Wheel) {
-  position = @selected else return
+  position = chosen() else return
   layout.give_way_to_command()
   editor.change(plan => plan.track.set_wheel(position, wheel), group: "wheel {position}")
 }
 
-// If a typed step or wait takes the command from under the pointer, it's only chosen.
-pub fn pick_up(position: Size) {
-  step = editor.plan.track.calls[position].step
-  press(position)
-  if @selected is some(chosen) and editor.plan.track.calls[chosen].step == step {
-    editor.begin_draft(:command(chosen))
-  }
+// Returns the steps by which a typed step or wait has carried the command from under the pointer.
+pub fn pick_up(shown_at: Size) -> Int {
+  shown_on = editor.plan.track.calls[shown_at].step
+  position = position_once_entered(shown_at)
+  select(position)
+  editor.begin_draft(:command(position))
+  editor.plan.track.calls[position].step - shown_on
 }
 
 pub fn drag_to(step: Int) {

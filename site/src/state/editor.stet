@@ -12,6 +12,7 @@ import ../rules/retiming { retimed }
 import ../rules/tradition { Tradition }
 import ../rules/vector { Vector }
 import ../rules/waits { Seconds, with_wait }
+import ./entries
 
 live store = storage.slot("parade", example.memorial_parade(), on.outside_change: forget_history())
 
@@ -54,6 +55,7 @@ pub fn attempt<R: Owned, E>(
   make_change: fn(edit Plan) -> R fails E | TooLong,
   group: Text? = none,
 ) -> R? fails E {
+  entries.enter()
   (next, outcome) = try changed(@plan, make_change)
   save(next, group)
   outcome
@@ -91,6 +93,7 @@ action say_refused() {
 }
 
 pub fn set_pegged(is_on: Bool) {
+  entries.enter()
   save(if is_on { pegged(@plan) } else { Plan { ..@plan, anchors: none } }, none)
 }
 
@@ -131,11 +134,13 @@ pub fn try_draft<R: Owned>(make_change: fn(edit Plan) -> R fails TooLong) -> R? 
 }
 
 pub fn undo() {
+  entries.enter()
   var plan_now = copy @store.value
   if @history.undo(edit plan_now) { restore(plan_now) }
 }
 
 pub fn redo() {
+  entries.enter()
   var plan_now = copy @store.value
   if @history.redo(edit plan_now) { restore(plan_now) }
 }

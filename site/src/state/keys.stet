@@ -38,7 +38,7 @@ fn remove() {
 }
 
 fn cancel() {
-  if editor.hold is none { commands.deselect() }
+  if editor.hold is none { commands.let_go() }
   commands.put_back()
   layout.put_back()
 }

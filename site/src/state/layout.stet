@@ -1,7 +1,9 @@
 // Choosing and moving the pieces of the square.
 import ../rules/square { Kind, LandmarkRadius, Piece, on_the_grid }
 import ../rules/vector { Vector }
+import ./commands
 import ./editor { Grip }
+import ./entries
 import ./sections
 
 // A piece, as of one of the editor's swaps.
@@ -22,19 +24,22 @@ pub live is_chosen_last = @came_last and sections.current == :square
 pub live is_dragging = editor.hold is some(:piece(_))
 
 pub fn choose(piece: Piece) {
+  entries.enter()
   @choice = Choice { piece, swaps: editor.swaps }
   @came_last = true
 }
 
 pub fn give_way_to_command() { @came_last = false }
 
-pub fn pick_up(piece: Piece, pointer: Vector) {
-  spot = editor.plan.spot_of(piece) else return
+pub fn pick_up(shown: Piece, pointer: Vector) {
+  piece = if shown is :peg(call) { Piece.peg(commands.position_once_entered(call)) } else { shown }
   choose(piece)
+  spot = editor.plan.spot_of(piece) else return
   editor.begin_draft(:piece(Grip { spot, pointer }))
 }
 
 pub fn pull_corner(side: Size, pointer: Vector) {
+  entries.enter()
   (from, to) = editor.plan.square.side(side)
   editor.begin_draft(:piece(Grip { spot: on_the_grid((from + to) / 2.0), pointer, side }))
   choose(editor.try_draft(plan => plan.square.split_side(side)) else return editor.drop_draft())

@@ -1,5 +1,6 @@
 // How far the preview has marched.
 import ./editor
+import ./entries
 
 pub table Speed | label: Str | factor: F64 {
   half          | "½×"       | 0.5
@@ -22,12 +23,21 @@ pub fn seek(to: Int) { @clock = F64(to.clamp(0, @last_step)) }
 pub fn pause() { @is_playing = false }
 pub fn set_speed(chosen: Speed) { @speed = chosen }
 
+// Entering a step or a wait would otherwise stop the preview at its command.
+pub fn enter_in_place() {
+  before = (@clock, @is_playing)
+  entries.enter()
+  (@clock, @is_playing) = before
+}
+
 pub fn stop_at(to: Int) {
+  entries.enter()
   pause()
   seek(to)
 }
 
 pub fn play_or_pause() {
+  enter_in_place()
   if @is_playing { return pause() }
   if @step == @last_step { seek(0) }
   @is_playing = true
@@ -48,5 +58,7 @@ task march_on {
     @clock = @time + min(minutes * F64(editor.plan.pace.cadence) * @speed.factor, 1.0)
   }
 
-  stop_at(@last_step)
+  // This isn't `stop_at`, since a number may be half typed.
+  pause()
+  seek(@last_step)
 }

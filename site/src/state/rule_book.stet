@@ -3,9 +3,11 @@ import widgets/toasts
 import ../rules/drill { Drill }
 import ../rules/tradition { Rule, Tradition }
 import ./editor
+import ./entries
 
 // The marshal is told if any command had to move, since that changes the route.
 pub fn adopt(tradition: Tradition, group: Text? = none) {
+  entries.enter()
   before = editor.plan.track
   after = if editor.plan.is_pegged() {
     (editor.timed(editor.plan, tradition) else return).track

@@ -7,9 +7,7 @@ import ../state/editor
 import ./drawing
 
 pub view CallPins(scale: F64) {
-  // A mouse's press enters a typed step before the pin hears of it. The key keeps the pin with its
-  // command, which keeps its position if the others move with it, and otherwise its step.
-  for cue in editor.cues key (if commands.carries_later { Int(cue.position) } else { cue.step }) {
+  for cue in editor.cues {
     <g
       class="call-pin"
       class.chosen={commands.selected == cue.position}
@@ -17,7 +15,7 @@ pub view CallPins(scale: F64) {
       data-tip="{cue.drill.label}, step {cue.step}"
       on.pointerdown={
         event.stop_propagation()
-        if event.button == 0 { commands.press(cue.position) }
+        if event.button == 0 { commands.select(cue.position) }
       }
     >
       <Pin rehearsal={editor.rehearsal} cues={editor.cues} cue={cue} scale={scale}/>

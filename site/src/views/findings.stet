@@ -1,10 +1,11 @@
 // What the rehearsal has turned up, with a way to see each thing and, where there is one, to mend
 // it.
 import icons { Icon }
-import ../rules/hazards { Trouble }
+import ../rules/hazards { Hazard, Trouble }
 import ../rules/strides { Flag, runs_of, swap_partner }
 import ../state/commands
 import ../state/editor
+import ../state/entries
 import ../state/playback
 import ../state/sections
 import ./wording
@@ -32,13 +33,19 @@ pub view Findings() {
     <ul tabindex="-1">
       for flag in editor.rehearsal.flags { <Overstride flag={flag}/> }
       for i, hazard in @review.hazards key i {
-        <OnTheGround what={name_of(hazard.trouble)} step={hazard.step} members={hazard.members}/>
+        <OnTheGround
+          what={name_of(hazard.trouble)}
+          step={hazard.step}
+          members={hazard.members}
+          on.show={show_hazard(hazard)}
+        />
       }
       if @review.meeting is some(meeting) {
         <OnTheGround
           what="The column runs into itself"
           step={meeting.step}
           members={[meeting.ahead, meeting.behind]}
+          on.show={show_meeting(meeting.step)}
         />
       }
       for squeeze in @review.squeezes {
@@ -99,8 +106,29 @@ view Overstride(flag: Flag) {
   </li>
 }
 
+// Each of these first enters what has been typed, which may move the finding or put it right.
+fn show_hazard(shown: Hazard) {
+  entries.enter()
+  now = editor.review.hazards.filter(it => it.trouble == shown.trouble)
+  show((now.first_where(it => it.members == shown.members) else shown).step, none)
+}
+
+fn show_meeting(shown_on: Int) {
+  entries.enter()
+  show(editor.review.meeting?.step else shown_on, none)
+}
+
+fn show_call(shown_at: Size) {
+  position = commands.position_once_entered(shown_at)
+  show(editor.plan.track.calls[position].step, position)
+}
+
 // If a wheel is the cause, that's chosen too, so that it can be widened on the spot.
-fn show_worst_stride(flag: Flag) {
+fn show_worst_stride(shown: Flag) {
+  entries.enter()
+  flag = editor.rehearsal.flags.first_where(it => it.member == shown.member)
+    else return show(shown.steps[0], none)
+
   (march, ranks) = (editor.rehearsal.march, editor.plan.ranks)
   step = flag.steps.min_by(step => -march.stride(ranks, flag.member, step)) else return
   across = march.station(ranks, flag.member, step).across
@@ -124,7 +152,7 @@ fn name_of(trouble: Trouble) -> Text {
   }
 }
 
-view OnTheGround(what: Str, step: Int, members: [Size]) {
+view OnTheGround(what: Str, step: Int, members: [Size], on.show) {
   live when = if step == 0 { "when formed up" } else { "on step {step}" }
 
   <li>
@@ -133,9 +161,7 @@ view OnTheGround(what: Str, step: Int, members: [Size]) {
       " {wording.some_of(editor.plan.ranks, members)}."
     </p>
     <div class="remedies">
-      <button class="small" aria-label="Show {what} {@when}" on.click={show(step, none)}>
-        "Show"
-      </button>
+      <button class="small" aria-label="Show {what} {@when}" on.click={on.show()}>"Show"</button>
     </div>
   </li>
 }
@@ -146,7 +172,7 @@ view AboutCall(position: Size, children: view()) {
   <li>
     <p><b>"{cue.drill.label} on step {cue.step} "</b>children()</p>
     <div class="remedies">
-      <button class="small" aria-label="Show step {cue.step}" on.click={show(cue.step, position)}>
+      <button class="small" aria-label="Show step {cue.step}" on.click={show_call(position)}>
         "Show"
       </button>
     </div>

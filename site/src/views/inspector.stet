@@ -7,8 +7,9 @@ import ../rules/track { Wheel }
 import ../rules/waits { wait_of }
 import ../state/commands
 import ../state/editor
+import ../state/entries
+import ./number_field { NumberField }
 import ./slider { Slider }
-import ./typed { whole_number }
 import ./wording
 
 pub view Inspector(cue: Cue) {
@@ -51,7 +52,10 @@ pub view Inspector(cue: Cue) {
       "Later commands move with it"
     </label>
     if wait_of(editor.rehearsal, cue.position) is some(seconds) {
-      <WaitField key={cue.position} seconds={seconds}/>
+      <label class="waiting">
+        "Wait in seconds"
+        <NumberField class="number" field={:wait} shown="{seconds}" inputmode="numeric"/>
+      </label>
     }
     if cue.drill.is_wheel() {
       <WheelFields wheel={editor.plan.track.calls[cue.position].wheel}/>
@@ -60,10 +64,12 @@ pub view Inspector(cue: Cue) {
   </section>
 }
 
+// This is entered as a NumberField is, but takes only whole numbers.
 view StepField(cue: Cue) {
   var typed: Int = cue.step
 
   task follow_the_command {
+    run while entries.text_in(:step) is none
     restart on cue
 
     @typed = cue.step
@@ -74,40 +80,9 @@ view StepField(cue: Cue) {
     <input
       inputmode="numeric"
       value={edit @typed}
-      on.input={commands.set_typed(:step(@typed))}
-      on.change={
-        commands.enter_typed()
-        @typed = cue.step
-      }
-      on.blur={commands.set_typed(none)}
-    />
-  </label>
-}
-
-// What's shown is rounded down, so typing it again can still shorten the wait. A browser wouldn't
-// call that a change.
-view WaitField(seconds: Int) {
-  var text: Text = "{seconds}"
-
-  task follow_the_wait {
-    restart on seconds
-
-    @text = "{seconds}"
-  }
-
-  fn enter() {
-    commands.enter_typed()
-    @text = "{seconds}"
-  }
-
-  <label class="waiting">
-    "Wait in seconds"
-    <input
-      inputmode="numeric"
-      value={edit @text}
-      on.input={commands.set_typed(:wait(whole_number(@text)))}
-      on.keydown.enter={enter()}
-      on.blur={enter()}
+      on.input={entries.note(:step, "{@typed}")}
+      on.keydown.enter={entries.enter()}
+      on.blur={entries.leave()}
     />
   </label>
 }

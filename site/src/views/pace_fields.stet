@@ -1,14 +1,10 @@
 // The pace, and the shape of the column.
 import ../rules/march { Pace }
-import ../rules/ranks { Ranks, most_files }
+import ../rules/ranks { most_files }
 import ../state/editor
 import ./slider { Slider }
 
 fn set_pace(what: Str, pace: Pace) { editor.change(plan => plan.pace = pace, group: Text(what)) }
-
-fn set_ranks(what: Str, ranks: Ranks) {
-  editor.change(plan => plan.ranks = ranks, group: Text(what))
-}
 
 pub view PaceFields() {
   live pace = editor.plan.pace
@@ -53,7 +49,7 @@ pub view ColumnFields() {
       number={@ranks.files}
       least={1}
       most={most_files}
-      on.slide={set_ranks("files", Ranks { ..@ranks, files: value })}
+      on.slide={editor.change(plan => plan.ranks.files = value, group: "files")}
     />
     <Slider
       label="Between files"
@@ -62,7 +58,7 @@ pub view ColumnFields() {
       least={60}
       most={200}
       by_steps_of={5}
-      on.slide={set_ranks("interval", Ranks { ..@ranks, interval: value })}
+      on.slide={editor.change(plan => plan.ranks.interval = value, group: "interval")}
     />
     <Slider
       label="Between ranks"
@@ -71,7 +67,7 @@ pub view ColumnFields() {
       least={60}
       most={200}
       by_steps_of={5}
-      on.slide={set_ranks("distance", Ranks { ..@ranks, distance: value })}
+      on.slide={editor.change(plan => plan.ranks.distance = value, group: "distance")}
     />
   </section>
 }

@@ -21,7 +21,7 @@ input { min-width: 0; height: 1.7rem; min-height: 0; padding: 0 0.35rem }
 .strides { grid-column: 1 / -1; display: flex; align-items: center; justify-content: space-between; padding-inline: 0.4rem }
 .strides, .strides label { color: var(--muted-foreground); font-size: 0.87rem; font-weight: 400; white-space: nowrap }
 .strides label { display: flex; align-items: center; gap: 0.4rem }
-.strides input { width: 3.2rem; height: 1.5rem; color: var(--foreground); text-align: center }
+.strides .number { width: 3.2rem; height: 1.5rem; color: var(--foreground); text-align: center }
 
 .gauge { grid-column: 1 / -1; position: relative; height: 4px; margin: 0.4rem 0.4rem 0; border-radius: 2px; background: var(--border) }
 .stride { display: block; height: 100%; border-radius: inherit; background: var(--tone); transition: width 0.2s }
@@ -35,6 +35,6 @@ input { min-width: 0; height: 1.7rem; min-height: 0; padding: 0 0.35rem }
   .member button { order: 1 }
   .strides { flex-direction: column; padding: 0 }
   .strides label { gap: 0.2rem }
-  .strides input { width: 2.7rem; padding: 0 }
+  .strides .number { width: 2.7rem; padding: 0 }
   .gauge { width: 90% }
 }

@@ -1,13 +1,17 @@
 // The members in their places, as they'd look from behind with the front rank at the top.
 import icons { Icon }
-import widgets/toasts
-import ../rules/ranks { Member, StrideLimit, most_members }
+import ../rules/ranks { Member, Ranks, most_members }
 import ../state/editor
+import ../state/entries
 import ../state/playback
-import ./typed
+import ./number_field { NumberField }
 
-// The member who's waiting for someone to change places with.
-var swapping: Size? = none
+// The member who's waiting for someone to change places with, and the ranks as they stood then.
+data Swap { member: Size, ranks: Ranks }
+
+var swap: Swap? = none
+
+live swapping = @swap?.member
 
 pub view Roster() {
   live ranks = editor.plan.ranks
@@ -16,10 +20,10 @@ pub view Roster() {
   task forget_swap {
     restart on @ranks
 
-    @swapping = none
+    if @swap?.ranks != @ranks { @swap = none }
   }
 
-  <div class="sheet-of-work" on.keydown.escape={@swapping = none}>
+  <div class="sheet-of-work" on.keydown.escape={@swap = none}>
     <header>
       <hgroup>
         <h2>
@@ -52,8 +56,9 @@ fn add_member() {
 }
 
 fn choose_to_swap(index: Size) {
-  first = replace(edit @swapping, none) else {
-    @swapping = index
+  entries.enter()
+  first = replace(edit @swap, none)?.member else {
+    @swap = Swap { member: index, ranks: editor.plan.ranks }
     return
   }
 
@@ -67,16 +72,6 @@ fn remove_member(index: Size) {
 
 fn rename(index: Size, name: Str) {
   editor.change(plan => plan.ranks.members[index].name = name, group: "name {index}")
-}
-
-// A blank withdraws the limit.
-fn set_limit(index: Size, text: Str) {
-  limit = if typed.whole_number(text) is some(stride) { StrideLimit.of(stride) } else { none }
-  if limit is none and not text.is_blank() {
-    return toasts.show("Give a stride from 20 to 150 cm.", kind: :error)
-  }
-
-  editor.change(plan => plan.ranks.members[index].limit = limit)
 }
 
 view MemberCard(index: Size, member: Member) {
@@ -121,12 +116,13 @@ view MemberCard(index: Size, member: Member) {
     <div class="strides">
       <label>
         "Limit"
-        <input
+        <NumberField
+          class="number"
+          field={:limit(index)}
+          shown={member.limit.map(limit => "{limit}") else ""}
           inputmode="numeric"
           aria-label="Stride limit for {name}"
           placeholder="none"
-          value={member.limit.map(limit => "{limit}") else ""}
-          on.change={set_limit(index, value)}
         />
         "cm"
       </label>

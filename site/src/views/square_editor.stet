@@ -1,7 +1,6 @@
 // The square, with a handle on everything that can be dragged.
 import ../rules/square { Piece, grid, most_corners }
 import ../rules/vector { Bounds, Vector }
-import ../state/commands
 import ../state/editor
 import ../state/layout
 import ../state/playback
@@ -28,15 +27,18 @@ var pressed: Press? = none
 fn pick_up(event: PointerEvent) {
   press = replace(edit @pressed, none) else return
   if event.button != 0 { return }
-
-  // Its field is about to be left, and setting the wait then would end the drag.
-  commands.enter_typed_wait()
   @held_frame = @frame
   pointer = drawing.spot_under(event, @frame)
   match press {
     :piece(piece) => layout.pick_up(piece, pointer)
     :side(side) => layout.pull_corner(side, pointer)
   }
+}
+
+// The focus may not be on the piece that was pressed, since a typed step can renumber the pegs.
+fn drop() {
+  if layout.is_dragging { Window.focus_match(`.handle[aria-pressed="true"]`, 0) }
+  layout.drop()
 }
 
 pub view SquareEditor() {
@@ -52,7 +54,7 @@ pub view SquareEditor() {
       tabindex="-1"
       on.pointerdown={pick_up(event)}
       on.pointermove={layout.drag_to(drawing.spot_under(event, @frame))}
-      on.pointerup={layout.drop()}
+      on.pointerup={drop()}
       on.pointercancel={layout.put_back()}
     >
       <Paving square={@square}/>
@@ -93,8 +95,12 @@ view Handle(piece: Piece, children: view()) {
     aria-label={layout.name_of(piece)}
     aria-pressed={layout.chosen == piece}
     transform={drawing.placed(spot)}
-    on.focus={layout.choose(piece)}
+    on.focus={if not layout.is_dragging { layout.choose(piece) }}
     on.pointerdown={@pressed = :piece(piece)}
+    on.mousedown={
+      // A tap's mousedown comes after it's over, when another piece may be under the finger.
+      if event.button == 0 and not layout.is_dragging { event.prevent_default() }
+    }
     on.keydown={press_key(piece, event)}
   >
     children()

@@ -1,15 +1,13 @@
 // The square's size, its landmarks, and the way that the parade faces at the start.
 import icons { Icon }
-import widgets/toasts
 import ../rules/square { Bearing, Kind, Piece }
-import ../rules/vector { Vector, compass_point }
+import ../rules/vector { compass_point }
 import ../state/editor
+import ../state/entries { Field, Meters }
 import ../state/layout
+import ./number_field { NumberField }
 import ./slider { Slider }
-import ./typed
 import ./wording
-
-type Meters = F64 where 5.0 <= it <= 300.0
 
 pub view SquareFields() {
   live square = editor.plan.square
@@ -22,16 +20,8 @@ pub view SquareFields() {
       if editor.plan.is_pegged() { " Drag a peg, and the route follows." }
     </p>
     <div class="size">
-      <LengthField
-        label="Width in meters"
-        length={@size.x}
-        on.enter={resize(Vector { ..@size, x: value })}
-      />
-      <LengthField
-        label="Depth in meters"
-        length={@size.y}
-        on.enter={resize(Vector { ..@size, y: value })}
-      />
+      <LengthField label="Width in meters" field={:width} length={@size.x}/>
+      <LengthField label="Depth in meters" field={:depth} length={@size.y}/>
     </div>
     <Slider
       label="Form up facing"
@@ -57,26 +47,16 @@ pub view SquareFields() {
   if layout.chosen is some(piece) and @square.can_remove(piece) { <PieceFields piece={piece}/> }
 }
 
-fn resize(size: Vector) { editor.change(plan => plan.square.resize(size)) }
-
 fn face(bearing: Bearing) {
   editor.change(plan => plan.square.bearing = bearing, group: "bearing")
 }
 
-view LengthField(label: Str, length: F64, on.enter: F64) {
+view LengthField(label: Str, field: Field, length: F64) {
   live shown: Text = if Meters.of(length / 100.0) is some(meters) { "{meters}" } else { "" }
-
-  fn enter(text: Str) {
-    if typed.number(text) is some(number) and Meters.of(number) is some(meters) {
-      on.enter(meters * 100.0)
-    } else {
-      toasts.show("Give a length from 5 to 300 meters.", kind: :error)
-    }
-  }
 
   <label>
     {label}
-    <input inputmode="decimal" value={@shown} on.change={enter(value)}/>
+    <NumberField class="number" field={field} shown={@shown} inputmode="decimal"/>
   </label>
 }
 

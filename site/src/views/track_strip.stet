@@ -62,8 +62,8 @@ pub view TrackStrip() {
           <Chip
             cue={cue}
             on.grab={
-              (@grip, @length_when_grabbed) = (value, @length)
-              commands.pick_up(cue.position)
+              @length_when_grabbed = @length
+              @grip = value - F64(commands.pick_up(cue.position) * step_width)
             }
           />
         }
@@ -112,6 +112,10 @@ view Chip(cue: Cue, on.grab: F64) {
     aria-pressed={commands.selected == cue.position}
     on.pointerdown={if event.button == 0 { on.grab(event.x - F64(@lead_width + step_width / 2)) }}
     on.pointermove={}
+    on.mousedown={
+      // A tap's mousedown comes after it's over, when another command may be under the finger.
+      if event.button == 0 and not commands.is_dragging { event.prevent_default() }
+    }
     on.focus={if layout.is_chosen_last { commands.select(cue.position) }}
     on.click={
       event.stop_propagation()

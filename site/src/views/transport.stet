@@ -9,6 +9,9 @@ pub view Transport() {
   live elapsed = wording.clock(editor.plan.pace.seconds(playback.step))
   live total = wording.clock(editor.plan.pace.seconds(playback.last_step))
 
+  // A typed wait can lengthen the march, but the slider keeps its scale while it's held.
+  var held_end: Int? = none
+
   <div class="transport">
     <button class="primary play" on.click={playback.play_or_pause()}>
       if playback.is_playing {
@@ -47,9 +50,15 @@ pub view Transport() {
       type="range"
       aria-label="Step"
       min="0"
-      max={playback.last_step}
+      max={@held_end else playback.last_step}
       value={playback.step}
       on.input={playback.stop_at(value)}
+      on.pointerdown={
+        if event.button == 0 { @held_end = playback.last_step }
+        playback.enter_in_place()
+      }
+      on.pointerup={@held_end = none}
+      on.pointercancel={@held_end = none}
     />
     <p class="position">
       <b>"Step {playback.step}"</b>" of {playback.last_step} · {@elapsed} / {@total}"
