@@ -217,8 +217,9 @@ test "the preview's slider keeps its scale while a press on it sets a longer wai
 test "Delete removes the command that was pressed, wherever the typed number has taken it" {
   set_time_limit(120s)
 
-  // The first gives its button to another command, and the second slides Eyes right under it.
-  (field, text, chosen) = each(("On step", "41", 1), ("Wait in seconds", "11", 0))
+  // Its button passes to another command, or Eyes right comes under the pointer, or nothing does.
+  (field, text, chosen) =
+    each(("On step", "41", 1), ("Wait in seconds", "11", 0), ("Wait in seconds", "30", 0))
   tab = open_example("Rehearsal", chosen)
   tab.type(field, text)
   press_on(tab, css("#call-2 .pin"), each(Press.click, :tap))
