@@ -141,7 +141,7 @@ What's *proved* holds for every parade. The proofs cover how the page works out 
 
 ## The code
 
-In site/src, rules/ has the rules and their claims, with no vars or views. state/ has what the page remembers, and views/ has what it draws. Three files in rules/ are only for proofs: orders.stet says what it means for a march to follow its track, promises.stet joins the claims up from the plan to the marchers, and same_path.stet shows that a wait leaves the route alone.
+In site/src, rules/ has the rules and their claims, with no vars or views. state/ has what the page remembers, and views/ has what it draws. Three files in rules/ are only for proofs: orders.stet says what it means for a march to follow its track, promises.stet joins the claims up from the plan to the marchers, and same_path.stet shows that a wait leaves the route alone. state/entries.stet holds a typed number until it's entered, so a new control that reads the plan to change it has to call `entries.enter` first.
 
 It uses Stet's look, tabs, dialogs, popover, toasts, tooltips, shortcuts, icons, file button, undo, data_table and zoomable. These parts were left:
 - **sortable** inserts a row and shifts the rest, which would move most of the ranks to another file. Members swap places instead. Commands are dragged to a step, and not into an order.
