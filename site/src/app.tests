@@ -1,5 +1,5 @@
-import test_tabs { css, open_blank_tab, open_tab, role, wait }
-import ./page { calls, one_wheel, open_plan }
+import test_tabs { css, open_blank_tab, open_tab, wait }
+import ./page { calls, enter, one_wheel, open_plan, open_section }
 import ./rules/pegs { pegged }
 import ./state/sections { Section }
 
@@ -10,7 +10,7 @@ test "every section fits a phone" {
   tab = open_tab("/")
   tab.resize(390, 800)
   for section in Section.all {
-    tab.click(role(:tab, section.label))
+    open_section(tab, section.label)
     expect not tab.overflows_horizontally(css("html"))
   }
 }
@@ -19,7 +19,7 @@ test "the keys step through the march, but not while a name is being typed" {
   tab = open_plan(one_wheel())
   for key in [".", ".", ".", ","] { tab.press(key) }
   expect tab.texts(css(".position b")) == ["Step 2"]
-  tab.click(role(:tab, "Ranks"))
+  open_section(tab, "Ranks")
   tab.click("Halt, step 25, left foot")
   for key in ["p", ".", "delete"] { tab.press_in("Name, Rank 1, file 1", key) }
   expect tab.texts(css(".position b")) == ["Step 25"] and tab.is_visible("Rehearse")
@@ -43,8 +43,7 @@ test "each field with a range takes just that range, and gives it when it refuse
     ("Square", "Depth in meters", 5, 300, "Give a length from 5 to 300 meters."),
     ("Ranks", "Stride limit for Cy", 20, 150, "Give a stride from 20 to 150 cm."),
   )
-  tab = open_plan(one_wheel())
-  tab.click(role(:tab, section))
+  tab = open_plan(one_wheel(), section)
   for key in ["enter", "tab"] {
     for number in [least, least - 1, -most, most, most + 1] {
       before = (tab.value(field), tab.stored(:local, "parade"))
@@ -65,11 +64,9 @@ test "text that isn't a fitting number is answered with the range too, and chang
     ("Square", "Depth in meters", "20", "40 m", "Give a length from 5 to 300 meters."),
     ("Ranks", "Stride limit for Cy", "70", "70.5", "Give a stride from 20 to 150 cm."),
   )
-  tab = open_plan(one_wheel())
-  tab.click(role(:tab, section))
+  tab = open_plan(one_wheel(), section)
   for text in [unfit, "wide", "NaN", "30,000", "1e999"] {
-    tab.type(field, text)
-    tab.press("enter")
+    enter(tab, field, text)
     expect tab.has_text(css("body"), range) and not tab.has_text(css("body"), "isn't valid")
     expect tab.value(field) == kept and tab.is_disabled("Undo")
     wait(10s)
@@ -81,9 +78,8 @@ test "a size can be typed in the reader's own digits, and with their decimal mar
   tab = open_blank_tab()
   tab.set_language(language)
   tab.visit("/")
-  tab.click(role(:tab, "Square"))
-  tab.type("Width in meters", text)
-  tab.press("enter")
+  open_section(tab, "Square")
+  enter(tab, "Width in meters", text)
   expect tab.texts(css(".side-label")).has("40.5 m")
 }
 
@@ -99,7 +95,7 @@ test "nothing that's pressed at random breaks the page" {
   set_time_limit(180s)
   tab = open_plan(one_wheel())
   tab.set_frame_rate(4)
-  tab.click(role(:tab, each("Rehearsal", "Square", "Ranks")))
+  open_section(tab, each("Rehearsal", "Square", "Ranks"))
   tab.run_random_steps(40)
 }
 
@@ -107,6 +103,6 @@ test "nor does it while the route is pegged" {
   set_time_limit(180s)
   tab = open_plan(pegged(one_wheel()))
   tab.set_frame_rate(4)
-  tab.click(role(:tab, "Square"))
+  open_section(tab, "Square")
   tab.run_random_steps(40)
 }

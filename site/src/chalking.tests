@@ -1,7 +1,7 @@
 // Measuring as Finish or the card says has to find the spot.
 import random
 import test_tabs { BrowserTab, css, open_tab, role }
-import ./page { chalked, one_wheel, open_plan, small_plan }
+import ./page { chalked, one_wheel, open_plan, open_section, small_plan }
 import ./rules/pegs { pegged }
 import ./rules/square { Point }
 import ./rules/vector { Vector }
@@ -10,21 +10,21 @@ with test_tabs
 
 // Opens Finish, and reads a marcher's two measurements.
 fn finish_of(tab: BrowserTab, name: Str) -> Text {
-  tab.click(role(:tab, "Finish"))
+  open_section(tab, "Finish")
   cells = tab.texts(css("tbody td")).filter(text => not text.is_empty())
   row = cells.find(name) else panic("everyone has a row")
   "{cells[row + 1]}, {cells[row + 2]}"
 }
 
 fn nudge(tab: BrowserTab, corner: Str, key: Str, meters: Int) {
-  tab.click(role(:tab, "Square"))
+  open_section(tab, "Square")
   for _ in 0..meters * 2 { tab.press_in(role(:button, corner), key) }
 }
 
 // Where the mark is, under Square and on the card's map, as in "400 0".
 fn marks(tab: BrowserTab) -> List<Text> {
   ["Square", "Calling card"].map(section => {
-    tab.click(role(:tab, section))
+    open_section(tab, section)
     placing = tab.attribute(css("main .origin"), "transform") else ""
     Text(placing.cut(')').0.strip_prefix("translate(") else "")
   })

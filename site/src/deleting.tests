@@ -1,7 +1,7 @@
 // What Delete removes under Square, where both a command and a piece can be chosen.
 import json
-import test_tabs { BrowserTab, css, open_tab, role }
-import ./page { calls, one_wheel, open_plan, pull }
+import test_tabs { BrowserTab, css, role }
+import ./page { calls, one_wheel, open_example, open_plan, open_section, pull }
 import ./rules/pegs { pegged }
 import ./rules/plan { Plan }
 import ./rules/square { Landmark, Point }
@@ -10,13 +10,6 @@ with test_tabs
 
 const wheel = "Left wheel, step 35, left foot"
 
-fn open_square() -> BrowserTab {
-  tab = open_tab("/")
-  tab.resize(1280, 800)
-  tab.click(role(:tab, "Square"))
-  tab
-}
-
 // The corners, the landmarks and the commands.
 fn counts(tab: BrowserTab) -> (Int, Int, Int) {
   (tab.count(css(".side-label")), tab.count(css(".landmark")), calls(tab).size)
@@ -24,7 +17,7 @@ fn counts(tab: BrowserTab) -> (Int, Int, Int) {
 
 test "Delete removes the tree, the corner or the fountain, and the wheel only if it came last" {
   set_time_limit(120s)
-  tab = open_square()
+  tab = open_example("Square")
   tab.click(wheel)
   tab.click("Add a tree")
   for _ in 0..2 { tab.press("delete") }
@@ -112,8 +105,7 @@ test "however it was chosen, Delete removes just the last thing, and then nothin
     Landmark { kind: :flagpole, at: Point { x: 2500, y: 500 }, radius: 100 },
     Landmark { kind: :memorial, at: Point { x: 500, y: 500 }, radius: 100 },
   ]
-  tab = open_plan(plan)
-  tab.click(role(:tab, "Square"))
+  tab = open_plan(plan, "Square")
   earlier: List<Text> = [css("#call-1"), role(:button, "Fountain")]
   for target in each(earlier, earlier.reversed()) { tab.click(target) }
 
@@ -128,11 +120,11 @@ test "however it was chosen, Delete removes just the last thing, and then nothin
 }
 
 test "Delete leaves the chosen piece alone in a text field, and in another section" {
-  tab = open_square()
+  tab = open_example("Square")
   tab.click("Add a tree")
   tab.press_in("Width in meters", "delete")
-  tab.click(role(:tab, "Ranks"))
+  open_section(tab, "Ranks")
   tab.press("delete")
-  tab.click(role(:tab, "Square"))
+  open_section(tab, "Square")
   expect counts(tab) == (6, 8, 9)
 }

@@ -1,30 +1,23 @@
 // A drag is one change, which isn't made until it's let go.
-import test_tabs { BrowserTab, css, open_tab, role }
-import ./page { middle_of, open_plan, pull, small_plan }
+import test_tabs { BrowserTab, css, role }
+import ./page { choose_command, middle_of, open_example, open_plan, open_section, pull, small_plan }
 import ./rules/pegs { pegged }
 import ./rules/square { Landmark, Point }
 
 with test_tabs
 
-fn open_square() -> BrowserTab {
-  tab = open_tab("/")
-  tab.resize(1280, 800)
-  tab.click(role(:tab, "Square"))
-  tab
-}
-
 fn corners(tab: BrowserTab) -> Int { tab.count(css(".side-label")) }
 
 test "Escape gives up pulling out a corner, and one Undo takes back a whole pull" {
   set_time_limit(120s)
-  tab = open_square()
+  tab = open_example("Square")
   pull(tab, 19.0, 0.0, 0.0, -1.5)
   expect corners(tab) == 7
   tab.press("escape")
   tab.pointer_up()
   expect corners(tab) == 6 and tab.is_disabled("Undo")
   tab.reload()
-  tab.click(role(:tab, "Square"))
+  open_section(tab, "Square")
   expect corners(tab) == 6
 
   pull(tab, 19.0, 0.0, 0.0, -1.5)
@@ -43,8 +36,7 @@ test "whatever is dragged, nothing is saved until it's let go, and then it's one
   set_time_limit(240s)
   var plan = pegged(small_plan([(5, :step_off), (13, :left_wheel), (29, :halt)]))
   plan.square.landmarks = [Landmark { kind: :tree, at: Point { x: 2500, y: 500 }, radius: 100 }]
-  tab = open_plan(plan)
-  tab.click(role(:tab, "Square"))
+  tab = open_plan(plan, "Square")
   before = tab.stored(:local, "parade")
   (kind, ending) = (each(".handle", ".chip-call"), each(Ending.escape, :interrupted, :undone))
 
@@ -67,7 +59,7 @@ test "whatever is dragged, nothing is saved until it's let go, and then it's one
 }
 
 test "a click on a side's length adds a corner, and so does Enter" {
-  tab = open_square()
+  tab = open_example("Square")
   tab.click("Add a corner to side 1")
   tab.press_in("Add a corner to side 1", "enter")
   expect tab.texts(css(".side-label"))[..3] == ["7.5 m", "7.5 m", "15.0 m"] and corners(tab) == 8
@@ -76,8 +68,8 @@ test "a click on a side's length adds a corner, and so does Enter" {
 }
 
 test "a pull that's given up leaves no corner chosen for Delete" {
-  tab = open_square()
-  tab.click(css("#call-3"))
+  tab = open_example("Square")
+  choose_command(tab, 3)
   pull(tab, 19.0, 0.0, 0.0, -1.5)
   tab.press("escape")
   tab.pointer_up()

@@ -1,6 +1,6 @@
 // What the page's tests share.
 import json
-import test_tabs { BrowserTab, css, open_blank_tab, role }
+import test_tabs { BrowserTab, css, open_blank_tab, open_tab, role }
 import ./rules/drill { Drill }
 import ./rules/plan { Plan }
 import ./rules/samples { easy_pace, threes, track_of }
@@ -21,11 +21,22 @@ pub fn small_plan(placed: [(Step, Drill)]) -> Plan {
 // They go 3 m east, wheel left round a circle of 4 m, and halt 3.92 m further north.
 pub fn one_wheel() -> Plan { small_plan([(5, :step_off), (9, :left_wheel), (25, :halt)]) }
 
-pub fn open_plan(plan: Plan) -> BrowserTab {
+pub fn open_section(tab: BrowserTab, section: Str) { tab.click(role(:tab, section)) }
+
+pub fn open_plan(plan: Plan, section: Str = "Rehearsal") -> BrowserTab {
   tab = open_blank_tab()
   tab.visit("/")
   tab.store(:local, "parade", json.encode(plan))
   tab.reload()
+  if section != "Rehearsal" { open_section(tab, section) }
+  tab
+}
+
+// A first visit, in a laptop's window.
+pub fn open_example(section: Str = "Rehearsal") -> BrowserTab {
+  tab = open_tab("/")
+  tab.resize(1280, 800)
+  if section != "Rehearsal" { open_section(tab, section) }
   tab
 }
 
@@ -45,17 +56,34 @@ pub fn steps(tab: BrowserTab) -> List<Int> {
   calls(tab).filter_map(call => call.split_text(", ").list()[1].strip_prefix("step ")?.to_int())
 }
 
-pub fn set_wait(tab: BrowserTab, position: Int, text: Str) {
-  tab.click(css("#call-{position}"))
-  tab.type("Wait in seconds", text)
+pub fn choose_command(tab: BrowserTab, position: Int) { tab.click(css("#call-{position}")) }
+
+pub fn enter(tab: BrowserTab, field: Str, text: Str) {
+  tab.type(field, text)
   tab.press("enter")
+}
+
+pub fn set_step(tab: BrowserTab, position: Int, text: Str) {
+  choose_command(tab, position)
+  enter(tab, "On step", text)
+}
+
+pub fn set_wait(tab: BrowserTab, position: Int, text: Str) {
+  choose_command(tab, position)
+  enter(tab, "Wait in seconds", text)
+}
+
+// Opens Ranks, and sets one of its sliders.
+pub fn set_slider(tab: BrowserTab, label: Str, number: Int) {
+  open_section(tab, "Ranks")
+  tab.type(label, "{number}")
 }
 
 pub fn heading(tab: BrowserTab) -> Text { tab.texts(css(".findings h2")).join("") }
 
 // Opens the card, and reads the pegs that it gives.
 pub fn chalked(tab: BrowserTab) -> List<Text> {
-  tab.click(role(:tab, "Calling card"))
+  open_section(tab, "Calling card")
   tab.texts(css(".chalk"))
 }
 

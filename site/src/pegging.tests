@@ -1,6 +1,6 @@
 // A pegged route on the page: ticking the box, and the steps following each kind of change.
 import test_tabs { BrowserTab, css, open_tab, role }
-import ./page { chalked, findings, heading, open_plan, steps }
+import ./page { chalked, findings, heading, open_plan, open_section, set_slider, set_step, steps }
 import ./rules/drill { Drill }
 import ./rules/pegs { pegged }
 import ./rules/samples { open_ground, pegged_corner }
@@ -17,20 +17,9 @@ fn open_pegged_example() -> BrowserTab {
   tab
 }
 
-fn set_stride(tab: BrowserTab, stride: Int) {
-  tab.click(role(:tab, "Ranks"))
-  tab.type("Stride", "{stride}")
-}
-
 fn add_on(tab: BrowserTab, drill: Drill, step: Int) {
   tab.type("Step", "{step}")
   tab.click("Add {drill.label}")
-}
-
-fn enter_step(tab: BrowserTab, position: Int, step: Int) {
-  tab.click(css("#call-{position}"))
-  tab.type("On step", "{step}")
-  tab.press("enter")
 }
 
 test "ticking the box moves nothing, and it's there wherever the track is" {
@@ -40,7 +29,7 @@ test "ticking the box moves nothing, and it's there wherever the track is" {
   expect steps(tab) == [5, 9, 25, 35, 49, 69, 84, 91, 97]
   expect heading(tab) == "2 things to put right"
   for section in Section.all.filter(it => it.has_timeline) {
-    tab.click(role(:tab, section.label))
+    open_section(tab, section.label)
     expect tab.is_checked("Peg the route")
   }
 }
@@ -48,22 +37,22 @@ test "ticking the box moves nothing, and it's there wherever the track is" {
 test "the steps follow the stride, through a reload, until the box is unticked" {
   set_time_limit(120s)
   tab = open_pegged_example()
-  set_stride(tab, 54)
+  set_slider(tab, "Stride", 54)
   expect steps(tab) == [5, 11, 29, 41, 57, 81, 98, 105, 111] and heading(tab) == "Ready for parade"
   tab.reload()
-  set_stride(tab, 75)
+  set_slider(tab, "Stride", 75)
   expect steps(tab) == [5, 9, 21, 31, 43, 61, 72, 79, 85]
-  set_stride(tab, 64)
+  set_slider(tab, "Stride", 64)
   expect steps(tab) == [5, 9, 25, 35, 49, 69, 84, 91, 97]
   tab.click("Peg the route")
-  set_stride(tab, 54)
+  set_slider(tab, "Stride", 54)
   expect steps(tab) == [5, 9, 25, 35, 49, 69, 84, 91, 97]
   expect findings(tab).any(it => it.starts_with("Left wheel on step 49 isn't obeyed"))
 }
 
 test "ticking and unticking can each be undone" {
   tab = open_pegged_example()
-  set_stride(tab, 54)
+  set_slider(tab, "Stride", 54)
   tab.click("Peg the route")
   expect steps(tab) == [5, 11, 29, 41, 57, 81, 98, 105, 111]
   tab.click("Undo")
@@ -95,8 +84,7 @@ test "a wider wheel begins sooner, and the next may have to wait for it" {
 }
 
 test "a wider column begins its wheel sooner" {
-  tab = open_plan(pegged_corner())
-  tab.click(role(:tab, "Ranks"))
+  tab = open_plan(pegged_corner(), "Ranks")
   tab.type("Marchers abreast", "5")
   expect steps(tab) == [5, 23, 53, 59]
 }
@@ -118,8 +106,7 @@ test "the track is re-timed after a command is added or removed" {
 }
 
 test "a change of rules can move commands earlier, and one Undo takes it all back" {
-  tab = open_plan(pegged_corner())
-  tab.click(role(:tab, "Tradition"))
+  tab = open_plan(pegged_corner(), "Tradition")
   tab.type("Steps to run on for Halt", "3 steps")
   expect steps(tab) == [5, 25, 53, 59]
   expect tab.is_visible("2 commands moved to keep to the pegged route.")
@@ -129,15 +116,16 @@ test "a change of rules can move commands earlier, and one Undo takes it all bac
 
 test "a rule that only fits by moving commands earlier is taken" {
   set_time_limit(120s)
-  tab = open_plan(pegged(open_ground(1, [(5, :step_off), (1995, :halt), (2000, :left_turn)])))
-  tab.click(role(:tab, "Tradition"))
+  tab = open_plan(
+    pegged(open_ground(1, [(5, :step_off), (1995, :halt), (2000, :left_turn)])),
+    "Tradition",
+  )
   tab.type("Steps to run on for Halt", "4 steps")
   expect steps(tab) == [5, 1991, 1998]
 }
 
 test "the steps follow the starting point" {
-  tab = open_plan(pegged_corner())
-  tab.click(role(:tab, "Square"))
+  tab = open_plan(pegged_corner(), "Square")
   for _ in 0..10 { tab.press_in(role(:button, "Starting point"), "left") }
   expect steps(tab) == [5, 33, 63, 69]
   expect chalked(tab) == ["Peg 67.5 m east, 50.0 m south", "Peg 67.5 m east, 32.5 m south"]
@@ -145,10 +133,10 @@ test "the steps follow the starting point" {
 
 test "a command whose step is typed is pegged where it lands" {
   tab = open_plan(pegged_corner())
-  enter_step(tab, 2, 45)
+  set_step(tab, 2, "45")
   expect steps(tab) == [5, 25, 45, 61]
   expect chalked(tab)[1] == "Peg 67.5 m east, 38.9 m south"
-  set_stride(tab, 50)
+  set_slider(tab, "Stride", 50)
   expect steps(tab) == [5, 31, 57, 73]
 }
 
@@ -170,14 +158,14 @@ fn open_long_wait() -> BrowserTab {
 test "a stride at which the route wouldn't fit is refused, with one notice at a time" {
   set_time_limit(120s)
   tab = open_long_wait()
-  for stride in [54, 53] { set_stride(tab, stride) }
+  for stride in [54, 53] { set_slider(tab, "Stride", stride) }
   expect tab.count(css("[data-kind=error]"), showing: refusal) == 1
   expect tab.value("Stride") == "64" and steps(tab) == [5, 25, 1999] and tab.is_disabled("Undo")
   tab.click("OK")
   expect not tab.is_visible(refusal)
-  set_stride(tab, 54)
+  set_slider(tab, "Stride", 54)
   expect tab.is_visible(refusal)
-  set_stride(tab, 75)
+  set_slider(tab, "Stride", 75)
   expect steps(tab) == [5, 21, 1995]
 }
 
@@ -186,7 +174,7 @@ test "an edit or a rule after which the route wouldn't fit is refused too" {
   tab = open_long_wait()
   match each("add", "type", "drag", "rule") {
     "add" => add_on(tab, :step_short, 9)
-    "type" => enter_step(tab, 0, 11)
+    "type" => set_step(tab, 0, "11")
     "drag" => {
       tab.point_at(css(".lanes"), F64(left_edge(5)) + 13.0, 20.0)
       tab.pointer_down()
@@ -194,7 +182,7 @@ test "an edit or a rule after which the route wouldn't fit is refused too" {
       tab.pointer_up()
     }
     else => {
-      tab.click(role(:tab, "Tradition"))
+      open_section(tab, "Tradition")
       tab.type("Steps of warning for Step off", "8 steps")
     }
   }
@@ -205,14 +193,14 @@ test "an edit or a rule after which the route wouldn't fit is refused too" {
 test "a command that's moved past the wheels and back is on its new peg" {
   set_time_limit(120s)
   tab = open_pegged_example()
-  enter_step(tab, 5, 15)
+  set_step(tab, 5, "15")
   expect steps(tab) == [5, 9, 15, 29, 45, 65, 110, 117, 123]
-  enter_step(tab, 2, 69)
+  set_step(tab, 2, "69")
   expect steps(tab) == [5, 9, 25, 35, 49, 69, 84, 91, 97]
   expect not findings(tab).any(it => it.contains("misses its peg"))
   expect chalked(tab)[4] == "Peg 18.2 m east, 6.9 m south"
   tab.click("Undo")
-  tab.click(role(:tab, "Rehearsal"))
+  open_section(tab, "Rehearsal")
   expect steps(tab) == [5, 9, 15, 29, 45, 65, 110, 117, 123]
 }
 
@@ -221,7 +209,7 @@ test "a moved command waits for room after those before it, once they're re-time
     (5, :step_off), (9, :step_short), (13, :forward), (25, :left_wheel), (55, :halt),
   ]))
   tab.click("Peg the route")
-  enter_step(tab, 2, 29)
+  set_step(tab, 2, "29")
   expect steps(tab) == [5, 9, 29, 33, 61] and heading(tab) == "Ready for parade"
   expect tab.texts(css(".inspector h2")) == ["4. Forward"]
   expect chalked(tab)[2] == "Peg 64.1 m east, 49.4 m south"

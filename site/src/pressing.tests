@@ -1,23 +1,19 @@
 // A press that comes straight after typing, with no Enter in between.
-import test_tabs { BrowserTab, css, in_row, open_tab, role, wait }
-import ./page { Press, calls, middle_of, open_plan, press_on, pull, small_plan, steps }
+import test_tabs { BrowserTab, css, in_row, role, wait }
+import ./page {
+  Press, calls, choose_command, middle_of, open_example, open_plan, open_section, press_on, pull,
+  small_plan, steps,
+}
 import ./rules/pegs { pegged }
 import ./rules/square { Landmark, Point }
 
 with test_tabs
 
-fn open_example(section: Str, chosen: Int) -> BrowserTab {
-  tab = open_tab("/")
-  tab.resize(1280, 800)
-  tab.click(role(:tab, section))
-  tab.click(css("#call-{chosen}"))
-  tab
-}
-
 fn footprint(step: Int) -> Text { css(".print:nth-of-type({step})") }
 
 test "a click on the track sets the typed wait, and goes to the step that was clicked" {
-  tab = open_example("Rehearsal", 0)
+  tab = open_example()
+  choose_command(tab, 0)
   tab.type("Wait in seconds", "30")
   press_on(tab, footprint(15), each(Press.click, :tap))
   expect steps(tab) == [55, 59, 75, 85, 99, 119, 134, 141, 147]
@@ -27,14 +23,16 @@ test "a click on the track sets the typed wait, and goes to the step that was cl
 }
 
 test "so it does after a typed step" {
-  tab = open_example("Rehearsal", 0)
+  tab = open_example()
+  choose_command(tab, 0)
   tab.type("On step", "61")
   press_on(tab, footprint(15), each(Press.click, :tap))
   expect calls(tab).has("Step off, step 61, left foot") and tab.value("Step") == "15"
 }
 
 test "Pause sets the typed wait, and stops the preview where it is" {
-  tab = open_example("Rehearsal", 0)
+  tab = open_example()
+  choose_command(tab, 0)
   tab.click("Rehearse")
   tab.type("Wait in seconds", "10")
   press_on(tab, "Pause", each(Press.click, :tap))
@@ -43,7 +41,8 @@ test "Pause sets the typed wait, and stops the preview where it is" {
 }
 
 test "the fountain can be dragged straight after a step is typed" {
-  tab = open_example("Square", 8)
+  tab = open_example("Square")
+  choose_command(tab, 8)
   tab.type("On step", "101")
   pull(tab, 26.0, 11.5, -3.0, 0.0)
   tab.pointer_up()
@@ -68,10 +67,10 @@ fn open_and_type(section: Str, typing: Typing) -> BrowserTab {
   plan.square.landmarks = [Landmark { kind: :fountain, at: Point { x: 800, y: 600 }, radius: 200 }]
   tab = open_plan(pegged(plan))
   tab.resize(1280, 1500)
-  tab.click(role(:tab, section))
+  open_section(tab, section)
   if section == "Square" { tab.click(role(:button, "Fountain")) }
   if section == "Ranks" { tab.click("Swap Dee") }
-  tab.click(css("#call-{typing.chosen}"))
+  choose_command(tab, typing.chosen)
   tab.type("Step", "9")
   tab.type(typing.label, typing.text)
   tab
@@ -204,7 +203,8 @@ test "so it does for a change of rules, and after a number that's refused" {
 }
 
 test "the preview's slider keeps its scale while a press on it sets a longer wait" {
-  tab = open_example("Rehearsal", 0)
+  tab = open_example()
+  choose_command(tab, 0)
   press = each(Press.shaky_click, :tap)
   press_on(tab, "Step", press)
   pointed_at = tab.value("Step")
@@ -220,7 +220,8 @@ test "Delete removes the command that was pressed, wherever the typed number has
   // Its button passes to another command, or Eyes right comes under the pointer, or nothing does.
   (field, text, chosen) =
     each(("On step", "41", 1), ("Wait in seconds", "11", 0), ("Wait in seconds", "30", 0))
-  tab = open_example("Rehearsal", chosen)
+  tab = open_example()
+  choose_command(tab, chosen)
   tab.type(field, text)
   press_on(tab, css("#call-2 .pin"), each(Press.click, :tap))
   expect calls(tab).has("Eyes front, step {tab.value("Step")}, left foot")
@@ -230,7 +231,8 @@ test "Delete removes the command that was pressed, wherever the typed number has
 
 test "a press on nothing, on another field or on a dimmed Undo still enters the number" {
   set_time_limit(120s)
-  tab = open_example("Rehearsal", 7)
+  tab = open_example()
+  choose_command(tab, 7)
   target = each(css(".position"), "Wait in seconds", "Undo")
   tab.type("On step", "103")
   press_on(tab, target, each(Press.click, :tap))
@@ -239,21 +241,23 @@ test "a press on nothing, on another field or on a dimmed Undo still enters the 
 }
 
 test "nothing is entered by a press inside the field, by Escape, or by the end of the march" {
-  tab = open_example("Rehearsal", 8)
+  tab = open_example()
+  choose_command(tab, 8)
   tab.click("Rehearse")
   tab.type("Wait in seconds", "30")
   tab.click("Wait in seconds")
   wait(12s)
   expect tab.value("Wait in seconds") == "30" and tab.value("Step") == "113"
   tab.press("escape")
-  tab.click(css("#call-0"))
+  choose_command(tab, 0)
   expect tab.value("Wait in seconds") == "2" and tab.is_disabled("Undo")
 }
 
 test "Show goes to a finding where the typed wait has moved it" {
-  tab = open_example("Rehearsal", 8)
+  tab = open_example()
+  choose_command(tab, 8)
   tab.click("Add Forward")
-  tab.click(css("#call-0"))
+  choose_command(tab, 0)
   tab.resize(1280, 1500)
   tab.type("Wait in seconds", "30")
   press_on(tab, "Show step 101", :click)
@@ -261,7 +265,8 @@ test "Show goes to a finding where the typed wait has moved it" {
 }
 
 test "a step that doesn't read as a number moves nothing, however the field is left" {
-  tab = open_example("Rehearsal", 0)
+  tab = open_example()
+  choose_command(tab, 0)
   for leave in ["enter", "tab", footprint(15), css("#call-1")] {
     tab.type("On step", "61x")
     if leave is "enter" | "tab" { tab.press(leave) } else { press_on(tab, leave, :click) }
@@ -270,7 +275,8 @@ test "a step that doesn't read as a number moves nothing, however the field is l
 }
 
 test "Delete removes the piece that was pressed, though the typed width redraws the square" {
-  tab = open_example("Square", 3)
+  tab = open_example("Square")
+  choose_command(tab, 3)
   tab.type("Width in meters", "70")
   press_on(tab, role(:button, "Fountain"), each(Press.click, :tap))
   tab.press("delete")

@@ -1,6 +1,6 @@
 // No claim reaches a view, so these put awkward parades on the page and read them back.
-import test_tabs { BrowserTab, css, role }
-import ./page { calls, open_plan, small_plan }
+import test_tabs { css }
+import ./page { calls, open_plan, open_section, small_plan }
 import ./rules/drill { Drill }
 import ./rules/plan { Plan }
 import ./rules/track { Call }
@@ -57,7 +57,7 @@ test "the track, the caption and the card give each command's words, step and fo
     last_word = call.step
   }
 
-  tab.click(role(:tab, "Calling card"))
+  open_section(tab, "Calling card")
   expect tab.texts(css(".spoken")) == card
   expect tab.texts(css(".footing")) == placed.map(call => "{foot_on(call.step)} {call.step}")
 }
@@ -95,16 +95,16 @@ test "every section names just those who are asked for too much" {
     .flat_map(names => names.split_text(", ").list().map(name => Text(name)))
   expect plan.ranks.members.all(member => banded.has(member.name) == over.has(member.name))
 
-  tab.click(role(:tab, "Ranks"))
+  open_section(tab, "Ranks")
   for member in 0..6 {
     expect tab.count(css(".over #name-{member}")) == Int(over.has(plan.ranks.members[member].name))
   }
 
-  tab.click(role(:tab, "Finish"))
+  open_section(tab, "Finish")
   expect tab.texts(css("tbody tr:has(.danger) td"))
       .filter(text => plan.ranks.members.any(it => it.name == text))
     == over
 
-  tab.click(role(:tab, "Calling card"))
+  open_section(tab, "Calling card")
   expect tab.texts(css(".caution b")) == over
 }

@@ -1,6 +1,6 @@
 // The heading, the list under it and the card's cautions have to agree, whatever is wrong.
-import test_tabs { BrowserTab, css, role }
-import ./page { findings, heading, open_plan }
+import test_tabs { BrowserTab, css }
+import ./page { findings, heading, open_plan, open_section }
 import ./rules/pegs { pegged }
 import ./rules/plan { Plan }
 import ./rules/samples { left_wheel, open_ground, pegged_corner }
@@ -11,7 +11,7 @@ import ./rules/vector { Vector }
 with test_tabs
 
 fn cautions(tab: BrowserTab) -> List<Text> {
-  tab.click(role(:tab, "Calling card"))
+  open_section(tab, "Calling card")
   tab.texts(css(".caution"))
 }
 
@@ -170,7 +170,7 @@ test "those who meet are given by name, and Show goes to their step" {
   plan.ranks.members[45].name = "Abe"
   tab = open_plan(plan)
   expect findings(tab) == ["The column runs into itself on step 36: Zoe and Abe."]
-  tab.click(role(:tab, "Square"))
+  open_section(tab, "Square")
   tab.click(css(".findings button", text: "Show"))
   expect tab.texts(css(".position b")) == ["Step 36"] and tab.is_visible("Close-up")
 }

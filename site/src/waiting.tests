@@ -1,6 +1,8 @@
 // Waits on the page: the field that sets one, and the card that gives it.
 import test_tabs { BrowserTab, css, open_tab, role, wait }
-import ./page { chalked, findings, open_plan, set_wait, steps }
+import ./page {
+  chalked, choose_command, findings, open_plan, open_section, set_slider, set_wait, steps,
+}
 import ./rules/pegs { pegged }
 import ./rules/samples { open_ground }
 
@@ -11,29 +13,24 @@ const range = "Give a wait from 1 to 600 seconds."
 const refusal = "That wait wouldn't fit on the track."
 const example_steps: List<Int> = [5, 9, 25, 35, 49, 69, 84, 91, 97]
 
-fn set_slider(tab: BrowserTab, label: Str, number: Int) {
-  tab.click(role(:tab, "Ranks"))
-  tab.type(label, "{number}")
-}
-
 fn shown_wait(tab: BrowserTab, position: Int) -> Text? {
-  tab.click(css("#call-{position}"))
+  choose_command(tab, position)
   if tab.is_visible(field) { tab.value(field) } else { none }
 }
 
 // Opens the card, and reads each wait with the number of its line.
 fn card_waits(tab: BrowserTab) -> List<Text> {
-  tab.click(role(:tab, "Calling card"))
+  open_section(tab, "Calling card")
   lines = tab.texts(css("li:has(.wait) .ordinal"))
   waits = tab.texts(css(".wait"))
-  tab.click(role(:tab, "Rehearsal"))
+  open_section(tab, "Rehearsal")
   List.filled_by(waits.size, i => "{lines[i]}: {waits[i]}")
 }
 
 fn finishing_spots(tab: BrowserTab) -> List<Text> {
-  tab.click(role(:tab, "Finish"))
+  open_section(tab, "Finish")
   spots = tab.texts(css(".finish-report [role=row], .finish-report tr"))
-  tab.click(role(:tab, "Rehearsal"))
+  open_section(tab, "Rehearsal")
   spots
 }
 
@@ -62,7 +59,7 @@ test "later commands move with a wait, whether or not the box is ticked, and fin
   set_time_limit(120s)
   tab = open_tab("/")
   spots = finishing_spots(tab)
-  tab.click(css("#call-7"))
+  choose_command(tab, 7)
   if each(false, true) { tab.click("Later commands move with it") }
   set_wait(tab, 7, "5")
   expect steps(tab) == [5, 9, 25, 35, 49, 69, 84, 93, 99]
@@ -102,7 +99,7 @@ test "anything but a whole number from 1 to 600 is answered once with that range
   set_time_limit(120s)
   key = each("enter", "tab")
   tab = open_tab("/")
-  tab.click(css("#call-8"))
+  choose_command(tab, 8)
   for text in ["0", "601", "2.5", "", "-5", "2:00", "1e999"] {
     tab.type(field, text)
     tab.press(key)
@@ -132,7 +129,7 @@ test "a wait that wouldn't fit is refused, pegged or not" {
 test "passing through the field changes nothing, but typing what it shows sets that wait" {
   // 7 steps take 3.9 seconds, and 6 take 3.3.
   tab = open_plan(open_ground(9, [(5, :step_off), (25, :halt), (32, :left_turn)]))
-  tab.click(css("#call-2"))
+  choose_command(tab, 2)
   tab.press_in(field, "enter")
   tab.press("tab")
   expect tab.value(field) == "3" and tab.is_disabled("Undo")

@@ -1,5 +1,5 @@
-import test_tabs { BrowserTab, css, role }
-import ../page { one_wheel, open_plan, small_plan }
+import test_tabs { css, role }
+import ../page { one_wheel, open_plan, open_section, small_plan }
 import ../rules/example
 import ../rules/pegs { pegged }
 import ../rules/plan { Plan }
@@ -10,14 +10,8 @@ import ../rules/vector { Vector }
 
 with test_tabs
 
-fn open_card(plan: Plan) -> BrowserTab {
-  tab = open_plan(plan)
-  tab.click(role(:tab, "Calling card"))
-  tab
-}
-
 test "the card counts from each word to the next warning and word, and gives the foot" {
-  tab = open_card(small_plan([(5, :step_off), (14, :right_wheel), (31, :halt)]))
+  tab = open_plan(small_plan([(5, :step_off), (14, :right_wheel), (31, :halt)]), "Calling card")
   expect tab.texts(css(".spoken"))
     == ["1 By the left, quick… 5 March", "7 Right… 9 Wheel", "15 Parade… 17 Halt"]
   expect tab.texts(css(".footing")) == ["Left 5", "Right 14", "Left 31"]
@@ -27,7 +21,10 @@ test "the card counts from each word to the next warning and word, and gives the
 }
 
 test "the card says what's still wrong" {
-  tab = open_card(small_plan([(5, :step_off), (9, :left_wheel), (25, :halt), (31, :halt)]))
+  tab = open_plan(
+    small_plan([(5, :step_off), (9, :left_wheel), (25, :halt), (31, :halt)]),
+    "Calling card",
+  )
   expect tab.texts(css(".remark strong, .caution")) == [
     "Not obeyed: the ranks are at the halt",
     "Cy is asked for too long a stride on steps 10–19.",
@@ -36,18 +33,22 @@ test "the card says what's still wrong" {
 }
 
 test "the card says where a wheel is cut short, on that wheel's line alone" {
-  tab = open_card(open_ground(9, [
-    (5, :step_off), (10, :right_wheel), (23, :left_wheel), (27, :halt),
-  ]))
+  tab = open_plan(
+    open_ground(9, [(5, :step_off), (10, :right_wheel), (23, :left_wheel), (27, :halt)]),
+    "Calling card",
+  )
   expect tab.texts(css(".remark")).filter(remark => remark != "")
     == ["90° right, inside radius 3.0 m", "90° left, inside radius 3.0 m. Cut short at 44°"]
 }
 
 test "a wait of 10 seconds or more is given beside the boxes, but not a time on the move" {
   // At 108 steps a minute, 18 steps take 10 seconds, and 17 take 9.4.
-  tab = open_card(open_ground(9, [
-    (5, :step_off), (45, :halt), (62, :left_turn), (80, :right_turn), (197, :halt),
-  ]))
+  tab = open_plan(
+    open_ground(9, [
+      (5, :step_off), (45, :halt), (62, :left_turn), (80, :right_turn), (197, :halt),
+    ]),
+    "Calling card",
+  )
   lines = List.filled_by(5, i => tab.texts(css(".calling-card li:nth-child({i + 1}) .wait")))
   expect lines == [[], [], [], ["Wait 0:10"], ["Wait 1:05"]]
   expect tab.texts(css(".spoken"))[3] == "16 Right… 18 Turn"
@@ -55,7 +56,7 @@ test "a wait of 10 seconds or more is given beside the boxes, but not a time on 
 }
 
 test "a pegged command's line gives its peg" {
-  tab = open_card(pegged(example.memorial_parade()))
+  tab = open_plan(pegged(example.memorial_parade()), "Calling card")
   lines = List.filled_by(9, i => tab.texts(css(".calling-card li:nth-child({i + 1}) .chalk")))
   expect lines.map(line => line.size) == [0, 1, 1, 1, 1, 1, 1, 0, 0]
   expect lines[1] == ["Peg 7.8 m east, 16.5 m south"]
@@ -66,7 +67,7 @@ test "a peg is measured from the north-west corner, and a miss is marked on its 
   var plan = pegged_corner()
   plan.square.corners[0] = Point { x: -1000, y: -200 }
   plan.move_peg(2, Vector { x: 7100.0, y: 3250.0 })
-  tab = open_card(plan)
+  tab = open_plan(plan, "Calling card")
   expect tab.texts(css(".chalk"))
     == ["Peg 77.5 m east, 52.0 m south", "Peg 81.0 m east, 34.5 m south"]
   expect tab.texts(css(".missed")) == ["Halt on step 55 misses its peg by 3.5 m."]
@@ -75,7 +76,7 @@ test "a peg is measured from the north-west corner, and a miss is marked on its 
 
 test "the pegged example fits one A4 sheet" {
   // That's 794 by 1123 pixels, less margins of 2 cm.
-  tab = open_card(pegged(example.memorial_parade()))
+  tab = open_plan(pegged(example.memorial_parade()), "Calling card")
   tab.resize(642, 971)
   tab.set_printing(true)
   card = tab.bounding_box(css(".calling-card"))
@@ -83,14 +84,14 @@ test "the pegged example fits one A4 sheet" {
 }
 
 test "the card takes the parade's name, and says when it's empty" {
-  tab = open_card(small_plan([]))
+  tab = open_plan(small_plan([]), "Calling card")
   tab.type("Name of the parade", "Anzac Day")
   expect tab.texts(css(".calling-card h2")) == ["Anzac Day"]
   expect tab.is_visible("There are no commands on the track yet.")
 }
 
 test "printing gives the card alone, even from the rehearsal" {
-  tab = if each(true, false) { open_card(one_wheel()) } else { open_plan(one_wheel()) }
+  tab = open_plan(one_wheel(), each("Calling card", "Rehearsal"))
   expect tab.is_visible(css(".masthead")) and tab.is_visible(css(".sidebar"))
   tab.set_printing(true)
   expect tab.is_visible(css(".calling-card"))
@@ -98,12 +99,12 @@ test "printing gives the card alone, even from the rehearsal" {
 }
 
 test "the count starts at the last word, and not after its run-on" {
-  tab = open_card(small_plan([(5, :step_off), (11, :halt), (20, :left_turn)]))
+  tab = open_plan(small_plan([(5, :step_off), (11, :halt), (20, :left_turn)]), "Calling card")
   expect tab.texts(css(".spoken"))[2] == "7 Left… 9 Turn"
 }
 
 test "the sketch follows the middle of the column" {
-  route = open_card(one_wheel()).attribute(css(".route"), "d") else ""
+  route = open_plan(one_wheel(), "Calling card").attribute(css(".route"), "d") else ""
   expect route.starts_with("M 500 1500 ") and route.ends_with(" L 1200 708")
 }
 
@@ -116,7 +117,7 @@ fn ceremony(turns: Int) -> Plan {
 }
 
 test "the pins for a ceremony at the halt aren't printed over the card's words" {
-  tab = open_card(ceremony(3))
+  tab = open_plan(ceremony(3), "Calling card")
   words = tab.bounding_box(css(".particulars"))
   expect tab.bounding_boxes(css(".pin-head")).count(pin => pin.overlaps(words)) == 0
 }
@@ -132,7 +133,7 @@ test "every pin is inside its drawing, on the card and in the preview" {
   )
   tab = open_plan(plan)
   for (section, drawing) in [("Rehearsal", ".ground svg[role]"), ("Calling card", ".desk svg")] {
-    tab.click(role(:tab, section))
+    open_section(tab, section)
     frame = tab.bounding_box(css(drawing))
     pins = tab.bounding_boxes(css("{drawing} .pin-head"))
     expect pins.size == 10

@@ -1,5 +1,7 @@
 import test_tabs { BrowserTab, css, open_tab, role }
-import ../page { Press, calls, one_wheel, open_plan, press_on, small_plan, steps }
+import ../page {
+  Press, calls, choose_command, enter, one_wheel, open_plan, press_on, small_plan, steps,
+}
 import ../rules/pegs { pegged }
 import ../rules/samples { open_ground }
 import ../rules/track { Call, Wheel }
@@ -11,11 +13,6 @@ fn choose_wheel() -> BrowserTab {
   tab = open_plan(one_wheel())
   tab.click("Left wheel, step 9, left foot")
   tab
-}
-
-fn enter_step(tab: BrowserTab, text: Str) {
-  tab.type("On step", text)
-  tab.press("enter")
 }
 
 test "a wheel shows its timing and its strides, which a wider wheel evens out" {
@@ -42,7 +39,7 @@ test "a wheel that's over within one step shows the strides that are really take
 test "a step that's typed is put right, whatever it is" {
   tab = choose_wheel()
   for (typed, step) in [("12", "13"), ("14", "15"), ("-3", "9"), ("soon", "9")] {
-    enter_step(tab, typed)
+    enter(tab, "On step", typed)
     expect calls(tab)[1] == "Left wheel, step {step}, left foot"
     if typed != "soon" { expect tab.value("On step") == step }
   }
@@ -59,7 +56,7 @@ test "later commands can move with the chosen one" {
 
 test "a command that's moved past the halt says why it isn't obeyed" {
   tab = choose_wheel()
-  enter_step(tab, "31")
+  enter(tab, "On step", "31")
   expect tab.is_visible("This isn't obeyed, because the ranks are at the halt.")
   tab.click("Remove this command")
   expect calls(tab).size == 2 and not tab.is_visible("Remove this command")
@@ -144,7 +141,7 @@ fn open_five_commands() -> BrowserTab {
 }
 
 fn type_for_eyes_right(tab: BrowserTab, step: Str) {
-  tab.click(css("#call-2"))
+  choose_command(tab, 2)
   tab.type("On step", step)
 }
 
@@ -169,7 +166,7 @@ test "however a command is pressed, it's chosen, and a typed step does what Ente
   before = calls(tab)
   type_for_eyes_right(tab, "23")
   if carries_later { tab.click("Later commands move with it") }
-  enter_step(tab, typed)
+  enter(tab, "On step", typed)
   entered = calls(tab)
 
   for (target, press) in [
@@ -200,14 +197,14 @@ test "a pressed command is chosen even if the typed step re-times it" {
   ])))
   chip = css("#call-{pressed} .pin")
   pin = css(".call-pin:nth-child({pressed + 1} of .call-pin) .pin-head")
-  tab.click(css("#call-{chosen}"))
-  enter_step(tab, typed)
+  choose_command(tab, chosen)
+  enter(tab, "On step", typed)
   entered = calls(tab)
 
   for (target, press) in [(chip, Press.click), (pin, Press.click), (pin, Press.tap)] {
     tab.click("Undo")
     expect tab.is_disabled("Undo")
-    tab.click(css("#call-{chosen}"))
+    choose_command(tab, chosen)
     tab.type("On step", typed)
     press_on(tab, target, press)
     expect calls(tab) == entered and tab.has_text(css(".inspector h2"), name)
@@ -239,7 +236,7 @@ test "however a command is pressed, it's chosen, and a typed wait does what Ente
     (pin, Press.click),
     (pin, Press.tap),
   ] {
-    tab.click(css("#call-2"))
+    choose_command(tab, 2)
     tab.type("Wait in seconds", typed)
     press_on(tab, target, press)
     expect steps(tab) == expected and tab.texts(css(".inspector h2")) == [name]

@@ -1,13 +1,7 @@
-import test_tabs { BrowserTab, css, open_tab, role }
-import ../page { attributes, one_wheel, open_plan, small_plan }
+import test_tabs { BrowserTab, css, open_tab }
+import ../page { attributes, enter, one_wheel, open_plan, open_section, small_plan }
 
 with test_tabs
-
-fn open_ranks() -> BrowserTab {
-  tab = open_plan(one_wheel())
-  tab.click(role(:tab, "Ranks"))
-  tab
-}
 
 fn names(tab: BrowserTab) -> List<Text> {
   List.filled_by(tab.count(css(".member")), index => tab.value(css("#name-{index}")))
@@ -15,13 +9,8 @@ fn names(tab: BrowserTab) -> List<Text> {
 
 fn flagged(tab: BrowserTab) -> List<Text> { tab.texts(css(".too-long b")) }
 
-fn enter_limit(tab: BrowserTab, name: Str, limit: Str) {
-  tab.type("Stride limit for {name}", limit)
-  tab.press("enter")
-}
-
 test "each place shows the longest stride that it needs, at any pace and spacing" {
-  tab = open_ranks()
+  tab = open_plan(one_wheel(), "Ranks")
   expect tab.texts(css(".needed"))[..3] == ["needs 60 cm", "needs 60 cm", "needs 75 cm"]
   tab.type("Stride", "50")
   tab.type("Between files", "200")
@@ -30,38 +19,38 @@ test "each place shows the longest stride that it needs, at any pace and spacing
 }
 
 test "a limit can be stated, changed and withdrawn, and a silly one is turned down" {
-  tab = open_ranks()
-  enter_limit(tab, "Flo", "74")
+  tab = open_plan(one_wheel(), "Ranks")
+  enter(tab, "Stride limit for Flo", "74")
   expect flagged(tab) == ["Cy", "Flo"] and tab.count(css(".member.over")) == 2
-  enter_limit(tab, "Cy", "")
-  enter_limit(tab, "Flo", "740")
+  enter(tab, "Stride limit for Cy", "")
+  enter(tab, "Stride limit for Flo", "740")
   expect flagged(tab) == ["Flo"]
 }
 
 test "a limit that's out of range is refused with the range, and the old one is kept" {
   tab = open_tab("/")
-  tab.click(role(:tab, "Ranks"))
-  enter_limit(tab, "Arthur Bell", each("15", "151"))
+  open_section(tab, "Ranks")
+  enter(tab, "Stride limit for Arthur Bell", each("15", "151"))
   expect tab.has_text(css("body"), "Give a stride from 20 to 150 cm")
   expect tab.value("Stride limit for Arthur Bell") == "70" and tab.is_disabled("Undo")
   for limit in ["20", "150"] {
-    enter_limit(tab, "Arthur Bell", limit)
+    enter(tab, "Stride limit for Arthur Bell", limit)
     tab.reload()
-    tab.click(role(:tab, "Ranks"))
+    open_section(tab, "Ranks")
     expect tab.value("Stride limit for Arthur Bell") == limit
   }
 }
 
 test "a member's card is marked only once the limit is under the stride that's needed" {
-  tab = open_ranks()
+  tab = open_plan(one_wheel(), "Ranks")
   for (limit, marked) in [("75", 0), ("74", 1)] {
-    enter_limit(tab, "Cy", limit)
+    enter(tab, "Stride limit for Cy", limit)
     expect tab.count(css(".member.over")) == marked
   }
 }
 
 test "a name is flagged as it's typed, and is undone in one go" {
-  tab = open_ranks()
+  tab = open_plan(one_wheel(), "Ranks")
   tab.type("Name, Rank 1, file 3", "Cyr")
   tab.type("Name, Rank 1, file 3", "Cyril")
   expect flagged(tab) == ["Cyril"]
@@ -70,7 +59,7 @@ test "a name is flagged as it's typed, and is undone in one go" {
 }
 
 test "two members change places, and take their limits with them" {
-  tab = open_ranks()
+  tab = open_plan(one_wheel(), "Ranks")
   tab.click("Swap Cy")
   tab.click("Swap Dee")
   expect names(tab) == ["Ann", "Bob", "Dee", "Cy", "Ed", "Flo"]
@@ -78,7 +67,7 @@ test "two members change places, and take their limits with them" {
 }
 
 test "a swap that's half made is dropped when someone is removed" {
-  tab = open_ranks()
+  tab = open_plan(one_wheel(), "Ranks")
   tab.click("Swap Flo")
   tab.click("Remove Ann")
   tab.click("Swap Bob")
@@ -87,7 +76,7 @@ test "a swap that's half made is dropped when someone is removed" {
 }
 
 test "a new marcher starts a new rank, and the last one can't be removed" {
-  tab = open_ranks()
+  tab = open_plan(one_wheel(), "Ranks")
   tab.click("Add a marcher")
   expect tab.is_visible("7 marchers in 3 ranks") and tab.is_focused("Name, Rank 3, file 1")
   tab.type("Marchers abreast", "4")
@@ -97,7 +86,7 @@ test "a new marcher starts a new rank, and the last one can't be removed" {
 }
 
 test "each bar is that member's stride on the preview's step" {
-  tab = open_ranks()
+  tab = open_plan(one_wheel(), "Ranks")
   tab.type("Step", "10")
   for (card, percent) in [(1, 30), (3, 50), (6, 40)] {
     style = tab.attribute(css(".member:nth-child({card}) .stride"), "style") else ""
@@ -109,12 +98,11 @@ test "each bar is that member's stride on the preview's step" {
 }
 
 test "the distance, the short step and the cadence each change the march" {
-  tab = open_plan(small_plan([(5, :step_off), (9, :step_short), (13, :halt)]))
-  tab.click(role(:tab, "Ranks"))
+  tab = open_plan(small_plan([(5, :step_off), (9, :step_short), (13, :halt)]), "Ranks")
   tab.type("Between ranks", "200")
   tab.type("Short step", "80")
   tab.type("Steps a minute", "60")
-  tab.click(role(:tab, "Rehearsal"))
+  open_section(tab, "Rehearsal")
 
   // That's five strides of 60 cm and five of 48, from 2 m behind the start.
   expect attributes(tab, ".finish", "transform")[4] == "translate(840 1500) rotate(0)"
