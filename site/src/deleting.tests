@@ -1,7 +1,9 @@
 // What Delete removes under Square, where both a command and a piece can be chosen.
 import json
 import test_tabs { BrowserTab, css, role }
-import ./page { calls, one_wheel, open_example, open_plan, open_section, pull }
+import ./page {
+  calls, drag, on_ground, on_step, one_wheel, open_example, open_plan, open_section, pull,
+}
 import ./rules/pegs { pegged }
 import ./rules/plan { Plan }
 import ./rules/square { Landmark, Point }
@@ -47,13 +49,6 @@ fn everything(tab: BrowserTab) -> List<Text> {
     + plan.track.calls.map(call => Text(call.drill.label))
 }
 
-// A finger's drag leaves the focus where it was.
-fn drag_by_finger(tab: BrowserTab, target: Str, x: F64, y: F64, to_x: F64) {
-  tab.finger_down(target, x, y)
-  tab.finger_move(target, to_x, y)
-  tab.finger_up()
-}
-
 table Way        | removes: Text? {
   click_command  | "Halt"
   key_command    | "Halt"
@@ -73,17 +68,18 @@ table Way        | removes: Text? {
   click_peg      | none
 }
 
+// A finger's drag leaves the focus where it was.
 fn choose(tab: BrowserTab, way: Way) {
   match way {
     :click_command => tab.click(css("#call-2"))
     :key_command => tab.focus(css("#call-2"))
-    :touch_command => drag_by_finger(tab, css(".lanes"), 637.0, 20.0, 689.0)
+    :touch_command => drag(tab, [on_step(25), on_step(27)], press: :tap)
     :add_command => tab.click("Add Eyes left")
     :nudge_command => tab.click("Later")
     :widen_wheel => tab.type("Inside file's radius", "350")
     :click_landmark => tab.click(role(:button, "Flagpole"))
     :key_landmark => tab.focus(role(:button, "Flagpole"))
-    :touch_landmark => drag_by_finger(tab, css(".drawing-board"), 2500.0, 500.0, 2700.0)
+    :touch_landmark => drag(tab, [on_ground(25.0, 5.0), on_ground(27.0, 5.0)], press: :tap)
     :add_landmark => tab.click("Add a tree")
     :press_across => tab.click("Across")
     :click_corner => tab.click(role(:button, "Corner 1"))

@@ -1,6 +1,9 @@
 // A drag is one change, which isn't made until it's let go.
 import test_tabs { BrowserTab, css, role }
-import ./page { choose_command, middle_of, open_example, open_plan, open_section, pull, small_plan }
+import ./page {
+  choose_command, hold, middle_of, open_example, open_plan, open_section, pull, small_plan,
+  two_steps,
+}
 import ./rules/pegs { pegged }
 import ./rules/square { Landmark, Point }
 
@@ -42,9 +45,8 @@ test "whatever is dragged, nothing is saved until it's let go, and then it's one
 
   expect tab.count(css(kind)) >= 3
   for index in 1..=tab.count(css(kind)) {
-    (x, y) = middle_of(tab, css(":nth-child({index} of {kind})"))
-    tab.finger_down(css(".app"), x, y)
-    tab.finger_move(css(".app"), x + 52.0, y + 20.0)
+    spot = middle_of(tab, css(":nth-child({index} of {kind})"))
+    hold(tab, [spot, spot.moved(two_steps, down: 20.0)], press: :tap)
     expect tab.stored(:local, "parade") == before
 
     if ending == :escape { tab.press("escape") }

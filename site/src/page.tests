@@ -6,6 +6,7 @@ import ./rules/plan { Plan }
 import ./rules/samples { easy_pace, threes, track_of }
 import ./rules/square { Point, Square }
 import ./rules/track { Step }
+import ./views/track_lanes { left_edge, step_width }
 
 // Six marchers heading east from (5 m, 15 m), on a square of 30 m by 20 m. Cy, on the right of the
 // front rank, can stride 70 cm, and Bob beside him can stride 80.
@@ -87,33 +88,64 @@ pub fn chalked(tab: BrowserTab) -> List<Text> {
   tab.texts(css(".chalk"))
 }
 
-// Takes hold of whatever is at a spot on the ground, and moves it. All of these are in meters.
-pub fn pull(tab: BrowserTab, x: F64, y: F64, east: F64, south: F64) {
-  tab.point_at(css(".drawing-board"), x * 100.0, y * 100.0)
-  tab.pointer_down()
-  for part in [0.5, 1.0] {
-    tab.point_at(css(".drawing-board"), (x + east * part) * 100.0, (y + south * part) * 100.0)
-  }
+// A spot on an element, in pixels from its top left, or in a drawing's own units.
+pub data Spot { on: Text, x: F64, y: F64 }
+
+pub fn Spot.moved(self, right: F64, down: F64 = 0.0) -> Spot {
+  Spot { ..self, x: @x + right, y: @y + down }
+}
+
+// The middle of a step, in the track's row of commands.
+pub fn on_step(step: Int) -> Spot {
+  Spot { on: css(".lanes"), x: F64(left_edge(step) + step_width / 2), y: 20.0 }
+}
+
+// The pixels from a step of the track to the next on the same foot.
+pub const two_steps = F64(2 * step_width)
+
+// A spot under Square, in meters.
+pub fn on_ground(x: F64, y: F64) -> Spot {
+  Spot { on: css(".drawing-board"), x: x * 100.0, y: y * 100.0 }
 }
 
 // The middle of a target, as a spot of `.app`. That stays put, whatever moves on the page.
-pub fn middle_of(tab: BrowserTab, target: Str) -> (F64, F64) {
+pub fn middle_of(tab: BrowserTab, target: Str) -> Spot {
   (box, page) = (tab.bounding_box(target), tab.bounding_box(css(".app")))
-  (box.x + box.width / 2.0 - page.x, box.y + box.height / 2.0 - page.y)
+  Spot { on: css(".app"), x: box.x - page.x, y: box.y - page.y }.moved(
+    box.width / 2.0,
+    down: box.height / 2.0,
+  )
 }
 
 pub type Press = click | shaky_click | tap
 
+pub fn point_at(tab: BrowserTab, spot: Spot) { tab.point_at(spot.on, spot.x, spot.y) }
+
+// Presses on the first spot and moves through the others, without letting go. A tap uses a finger.
+pub fn hold(tab: BrowserTab, path: [Spot], press: Press = :click) {
+  if press == :tap {
+    tab.finger_down(path[0].on, path[0].x, path[0].y)
+    for spot in path[1..] { tab.finger_move(spot.on, spot.x, spot.y) }
+  } else {
+    point_at(tab, path[0])
+    tab.pointer_down()
+    for spot in path[1..] { point_at(tab, spot) }
+  }
+}
+
+pub fn drag(tab: BrowserTab, path: [Spot], press: Press = :click) {
+  hold(tab, path, press: press)
+  if press == :tap { tab.finger_up() } else { tab.pointer_up() }
+}
+
+// Holds whatever is at a spot on the ground, and moves it in two goes. All of these are in meters.
+pub fn pull(tab: BrowserTab, x: F64, y: F64, east: F64, south: F64) {
+  hold(tab, [0.0, 0.5, 1.0].map(part => on_ground(x + east * part, y + south * part)))
+}
+
 // This keeps to one spot of the screen, as a person does, whatever the press moves there.
 pub fn press_on(tab: BrowserTab, target: Str, press: Press) {
-  (x, y) = middle_of(tab, target)
-  if press == :tap {
-    tab.finger_down(css(".app"), x, y)
-    return tab.finger_up()
-  }
-
-  tab.point_at(css(".app"), x, y)
-  tab.pointer_down()
-  if press == :shaky_click { tab.point_at(css(".app"), x + 2.0, y) }
-  tab.pointer_up()
+  spot = middle_of(tab, target)
+  if press == :shaky_click { return drag(tab, [spot, spot.moved(2.0)]) }
+  drag(tab, [spot], press: press)
 }

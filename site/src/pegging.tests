@@ -1,11 +1,13 @@
 // A pegged route on the page: ticking the box, and the steps following each kind of change.
 import test_tabs { BrowserTab, css, open_tab, role }
-import ./page { chalked, findings, heading, open_plan, open_section, set_slider, set_step, steps }
+import ./page {
+  chalked, drag, findings, heading, hold, on_step, open_plan, open_section, point_at, set_slider,
+  set_step, steps,
+}
 import ./rules/drill { Drill }
 import ./rules/pegs { pegged }
 import ./rules/samples { open_ground, pegged_corner }
 import ./state/sections { Section }
-import ./views/track_lanes { left_edge }
 
 with test_tabs
 
@@ -142,11 +144,9 @@ test "a command whose step is typed is pegged where it lands" {
 
 test "the others follow a command as it's dragged, and dragging it back changes nothing" {
   tab = open_plan(pegged_corner())
-  tab.point_at(css(".lanes"), F64(left_edge(5)) + 13.0, 20.0)
-  tab.pointer_down()
-  tab.point_at(css(".lanes"), F64(left_edge(11)) + 13.0, 20.0)
+  hold(tab, [on_step(5), on_step(11)])
   expect steps(tab) == [11, 31, 61, 67]
-  tab.point_at(css(".lanes"), F64(left_edge(5)) + 13.0, 20.0)
+  point_at(tab, on_step(5))
   tab.pointer_up()
   expect steps(tab) == [5, 25, 55, 61] and tab.is_disabled("Undo")
 }
@@ -175,12 +175,7 @@ test "an edit or a rule after which the route wouldn't fit is refused too" {
   match each("add", "type", "drag", "rule") {
     "add" => add_on(tab, :step_short, 9)
     "type" => set_step(tab, 0, "11")
-    "drag" => {
-      tab.point_at(css(".lanes"), F64(left_edge(5)) + 13.0, 20.0)
-      tab.pointer_down()
-      tab.point_at(css(".lanes"), F64(left_edge(11)) + 13.0, 20.0)
-      tab.pointer_up()
-    }
+    "drag" => drag(tab, [on_step(5), on_step(11)])
     else => {
       open_section(tab, "Tradition")
       tab.type("Steps of warning for Step off", "8 steps")

@@ -1,8 +1,8 @@
 // A press that comes straight after typing, with no Enter in between.
 import test_tabs { BrowserTab, css, in_row, role, wait }
 import ./page {
-  Press, calls, choose_command, middle_of, open_example, open_plan, open_section, press_on, pull,
-  small_plan, steps,
+  Press, calls, choose_command, drag, middle_of, open_example, open_plan, open_section, press_on,
+  pull, small_plan, steps, two_steps,
 }
 import ./rules/pegs { pegged }
 import ./rules/square { Landmark, Point }
@@ -88,34 +88,24 @@ type Aim = footprint | step_on | add | swap | drag_halt | drag_fountain | drag_p
 
 // Does it by the spot on the screen, as a person does.
 fn aim_at(tab: BrowserTab, aim: Aim, press: Press) {
-  match aim {
-    :footprint => press_on(tab, footprint(30), press)
-    :step_on => press_on(tab, "One step on", press)
-    :add => press_on(tab, "Add Eyes front", press)
-    :swap => press_on(tab, "Swap Ann", press)
-    :drag_halt => drag_by(tab, css(halt), 52.0, press)
-    :drag_fountain => drag_by(tab, role(:button, "Fountain"), two_meters(tab), press)
-    :drag_peg => drag_by(tab, role(:button, "Peg 2"), two_meters(tab), press)
-    :control(target) => press_on(tab, target, press)
+  (target, pixels) = match aim {
+    :footprint => return press_on(tab, footprint(30), press)
+    :step_on => return press_on(tab, "One step on", press)
+    :add => return press_on(tab, "Add Eyes front", press)
+    :swap => return press_on(tab, "Swap Ann", press)
+    :control(control) => return press_on(tab, control, press)
+    :drag_halt => (css(halt), two_steps)
+    :drag_fountain => (role(:button, "Fountain"), two_meters(tab))
+    :drag_peg => (role(:button, "Peg 2"), two_meters(tab))
   }
+
+  spot = middle_of(tab, target)
+  drag(tab, [spot, spot.moved(pixels)], press: press)
 }
 
+// In pixels. The north side is 30 m long.
 fn two_meters(tab: BrowserTab) -> F64 {
-  (middle_of(tab, role(:button, "Corner 2")).0 - middle_of(tab, role(:button, "Corner 1")).0) / 15.0
-}
-
-fn drag_by(tab: BrowserTab, target: Str, east: F64, press: Press) {
-  (x, y) = middle_of(tab, target)
-  if press == :tap {
-    tab.finger_down(css(".app"), x, y)
-    tab.finger_move(css(".app"), x + east, y)
-    return tab.finger_up()
-  }
-
-  tab.point_at(css(".app"), x, y)
-  tab.pointer_down()
-  tab.point_at(css(".app"), x + east, y)
-  tab.pointer_up()
+  (middle_of(tab, role(:button, "Corner 2")).x - middle_of(tab, role(:button, "Corner 1")).x) / 15.0
 }
 
 // Presses Enter, and then does the same by name to what the page showed before.

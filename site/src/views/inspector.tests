@@ -1,11 +1,11 @@
 import test_tabs { BrowserTab, css, open_tab, role }
 import ../page {
-  Press, calls, choose_command, enter, one_wheel, open_plan, press_on, small_plan, steps,
+  Press, calls, choose_command, drag, enter, on_step, one_wheel, open_plan, press_on, small_plan,
+  steps,
 }
 import ../rules/pegs { pegged }
 import ../rules/samples { open_ground }
 import ../rules/track { Call, Wheel }
-import ./track_lanes { left_edge }
 
 with test_tabs
 
@@ -248,9 +248,6 @@ test "however a command is pressed, it's chosen, and a typed wait does what Ente
 test "a command can be dragged straight after a step is typed for another" {
   tab = open_five_commands()
   type_for_eyes_right(tab, "35")
-  tab.point_at(css(".lanes"), F64(left_edge(29)) + 13.0, 20.0)
-  tab.pointer_down()
-  tab.point_at(css(".lanes"), F64(left_edge(21)) + 13.0, 20.0)
-  tab.pointer_up()
+  drag(tab, [on_step(29), on_step(21)])
   expect calls(tab)[2..4] == ["Eyes front, step 21, left foot", "Eyes right, step 35, left foot"]
 }

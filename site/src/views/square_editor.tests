@@ -1,11 +1,10 @@
 import test_tabs { BrowserTab, css, role }
 import ../page {
-  attributes, chalked, choose_command, enter, findings, heading, one_wheel, open_plan, open_section,
-  pull, steps,
+  attributes, chalked, choose_command, enter, findings, heading, hold, on_step, one_wheel,
+  open_plan, open_section, pull, steps,
 }
 import ../rules/pegs { pegged }
 import ../rules/samples { open_ground, pegged_corner }
-import ./track_lanes { left_edge }
 
 with test_tabs
 
@@ -69,14 +68,9 @@ test "the parade forms up facing the way that's set" {
   expect attributes(tab, ".marcher", "transform")[3] == "translate(600 1380) rotate(180)"
 }
 
-fn hold_the_halt(tab: BrowserTab) {
-  tab.point_at(css(".lanes"), F64(left_edge(25)) + 5.0, 20.0)
-  tab.pointer_down()
-}
-
 test "Escape gives up a corner's drag after a command was deleted in the middle of its own" {
   tab = open_plan(one_wheel(), "Square")
-  hold_the_halt(tab)
+  hold(tab, [on_step(25)])
   tab.press("delete")
   tab.pointer_up()
   pull(tab, 30.0, 20.0, -5.0, -5.0)
@@ -89,7 +83,7 @@ test "a command's drag that's cut short has no part in the next drag" {
   set_time_limit(120s)
   tab = open_plan(one_wheel(), "Square")
   tab.click("Add a tree")
-  hold_the_halt(tab)
+  hold(tab, [on_step(25)])
   tab.press(each("ctrl+z", "right", "delete", "escape"))
   tab.pointer_up()
   if tab.is_visible("Close") { tab.click("Close") }

@@ -1,5 +1,5 @@
 import test_tabs { BrowserTab, css, open_tab, wait }
-import ../page { attributes, calls, one_wheel, open_plan, small_plan }
+import ../page { attributes, calls, hold, on_step, one_wheel, open_plan, point_at, small_plan }
 
 with test_tabs
 
@@ -69,21 +69,12 @@ test "the arrow keys move a command from one of its steps to the next, past its 
   expect calls(tab) == ["Step off, step 5, left foot", "Halt, step 15, left foot"]
 }
 
-fn point_at_step(tab: BrowserTab, step: Int) {
-  tab.point_at(css(".lanes"), F64(left_edge(step) + step_width / 2), 20.0)
-}
-
 // The wheel is held by its warning, two steps before its word.
-fn drag_wheel(tab: BrowserTab, to: Int) {
-  point_at_step(tab, 7)
-  tab.pointer_down()
-  point_at_step(tab, 14)
-  point_at_step(tab, to - 2)
-}
+fn hold_wheel(tab: BrowserTab, over: Int) { hold(tab, [7, 14, over - 2].map(on_step)) }
 
 test "a dragged command lands on its foot, and one Undo takes it back" {
   tab = open_plan(one_wheel())
-  drag_wheel(tab, 32)
+  hold_wheel(tab, 32)
   tab.pointer_up()
   expect calls(tab)[1..] == ["Halt, step 25, left foot", "Left wheel, step 33, left foot"]
   expect tab.is_focused(css(`#call-2[aria-pressed="true"]`))
@@ -94,9 +85,9 @@ test "a dragged command lands on its foot, and one Undo takes it back" {
 test "Escape gives up a drag, and so does any other change" {
   key = each("escape", "delete")
   tab = open_plan(one_wheel())
-  drag_wheel(tab, 32)
+  hold_wheel(tab, 32)
   tab.press(key)
-  point_at_step(tab, 16)
+  point_at(tab, on_step(16))
   tab.pointer_up()
   wheel: List<Text> = if key == "escape" { ["Left wheel, step 9, left foot"] } else { [] }
   expect calls(tab) == ["Step off, step 5, left foot"] + wheel + ["Halt, step 25, left foot"]
