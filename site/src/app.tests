@@ -57,7 +57,7 @@ test "each field with a range takes just that range, and gives it when it refuse
   }
 }
 
-test "text that isn't a fitting number is answered with the range too, and changes nothing" {
+test "text that isn't a fitting number is answered with its field's range, and changes nothing" {
   set_time_limit(120s)
   (section, field, kept, unfit, range) = each(
     ("Square", "Width in meters", "30", "", "Give a length from 5 to 300 meters."),
@@ -99,7 +99,7 @@ test "nothing that's pressed at random breaks the page" {
   tab.run_random_steps(40)
 }
 
-test "nor does it while the route is pegged" {
+test "nothing that's pressed at random breaks the page while the route is pegged" {
   set_time_limit(180s)
   tab = open_plan(pegged(one_wheel()))
   tab.set_frame_rate(4)

@@ -169,7 +169,7 @@ test "a stride at which the route wouldn't fit is refused, with one notice at a 
   expect steps(tab) == [5, 21, 1995]
 }
 
-test "an edit or a rule after which the route wouldn't fit is refused too" {
+test "an edit or a rule after which the route wouldn't fit is refused" {
   set_time_limit(120s)
   tab = open_long_wait()
   match each("add", "type", "drag", "rule") {

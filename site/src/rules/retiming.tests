@@ -3,13 +3,13 @@ import ./example
 import ./march { Percent, Stride }
 import ./pegs { pegged }
 import ./rehearsal { Rehearsal }
-import ./samples { Shape, left_wheel, open_ground, pegged_corner }
+import ./samples { Shape, left_wheel, open_ground, pegged_corner, steps_of }
 import ./square { Bearing }
 import ./track { Call }
 import ./tradition { Footing, Rule, RunOnSteps, WarningSteps }
 
-fn steps_of(plan: Plan) -> List<Int>? {
-  (try retimed(plan, plan.track.tradition)).track.calls.map(call => Int(call.step))
+fn retimed_steps(plan: Plan) -> List<Int>? {
+  steps_of((try retimed(plan, plan.track.tradition)).track)
 }
 
 fn at_stride(plan: Plan, stride: Stride) -> Plan {
@@ -23,9 +23,9 @@ fn with_peg(take plan: Plan, position: Size, x: F64, y: F64) -> Plan {
 
 test "the example keeps to its pegs at any stride" {
   plan = pegged(example.memorial_parade())
-  expect steps_of(plan) == [5, 9, 25, 35, 49, 69, 84, 91, 97]
-  expect steps_of(at_stride(plan, 54)) == [5, 11, 29, 41, 57, 81, 98, 105, 111]
-  expect steps_of(at_stride(plan, 75)) == [5, 9, 21, 31, 43, 61, 72, 79, 85]
+  expect retimed_steps(plan) == [5, 9, 25, 35, 49, 69, 84, 91, 97]
+  expect retimed_steps(at_stride(plan, 54)) == [5, 11, 29, 41, 57, 81, 98, 105, 111]
+  expect retimed_steps(at_stride(plan, 75)) == [5, 9, 21, 31, 43, 61, 72, 79, 85]
 }
 
 test "of two steps that tie, the earlier is taken, whichever way the parade faces" {
@@ -33,31 +33,31 @@ test "of two steps that tie, the earlier is taken, whichever way the parade face
   var plan = at_stride(open_ground(9, [(5, :step_off), (27, :halt)]), 60)
   for bearing in 0..360 {
     plan.square.bearing = bearing
-    expect steps_of(at_stride(pegged(plan), 32)) == [5, 47]
+    expect retimed_steps(at_stride(pegged(plan), 32)) == [5, 47]
   }
 }
 
 test "a command that first moves away from its peg waits for the wheel to bring it round" {
   plan = pegged(open_ground(9, [(5, :step_off), (61, :halt)], [left_wheel(9, 180, 1000)]))
-  expect steps_of(with_peg(plan, 2, 3000.0, 2780.0)) == [5, 9, 99]
+  expect retimed_steps(with_peg(plan, 2, 3000.0, 2780.0)) == [5, 9, 99]
 }
 
 test "a peg that's behind the ranks is given the first step that has room" {
-  expect steps_of(with_peg(pegged_corner(), 2, 6754.0, 9000.0)) == [5, 25, 29, 35]
+  expect retimed_steps(with_peg(pegged_corner(), 2, 6754.0, 9000.0)) == [5, 25, 29, 35]
 }
 
 test "a route is refused if a count or a peg would take a command off the end of the track" {
   counted = pegged(open_ground(9, [(5, :step_off), (25, :halt), (1999, :left_turn)]))
-  expect steps_of(at_stride(counted, 54)) is none
-  expect steps_of(at_stride(counted, 75)) == [5, 21, 1995]
+  expect retimed_steps(at_stride(counted, 54)) is none
+  expect retimed_steps(at_stride(counted, 75)) == [5, 21, 1995]
 
   far = pegged(open_ground(9, [(5, :step_off), (1999, :halt)]))
-  expect steps_of(far) == [5, 1999] and steps_of(at_stride(far, 63)) is none
+  expect retimed_steps(far) == [5, 1999] and retimed_steps(at_stride(far, 63)) is none
 }
 
 test "a peg that a file has put absurdly far away doesn't hang the search" {
   (x, y) = (each(-1.0e300, 0.0, 1.0e9, 1.0e18, 1.0e308), each(-1.0e308, 0.0, 1.0e12))
-  expect (steps_of(with_peg(pegged_corner(), 1, x, y))?.size else 4) == 4
+  expect (retimed_steps(with_peg(pegged_corner(), 1, x, y))?.size else 4) == 4
 }
 
 // Everything but the commands that has a say in their steps.
@@ -188,7 +188,7 @@ fn slow_steps(plan: Plan, tradition: Tradition, just_moved: Size? = none) -> Lis
     _ = track.add(Call { ..call, step: last_word })
   }
 
-  track.calls.map(call => Int(call.step))
+  steps_of(track)
 }
 
 test "re-timing agrees with trying every step" (
@@ -230,7 +230,7 @@ test "moving a command agrees with trying every step" (
 
   expected = slow_steps(noted, track.tradition, just_moved: to) else return
   expect pegs.move_call(edit plan, from, Int(step) + 1) == to
-  expect plan.track.calls.map(call => Int(call.step)) == expected
+  expect steps_of(plan.track) == expected
   expect plan.peg_of(to) == pegged(plan).peg_of(to)
 }
 
@@ -239,7 +239,7 @@ test "a later command that's given its first peg is on it, once those between ar
   var plan =
     pegged(open_ground(9, [(5, :step_off), (25, :left_wheel), (29, :forward), (55, :halt)]))
   _ = pegs.add_call(edit plan, Call { step: 9, drill: :step_short })
-  expect plan.track.calls.map(call => Int(call.step)) == [5, 9, 33, 37, 65]
+  expect steps_of(plan.track) == [5, 9, 33, 37, 65]
   expect plan.peg_of(3) is not none and pegs.misses_of(Rehearsal(plan)) == []
 }
 

@@ -17,6 +17,8 @@ pub fn track_of(calls: [(Step, Drill)]) -> Track {
   track
 }
 
+pub fn steps_of(track: Track) -> List<Int> { track.calls.map(call => call.step) }
+
 // Two ranks of three. In a wheel of the usual size the files are 3, 4 and 5 meters from its center.
 pub fn threes() -> Ranks {
   members = ["Ann", "Bob", "Cy", "Dee", "Ed", "Flo"].map(name => Member { name })

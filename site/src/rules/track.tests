@@ -1,21 +1,20 @@
 import json
-import ./samples { track_of }
+import ./samples { steps_of, track_of }
 import ./tradition { Footing, Rule, RunOnSteps, WarningSteps }
 
-fn steps(track: Track) -> List<Int> { track.calls.map(call => call.step) }
-
 test "a command moves to its own foot" {
-  expect steps(track_of([(10, :left_wheel), (21, :right_wheel), (30, :left_turn)])) == [11, 22, 30]
+  expect steps_of(track_of([(10, :left_wheel), (21, :right_wheel), (30, :left_turn)]))
+    == [11, 22, 30]
 }
 
 test "the first command leaves room for its warning" {
-  expect steps(track_of([(1, :step_off)])) == [5]
+  expect steps_of(track_of([(1, :step_off)])) == [5]
 }
 
 test "a command that's put on another goes to the nearest gap" {
   // The halt takes up steps 19 to 22.
-  expect steps(track_of([(21, :halt), (22, :left_turn)])) == [21, 25]
-  expect steps(track_of([(21, :halt), (20, :left_turn)])) == [18, 21]
+  expect steps_of(track_of([(21, :halt), (22, :left_turn)])) == [21, 25]
+  expect steps_of(track_of([(21, :halt), (20, :left_turn)])) == [18, 21]
 }
 
 test "a saved track that breaks a rule isn't read" {
@@ -50,40 +49,40 @@ test "a nudge hops over a neighbor, and stops at the start of the track" {
 test "later commands shift together, until they meet the one before or the end" {
   var track = track_of([(5, :step_off), (20, :right_wheel), (31, :halt)])
   track.shift_from(1, 25)
-  expect steps(track) == [5, 24, 35]
+  expect steps_of(track) == [5, 24, 35]
   track.shift_from(1, 1)
-  expect steps(track) == [5, 8, 19]
+  expect steps_of(track) == [5, 8, 19]
   track.shift_from(1, last_step)
-  expect steps(track) == [5, 1988, 1999]
+  expect steps_of(track) == [5, 1988, 1999]
 }
 
 test "commands are carried by an odd number of steps only if they can all change feet" {
   var track = track_of([(5, :left_turn), (11, :step_off), (21, :halt), (31, :left_turn)])
   track.carry_from(3, 34)
-  expect steps(track) == [5, 11, 21, 34]
+  expect steps_of(track) == [5, 11, 21, 34]
   track.carry_from(2, 24)
-  expect steps(track) == [5, 11, 25, 38]
+  expect steps_of(track) == [5, 11, 25, 38]
   track.carry_from(0, 8)
-  expect steps(track) == [9, 15, 29, 42]
+  expect steps_of(track) == [9, 15, 29, 42]
   track.carry_from(0, 6)
-  expect steps(track) == [7, 13, 27, 40]
+  expect steps_of(track) == [7, 13, 27, 40]
 }
 
 test "commands that are carried keep room for a warning, and stay on the track" {
   var track = track_of([(15, :step_off), (25, :halt), (41, :left_turn), (51, :right_turn)])
   track.carry_from(0, 1)
-  expect steps(track) == [5, 15, 31, 41]
+  expect steps_of(track) == [5, 15, 31, 41]
   track.carry_from(2, 16)
-  expect steps(track) == [5, 15, 19, 29]
+  expect steps_of(track) == [5, 15, 19, 29]
   track.carry_from(2, 1990)
   expect track.carry_from(2, 1991) fails NoRoom {}
-  expect steps(track) == [5, 15, 1990, 2000]
+  expect steps_of(track) == [5, 15, 1990, 2000]
 }
 
 test "a new rule moves only the commands that it has to" {
   track = track_of([(5, :step_off), (9, :left_wheel), (12, :right_wheel), (31, :halt)])
   rule = Rule { ..track.tradition.rule(:left_wheel), footing: :right }
-  expect steps(track.under(track.tradition.with_rule(:left_wheel, rule))) == [5, 10, 14, 31]
+  expect steps_of(track.under(track.tradition.with_rule(:left_wheel, rule))) == [5, 10, 14, 31]
 }
 
 test "a rule that would push a command off the end of the track is refused" {

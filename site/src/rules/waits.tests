@@ -3,12 +3,10 @@ import ./example
 import ./march { Pace }
 import ./pegs { add_call, pegged }
 import ./retiming { retimed }
-import ./samples { open_ground }
+import ./samples { open_ground, steps_of }
 import ./track { Call, Wheel }
 import ./tradition { Preset }
 import ./vector { Vector }
-
-fn steps_of(plan: Plan) -> List<Int> { plan.track.calls.map(call => call.step) }
 
 fn waits_of(plan: Plan) -> List<Int?> {
   rehearsal = Rehearsal(plan)
@@ -24,15 +22,15 @@ test "only a command that doesn't come on the move has a wait, obeyed or not" {
 test "a wait is made longer to keep a command on its foot, or to leave room for its warning" {
   // At 108 steps a minute, 10 seconds are 18 steps, and 5 are 9.
   plan = open_ground(9, [(5, :step_off), (25, :halt), (31, :left_turn), (37, :step_off)])
-  expect steps_of(with_wait(plan, 0, 10)) == [19, 39, 45, 51]
-  expect steps_of(with_wait(plan, 2, 5)) == [5, 25, 35, 41]
-  expect steps_of(with_wait(plan, 0, 1)) == [5, 25, 31, 37]
-  expect steps_of(with_wait(plan, 2, 1)) == [5, 25, 29, 35]
+  expect steps_of(with_wait(plan, 0, 10).track) == [19, 39, 45, 51]
+  expect steps_of(with_wait(plan, 2, 5).track) == [5, 25, 35, 41]
+  expect steps_of(with_wait(plan, 0, 1).track) == [5, 25, 31, 37]
+  expect steps_of(with_wait(plan, 2, 1).track) == [5, 25, 29, 35]
 }
 
 test "a wait can reach the last step of the track, and no further" {
   plan = open_ground(9, [(5, :step_off), (1775, :halt), (1801, :left_turn)])
-  expect steps_of(with_wait(plan, 2, 125)) == [5, 1775, 2000]
+  expect steps_of(with_wait(plan, 2, 125).track) == [5, 1775, 2000]
   expect with_wait(plan, 2, 126) fails NoRoom {}
 }
 
@@ -41,7 +39,7 @@ test "a wait that leaves a command on its step still notes its count" {
   var plan = pegged(open_ground(9, [(5, :step_off), (25, :halt), (33, :step_off)]))
   if edit plan.anchors is some(anchors) { anchors[2].count = 7 }
   waited = with_wait(plan, 2, 4)
-  expect steps_of(waited) == [5, 25, 33]
+  expect steps_of(waited.track) == [5, 25, 33]
   expect (waited.anchors else []).map(anchor => anchor.count) == [5, 20, 8]
 }
 
@@ -49,7 +47,7 @@ test "a command that has a peg but no longer comes on the move keeps both its pe
   var plan = pegged(open_ground(9, [(5, :step_off), (25, :halt)]))
   _ = add_call(edit plan, Call { step: 14, drill: :mark_time })
   waited = with_wait(plan, 2, 15)
-  expect steps_of(waited) == [5, 14, 41]
+  expect steps_of(waited.track) == [5, 14, 41]
   expect plan.peg_of(2) is not none and waited.peg_of(2) == plan.peg_of(2)
   expect retimed(waited, waited.track.tradition) == waited
 }
@@ -90,14 +88,14 @@ fn Parade.plan(self) -> Plan {
 
 // The ticket's words: try each step, and see whether a track would take every command as it falls.
 fn slow_steps(plan: Plan, position: Size, seconds: Int) -> List<Int>? {
-  steps = steps_of(plan)
+  steps = steps_of(plan.track)
   from = if position == 0 { 0 } else { steps[position - 1] }
   for step in from + 1..=last_step {
     if F64(step - from) * 60.0 / F64(plan.pace.cadence) < F64(seconds) { continue }
     moved = steps[..position] + steps[position..].map(it => it + step - steps[position])
     var track = Track(plan.track.tradition)
     for i, call in plan.track.calls { _ = track.add(Call { ..call, step: try Step.of(moved[i]) }) }
-    if track.calls.map(call => Int(call.step)) == moved { return moved }
+    if steps_of(track) == moved { return moved }
   }
 
   none
@@ -129,7 +127,7 @@ test "a wait takes the first step that will do, and changes no path or peg" (
 
     waited = with_wait(plan, position, seconds)
     after = Rehearsal(waited)
-    expect steps_of(waited) == expected
+    expect steps_of(waited.track) == expected
     expect wait_of(after, position) is some(shown) and shown >= seconds
     for member in 0..6 { expect path_of(after, member) == path_of(before, member) }
     expect after.march.finish() == before.march.finish()

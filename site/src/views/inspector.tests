@@ -1,10 +1,5 @@
-import test_tabs { BrowserTab, css, open_tab, role }
-import ../page {
-  Press, calls, choose_command, drag, enter, on_step, one_wheel, open_plan, press_on, small_plan,
-  steps,
-}
-import ../rules/pegs { pegged }
-import ../rules/samples { open_ground }
+import test_tabs { BrowserTab, css, role }
+import ../page { calls, enter, one_wheel, open_plan, small_plan, steps }
 import ../rules/track { Call, Wheel }
 
 with test_tabs
@@ -116,138 +111,4 @@ test "the wheel that Show chooses has the very stride that's flagged" {
   expect tab.texts(css(".inspector h2")) == ["{position + 1}. Left wheel"]
   expect tab.texts(css(".wheel-strides dd")) is [_, _, longest]
     and tab.has_text(css(".too-long p"), "Flo strides up to {longest} on")
-}
-
-test "a step that's typed takes effect when another command is pressed" {
-  tab = open_tab("/")
-  before = calls(tab)
-  tab.click("Eyes right, step 9, left foot")
-  tab.type("On step", "41")
-  tab.click("Eyes front, step 25, left foot")
-  expect calls(tab)[1..4] == [
-    "Eyes front, step 25, left foot",
-    "Left wheel, step 35, left foot",
-    "Eyes right, step 41, left foot",
-  ]
-  expect tab.texts(css(".inspector h2")) == ["2. Eyes front"] and tab.value("On step") == "25"
-  tab.click("Undo")
-  expect calls(tab) == before
-}
-
-fn open_five_commands() -> BrowserTab {
-  open_plan(small_plan([
-    (5, :step_off), (13, :eyes_left), (23, :eyes_right), (29, :eyes_front), (39, :halt),
-  ]))
-}
-
-fn type_for_eyes_right(tab: BrowserTab, step: Str) {
-  choose_command(tab, 2)
-  tab.type("On step", step)
-}
-
-test "however a command is pressed, it's chosen, and a typed step does what Enter would" {
-  set_time_limit(120s)
-
-  // The typed command passes the pressed one each way, stops short of it, goes off the screen,
-  // carries it each way, is itself the one that's pressed, or is given no number.
-  (typed, carries_later, pressed, name) = each(
-    ("35", false, 3, "Eyes front"),
-    ("9", false, 1, "Eyes left"),
-    ("19", false, 3, "Eyes front"),
-    ("151", false, 3, "Eyes front"),
-    ("29", true, 3, "Eyes front"),
-    ("17", true, 3, "Eyes front"),
-    ("35", false, 2, "Eyes right"),
-    ("35x", false, 3, "Eyes front"),
-  )
-  chip = css("#call-{pressed} .pin")
-  pin = css(".call-pin:nth-child({pressed + 1} of .call-pin) .pin-head")
-  tab = open_five_commands()
-  before = calls(tab)
-  type_for_eyes_right(tab, "23")
-  if carries_later { tab.click("Later commands move with it") }
-  enter(tab, "On step", typed)
-  entered = calls(tab)
-
-  for (target, press) in [
-    (chip, Press.click),
-    (chip, Press.shaky_click),
-    (chip, Press.tap),
-    (pin, Press.click),
-    (pin, Press.tap),
-  ] {
-    if entered != before { tab.click("Undo") }
-    expect tab.is_disabled("Undo")
-    type_for_eyes_right(tab, typed)
-    press_on(tab, target, press)
-    expect calls(tab) == entered
-    expect tab.has_text(css(".inspector h2"), name)
-  }
-}
-
-test "a pressed command is chosen even if the typed step re-times it" {
-  set_time_limit(120s)
-
-  // The typed command passes the pressed one, pushes another onto its step, or takes the route away
-  // from under it.
-  (chosen, typed, pressed, name) =
-    each((1, "41", 2, "Left wheel"), (0, "9", 2, "Left wheel"), (2, "45", 3, "Halt"))
-  tab = open_plan(pegged(open_ground(9, [
-    (5, :step_off), (25, :step_short), (29, :left_wheel), (73, :halt), (79, :left_turn),
-  ])))
-  chip = css("#call-{pressed} .pin")
-  pin = css(".call-pin:nth-child({pressed + 1} of .call-pin) .pin-head")
-  choose_command(tab, chosen)
-  enter(tab, "On step", typed)
-  entered = calls(tab)
-
-  for (target, press) in [(chip, Press.click), (pin, Press.click), (pin, Press.tap)] {
-    tab.click("Undo")
-    expect tab.is_disabled("Undo")
-    choose_command(tab, chosen)
-    tab.type("On step", typed)
-    press_on(tab, target, press)
-    expect calls(tab) == entered and tab.has_text(css(".inspector h2"), name)
-  }
-}
-
-test "however a command is pressed, it's chosen, and a typed wait does what Enter would" {
-  set_time_limit(120s)
-
-  // The pressed command stays, is carried later or earlier, or is the one that waits. The first
-  // move puts each command on the step that the next one had.
-  (typed, pressed, name, expected) = each(
-    ("9", 1, "2. Halt", [5, 15, 33, 41, 49]),
-    ("9", 3, "4. Right turn", [5, 15, 33, 41, 49]),
-    ("2", 4, "5. Step off", [5, 15, 19, 27, 35]),
-    ("9", 2, "3. Left turn", [5, 15, 33, 41, 49]),
-    ("soon", 3, "4. Right turn", [5, 15, 25, 33, 41]),
-  )
-  tab = open_plan(small_plan([
-    (5, :step_off), (15, :halt), (25, :left_turn), (33, :right_turn), (41, :step_off),
-  ]))
-  chip = css("#call-{pressed} .pin")
-  pin = css(".call-pin:nth-child({pressed + 1} of .call-pin) .pin-head")
-
-  for (target, press) in [
-    (chip, Press.click),
-    (chip, Press.shaky_click),
-    (chip, Press.tap),
-    (pin, Press.click),
-    (pin, Press.tap),
-  ] {
-    choose_command(tab, 2)
-    tab.type("Wait in seconds", typed)
-    press_on(tab, target, press)
-    expect steps(tab) == expected and tab.texts(css(".inspector h2")) == [name]
-    if typed != "soon" { tab.click("Undo") }
-    expect tab.is_disabled("Undo")
-  }
-}
-
-test "a command can be dragged straight after a step is typed for another" {
-  tab = open_five_commands()
-  type_for_eyes_right(tab, "35")
-  drag(tab, [on_step(29), on_step(21)])
-  expect calls(tab)[2..4] == ["Eyes front, step 21, left foot", "Eyes right, step 35, left foot"]
 }

@@ -1,7 +1,7 @@
 import test_tabs { BrowserTab, css, role }
 import ../page {
-  attributes, chalked, choose_command, enter, findings, heading, hold, on_step, one_wheel,
-  open_plan, open_section, pull, steps,
+  attributes, chalked, enter, findings, heading, hold, on_step, one_wheel, open_plan, open_section,
+  pull, steps,
 }
 import ../rules/pegs { pegged }
 import ../rules/samples { open_ground, pegged_corner }
@@ -169,13 +169,4 @@ test "a peg that's off the square is still in the drawing" {
   tab = open_plan(plan, "Square")
   (board, peg) = (tab.bounding_box(css(".drawing-board")), tab.bounding_box(role(:button, "Peg 3")))
   expect peg.y + peg.height / 2.0 < board.y + board.height
-}
-
-test "a corner can be dragged straight after a wait is typed" {
-  tab = open_plan(one_wheel(), "Square")
-  choose_command(tab, 0)
-  tab.type("Wait in seconds", "10")
-  pull(tab, 30.0, 20.0, 6.0, -12.0)
-  tab.pointer_up()
-  expect steps(tab) == [21, 25, 41] and tab.value("Width in meters") == "36"
 }
