@@ -1,20 +1,12 @@
 // Measuring as Finish or the card says has to find the spot.
 import random
 import test_tabs { BrowserTab, css, open_tab, role }
-import ./page { chalked, one_wheel, open_plan, open_section, small_plan }
+import ./page { chalked, finish_of, one_wheel, open_plan, open_section, small_plan }
 import ./rules/pegs { pegged }
 import ./rules/square { Point }
 import ./rules/vector { Vector }
 
 with test_tabs
-
-// Opens Finish, and reads a marcher's two measurements.
-fn finish_of(tab: BrowserTab, name: Str) -> Text {
-  open_section(tab, "Finish")
-  cells = tab.texts(css("tbody td")).filter(text => not text.is_empty())
-  row = cells.find(name) else panic("everyone has a row")
-  "{cells[row + 1]}, {cells[row + 2]}"
-}
 
 fn nudge(tab: BrowserTab, corner: Str, key: Str, meters: Int) {
   open_section(tab, "Square")

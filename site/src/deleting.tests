@@ -124,3 +124,15 @@ test "Delete leaves the chosen piece alone in a text field, and in another secti
   open_section(tab, "Square")
   expect counts(tab) == (6, 8, 9)
 }
+
+test "after Undo or Redo nothing is chosen, so Delete removes nothing" {
+  tab = open_example("Square")
+  tab.click(wheel)
+  tab.click("Add a tree")
+  for (button, landmarks) in [("Undo", 7), ("Redo", 8)] {
+    tab.click(button)
+    tab.press("delete")
+    expect counts(tab) == (6, landmarks, 9)
+    expect tab.count(css(`:is(.handle, .chip-call)[aria-pressed="true"]`)) == 0
+  }
+}

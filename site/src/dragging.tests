@@ -78,3 +78,15 @@ test "a pull that's given up leaves no corner chosen for Delete" {
   tab.press("delete")
   expect corners(tab) == 6 and tab.is_disabled("Undo")
 }
+
+test "a square that has 24 corners gets no more from a pull on its side" {
+  set_time_limit(120s)
+  tab = open_example("Square")
+  for last_side in 6..=24 { tab.press_in("Add a corner to side {last_side}", "enter") }
+  expect corners(tab) == 24
+  pull(tab, 19.0, 0.0, 0.0, -1.5)
+  tab.pointer_up()
+  expect corners(tab) == 24
+  tab.click("Undo")
+  expect corners(tab) == 23
+}

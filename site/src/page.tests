@@ -22,6 +22,8 @@ pub fn small_plan(placed: [(Step, Drill)]) -> Plan {
 // They go 3 m east, wheel left round a circle of 4 m, and halt 3.92 m further north.
 pub fn one_wheel() -> Plan { small_plan([(5, :step_off), (9, :left_wheel), (25, :halt)]) }
 
+pub const example_steps: List<Int> = [5, 9, 25, 35, 49, 69, 84, 91, 97]
+
 pub fn open_section(tab: BrowserTab, section: Str) { tab.click(role(:tab, section)) }
 
 pub fn open_plan(plan: Plan, section: Str = "Rehearsal") -> BrowserTab {
@@ -86,6 +88,14 @@ pub fn heading(tab: BrowserTab) -> Text { tab.texts(css(".findings h2")).join(""
 pub fn chalked(tab: BrowserTab) -> List<Text> {
   open_section(tab, "Calling card")
   tab.texts(css(".chalk"))
+}
+
+// Opens Finish, and reads a marcher's two measurements.
+pub fn finish_of(tab: BrowserTab, name: Str) -> Text {
+  open_section(tab, "Finish")
+  cells = tab.texts(css("tbody td")).filter(text => not text.is_empty())
+  row = cells.find(name) else panic("everyone has a row")
+  "{cells[row + 1]}, {cells[row + 2]}"
 }
 
 // A spot on an element, in pixels from its top left, or in a drawing's own units.

@@ -1,8 +1,8 @@
 // A pegged route on the page: ticking the box, and the steps following each kind of change.
 import test_tabs { BrowserTab, css, open_tab, role }
 import ./page {
-  chalked, drag, findings, heading, hold, on_step, open_plan, open_section, point_at, set_slider,
-  set_step, steps,
+  chalked, choose_command, drag, enter, findings, heading, hold, on_step, open_plan, open_section,
+  point_at, set_slider, set_step, steps,
 }
 import ./rules/drill { Drill }
 import ./rules/pegs { pegged }
@@ -208,4 +208,31 @@ test "a moved command waits for room after those before it, once they're re-time
   expect steps(tab) == [5, 9, 29, 33, 61] and heading(tab) == "Ready for parade"
   expect tab.texts(css(".inspector h2")) == ["4. Forward"]
   expect chalked(tab)[2] == "Peg 64.1 m east, 49.4 m south"
+}
+
+test "commands that move together are pegged where they land, and keep to those pegs" {
+  set_time_limit(120s)
+  tab = open_pegged_example()
+  set_slider(tab, "Stride", 54)
+  choose_command(tab, 5)
+  tab.click("Later commands move with it")
+  enter(tab, "On step", "86")
+  expect steps(tab) == [5, 11, 29, 41, 57, 85, 102, 109, 115]
+  open_section(tab, "Calling card")
+  expect tab.texts(css("li:nth-child(6) .chalk, li:nth-child(7) .chalk"))
+    == ["Peg 16.0 m east, 7.2 m south", "Peg 9.4 m east, 7.2 m south"]
+  set_slider(tab, "Stride", 64)
+  expect steps(tab) == [5, 9, 25, 35, 49, 73, 86, 93, 99]
+}
+
+test "a track that's cleared stays pegged, and so do the commands that are then added" {
+  set_time_limit(120s)
+  tab = open_pegged_example()
+  for target in [role(:button, "Parade"), "Clear the commands", "Replace"] { tab.click(target) }
+  expect tab.is_checked("Peg the route")
+  tab.click("Add Step off")
+  add_on(tab, :halt, 15)
+  expect steps(tab) == [5, 15] and chalked(tab) == ["Peg 11.7 m east, 16.5 m south"]
+  set_slider(tab, "Stride", 48)
+  expect steps(tab) == [5, 19]
 }

@@ -1,8 +1,8 @@
 // A press that comes straight after typing, with no Enter in between.
 import test_tabs { BrowserTab, css, in_row, role, wait }
 import ./page {
-  Press, calls, choose_command, drag, enter, middle_of, on_step, one_wheel, open_example, open_plan,
-  open_section, press_on, pull, set_step, small_plan, steps, two_steps,
+  Press, calls, choose_command, drag, enter, findings, finish_of, middle_of, on_step, one_wheel,
+  open_example, open_plan, open_section, press_on, pull, set_step, small_plan, steps, two_steps,
 }
 import ./rules/pegs { pegged }
 import ./rules/samples { open_ground }
@@ -415,4 +415,32 @@ test "a corner can be dragged straight after a wait is typed" {
   pull(tab, 30.0, 20.0, 6.0, -12.0)
   tab.pointer_up()
   expect steps(tab) == [21, 25, 41] and tab.value("Width in meters") == "36"
+}
+
+test "Show goes to a landmark's finding where the typed wait has moved it" {
+  tab = open_example()
+  tab.resize(1280, 1500)
+  choose_command(tab, 4)
+  tab.click("Later")
+  expect findings(tab).any(it => it.starts_with("Into the memorial on step 79"))
+  choose_command(tab, 0)
+  tab.type("Wait in seconds", "30")
+  press_on(tab, "Show Into the memorial on step 79", :click)
+  expect steps(tab) == [55, 59, 75, 85, 101, 119, 134, 141, 147] and tab.value("Step") == "129"
+}
+
+test "a step that's typed before the box is ticked doesn't move the later commands" {
+  tab = open_example()
+  choose_command(tab, 3)
+  tab.type("On step", "41")
+  box = "Later commands move with it"
+  if each(Press.click, :tap) == :tap { tab.tap(box) } else { tab.click(box) }
+  expect steps(tab)[3..5] == [41, 49] and tab.is_checked(box)
+}
+
+test "opening Finish enters the typed width, and measures from the corner that it leaves" {
+  tab = open_example("Square")
+  tab.type("Width in meters", "76")
+  expect finish_of(tab, "Arthur Bell") == "15.2 m east, 1.0 m south"
+  expect tab.has_text(css(".finish-report"), "Measure from Corner 6")
 }

@@ -1,7 +1,8 @@
 // Waits on the page: the field that sets one, and the card that gives it.
 import test_tabs { BrowserTab, css, open_tab, role, wait }
 import ./page {
-  chalked, choose_command, findings, open_plan, open_section, set_slider, set_wait, steps,
+  chalked, choose_command, example_steps, findings, open_plan, open_section, set_slider, set_wait,
+  steps,
 }
 import ./rules/pegs { pegged }
 import ./rules/samples { open_ground }
@@ -11,7 +12,6 @@ with test_tabs
 const field = "Wait in seconds"
 const range = "Give a wait from 1 to 600 seconds."
 const refusal = "That wait wouldn't fit on the track."
-const example_steps: List<Int> = [5, 9, 25, 35, 49, 69, 84, 91, 97]
 
 fn shown_wait(tab: BrowserTab, position: Int) -> Text? {
   choose_command(tab, position)
