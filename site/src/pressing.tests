@@ -307,7 +307,7 @@ test "however a command is pressed, it's chosen, and a typed step does what Ente
 
   // The typed command passes the pressed one each way, stops short of it, goes off the screen,
   // carries it each way, is itself the one that's pressed, or is given no number.
-  (typed, carries_later, pressed, name) = each(
+  (typed, shifts_later, pressed, name) = each(
     ("35", false, 3, "Eyes front"),
     ("9", false, 1, "Eyes left"),
     ("19", false, 3, "Eyes front"),
@@ -322,7 +322,7 @@ test "however a command is pressed, it's chosen, and a typed step does what Ente
   tab = open_five_commands()
   before = calls(tab)
   type_for_eyes_right(tab, "23")
-  if carries_later { tab.click("Later commands move with it") }
+  if shifts_later { tab.click("Later commands move with it") }
   enter(tab, "On step", typed)
   entered = calls(tab)
 

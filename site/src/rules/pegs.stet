@@ -212,7 +212,7 @@ pub fn shift_calls(edit plan: Plan, position: Size, step: Step) {
   claim every i in 0..position { keeps_its_peg(old plan, i, plan, i) }
 
   var track = copy plan.track
-  track.shift_from(position, step)
+  track.shift_by_pairs(position, step)
   if track.calls[position].step == plan.track.calls[position].step { return }
   kept = List.filled_by(track.calls.size, i => if i < position { plan.peg_of(i) } else { none })
   set_track(edit plan, track, kept, position, kept.size)
@@ -245,7 +245,7 @@ spec fn with_shifted(track: Track, position: Size, step: Step) -> Track {
   require position < track.calls.size
 
   var edited = track
-  edited.shift_from(position, step)
+  edited.shift_by_pairs(position, step)
   edited
 }
 

@@ -11,7 +11,7 @@ import ./vector { Vector }
 
 // Re-timing is given only these, so it can't depend on the old steps. A command has a step here
 // only if it has just been put there by hand.
-data Order { drill: Drill, wheel: Wheel, anchor: Anchor, placed_on: Step? }
+data UntimedCall { drill: Drill, wheel: Wheel, anchor: Anchor, placed_on: Step? }
 
 // The plan under these rules, with its commands on the steps that their pegs and counts call for.
 // It's none if they wouldn't fit on the track.
@@ -32,8 +32,8 @@ pub fn retimed(plan: Plan, tradition: Tradition) -> Plan? {
     }
   }
 
-  orders = orders_of(plan, 0, 0)
-  track = try lay_out(orders, tradition, plan.ranks, plan.pace, plan.square.start_pose())
+  untimed = untimed_calls(plan, 0, 0)
+  track = try lay_out(untimed, tradition, plan.ranks, plan.pace, plan.square.start_pose())
   Plan { ..plan, track }
 }
 
@@ -43,8 +43,8 @@ pub fn retimed_around(plan: Plan, first: Size, end: Size) -> Track? {
   require plan.is_pegged()
   claim if result is some(track) { is_laid_around(track, plan.track, first, end) }
 
-  orders = orders_of(plan, first, end)
-  lay_out(orders, plan.track.tradition, plan.ranks, plan.pace, plan.square.start_pose())
+  untimed = untimed_calls(plan, first, end)
+  lay_out(untimed, plan.track.tradition, plan.ranks, plan.pace, plan.square.start_pose())
 }
 
 // Whether these are an edited track's commands, and those in `first..end` have the steps that they
@@ -91,45 +91,51 @@ pub proof fn changing_back_restores(plan: Plan, meanwhile: Track, tradition: Tra
   claim identical(retimed(Plan { ..plan, track: meanwhile }, tradition), retimed(plan, tradition))
 }
 
-fn orders_of(plan: Plan, first: Size, end: Size) -> List<Order> {
+fn untimed_calls(plan: Plan, first: Size, end: Size) -> List<UntimedCall> {
   anchors = plan.anchors else panic("the route is pegged")
   calls = plan.track.calls
   List.filled_by(calls.size, i => {
     placed_on = if first <= i < end { some(calls[i].step) } else { none }
-    Order { drill: calls[i].drill, wheel: calls[i].wheel, anchor: anchors[i], placed_on }
+    UntimedCall { drill: calls[i].drill, wheel: calls[i].wheel, anchor: anchors[i], placed_on }
   })
 }
 
-spec fn carries_out(calls: [Call], orders: [Order], tradition: Tradition) -> Bool {
-  calls.size == orders.size and every i, order in orders {
-    calls[i].drill == order.drill
-      and calls[i].wheel == order.wheel
-      and if order.placed_on is some(step) {
+spec fn are_timed_from(calls: [Call], untimed: [UntimedCall], tradition: Tradition) -> Bool {
+  calls.size == untimed.size and every i, command in untimed {
+    calls[i].drill == command.drill
+      and calls[i].wheel == command.wheel
+      and if command.placed_on is some(step) {
         has_first_room_from(calls, tradition, i, step)
       } else {
-        order.anchor.peg is not none or follows_by(calls, tradition, i, order.anchor.count)
+        command.anchor.peg is not none or follows_by(calls, tradition, i, command.anchor.count)
       }
   }
 }
 
-fn lay_out(orders: [Order], tradition: Tradition, ranks: Ranks, pace: Pace, start: Pose) -> Track? {
+fn lay_out(
+  untimed: [UntimedCall],
+  tradition: Tradition,
+  ranks: Ranks,
+  pace: Pace,
+  start: Pose,
+) -> Track? {
   claim if result is some(laid) {
-    identical(laid.tradition, tradition) and carries_out(laid.calls, orders, tradition)
+    identical(laid.tradition, tradition) and are_timed_from(laid.calls, untimed, tradition)
   }
 
   var track = Track(tradition), march = March.formed_up(), route = Route(start, [])
-  for position, order in orders {
-    invariant carries_out(track.calls, orders[..position], tradition)
+  for position, command in untimed {
+    invariant are_timed_from(track.calls, untimed[..position], tradition)
 
-    wanted: Int = if order.placed_on is some(step) {
+    wanted: Int = if command.placed_on is some(step) {
       step
-    } else if order.anchor.peg is some(peg) and march.would_obey_on_the_move(order.drill) {
-      nearest_step(order, peg, track, march, route, ranks, pace)
+    } else if command.anchor.peg is some(peg) and march.would_obey_on_the_move(command.drill) {
+      nearest_step(command, peg, track, march, route, ranks, pace)
     } else {
-      (track.calls.last()?.step else 0) + order.anchor.count
+      (track.calls.last()?.step else 0) + command.anchor.count
     }
 
-    track.append(order.drill, order.wheel, wanted) catch _ { return none }
+    track.append(command.drill, command.wheel, wanted) catch _ { return none }
     march.carry_on_until(first_step_of(track.calls[position], track), pace)
     march.obey(position, track.calls[position], ranks, pace)
     if march.bends.last() is some(bend) and bend.call == position { route.add(bend) }
@@ -141,7 +147,7 @@ fn lay_out(orders: [Order], tradition: Tradition, ranks: Ranks, pace: Pace, star
 // The step that brings the next command's spot nearest its peg, or the earlier of two that tie. If
 // that's beyond the end of the track, this gives some step that is.
 fn nearest_step(
-  order: Order,
+  command: UntimedCall,
   peg: Vector,
   track: Track,
   march: March,
@@ -151,12 +157,14 @@ fn nearest_step(
 ) -> Int {
   var step = 0, nearest = 0, least_gap = F64.infinity(), gap_on_the_straight = F64.infinity()
   while nearest <= last_step {
-    step = track.first_room_from(order.drill, step + 1)
-    traveled = march.traveled_by(step + delay_of(order.drill, track.tradition) - 1, pace)
+    step = track.first_room_from(command.drill, step + 1)
+    traveled = march.traveled_by(step + delay_of(command.drill, track.tradition) - 1, pace)
     is_wheeling = march.is_wheeling_at(traveled)
-    if is_wheeling and order.drill.is_wheel() { continue }
+    if is_wheeling and command.drill.is_wheel() { continue }
 
-    gap = (spot_from(route.pose_at(F64(traveled)), order.drill, order.wheel, ranks) - peg).length()
+    gap = (
+      spot_from(route.pose_at(F64(traveled)), command.drill, command.wheel, ranks) - peg
+    ).length()
     if nearest == 0 or gap < least_gap - hair { (nearest, least_gap) = (step, gap) }
 
     // A wheel can bring them round toward the peg again, but the straight can't.

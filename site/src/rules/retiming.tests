@@ -139,7 +139,8 @@ fn slow_corner(entry: Pose, call: Call, ranks: Ranks) -> Vector {
   ).spot
 }
 
-// The ticket's words, trying every step for each command. It gives up near the end of the track.
+// Re-times as README.md says under "Pegging", by trying every step for each command. It gives up
+// near the end of the track.
 fn slow_steps(plan: Plan, tradition: Tradition, just_moved: Size? = none) -> List<Int>? {
   horizon = 1900
   var track = Track(tradition), last_word = 0

@@ -1,7 +1,7 @@
 // Why setting a wait changes nobody's path or finishing spot. Nothing here is run.
 import ./march { March }
 import ./orders { carries_on, ground_gained, is_answered, takes_effect_on }
-import ./plan { Plan }
+import ./plan
 import ./rehearsal { Rehearsal }
 import ./waits { Seconds, wait_of, with_wait }
 
@@ -9,7 +9,7 @@ import ./waits { Seconds, wait_of, with_wait }
 spec fn differ_by_a_wait(before: Rehearsal, after: Rehearsal, position: Size) -> Bool {
   position < before.plan.track.calls.size
     and before.march.beats[step_after(before, position + 1) - 1].gait is :halted | :marking
-    and after.plan.track.is_shifted_from(before.plan.track, position)
+    and after.plan.track.is_shift_of(before.plan.track, position)
     and identical(after.plan.ranks, before.plan.ranks)
     and after.plan.pace == before.plan.pace
 }

@@ -88,7 +88,8 @@ pub fn Square.has(self, spot: Vector) -> Bool {
   is_inside
 }
 
-// Stretches the outline to this width and depth, away from its north-west corner.
+// Stretches the outline east and south, to this width and depth. The west and north edges of the
+// box around it stay put, but the corner that's measured from may move, or give way to another.
 pub fn Square.resize(edit self, size: Vector) {
   bounds = @bounds()
   (low, was) = (bounds.low, bounds.size())

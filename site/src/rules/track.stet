@@ -183,8 +183,23 @@ pub fn Track.next_room(self, position: Size, direction: Direction) -> Step? {
   none
 }
 
-// Whether a command and all those after it would have room if they were this much later.
-spec fn Track.could_shift(self, position: Size, shift: Int) -> Bool {
+// To shift a command is to move it and all those after it by as many steps. This is whether these
+// are another track's commands, with the one at `position` shifted.
+pub spec fn Track.is_shift_of(self, other: Track, position: Size) -> Bool {
+  require position < other.calls.size
+
+  identical(@tradition, other.tradition)
+    and @calls.size == other.calls.size
+    and every i, call in @calls {
+      moved = if i < position { 0 } else { @calls[position].step - other.calls[position].step }
+      call.step == other.calls[i].step + moved
+        and call.drill == other.calls[i].drill
+        and call.wheel == other.calls[i].wheel
+    }
+}
+
+// Whether there would be room for a shift of this many steps, whatever feet it led to.
+spec fn Track.has_room_to_shift_by(self, position: Size, shift: Int) -> Bool {
   require position < @calls.size
 
   warned = @calls[position].step + shift - @tradition.rule(@calls[position].drill).warning_steps
@@ -197,25 +212,18 @@ spec fn Track.could_shift(self, position: Size, shift: Int) -> Bool {
   }
 }
 
-// Moves a command and all those after it toward `wanted`, as far as there's room. They go by whole
+// Shifts a command toward `wanted`, as far as there's room and never past it. They all go by whole
 // pairs of steps, which keeps each on its foot.
-pub fn Track.shift_from(edit self, position: Size, wanted: Step) {
+pub fn Track.shift_by_pairs(edit self, position: Size, wanted: Step) {
   require position < @calls.size
-  claim @calls.size == old @calls.size
-  claim identical(@tradition, old @tradition)
-  claim every i in 0..@calls.size {
-    moved = if i < position { 0 } else { @calls[position].step - old @calls[position].step }
-    @calls[i].step == old @calls[i].step + moved
-      and @calls[i].drill == old @calls[i].drill
-      and @calls[i].wheel == old @calls[i].wheel
-  }
+  claim @is_shift_of(old self, position)
 
   // They never pass `wanted`, and one more pair of steps would pass it or have no room.
   spec from = old @calls[position].step
   claim min(from, wanted) <= @calls[position].step <= max(from, wanted)
   claim (@calls[position].step - from) % 2 == 0
-  claim if @calls[position].step + 2 <= wanted { not @could_shift(position, 2) }
-  claim if @calls[position].step - 2 >= wanted { not @could_shift(position, -2) }
+  claim if @calls[position].step + 2 <= wanted { not @has_room_to_shift_by(position, 2) }
+  claim if @calls[position].step - 2 >= wanted { not @has_room_to_shift_by(position, -2) }
 
   first = @calls[position]
   taken = if position == 0 { 0 } else { @calls[position - 1].closes(@tradition) }
@@ -231,43 +239,27 @@ fn shifted(calls: [Call], position: Size, shift: Int) -> List<Call> {
   })
 }
 
-// Whether a command could be on this step, with all those after it moved by as many steps. Each
-// needs room, and has to stay on its foot.
-pub spec fn Track.could_carry(self, position: Size, step: Int) -> Bool {
+// Whether shifting a command to this step would leave each one with room, and on its foot too.
+pub spec fn Track.could_shift_to(self, position: Size, step: Int) -> Bool {
   require position < @calls.size
 
   shift = step - @calls[position].step
-  @could_shift(position, shift) and every i in position..@calls.size {
+  @has_room_to_shift_by(position, shift) and every i in position..@calls.size {
     @tradition.rule(@calls[i].drill).footing.allows(@calls[i].step + shift)
   }
 }
 
-// Whether these are another track's commands, with those from `position` on all moved by as many
-// steps.
-pub spec fn Track.is_shifted_from(self, other: Track, position: Size) -> Bool {
-  require position < other.calls.size
-
-  identical(@tradition, other.tradition)
-    and @calls.size == other.calls.size
-    and every i, call in @calls {
-      moved = if i < position { 0 } else { @calls[position].step - other.calls[position].step }
-      call.step == other.calls[i].step + moved
-        and call.drill == other.calls[i].drill
-        and call.wheel == other.calls[i].wheel
-    }
-}
-
-// Moves a command and all those after it, so that it's on the first step from `wanted` on that
-// suits them all.
-pub fn Track.carry_from(edit self, position: Size, wanted: Step) {
+// Shifts a command to the first step from `wanted` on that suits them all. It never stops short,
+// and so fails if there's no such step.
+pub fn Track.shift_to_at_least(edit self, position: Size, wanted: Step) {
   require position < @calls.size
   claim if fails { identical(self, old self) }
   claim if succeeds {
-    @is_shifted_from(old self, position) and @calls[position].step >= wanted
+    @is_shift_of(old self, position) and @calls[position].step >= wanted
   }
 
   claim every step in wanted..=last_step {
-    if (old self).could_carry(position, step) { succeeds and @calls[position].step <= step }
+    if (old self).could_shift_to(position, step) { succeeds and @calls[position].step <= step }
   }
 
   first = @calls[position]

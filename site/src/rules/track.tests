@@ -48,34 +48,34 @@ test "a nudge hops over a neighbor, and stops at the start of the track" {
 
 test "later commands shift together, until they meet the one before or the end" {
   var track = track_of([(5, :step_off), (20, :right_wheel), (31, :halt)])
-  track.shift_from(1, 25)
+  track.shift_by_pairs(1, 25)
   expect steps_of(track) == [5, 24, 35]
-  track.shift_from(1, 1)
+  track.shift_by_pairs(1, 1)
   expect steps_of(track) == [5, 8, 19]
-  track.shift_from(1, last_step)
+  track.shift_by_pairs(1, last_step)
   expect steps_of(track) == [5, 1988, 1999]
 }
 
-test "commands are carried by an odd number of steps only if they can all change feet" {
+test "a shift to at least a step goes by an odd number of steps only if all can change feet" {
   var track = track_of([(5, :left_turn), (11, :step_off), (21, :halt), (31, :left_turn)])
-  track.carry_from(3, 34)
+  track.shift_to_at_least(3, 34)
   expect steps_of(track) == [5, 11, 21, 34]
-  track.carry_from(2, 24)
+  track.shift_to_at_least(2, 24)
   expect steps_of(track) == [5, 11, 25, 38]
-  track.carry_from(0, 8)
+  track.shift_to_at_least(0, 8)
   expect steps_of(track) == [9, 15, 29, 42]
-  track.carry_from(0, 6)
+  track.shift_to_at_least(0, 6)
   expect steps_of(track) == [7, 13, 27, 40]
 }
 
-test "commands that are carried keep room for a warning, and stay on the track" {
+test "a shift to at least a step keeps room for a warning, and stays on the track" {
   var track = track_of([(15, :step_off), (25, :halt), (41, :left_turn), (51, :right_turn)])
-  track.carry_from(0, 1)
+  track.shift_to_at_least(0, 1)
   expect steps_of(track) == [5, 15, 31, 41]
-  track.carry_from(2, 16)
+  track.shift_to_at_least(2, 16)
   expect steps_of(track) == [5, 15, 19, 29]
-  track.carry_from(2, 1990)
-  expect track.carry_from(2, 1991) fails NoRoom {}
+  track.shift_to_at_least(2, 1990)
+  expect track.shift_to_at_least(2, 1991) fails NoRoom {}
   expect steps_of(track) == [5, 15, 1990, 2000]
 }
 
@@ -102,7 +102,7 @@ fn Edit.apply(self, edit track: Track) {
   match self {
     :add(drill, step) => _ = track.add(Call { step: Int(step) + 1, drill })
     :move(which, step) => if count > 0 { _ = track.move(Int(which) % count, Int(step) + 1) }
-    :shift(which, step) => if count > 0 { track.shift_from(Int(which) % count, Int(step) + 1) }
+    :shift(which, step) => if count > 0 { track.shift_by_pairs(Int(which) % count, Int(step) + 1) }
     :set_rule(drill, footing, warning_steps, run_on_steps) => {
       rule = Rule { warning: "", word: "", footing, warning_steps, run_on_steps }
       track = track.under(track.tradition.with_rule(drill, rule))

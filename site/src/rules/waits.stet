@@ -1,7 +1,7 @@
 // The time that the ranks wait for a command which doesn't come on the move.
 import ./orders { takes_effect_on }
 import ./pegs { comes_on_the_move }
-import ./plan { Anchor, Plan }
+import ./plan { Plan }
 import ./rehearsal { Rehearsal }
 import ./track { NoRoom, Step, Track, last_step }
 
@@ -48,14 +48,14 @@ pub fn with_wait(plan: Plan, position: Size, seconds: Seconds) -> Plan {
 
   // No earlier step would have done, and it's refused only if none would.
   claim every step in 1..=last_step {
-    if have_passed(plan, position, seconds, step) and plan.track.could_carry(position, step) {
+    if have_passed(plan, position, seconds, step) and plan.track.could_shift_to(position, step) {
       succeeds and result.track.calls[position].step <= step
     }
   }
 
   claim if succeeds {
     identical(result, Plan { ..plan, track: result.track, anchors: result.anchors })
-      and result.track.is_shifted_from(plan.track, position)
+      and result.track.is_shift_of(plan.track, position)
       and result.is_pegged() == plan.is_pegged()
   }
 
@@ -72,7 +72,7 @@ pub fn with_wait(plan: Plan, position: Size, seconds: Seconds) -> Plan {
   from = word_before(plan.track, position)
   wanted = Step.of(from + (seconds * plan.pace.cadence).ceil_div(60)) else fail NoRoom {}
   var track = copy plan.track, anchors = copy plan.anchors
-  track.carry_from(position, wanted)
+  track.shift_to_at_least(position, wanted)
   if edit anchors is some(noted) { noted[position].count = track.calls[position].step - from }
   Plan { ..plan, track, anchors }
 }

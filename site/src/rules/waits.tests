@@ -86,7 +86,8 @@ fn Parade.plan(self) -> Plan {
   retimed(plan, plan.track.tradition) else pegged(plan)
 }
 
-// The ticket's words: try each step, and see whether a track would take every command as it falls.
+// Sets a wait as README.md says under "Waits", by trying each step until a track would take every
+// command as it falls.
 fn slow_steps(plan: Plan, position: Size, seconds: Int) -> List<Int>? {
   steps = steps_of(plan.track)
   from = if position == 0 { 0 } else { steps[position - 1] }

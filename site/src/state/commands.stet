@@ -15,7 +15,7 @@ data Choice { position: Size, swaps: Int }
 
 var choice: Choice? = none
 
-pub var carries_later = false
+pub var shifts_later = false
 
 pub live selected = if @choice is some(choice) and choice.swaps == editor.swaps {
   some(choice.position)
@@ -58,9 +58,9 @@ pub fn let_go() {
   @choice = none
 }
 
-pub fn set_carries_later(is_on: Bool) {
+pub fn set_shifts_later(is_on: Bool) {
   entries.enter()
-  @carries_later = is_on
+  @shifts_later = is_on
 }
 
 fn on_track(step: Int) -> Step { step.clamp(1, last_step) }
@@ -80,7 +80,7 @@ pub fn remove() {
 }
 
 fn relocate(edit plan: Plan, position: Size, step: Int) -> Size {
-  if not @carries_later { return pegs.move_call(edit plan, position, on_track(step)) }
+  if not @shifts_later { return pegs.move_call(edit plan, position, on_track(step)) }
   pegs.shift_calls(edit plan, position, on_track(step))
   position
 }
@@ -106,7 +106,7 @@ pub fn set_wait(number: Int?) {
 pub fn nudge(direction: Direction) {
   position = chosen() else return
   track = editor.plan.track
-  if @carries_later {
+  if @shifts_later {
     move_to(track.calls[position].step + if direction == :later { 2 } else { -2 })
   } else {
     move_to(track.next_room(position, direction) else return)

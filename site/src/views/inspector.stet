@@ -46,8 +46,8 @@ pub view Inspector(cue: Cue) {
     <label>
       <input
         type="checkbox"
-        checked={commands.carries_later}
-        on.change={commands.set_carries_later(checked)}
+        checked={commands.shifts_later}
+        on.change={commands.set_shifts_later(checked)}
       />
       "Later commands move with it"
     </label>
