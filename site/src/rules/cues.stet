@@ -58,7 +58,7 @@ pub fn cues_of(track: Track) -> List<Cue> {
 // A word that's been left blank would put an empty line on the card, so the drill's name stands in.
 fn cue_for(track: Track, position: Size, call: Call) -> Cue {
   rule = track.tradition.rule(call.drill)
-  last_word = if position == 0 { 0 } else { track.calls[position - 1].step }
+  last_word = track.word_before(position)
   Cue {
     position,
     drill: call.drill,

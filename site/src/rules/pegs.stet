@@ -100,7 +100,7 @@ fn fresh_anchors(plan: Plan, kept: [Vector?]) -> List<Anchor> {
   route = Route(plan.square.start_pose(), march.bends)
   calls = plan.track.calls
   List.filled_by(calls.size, position => Anchor {
-    count: calls[position].step - (if position == 0 { 0 } else { calls[position - 1].step }),
+    count: calls[position].step - plan.track.word_before(position),
     peg: if kept[position] is none and is_obeyed_on_the_move(plan, march, position) {
       spot_of(plan, march, route, position)
     } else {

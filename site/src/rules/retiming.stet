@@ -132,7 +132,7 @@ fn lay_out(
     } else if command.anchor.peg is some(peg) and march.would_obey_on_the_move(command.drill) {
       nearest_step(command, peg, track, march, route, ranks, pace)
     } else {
-      (track.calls.last()?.step else 0) + command.anchor.count
+      track.word_before(position) + command.anchor.count
     }
 
     track.append(command.drill, command.wheel, wanted) catch _ { return none }

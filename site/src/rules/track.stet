@@ -45,6 +45,14 @@ pub data NoRoom {}
 
 pub fn Track.new(tradition: Tradition) -> Track { Track { tradition, calls: [] } }
 
+// The step of the word before this position, or step 0 for the first. The position may be that of a
+// command which is about to be appended.
+pub fn Track.word_before(self, position: Size) -> Int {
+  require position <= @calls.size
+
+  if position == 0 { 0 } else { @calls[position - 1].step }
+}
+
 // Whatever the tradition, the marshal never has to begin one command while he's calling another.
 pub proof fn never_two_words_at_once(track: Track, a: Size, b: Size, step: Int) {
   require a < track.calls.size, b < track.calls.size

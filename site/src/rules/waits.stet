@@ -7,10 +7,6 @@ import ./track { NoRoom, Step, Track, last_step }
 
 pub type Seconds = Int where 1 <= it <= 600
 
-fn word_before(track: Track, position: Size) -> Int {
-  if position == 0 { 0 } else { track.calls[position - 1].step }
-}
-
 // Whether this many seconds have passed by this step, since the word before or since step 0.
 spec fn have_passed(plan: Plan, position: Size, seconds: Int, step: Int) -> Bool {
   require position < plan.track.calls.size
@@ -33,7 +29,7 @@ pub fn wait_of(rehearsal: Rehearsal, position: Size) -> Int? {
   plan = rehearsal.plan
   call = try plan.track.calls.get(position)
   if comes_on_the_move(plan, rehearsal.march, position) { return none }
-  plan.pace.seconds(call.step - word_before(plan.track, position))
+  plan.pace.seconds(call.step - plan.track.word_before(position))
 }
 
 // The plan with a command's wait set. If it's pegged it needs no re-timing, since the later
@@ -69,7 +65,7 @@ pub fn with_wait(plan: Plan, position: Size, seconds: Seconds) -> Plan {
     }
   }
 
-  from = word_before(plan.track, position)
+  from = plan.track.word_before(position)
   wanted = Step.of(from + (seconds * plan.pace.cadence).ceil_div(60)) else fail NoRoom {}
   var track = copy plan.track, anchors = copy plan.anchors
   track.shift_to_at_least(position, wanted)
