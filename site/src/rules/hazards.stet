@@ -2,7 +2,7 @@
 import ./bend { Bend, stride }
 import ./march { March }
 import ./meetings { Meeting, first_meeting }
-import ./pegs { Miss, misses_its_peg, misses_of }
+import ./misses { Miss, misses_its_peg, misses_of }
 import ./ranks { Station }
 import ./rehearsal { Rehearsal }
 import ./square { Kind }

@@ -1,10 +1,10 @@
 // Finds the steps on which a pegged route's commands have to be called.
 import ./drill { Drill }
 import ./march { March, Pace, delay_of, first_step_of }
-import ./pegs { hair, spot_from }
 import ./plan { Anchor, Plan }
 import ./ranks { Ranks }
 import ./route { Pose, Route }
+import ./spots { hair, spot_from }
 import ./track { Call, Step, Track, Wheel, could_follow, last_step }
 import ./tradition { Tradition }
 import ./vector { Vector }

@@ -1,11 +1,13 @@
 import ./bend { Bend }
 import ./example
 import ./march { Percent, Stride }
+import ./misses { misses_of }
 import ./pegs { pegged }
 import ./rehearsal { Rehearsal }
 import ./samples { Shape, left_wheel, open_ground, pegged_corner, steps_of }
 import ./square { Bearing }
 import ./track { Call }
+import ./track_edits { TooLong, add_call, move_call, remove_call, shift_calls }
 import ./tradition { Footing, Rule, RunOnSteps, WarningSteps }
 
 fn retimed_steps(plan: Plan) -> List<Int>? {
@@ -114,12 +116,12 @@ fn edited(take plan: Plan, edits: [Edit]) -> Plan {
     size = plan.track.calls.size
     {
       match change {
-        :add(drill, step) => _ = pegs.add_call(edit plan, Call { step: Int(step) / 2 + 1, drill })
-        :remove(which) => pegs.remove_call(edit plan, Int(which) % size)
-        :move(which, step) => _ = pegs.move_call(edit plan, Int(which) % size, Int(step) + 1)
-        :shift(which, step) => pegs.shift_calls(edit plan, Int(which) % size, Int(step) + 1)
+        :add(drill, step) => _ = add_call(edit plan, Call { step: Int(step) / 2 + 1, drill })
+        :remove(which) => remove_call(edit plan, Int(which) % size)
+        :move(which, step) => _ = move_call(edit plan, Int(which) % size, Int(step) + 1)
+        :shift(which, step) => shift_calls(edit plan, Int(which) % size, Int(step) + 1)
       }
-    } catch pegs.TooLong(_) {
+    } catch TooLong(_) {
       continue
     }
   }
@@ -230,7 +232,7 @@ test "moving a command agrees with trying every step" (
   }
 
   expected = slow_steps(noted, track.tradition, just_moved: to) else return
-  expect pegs.move_call(edit plan, from, Int(step) + 1) == to
+  expect move_call(edit plan, from, Int(step) + 1) == to
   expect steps_of(plan.track) == expected
   expect plan.peg_of(to) == pegged(plan).peg_of(to)
 }
@@ -239,9 +241,9 @@ test "a later command that's given its first peg is on it, once those between ar
   // Forward makes sense once they step short, and the wheel then comes 8 steps later.
   var plan =
     pegged(open_ground(9, [(5, :step_off), (25, :left_wheel), (29, :forward), (55, :halt)]))
-  _ = pegs.add_call(edit plan, Call { step: 9, drill: :step_short })
+  _ = add_call(edit plan, Call { step: 9, drill: :step_short })
   expect steps_of(plan.track) == [5, 9, 33, 37, 65]
-  expect plan.peg_of(3) is not none and pegs.misses_of(Rehearsal(plan)) == []
+  expect plan.peg_of(3) is not none and misses_of(Rehearsal(plan)) == []
 }
 
 test "going through other settings and back restores every step" (
@@ -273,7 +275,7 @@ test "no edit plants a peg that's missed" (
     if plan.track.calls.is_empty() { return }
     standing = (plan.anchors else []).map(anchor => anchor.peg)
     plan = edited(plan, [change])
-    expect pegs.misses_of(Rehearsal(plan)).all(miss => standing.has(plan.peg_of(miss.call)))
+    expect misses_of(Rehearsal(plan)).all(miss => standing.has(plan.peg_of(miss.call)))
     expect retimed(plan, plan.track.tradition) == plan
   }
 }

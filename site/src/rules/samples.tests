@@ -49,6 +49,16 @@ pub fn pegged_corner() -> Plan {
   pegs.pegged(open_ground(9, [(5, :step_off), (25, :left_wheel), (55, :halt), (61, :left_turn)]))
 }
 
+// Each command's peg, to the nearest centimeter.
+pub fn pegs_of(plan: Plan) -> List<(Int, Int)?> {
+  List.filled_by(plan.track.calls.size, position => {
+    plan.peg_of(position)
+      .map(peg => (peg.x.round().to_int_clamped(), peg.y.round().to_int_clamped()))
+  })
+}
+
+pub fn counts_of(plan: Plan) -> List<Int> { (plan.anchors else []).map(anchor => anchor.count) }
+
 pub data Shape { files: Files, interval: Spacing, distance: Spacing, stride: Stride }
 pub data Turn { is_left: Bool, wait: u8, wheel: Wheel }
 

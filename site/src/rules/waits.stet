@@ -1,8 +1,8 @@
 // The time that the ranks wait for a command which doesn't come on the move.
 import ./orders { takes_effect_on }
-import ./pegs { comes_on_the_move }
 import ./plan { Plan }
 import ./rehearsal { Rehearsal }
+import ./spots { comes_on_the_move }
 import ./track { NoRoom, Step, Track, last_step }
 
 pub type Seconds = Int where 1 <= it <= 600

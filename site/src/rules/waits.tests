@@ -1,10 +1,11 @@
 import ./drill { Drill }
 import ./example
 import ./march { Pace }
-import ./pegs { add_call, pegged }
+import ./pegs { pegged }
 import ./retiming { retimed }
 import ./samples { open_ground, steps_of }
 import ./track { Call, Wheel }
+import ./track_edits { add_call }
 import ./tradition { Preset }
 import ./vector { Vector }
 

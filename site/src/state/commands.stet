@@ -1,9 +1,9 @@
 // Adding, choosing and moving the commands on the track.
 import widgets/toasts
 import ../rules/drill { Drill }
-import ../rules/pegs
 import ../rules/plan { Plan }
 import ../rules/track { Call, Direction, Step, Wheel, last_step }
+import ../rules/track_edits
 import ../rules/waits { Seconds }
 import ./editor
 import ./entries
@@ -67,7 +67,7 @@ fn on_track(step: Int) -> Step { step.clamp(1, last_step) }
 
 pub fn add(drill: Drill) {
   call = Call { step: on_track(playback.step), drill }
-  position = editor.attempt(plan => pegs.add_call(edit plan, call)) catch _ {
+  position = editor.attempt(plan => track_edits.add_call(edit plan, call)) catch _ {
     return toasts.show("There's no room left on the track for that command.", kind: :error)
   }
 
@@ -76,12 +76,15 @@ pub fn add(drill: Drill) {
 
 pub fn remove() {
   position = chosen() else return
-  if editor.attempt(plan => pegs.remove_call(edit plan, position)) is not none { deselect() }
+  if editor.attempt(plan => track_edits.remove_call(edit plan, position)) is not none { deselect() }
 }
 
 fn relocate(edit plan: Plan, position: Size, step: Int) -> Size {
-  if not @shifts_later { return pegs.move_call(edit plan, position, on_track(step)) }
-  pegs.shift_calls(edit plan, position, on_track(step))
+  if not @shifts_later {
+    return track_edits.move_call(edit plan, position, on_track(step))
+  }
+
+  track_edits.shift_calls(edit plan, position, on_track(step))
   position
 }
 

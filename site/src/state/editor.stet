@@ -5,10 +5,11 @@ import widgets/toasts
 import ../rules/cues { cues_of }
 import ../rules/example
 import ../rules/hazards { Review }
-import ../rules/pegs { TooLong, pegged }
+import ../rules/pegs { pegged }
 import ../rules/plan { Plan }
 import ../rules/rehearsal { Rehearsal }
 import ../rules/retiming { retimed }
+import ../rules/track_edits { TooLong }
 import ../rules/tradition { Tradition }
 import ../rules/vector { Vector }
 import ../rules/waits { Seconds, with_wait }

@@ -3,8 +3,8 @@ import browser
 import json
 import widgets/dialog
 import widgets/toasts
-import ../rules/pegs
 import ../rules/plan { Plan }
+import ../rules/track_edits
 import ./editor
 import ./playback
 
@@ -35,7 +35,7 @@ pub action switch_to(replacement: Replacement, question: Text) {
   if not await dialog.confirm(question, detail: detail, accept: "Replace") { return }
   editor.swap_for(match replacement {
     :parade(plan) => plan
-    :empty_track => pegs.cleared(editor.plan)
+    :empty_track => track_edits.cleared(editor.plan)
   })
 
   playback.stop_at(0)
