@@ -18,7 +18,8 @@ pub spec fn is_on_its_peg(plan: Plan, position: Size) -> Bool {
   plan.peg_of(position) is none or identical(plan.peg_of(position), marched_spot(plan, position))
 }
 
-fn marched_spot(plan: Plan, position: Size) -> Vector? {
+// A command's spot, when the whole plan is marched through.
+spec fn marched_spot(plan: Plan, position: Size) -> Vector? {
   if position >= plan.track.calls.size { return none }
   march = March(plan.track, plan.ranks, plan.pace)
   spot_of(plan, march, Route(plan.square.start_pose(), march.bends), position)

@@ -9,6 +9,21 @@ import ./track { Call, Step, Track, Wheel, could_follow, last_step }
 import ./tradition { Tradition }
 import ./vector { Vector }
 
+// Which commands an edit has just added or moved by hand.
+pub type Placed = nothing | only(position: Size) | all_from(position: Size)
+
+pub fn Placed.has(self, position: Int) -> Bool {
+  claim result
+    == ((self is :only(one) and position == one)
+      or (self is :all_from(first) and position >= first))
+
+  match self {
+    :nothing => false
+    :only(one) => position == one
+    :all_from(first) => position >= first
+  }
+}
+
 // Re-timing is given only these, so it can't depend on the old steps. A command has a step here
 // only if it has just been put there by hand.
 data UntimedCall { drill: Drill, wheel: Wheel, anchor: Anchor, placed_on: Step? }
@@ -32,28 +47,27 @@ pub fn retimed(plan: Plan, tradition: Tradition) -> Plan? {
     }
   }
 
-  untimed = untimed_calls(plan, 0, 0)
+  untimed = untimed_calls(plan, :nothing)
   track = try lay_out(untimed, tradition, plan.ranks, plan.pace, plan.square.start_pose())
   Plan { ..plan, track }
 }
 
-// The re-timed track, where the commands in `first..end` have just been added or moved. Those keep
-// their steps if the ones before them leave room.
-pub fn retimed_around(plan: Plan, first: Size, end: Size) -> Track? {
+// The re-timed track. The placed commands keep their steps if the ones before them leave room.
+pub fn retimed_around(plan: Plan, placed: Placed) -> Track? {
   require plan.is_pegged()
-  claim if result is some(track) { is_laid_around(track, plan.track, first, end) }
+  claim if result is some(track) { is_laid_around(track, plan.track, placed) }
 
-  untimed = untimed_calls(plan, first, end)
+  untimed = untimed_calls(plan, placed)
   lay_out(untimed, plan.track.tradition, plan.ranks, plan.pace, plan.square.start_pose())
 }
 
-// Whether these are an edited track's commands, and those in `first..end` have the steps that they
+// Whether these are an edited track's commands, and the placed ones have the steps that they
 // have there, or the first later ones that suit them.
-pub spec fn is_laid_around(track: Track, edited: Track, first: Int, end: Int) -> Bool {
+pub spec fn is_laid_around(track: Track, edited: Track, placed: Placed) -> Bool {
   identical(track.tradition, edited.tradition)
     and have_the_same_commands(track, edited)
     and every i, call in edited.calls {
-      if first <= i < end {
+      if placed.has(i) {
         has_first_room_from(track.calls, track.tradition, i, call.step)
       }
     }
@@ -91,11 +105,11 @@ pub proof fn changing_back_restores(plan: Plan, meanwhile: Track, tradition: Tra
   claim identical(retimed(Plan { ..plan, track: meanwhile }, tradition), retimed(plan, tradition))
 }
 
-fn untimed_calls(plan: Plan, first: Size, end: Size) -> List<UntimedCall> {
+fn untimed_calls(plan: Plan, placed: Placed) -> List<UntimedCall> {
   anchors = plan.anchors else panic("the route is pegged")
   calls = plan.track.calls
   List.filled_by(calls.size, i => {
-    placed_on = if first <= i < end { some(calls[i].step) } else { none }
+    placed_on = if placed.has(i) { some(calls[i].step) } else { none }
     UntimedCall { drill: calls[i].drill, wheel: calls[i].wheel, anchor: anchors[i], placed_on }
   })
 }

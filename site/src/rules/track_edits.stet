@@ -1,16 +1,16 @@
 // Adds, moves and removes a plan's commands, and keeps any pegs and counts in step with them.
 import ./pegs { count_on, fresh_anchors, is_on_its_peg }
 import ./plan { Anchor, Plan }
-import ./retiming { is_laid_around, retimed_around }
+import ./retiming { Placed, is_laid_around, retimed_around }
 import ./track { Call, Step, Track }
 import ./vector { Vector }
 
-// Whether a plan has come of an edit that gives this track unpegged, and adds or moves the commands
-// in `first..end`. Those are counted where they end up, and the others as the edit left them.
-spec fn comes_of(plan: Plan, edited: Track, first: Int, end: Int) -> Bool {
+// Whether a plan has this edited track: just as it is if unpegged, and otherwise re-timed around
+// the placed commands. Those are counted where they end up, and the others as the edit left them.
+spec fn has_edited_track(plan: Plan, edited: Track, placed: Placed) -> Bool {
   anchors = plan.anchors else return identical(plan.track, edited)
-  is_laid_around(plan.track, edited, first, end) and every i, anchor in anchors {
-    anchor.count == count_on(if first <= i < end { plan.track } else { edited }, i)
+  is_laid_around(plan.track, edited, placed) and every i, anchor in anchors {
+    anchor.count == count_on(if placed.has(i) { plan.track } else { edited }, i)
   }
 }
 
@@ -31,19 +31,18 @@ fn pegs_in(plan: Plan) -> List<Vector?> {
 // The pegged route wouldn't fit on the track.
 pub data TooLong {}
 
-// Puts in a track on which the commands in `first..end` have been added or moved by hand, and
-// re-times it if the plan is pegged.
-fn set_track(edit plan: Plan, take track: Track, kept: [Vector?], first: Size, end: Size) {
+// Puts in an edited track, and re-times it if the plan is pegged. `kept` has the pegs that stay, by
+// their commands' new positions.
+fn set_track(edit plan: Plan, take track: Track, kept: [Vector?], placed: Placed) {
   var edited = Plan { ..plan, track, anchors: none }
   if plan.is_pegged() {
     noted = fresh_anchors(edited, kept)
-    edited.track = retimed_around(Plan { ..edited, anchors: noted }, first, end)
-      else fail TooLong {}
+    edited.track = retimed_around(Plan { ..edited, anchors: noted }, placed) else fail TooLong {}
 
     // Re-timing can move the route, so the new pegs go in last.
     planted = fresh_anchors(edited, kept)
     edited.anchors = List.filled_by(kept.size, i => {
-      if first <= i < end { planted[i] } else { Anchor { ..planted[i], count: noted[i].count } }
+      if placed.has(i) { planted[i] } else { Anchor { ..planted[i], count: noted[i].count } }
     })
   }
 
@@ -54,7 +53,7 @@ fn set_track(edit plan: Plan, take track: Track, kept: [Vector?], first: Size, e
 pub fn add_call(edit plan: Plan, call: Call) -> Size {
   claim plan.is_pegged() == (old plan).is_pegged()
   claim if succeeds {
-    comes_of(plan, with_added(old plan.track, call), result, result + 1)
+    has_edited_track(plan, with_added(old plan.track, call), :only(result))
       and is_on_its_peg(plan, result)
   }
 
@@ -67,14 +66,17 @@ pub fn add_call(edit plan: Plan, call: Call) -> Size {
   var track = copy plan.track, kept = pegs_in(plan)
   position = track.add(call)
   kept.insert(position, none)
-  set_track(edit plan, track, kept, position, position + 1)
+  set_track(edit plan, track, kept, :only(position))
   position
 }
 
 pub fn remove_call(edit plan: Plan, position: Size) {
   require position < plan.track.calls.size
   claim plan.is_pegged() == (old plan).is_pegged()
-  claim if succeeds { comes_of(plan, with_removed(old plan.track, position), 0, 0) }
+  claim if succeeds {
+    has_edited_track(plan, with_removed(old plan.track, position), :nothing)
+  }
+
   claim every i in 0..plan.track.calls.size {
     if succeeds {
       keeps_its_peg(old plan, if i < position { i } else { i + 1 }, plan, i)
@@ -84,7 +86,7 @@ pub fn remove_call(edit plan: Plan, position: Size) {
   var track = copy plan.track, kept = pegs_in(plan)
   _ = track.remove(position)
   _ = kept.remove(position)
-  set_track(edit plan, track, kept, 0, 0)
+  set_track(edit plan, track, kept, :nothing)
 }
 
 // Moves a command toward a step, and returns its new position. If it stays where it is, nothing is
@@ -93,8 +95,7 @@ pub fn move_call(edit plan: Plan, position: Size, step: Step) -> Size {
   require position < plan.track.calls.size
   claim plan.is_pegged() == (old plan).is_pegged()
   claim if succeeds and not identical(plan, old plan) {
-    with_moved(old plan.track, position, step) is some(edited)
-      and comes_of(plan, edited, result, result + 1)
+    has_edited_track(plan, with_moved(old plan.track, position, step), :only(result))
       and is_on_its_peg(plan, result)
   }
 
@@ -110,17 +111,16 @@ pub fn move_call(edit plan: Plan, position: Size, step: Step) -> Size {
   if track.calls[landed].step == plan.track.calls[position].step { return position }
   _ = kept.remove(position)
   kept.insert(landed, none)
-  set_track(edit plan, track, kept, landed, landed + 1)
+  set_track(edit plan, track, kept, :only(landed))
   landed
 }
 
 // The same for a command and all those after it.
 pub fn shift_calls(edit plan: Plan, position: Size, step: Step) {
   require position < plan.track.calls.size
-  spec size = old plan.track.calls.size
   claim plan.is_pegged() == (old plan).is_pegged()
   claim if not identical(plan, old plan) {
-    comes_of(plan, with_shifted(old plan.track, position, step), position, size)
+    has_edited_track(plan, with_shifted(old plan.track, position, step), :all_from(position))
       and every i in position..plan.track.calls.size { is_on_its_peg(plan, i) }
   }
 
@@ -130,7 +130,7 @@ pub fn shift_calls(edit plan: Plan, position: Size, step: Step) {
   track.shift_by_pairs(position, step)
   if track.calls[position].step == plan.track.calls[position].step { return }
   kept = List.filled_by(track.calls.size, i => if i < position { plan.peg_of(i) } else { none })
-  set_track(edit plan, track, kept, position, kept.size)
+  set_track(edit plan, track, kept, :all_from(position))
 }
 
 // What each of those edits does to a track that isn't pegged.
@@ -148,7 +148,9 @@ spec fn with_removed(track: Track, position: Size) -> Track {
   edited
 }
 
-fn with_moved(track: Track, position: Size, step: Step) -> Track? {
+// This too is only for claims. It can't be a spec function, since Track.move isn't proved to
+// return.
+fn with_moved(track: Track, position: Size, step: Step) -> Track {
   require position < track.calls.size
 
   var edited = track
