@@ -1,5 +1,6 @@
 // What the marchers can count on in any rehearsal. These go from the plan to what the page draws,
 // and so join up the claims of the other files. Nothing here is run.
+import ./bend
 import ./orders { ground_gained }
 import ./rehearsal { Rehearsal }
 
@@ -27,6 +28,15 @@ pub proof fn strides_follow_the_pace(rehearsal: Rehearsal, member: Size, step: I
     if bend.start <= from.along and from.along + pace < bend.start + bend.length {
       (stride - 1) * bend.radius < pace * bend.radius_at(from.across) <= stride * bend.radius
     }
+  }
+
+  // The step takes the member one pace along the route, in the same file. So what `bend.stride`
+  // claims of those two points holds of this stride.
+  spec to = ranks.station(member, march.beats[step].traveled)
+  prove to.along - from.along == pace and pace >= 0
+  prove stride == bend.stride(march.bends, from.across, from.along, to.along)
+  prove every wheel in march.bends {
+    (to.along - from.along) * wheel.radius_at(from.across) == pace * wheel.radius_at(from.across)
   }
 }
 
