@@ -3,6 +3,7 @@ import widgets/dialog
 import widgets/tabs
 import widgets/toasts
 import widgets/tooltips
+import ./state/choice
 import ./state/commands
 import ./state/editor
 import ./state/entries
@@ -81,13 +82,13 @@ view Page() {
 // The command that's chosen always comes first.
 view Sidebar(children: view()) {
   task show_chosen {
-    restart on commands.selected
+    restart on choice.command
 
-    if commands.selected is not none { Window.scroll("sidebar", 0, 0) }
+    if choice.command is not none { Window.scroll("sidebar", 0, 0) }
   }
 
   <aside id="sidebar" class="sidebar">
-    if commands.selected is some(position) and editor.cues.get(position) is some(cue) {
+    if choice.command is some(position) and editor.cues.get(position) is some(cue) {
       <Inspector cue={cue}/>
     }
     children()

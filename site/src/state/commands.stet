@@ -5,57 +5,34 @@ import ../rules/plan { Plan }
 import ../rules/track { Call, Direction, Step, Wheel, last_step }
 import ../rules/track_edits
 import ../rules/waits { Seconds }
+import ./choice
 import ./editor
 import ./entries
-import ./layout
 import ./playback
 
-// A position on the track, as of one of the editor's swaps.
-data Choice { position: Size, swaps: Int }
-
-var choice: Choice? = none
-
 pub var shifts_later = false
-
-pub live selected = if @choice is some(choice) and choice.swaps == editor.swaps {
-  some(choice.position)
-} else {
-  none
-}
 
 pub live is_dragging = editor.hold is some(:command(_))
 
 // Enters what has been typed, and gives the position of the chosen command after that.
 fn chosen() -> Size? {
   entries.enter()
-  @selected
+  choice.command
 }
 
 // The same for the command that was shown at this position. A step can change their order.
 pub fn position_once_entered(position: Size) -> Size {
-  (some(from), some(to)) = (@selected, chosen()) else return position
+  (some(from), some(to)) = (choice.command, chosen()) else return position
   if position == from { return to }
   if from < position <= to { return position - 1 }
   if to <= position < from { position + 1 } else { position }
 }
 
 // The preview goes to the command too, to show where the ranks are when it's called.
-pub fn select(shown_at: Size) {
+pub fn choose(shown_at: Size) {
   position = position_once_entered(shown_at)
-  @choice = Choice { position, swaps: editor.swaps }
-  layout.give_way_to_command()
+  choice.choose_command(position)
   playback.stop_at(editor.plan.track.calls[position].step)
-}
-
-pub fn deselect() {
-  entries.enter()
-  @choice = none
-}
-
-// This gives up anything that has been typed for the command.
-pub fn let_go() {
-  entries.drop_for_command()
-  @choice = none
 }
 
 pub fn set_shifts_later(is_on: Bool) {
@@ -71,12 +48,14 @@ pub fn add(drill: Drill) {
     return toasts.show("There's no room left on the track for that command.", kind: :error)
   }
 
-  select(position else return)
+  choose(position else return)
 }
 
 pub fn remove() {
   position = chosen() else return
-  if editor.attempt(plan => track_edits.remove_call(edit plan, position)) is not none { deselect() }
+  if editor.attempt(plan => track_edits.remove_call(edit plan, position)) is not none {
+    choice.close_keeping_typed()
+  }
 }
 
 fn relocate(edit plan: Plan, position: Size, step: Int) -> Size {
@@ -90,7 +69,7 @@ fn relocate(edit plan: Plan, position: Size, step: Int) -> Size {
 
 pub fn move_to(step: Int) {
   position = chosen() else return
-  select(editor.attempt(plan => relocate(edit plan, position, step)) else position)
+  choose(editor.attempt(plan => relocate(edit plan, position, step)) else position)
 }
 
 // The number is none if the text isn't a whole one.
@@ -103,7 +82,7 @@ pub fn set_wait(number: Int?) {
     return toasts.show("That wait wouldn't fit on the track.", kind: :error)
   }
 
-  select(position)
+  choose(position)
 }
 
 pub fn nudge(direction: Direction) {
@@ -118,7 +97,7 @@ pub fn nudge(direction: Direction) {
 
 pub fn set_wheel(wheel: Wheel) {
   position = chosen() else return
-  layout.give_way_to_command()
+  choice.choose_command(position)
   editor.change(plan => plan.track.set_wheel(position, wheel), group: "wheel {position}")
 }
 
@@ -126,14 +105,14 @@ pub fn set_wheel(wheel: Wheel) {
 pub fn pick_up(shown_at: Size) -> Int {
   shown_on = editor.plan.track.calls[shown_at].step
   position = position_once_entered(shown_at)
-  select(position)
+  choose(position)
   editor.begin_draft(:command(position))
   editor.plan.track.calls[position].step - shown_on
 }
 
 pub fn drag_to(step: Int) {
   some(:command(from)) = editor.hold else return
-  select(editor.try_draft(plan => relocate(edit plan, from, step)) else from)
+  choose(editor.try_draft(plan => relocate(edit plan, from, step)) else from)
 }
 
 pub fn drop() {
@@ -143,5 +122,5 @@ pub fn drop() {
 pub fn put_back() {
   some(:command(from)) = editor.hold else return
   editor.drop_draft()
-  select(from)
+  choose(from)
 }

@@ -13,6 +13,7 @@ import ../rules/track_edits { TooLong }
 import ../rules/tradition { Tradition }
 import ../rules/vector { Vector }
 import ../rules/waits { Seconds, with_wait }
+import ./choice
 import ./entries
 
 live store = storage.slot("parade", example.memorial_parade(), on.outside_change: forget_history())
@@ -32,10 +33,6 @@ pub type Hold = command(Size) | piece(Grip)
 data Draft { plan: Plan, hold: Hold }
 
 var draft: Draft? = none
-
-// This goes up whenever the plan is swapped for another, after which a position in it means
-// nothing.
-pub var swaps = 0
 
 pub live plan = @draft?.plan else @store.value
 pub live rehearsal = Rehearsal(@plan)
@@ -110,9 +107,9 @@ fn save(next: Plan, group: Text?) {
   @store.set(next)
 }
 
-pub fn swap_for(other: Plan) {
+pub fn replace_plan(other: Plan) {
   save(other, none)
-  note_swap()
+  leave_old_plan()
 }
 
 // A second finger can begin a drag during the first one's, whose work is then kept.
@@ -148,17 +145,19 @@ pub fn redo() {
 
 fn restore(restored: Plan) {
   @store.set(restored)
-  note_swap()
+  leave_old_plan()
 }
 
 // Undoing past another tab's work would erase it.
 fn forget_history() {
   @history.clear()
-  note_swap()
+  leave_old_plan()
 }
 
-fn note_swap() {
+// Once the plan has been replaced, a position in the old one means nothing.
+fn leave_old_plan() {
   @draft = none
   @last_group = none
-  @swaps += 1
+  choice.forget_both()
+  entries.drop()
 }

@@ -14,12 +14,9 @@ import ./typed
 pub type Field = step | wait | limit(member: Size) | width | depth
 pub type Meters = F64 where 5.0 <= it <= 300.0
 
-// The text, as of one of the editor's swaps.
-data Entry { field: Field, text: Text, swaps: Int, is_left: Bool = false }
+data Entry { field: Field, text: Text, is_left: Bool = false }
 
-var typing: Entry? = none
-
-live entry = if @typing?.swaps == editor.swaps { @typing } else { none }
+var entry: Entry? = none
 
 pub fn text_in(field: Field) -> Text? {
   if @entry?.field == field { @entry?.text } else { none }
@@ -27,16 +24,18 @@ pub fn text_in(field: Field) -> Text? {
 
 pub fn note(field: Field, text: Str) {
   if @entry?.field != field { enter() }
-  @typing = Entry { field, text, swaps: editor.swaps }
+  @entry = Entry { field, text }
 }
 
+pub fn drop() { @entry = none }
+
 pub fn drop_for_command() {
-  if @entry?.field is some(:step | :wait) { @typing = none }
+  if @entry?.field is some(:step | :wait) { drop() }
 }
 
 pub fn leave() {
   if not hold_still.running { return enter() }
-  if edit @typing is some(entry) { entry.is_left = true }
+  if edit @entry is some(entry) { entry.is_left = true }
 }
 
 // A mouse leaves a field as it goes down, but a finger only at the mousedown that follows its tap.
@@ -52,7 +51,7 @@ pub action hold_still() {
 
 pub fn enter() {
   Entry { field, text, .. } = @entry else return
-  @typing = none
+  @entry = none
   match field {
     :step => commands.move_to(text.to_int() else return)
     :wait => commands.set_wait(typed.whole_number(text))

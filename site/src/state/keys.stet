@@ -1,5 +1,6 @@
 // The keyboard's shortcuts.
 import widgets/shortcuts { Command, Listener }
+import ./choice
 import ./commands
 import ./editor
 import ./layout
@@ -34,11 +35,11 @@ pub fn press(event: KeyEvent) {
 }
 
 fn remove() {
-  if layout.is_chosen_last { layout.remove(layout.chosen else return) } else { commands.remove() }
+  if choice.is_piece_last { layout.remove(choice.piece else return) } else { commands.remove() }
 }
 
 fn cancel() {
-  if editor.hold is none { commands.let_go() }
+  if editor.hold is none { choice.close_dropping_typed() }
   commands.put_back()
   layout.put_back()
 }

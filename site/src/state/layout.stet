@@ -1,39 +1,16 @@
-// Choosing and moving the pieces of the square.
+// Adding, moving and removing the pieces of the square.
 import ../rules/square { Kind, LandmarkRadius, Piece, on_the_grid }
 import ../rules/vector { Vector }
+import ./choice
 import ./commands
 import ./editor { Grip }
 import ./entries
-import ./sections
 
-// A piece, as of one of the editor's swaps.
-data Choice { piece: Piece, swaps: Int }
-
-var choice: Choice? = none
-
-// Whether a piece has been chosen since any command was, even if that piece has now gone.
-var came_last = false
-
-pub live chosen: Piece? = if @choice is some(choice) and choice.swaps == editor.swaps {
-  choice.piece
-} else {
-  none
-}
-
-pub live is_chosen_last = @came_last and sections.current == :square
 pub live is_dragging = editor.hold is some(:piece(_))
-
-pub fn choose(piece: Piece) {
-  entries.enter()
-  @choice = Choice { piece, swaps: editor.swaps }
-  @came_last = true
-}
-
-pub fn give_way_to_command() { @came_last = false }
 
 pub fn pick_up(shown: Piece, pointer: Vector) {
   piece = if shown is :peg(call) { Piece.peg(commands.position_once_entered(call)) } else { shown }
-  choose(piece)
+  choice.choose_piece(piece)
   spot = editor.plan.spot_of(piece) else return
   editor.begin_draft(:piece(Grip { spot, pointer }))
 }
@@ -42,11 +19,13 @@ pub fn pull_corner(side: Size, pointer: Vector) {
   entries.enter()
   (from, to) = editor.plan.square.side(side)
   editor.begin_draft(:piece(Grip { spot: on_the_grid((from + to) / 2.0), pointer, side }))
-  choose(editor.try_draft(plan => plan.square.split_side(side)) else return editor.drop_draft())
+  choice.choose_piece(
+    editor.try_draft(plan => plan.square.split_side(side)) else return editor.drop_draft()
+  )
 }
 
 pub fn drag_to(pointer: Vector) {
-  (some(piece), some(:piece(grip))) = (@chosen, editor.hold) else return
+  (some(piece), some(:piece(grip))) = (choice.piece, editor.hold) else return
   moved = pointer - grip.pointer
   _ = editor.try_draft(plan => {
     if grip.side is some(side) { _ = plan.square.split_side(side) }
@@ -65,12 +44,12 @@ pub fn put_back() {
   editor.drop_draft()
 
   // Another corner has the new one's number again.
-  if grip.side is not none { @choice = none }
+  if grip.side is not none { choice.forget_piece() }
 }
 
 pub fn nudge(piece: Piece, offset: Vector) {
   spot = editor.plan.spot_of(piece) else return
-  choose(piece)
+  choice.choose_piece(piece)
   editor.change(plan => plan.move(piece, spot + offset), group: "nudge {name_of(piece)}")
 }
 
@@ -84,20 +63,20 @@ pub fn name_of(piece: Piece) -> Text {
 }
 
 pub fn add_landmark(kind: Kind) {
-  choose(editor.attempt(plan => plan.square.add_landmark(kind)) else return)
+  choice.choose_piece(editor.attempt(plan => plan.square.add_landmark(kind)) else return)
 }
 
 pub fn add_corner(side: Size) {
-  choose(editor.attempt(plan => plan.square.split_side(side)) else return)
+  choice.choose_piece(editor.attempt(plan => plan.square.split_side(side)) else return)
 }
 
 pub fn resize_landmark(index: Size, radius: LandmarkRadius) {
-  choose(:landmark(index))
+  choice.choose_piece(:landmark(index))
   editor.change(plan => plan.square.landmarks[index].radius = radius, group: "landmark {index}")
 }
 
 pub fn remove(piece: Piece) {
   if not editor.plan.square.can_remove(piece) { return }
-  @choice = none
+  choice.forget_piece()
   editor.change(plan => plan.square.remove(piece))
 }

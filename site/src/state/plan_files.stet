@@ -33,7 +33,7 @@ pub action switch_to(replacement: Replacement, question: Text) {
 
   detail = "It takes the place of the one that you have now. Undo can bring that back for a while, but save it to a file first if you want to keep it."
   if not await dialog.confirm(question, detail: detail, accept: "Replace") { return }
-  editor.swap_for(match replacement {
+  editor.replace_plan(match replacement {
     :parade(plan) => plan
     :empty_track => track_edits.cleared(editor.plan)
   })

@@ -1,4 +1,5 @@
 // Which part of the page is open.
+import ./choice
 import ./commands
 import ./editor
 import ./layout
@@ -16,7 +17,7 @@ pub table Section | label: Str     | has_timeline: Bool {
 pub var current = Section.rehearsal
 
 pub fn open(section: Section) {
-  if section != @current { commands.deselect() }
+  if section != @current { choice.close_keeping_typed() }
   layout.put_back()
   editor.drop_draft()
   if not section.has_timeline { playback.pause() }

@@ -2,6 +2,7 @@
 import ../rules/cues { Cue }
 import ../rules/rehearsal { Rehearsal }
 import ../rules/vector { Bounds, Vector }
+import ../state/choice
 import ../state/commands
 import ../state/editor
 import ./drawing
@@ -10,12 +11,12 @@ pub view CallPins(scale: F64) {
   for cue in editor.cues {
     <g
       class="call-pin"
-      class.chosen={commands.selected == cue.position}
+      class.chosen={choice.command == cue.position}
       role="presentation"
       data-tip="{cue.drill.label}, step {cue.step}"
       on.pointerdown={
         event.stop_propagation()
-        if event.button == 0 { commands.select(cue.position) }
+        if event.button == 0 { commands.choose(cue.position) }
       }
     >
       <Pin rehearsal={editor.rehearsal} cues={editor.cues} cue={cue} scale={scale}/>

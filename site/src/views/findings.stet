@@ -141,7 +141,7 @@ fn show_worst_stride(shown: Flag) {
 
 fn show(step: Int, call: Size?) {
   sections.open(:rehearsal)
-  if call is some(position) { commands.select(position) }
+  if call is some(position) { commands.choose(position) }
   playback.stop_at(step)
 }
 

@@ -5,6 +5,7 @@ import ../rules/cues { Cue }
 import ../rules/strides { paces_in, strides_in }
 import ../rules/track { Wheel }
 import ../rules/waits { wait_of }
+import ../state/choice
 import ../state/commands
 import ../state/editor
 import ../state/entries
@@ -26,7 +27,7 @@ pub view Inspector(cue: Cue) {
       >
         <Icon name={icons.trash_2}/>
       </button>
-      <button class="ghost icon small" aria-label="Close" on.click={commands.deselect()}>
+      <button class="ghost icon small" aria-label="Close" on.click={choice.close_keeping_typed()}>
         <Icon name={icons.x}/>
       </button>
     </header>

@@ -1,6 +1,7 @@
 // The square, with a handle on everything that can be dragged.
 import ../rules/square { Piece, grid, most_corners }
 import ../rules/vector { Bounds, Vector }
+import ../state/choice
 import ../state/editor
 import ../state/layout
 import ../state/playback
@@ -93,9 +94,9 @@ view Handle(piece: Piece, children: view()) {
     role="button"
     tabindex="0"
     aria-label={layout.name_of(piece)}
-    aria-pressed={layout.chosen == piece}
+    aria-pressed={choice.piece == piece}
     transform={drawing.placed(spot)}
-    on.focus={if not layout.is_dragging { layout.choose(piece) }}
+    on.focus={if not layout.is_dragging { choice.choose_piece(piece) }}
     on.pointerdown={@pressed = :piece(piece)}
     on.mousedown={
       // A tap's mousedown comes after it's over, when another piece may be under the finger.
@@ -114,7 +115,7 @@ fn press_key(piece: Piece, event: KeyEvent) {
     "ArrowRight" => layout.nudge(piece, Vector { x: reach })
     "ArrowUp" => layout.nudge(piece, Vector { y: -reach })
     "ArrowDown" => layout.nudge(piece, Vector { y: reach })
-    "Delete" | "Backspace" if layout.is_chosen_last => remove(layout.chosen else piece)
+    "Delete" | "Backspace" if choice.is_piece_last => remove(choice.piece else piece)
     else => return
   }
 

@@ -2,6 +2,7 @@
 import icons { Icon }
 import ../rules/square { Bearing, Kind, Piece }
 import ../rules/vector { compass_point }
+import ../state/choice
 import ../state/editor
 import ../state/entries { Field, Meters }
 import ../state/layout
@@ -44,7 +45,7 @@ pub view SquareFields() {
       }
     </div>
   </section>
-  if layout.chosen is some(piece) and @square.can_remove(piece) { <PieceFields piece={piece}/> }
+  if choice.piece is some(piece) and @square.can_remove(piece) { <PieceFields piece={piece}/> }
 }
 
 fn face(bearing: Bearing) {
@@ -77,7 +78,7 @@ view PieceFields(piece: Piece) {
         most={600}
         by_steps_of={25}
         on.slide={layout.resize_landmark(index, value)}
-        on.focus={layout.choose(piece)}
+        on.focus={choice.choose_piece(piece)}
       />
     }
   </section>

@@ -1,6 +1,7 @@
 // The track of steps, with the commands along it.
 import ../rules/cues { Cue }
 import ../rules/track { Direction }
+import ../state/choice
 import ../state/commands
 import ../state/editor
 import ../state/layout
@@ -48,7 +49,7 @@ pub view TrackStrip() {
       on.pointerup={
         if commands.is_dragging {
           commands.drop()
-          focus_selected()
+          focus_chosen()
         }
       }
       on.pointercancel={commands.put_back()}
@@ -76,8 +77,8 @@ pub view TrackStrip() {
 }
 
 // A command that passes another takes over its button, so the focus has to follow.
-fn focus_selected() {
-  if commands.selected is some(position) { Window.focus("call-{position}") }
+fn focus_chosen() {
+  if choice.command is some(position) { Window.focus("call-{position}") }
 }
 
 // A command covers its warning, its word, and the steps that run on after it.
@@ -85,17 +86,17 @@ view Chip(cue: Cue, on.grab: F64) {
   live lead_width = (cue.step - cue.warning_step) * step_width
 
   fn nudge(direction: Direction) {
-    commands.select(cue.position)
+    commands.choose(cue.position)
     commands.nudge(direction)
-    focus_selected()
+    focus_chosen()
   }
 
   fn remove() {
     // A finger can choose a piece of the square, and leave the focus here.
-    if layout.is_chosen_last { return }
+    if choice.is_piece_last { return }
 
     // In a drag the focus stays on one button, while the command that's held may pass to another.
-    if not commands.is_dragging { commands.select(cue.position) }
+    if not commands.is_dragging { commands.choose(cue.position) }
     commands.remove()
 
     // The next command takes over this button, and a second press would remove that too.
@@ -109,19 +110,19 @@ view Chip(cue: Cue, on.grab: F64) {
     aria-label="{cue.drill.label}, step {cue.step}, {cue.foot.name} foot"
     style.left="{left_edge(cue.warning_step)}px"
     style.width="{(cue.last_step - cue.warning_step + 1) * step_width}px"
-    aria-pressed={commands.selected == cue.position}
+    aria-pressed={choice.command == cue.position}
     on.pointerdown={if event.button == 0 { on.grab(event.x - F64(@lead_width + step_width / 2)) }}
     on.pointermove={}
     on.mousedown={
       // A tap's mousedown comes after it's over, when another command may be under the finger.
       if event.button == 0 and not commands.is_dragging { event.prevent_default() }
     }
-    on.focus={if layout.is_chosen_last { commands.select(cue.position) }}
+    on.focus={if choice.is_piece_last { commands.choose(cue.position) }}
     on.click={
       event.stop_propagation()
 
       // A pointer has chosen it already, as it went down.
-      if event.click_count == 0 { commands.select(cue.position) }
+      if event.click_count == 0 { commands.choose(cue.position) }
     }
     on.keydown={if event.key == "Delete" or event.key == "Backspace" { remove() }}
     on.keydown.left.prevent={nudge(:earlier)}

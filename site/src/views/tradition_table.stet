@@ -3,6 +3,7 @@ import fields
 import extra/data_table { column }
 import ../rules/drill { Drill }
 import ../rules/tradition { Footing, Preset, Rule }
+import ../state/choice
 import ../state/editor
 import ../state/rule_book
 import ./palette { DrillIcon }
