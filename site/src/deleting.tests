@@ -2,7 +2,7 @@
 import json
 import test_tabs { BrowserTab, css, role }
 import ./page {
-  calls, drag, on_ground, on_step, one_wheel, open_example, open_plan, open_section, pull,
+  calls, drag, hold, on_ground, on_step, one_wheel, open_example, open_plan, open_section, pull,
 }
 import ./rules/pegs { pegged }
 import ./rules/plan { Plan }
@@ -68,7 +68,7 @@ table Way        | removes: Text? {
   click_peg      | none
 }
 
-// A finger's drag leaves the focus where it was.
+// A finger's drag leaves the focus where it was, until it's let go.
 fn choose(tab: BrowserTab, way: Way) {
   match way {
     :click_command => tab.click(css("#call-2"))
@@ -135,4 +135,23 @@ test "after Undo or Redo nothing is chosen, so Delete removes nothing" {
     expect counts(tab) == (6, landmarks, 9)
     expect tab.count(css(`:is(.handle, .chip-call)[aria-pressed="true"]`)) == 0
   }
+}
+
+test "Backspace removes what has the focus, but not while a finger holds the other kind of thing" {
+  set_time_limit(120s)
+  tab = open_example("Square")
+  tab.click(wheel)
+  hold(tab, [on_ground(26.0, 11.5), on_ground(23.0, 11.5)], press: :tap)
+  tab.press("backspace")
+  tab.finger_up()
+  expect counts(tab) == (6, 7, 9)
+
+  tab.click(role(:button, "Fountain"))
+  hold(tab, [on_step(35), on_step(37)], press: :tap)
+  tab.press("backspace")
+  tab.finger_up()
+  expect counts(tab) == (6, 7, 9)
+
+  tab.press_in(role(:button, "Memorial"), "backspace")
+  expect counts(tab) == (6, 6, 9)
 }

@@ -2,6 +2,7 @@
 import widgets/shortcuts { Command, Listener }
 import ./choice
 import ./commands
+import ./delete_key
 import ./editor
 import ./layout
 import ./playback
@@ -27,15 +28,11 @@ pub fn press(event: KeyEvent) {
     :play => if sections.current.has_timeline { playback.play_or_pause() }
     :step_back => playback.stop_at(playback.step - 1)
     :step_on => playback.stop_at(playback.step + 1)
-    :remove => remove()
+    :remove => _ = delete_key.remove_chosen()
     :cancel => cancel()
     :undo => editor.undo()
     :redo => editor.redo()
   }
-}
-
-fn remove() {
-  if choice.is_piece_last { layout.remove(choice.piece else return) } else { commands.remove() }
 }
 
 fn cancel() {

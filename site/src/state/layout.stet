@@ -76,7 +76,6 @@ pub fn resize_landmark(index: Size, radius: LandmarkRadius) {
 }
 
 pub fn remove(piece: Piece) {
-  if not editor.plan.square.can_remove(piece) { return }
   choice.forget_piece()
   editor.change(plan => plan.square.remove(piece))
 }

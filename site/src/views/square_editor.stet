@@ -2,6 +2,7 @@
 import ../rules/square { Piece, grid, most_corners }
 import ../rules/vector { Bounds, Vector }
 import ../state/choice
+import ../state/delete_key
 import ../state/editor
 import ../state/layout
 import ../state/playback
@@ -109,24 +110,20 @@ view Handle(piece: Piece, children: view()) {
 }
 
 fn press_key(piece: Piece, event: KeyEvent) {
+  // The next piece takes over this handle, and a second press would remove that too.
+  if delete_key.press_on(:piece(piece), event) { return Window.focus("drawing-board") }
+
   reach = F64(grid)
   match event.key {
     "ArrowLeft" => layout.nudge(piece, Vector { x: -reach })
     "ArrowRight" => layout.nudge(piece, Vector { x: reach })
     "ArrowUp" => layout.nudge(piece, Vector { y: -reach })
     "ArrowDown" => layout.nudge(piece, Vector { y: reach })
-    "Delete" | "Backspace" if choice.is_piece_last => remove(choice.piece else piece)
     else => return
   }
 
   event.prevent_default()
   event.stop_propagation()
-}
-
-fn remove(piece: Piece) {
-  // The next piece takes over this handle, and a second press would remove that too.
-  if editor.plan.square.can_remove(piece) { Window.focus("drawing-board") }
-  layout.remove(piece)
 }
 
 // A side's length, which can be pulled out into a new corner.

@@ -3,6 +3,7 @@ import ../rules/cues { Cue }
 import ../rules/track { Direction }
 import ../state/choice
 import ../state/commands
+import ../state/delete_key
 import ../state/editor
 import ../state/layout
 import ../state/playback
@@ -91,18 +92,6 @@ view Chip(cue: Cue, on.grab: F64) {
     focus_chosen()
   }
 
-  fn remove() {
-    // A finger can choose a piece of the square, and leave the focus here.
-    if choice.is_piece_last { return }
-
-    // In a drag the focus stays on one button, while the command that's held may pass to another.
-    if not commands.is_dragging { commands.choose(cue.position) }
-    commands.remove()
-
-    // The next command takes over this button, and a second press would remove that too.
-    Window.focus("track")
-  }
-
   <button
     id="call-{cue.position}"
     class="plain chip-call {cue.foot.name}"
@@ -124,7 +113,10 @@ view Chip(cue: Cue, on.grab: F64) {
       // A pointer has chosen it already, as it went down.
       if event.click_count == 0 { commands.choose(cue.position) }
     }
-    on.keydown={if event.key == "Delete" or event.key == "Backspace" { remove() }}
+    on.keydown={
+      // The next command takes over this button, and a second press would remove that too.
+      if delete_key.press_on(:command(cue.position), event) { Window.focus("track") }
+    }
     on.keydown.left.prevent={nudge(:earlier)}
     on.keydown.right.prevent={nudge(:later)}
   >
