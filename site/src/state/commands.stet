@@ -1,10 +1,11 @@
-// Adding, choosing and moving the commands on the track.
+// Adding, choosing and moving the commands on the track. `shown_at` is a command's position as the
+// page showed it, and `position` is the one that it has once any typed number has been entered.
 import widgets/toasts
 import ../rules/drill { Drill }
 import ../rules/plan { Plan }
 import ../rules/track { Call, Direction, Step, Wheel, last_step }
 import ../rules/track_edits
-import ../rules/waits { Seconds }
+import ../rules/waits
 import ./choice
 import ./editor
 import ./entries
@@ -14,25 +15,13 @@ pub var shifts_later = false
 
 pub live is_dragging = editor.hold is some(:command(_))
 
-// Enters what has been typed, and gives the position of the chosen command after that.
-fn chosen() -> Size? {
-  entries.enter()
-  choice.command
-}
+pub fn choose(shown_at: Size) { go_to(entries.enter_and_find(shown_at)) }
 
-// The same for the command that was shown at this position. A step can change their order.
-pub fn position_once_entered(position: Size) -> Size {
-  (some(from), some(to)) = (choice.command, chosen()) else return position
-  if position == from { return to }
-  if from < position <= to { return position - 1 }
-  if to <= position < from { position + 1 } else { position }
-}
-
-// The preview goes to the command too, to show where the ranks are when it's called.
-pub fn choose(shown_at: Size) {
-  position = position_once_entered(shown_at)
+// Chooses a command, and stops the preview there to show where the ranks are when it's called.
+pub fn go_to(position: Size) {
   choice.choose_command(position)
-  playback.stop_at(editor.plan.track.calls[position].step)
+  playback.pause()
+  playback.seek(editor.plan.track.calls[position].step)
 }
 
 pub fn set_shifts_later(is_on: Bool) {
@@ -48,11 +37,11 @@ pub fn add(drill: Drill) {
     return toasts.show("There's no room left on the track for that command.", kind: :error)
   }
 
-  choose(position else return)
+  go_to(position else return)
 }
 
-pub fn remove() {
-  position = chosen() else return
+pub fn remove(shown_at: Size) {
+  position = entries.enter_and_find(shown_at)
   if editor.attempt(plan => track_edits.remove_call(edit plan, position)) is not none {
     choice.close_keeping_typed()
   }
@@ -67,36 +56,22 @@ fn relocate(edit plan: Plan, position: Size, step: Int) -> Size {
   position
 }
 
-pub fn move_to(step: Int) {
-  position = chosen() else return
-  choose(editor.attempt(plan => relocate(edit plan, position, step)) else position)
+pub fn move_to(position: Size, step: Int) {
+  go_to(editor.apply(plan => relocate(edit plan, position, step)) else position)
 }
 
-// The number is none if the text isn't a whole one.
-pub fn set_wait(number: Int?) {
-  position = chosen() else return
-  seconds = Seconds.of(number else 0)
-    else return toasts.show("Give a wait from 1 to 600 seconds.", kind: :error)
-
-  editor.set_wait(position, seconds) catch _ {
-    return toasts.show("That wait wouldn't fit on the track.", kind: :error)
-  }
-
-  choose(position)
-}
-
-pub fn nudge(direction: Direction) {
-  position = chosen() else return
+pub fn nudge(shown_at: Size, direction: Direction) {
+  position = entries.enter_and_find(shown_at)
   track = editor.plan.track
   if @shifts_later {
-    move_to(track.calls[position].step + if direction == :later { 2 } else { -2 })
+    move_to(position, track.calls[position].step + if direction == :later { 2 } else { -2 })
   } else {
-    move_to(track.next_room(position, direction) else return)
+    move_to(position, track.next_room(position, direction) else return)
   }
 }
 
-pub fn set_wheel(wheel: Wheel) {
-  position = chosen() else return
+pub fn set_wheel(shown_at: Size, wheel: Wheel) {
+  position = entries.enter_and_find(shown_at)
   choice.choose_command(position)
   editor.change(plan => plan.track.set_wheel(position, wheel), group: "wheel {position}")
 }
@@ -104,8 +79,8 @@ pub fn set_wheel(wheel: Wheel) {
 // Returns the steps by which a typed step or wait has carried the command from under the pointer.
 pub fn pick_up(shown_at: Size) -> Int {
   shown_on = editor.plan.track.calls[shown_at].step
-  position = position_once_entered(shown_at)
-  choose(position)
+  position = entries.enter_and_find(shown_at)
+  go_to(position)
   editor.begin_draft(:command(position))
   editor.plan.track.calls[position].step - shown_on
 }

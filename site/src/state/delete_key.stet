@@ -20,8 +20,7 @@ pub fn remove_chosen(focused: Focused? = none) -> Bool {
 
   // In a drag the focus stays on one button, while the command that's held may pass to another.
   if focused is some(:command(position)) and not commands.is_dragging { commands.choose(position) }
-  if choice.command is none { return false }
-  commands.remove()
+  commands.remove(choice.command else return false)
   true
 }
 

@@ -54,6 +54,14 @@ pub fn attempt<R: Owned, E>(
   group: Text? = none,
 ) -> R? fails E {
   entries.enter()
+  apply(make_change, group: group)
+}
+
+// The same, once any typed number has been entered, or as it's entered.
+pub fn apply<R: Owned, E>(
+  make_change: fn(edit Plan) -> R fails E | TooLong,
+  group: Text? = none,
+) -> R? fails E {
   (next, outcome) = try changed(@plan, make_change)
   save(next, group)
   outcome
@@ -95,6 +103,7 @@ pub fn set_pegged(is_on: Bool) {
   save(if is_on { pegged(@plan) } else { Plan { ..@plan, anchors: none } }, none)
 }
 
+// A wait needs no re-timing.
 pub fn set_wait(position: Size, seconds: Seconds) {
   save(with_wait(@plan, position, seconds), none)
 }

@@ -3,16 +3,8 @@
 // Entering it can scroll the track, reorder the commands and move the buttons. So when a press
 // leaves the field, the page holds still until that press knows what it's for. Whatever changes the
 // plan, the choice or the preview calls `enter` first, and if nothing does, the press's end does.
-import widgets/toasts
-import ../rules/ranks { StrideLimit }
-import ../rules/vector { Vector }
-import ./commands
-import ./editor
-import ./typed
-
-// The step and the wait are the chosen command's.
-pub type Field = step | wait | limit(member: Size) | width | depth
-pub type Meters = F64 where 5.0 <= it <= 300.0
+import ./choice
+import ./typed { Field }
 
 data Entry { field: Field, text: Text, is_left: Bool = false }
 
@@ -52,33 +44,16 @@ pub action hold_still() {
 pub fn enter() {
   Entry { field, text, .. } = @entry else return
   @entry = none
-  match field {
-    :step => commands.move_to(text.to_int() else return)
-    :wait => commands.set_wait(typed.whole_number(text))
-    :limit(member) => set_limit(member, text)
-    :width => resize(Vector { ..size(), x: length_in(text) else return })
-    :depth => resize(Vector { ..size(), y: length_in(text) else return })
-  }
+  typed.apply(field, text)
 }
 
-// A blank withdraws the limit.
-fn set_limit(member: Size, text: Str) {
-  limit = if typed.whole_number(text) is some(stride) { StrideLimit.of(stride) } else { none }
-  if limit is none and not text.is_blank() {
-    return toasts.show("Give a stride from 20 to 150 cm.", kind: :error)
-  }
-
-  editor.change(plan => plan.ranks.members[member].limit = limit)
-}
-
-fn size() -> Vector { editor.plan.square.bounds().size() }
-fn resize(to: Vector) { editor.change(plan => plan.square.resize(to)) }
-
-fn length_in(text: Str) -> F64? {
-  if typed.number(text) is some(number) and Meters.of(number) is some(meters) {
-    return meters * 100.0
-  }
-
-  toasts.show("Give a length from 5 to 300 meters.", kind: :error)
-  none
+// The same for a press on a command, which a typed step can put in another order. Returns the new
+// position of the one that was shown at this position.
+pub fn enter_and_find(shown_at: Size) -> Size {
+  was_at = copy choice.command
+  enter()
+  (some(from), some(to)) = (was_at, choice.command) else return shown_at
+  if shown_at == from { return to }
+  if from < shown_at <= to { return shown_at - 1 }
+  if to <= shown_at < from { shown_at + 1 } else { shown_at }
 }

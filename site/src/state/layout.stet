@@ -9,7 +9,7 @@ import ./entries
 pub live is_dragging = editor.hold is some(:piece(_))
 
 pub fn pick_up(shown: Piece, pointer: Vector) {
-  piece = if shown is :peg(call) { Piece.peg(commands.position_once_entered(call)) } else { shown }
+  piece = if shown is :peg(call) { Piece.peg(entries.enter_and_find(call)) } else { shown }
   choice.choose_piece(piece)
   spot = editor.plan.spot_of(piece) else return
   editor.begin_draft(:piece(Grip { spot, pointer }))

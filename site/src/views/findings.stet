@@ -119,7 +119,7 @@ fn show_meeting(shown_on: Int) {
 }
 
 fn show_call(shown_at: Size) {
-  position = commands.position_once_entered(shown_at)
+  position = entries.enter_and_find(shown_at)
   show(editor.plan.track.calls[position].step, position)
 }
 

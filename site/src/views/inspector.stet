@@ -23,7 +23,7 @@ pub view Inspector(cue: Cue) {
         class="ghost icon small"
         aria-label="Remove this command"
         data-tip="Remove"
-        on.click={commands.remove()}
+        on.click={commands.remove(cue.position)}
       >
         <Icon name={icons.trash_2}/>
       </button>
@@ -41,8 +41,8 @@ pub view Inspector(cue: Cue) {
     <div class="moving">
       // There's one field for every command, so it keeps the focus as its command passes another.
       <StepField key="chosen" cue={cue}/>
-      <button class="small" on.click={commands.nudge(:earlier)}>"Earlier"</button>
-      <button class="small" on.click={commands.nudge(:later)}>"Later"</button>
+      <button class="small" on.click={commands.nudge(cue.position, :earlier)}>"Earlier"</button>
+      <button class="small" on.click={commands.nudge(cue.position, :later)}>"Later"</button>
     </div>
     <label>
       <input
@@ -59,7 +59,7 @@ pub view Inspector(cue: Cue) {
       </label>
     }
     if cue.drill.is_wheel() {
-      <WheelFields wheel={editor.plan.track.calls[cue.position].wheel}/>
+      <WheelFields position={cue.position} wheel={editor.plan.track.calls[cue.position].wheel}/>
       if @march.bend_of(cue.position) is some(bend) { <WheelStrides bend={bend}/> }
     }
   </section>
@@ -88,7 +88,7 @@ view StepField(cue: Cue) {
   </label>
 }
 
-view WheelFields(wheel: Wheel) {
+view WheelFields(position: Size, wheel: Wheel) {
   <Slider
     label="Turn through"
     reading="{wheel.degrees}°"
@@ -96,7 +96,7 @@ view WheelFields(wheel: Wheel) {
     least={15}
     most={180}
     by_steps_of={5}
-    on.slide={commands.set_wheel(Wheel { ..wheel, degrees: value })}
+    on.slide={commands.set_wheel(position, Wheel { ..wheel, degrees: value })}
   />
   <Slider
     label="Inside file's radius"
@@ -105,7 +105,7 @@ view WheelFields(wheel: Wheel) {
     least={50}
     most={1500}
     by_steps_of={10}
-    on.slide={commands.set_wheel(Wheel { ..wheel, inside_radius: value })}
+    on.slide={commands.set_wheel(position, Wheel { ..wheel, inside_radius: value })}
   />
 }
 

@@ -4,8 +4,8 @@ import ../rules/square { Bearing, Kind, Piece }
 import ../rules/vector { compass_point }
 import ../state/choice
 import ../state/editor
-import ../state/entries { Field, Meters }
 import ../state/layout
+import ../state/typed { Field, Meters }
 import ./number_field { NumberField }
 import ./slider { Slider }
 import ./wording

@@ -88,7 +88,7 @@ view Chip(cue: Cue, on.grab: F64) {
 
   fn nudge(direction: Direction) {
     commands.choose(cue.position)
-    commands.nudge(direction)
+    commands.nudge(choice.command else return, direction)
     focus_chosen()
   }
 
