@@ -11,8 +11,6 @@ import ./editor
 import ./entries
 import ./playback
 
-pub var shifts_later = false
-
 pub live is_dragging = editor.hold is some(:command(_))
 
 pub fn choose(shown_at: Size) { go_to(entries.enter_and_find(shown_at)) }
@@ -22,11 +20,6 @@ pub fn go_to(position: Size) {
   choice.choose_command(position)
   playback.pause()
   playback.seek(editor.plan.track.calls[position].step)
-}
-
-pub fn set_shifts_later(is_on: Bool) {
-  entries.enter()
-  @shifts_later = is_on
 }
 
 fn on_track(step: Int) -> Step { step.clamp(1, last_step) }
@@ -48,7 +41,7 @@ pub fn remove(shown_at: Size) {
 }
 
 fn relocate(edit plan: Plan, position: Size, step: Int) -> Size {
-  if not @shifts_later {
+  if not choice.shifts_later {
     return track_edits.move_call(edit plan, position, on_track(step))
   }
 
@@ -63,7 +56,7 @@ pub fn move_to(position: Size, step: Int) {
 pub fn nudge(shown_at: Size, direction: Direction) {
   position = entries.enter_and_find(shown_at)
   track = editor.plan.track
-  if @shifts_later {
+  if choice.shifts_later {
     move_to(position, track.calls[position].step + if direction == :later { 2 } else { -2 })
   } else {
     move_to(position, track.next_room(position, direction) else return)

@@ -10,7 +10,6 @@ import ../rules/plan { Plan }
 import ../rules/rehearsal { Rehearsal }
 import ../rules/retiming { retimed }
 import ../rules/track_edits { TooLong }
-import ../rules/tradition { Tradition }
 import ../rules/vector { Vector }
 import ../rules/waits { Seconds, with_wait }
 import ./choice
@@ -21,9 +20,9 @@ live store = storage.slot("parade", example.memorial_parade(), on.outside_change
 var history = History<Plan>.new(max_steps: 200)
 var last_group: Text? = none
 
-// Where a piece of the square and the pointer were as it was pressed. A corner that's being pulled
-// out of a side isn't in the saved plan yet.
-pub data Grip { spot: Vector, pointer: Vector, side: Size? = none }
+// Where the pointer was as a piece of the square was pressed. A corner that's being pulled out of a
+// side isn't in the saved plan yet.
+pub data Grip { pointer: Vector, side: Size? = none }
 
 // A command is held by the position that it was picked up from.
 pub type Hold = command(Size) | piece(Grip)
@@ -67,24 +66,25 @@ pub fn apply<R: Owned, E>(
   outcome
 }
 
+// A pegged plan is re-timed, or else refused if it wouldn't fit on the track. Ticking the box moves
+// nothing.
 fn changed<R: Owned, E>(
   take next: Plan,
   make_change: fn(edit Plan) -> R fails E | TooLong,
 ) -> (Plan, R)? fails E {
-  outcome = make_change(edit next) catch TooLong(_) {
+  was_pegged = next.is_pegged()
+  {
+    outcome = make_change(edit next)
+    if was_pegged and next.is_pegged() {
+      next = retimed(next, next.track.tradition) else fail TooLong {}
+    }
+
+    return (next, outcome)
+  } catch TooLong(_) {
     say_refused()
-    return none
   }
 
-  (try timed(next, next.track.tradition), outcome)
-}
-
-// A pegged plan is re-timed, or else refused if it wouldn't fit on the track.
-pub fn timed(next: Plan, tradition: Tradition) -> Plan? {
-  if not next.is_pegged() { return next }
-  fitted = retimed(next, tradition)
-  if fitted is none { say_refused() }
-  fitted
+  none
 }
 
 // A slider or a drag can be refused many times a second, and one notice does for them all.
@@ -99,8 +99,7 @@ action say_refused() {
 }
 
 pub fn set_pegged(is_on: Bool) {
-  entries.enter()
-  save(if is_on { pegged(@plan) } else { Plan { ..@plan, anchors: none } }, none)
+  change(next => next = if is_on { pegged(next) } else { Plan { ..next, anchors: none } })
 }
 
 // A wait needs no re-timing.
@@ -123,6 +122,7 @@ pub fn replace_plan(other: Plan) {
 
 // A second finger can begin a drag during the first one's, whose work is then kept.
 pub fn begin_draft(held: Hold) {
+  entries.enter()
   keep_draft()
   @draft = Draft { plan: @plan, hold: held }
 }
@@ -140,19 +140,13 @@ pub fn try_draft<R: Owned>(make_change: fn(edit Plan) -> R fails TooLong) -> R? 
   outcome
 }
 
-pub fn undo() {
-  entries.enter()
-  var plan_now = copy @store.value
-  if @history.undo(edit plan_now) { restore(plan_now) }
-}
+pub fn undo() { restore(saved => @history.undo(edit saved)) }
+pub fn redo() { restore(saved => @history.redo(edit saved)) }
 
-pub fn redo() {
+fn restore(go_through_history: fn(edit Plan) -> Bool) {
   entries.enter()
-  var plan_now = copy @store.value
-  if @history.redo(edit plan_now) { restore(plan_now) }
-}
-
-fn restore(restored: Plan) {
+  var restored = copy @store.value
+  if not go_through_history(edit restored) { return }
   @store.set(restored)
   leave_old_plan()
 }
@@ -167,6 +161,7 @@ fn forget_history() {
 fn leave_old_plan() {
   @draft = none
   @last_group = none
-  choice.forget_both()
+  choice.forget_command()
+  choice.forget_piece()
   entries.drop()
 }

@@ -1,8 +1,9 @@
 // What has been typed in a field for a number, until it's entered.
 //
 // Entering it can scroll the track, reorder the commands and move the buttons. So when a press
-// leaves the field, the page holds still until that press knows what it's for. Whatever changes the
-// plan, the choice or the preview calls `enter` first, and if nothing does, the press's end does.
+// leaves the field, the page holds still until that press knows what it's for. The editor, the
+// choice and the playback each enter it before they change, so a control that uses them has nothing
+// more to do. If the press uses none of them, its end enters it.
 import ./choice
 import ./typed { Field }
 

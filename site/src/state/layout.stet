@@ -11,14 +11,11 @@ pub live is_dragging = editor.hold is some(:piece(_))
 pub fn pick_up(shown: Piece, pointer: Vector) {
   piece = if shown is :peg(call) { Piece.peg(entries.enter_and_find(call)) } else { shown }
   choice.choose_piece(piece)
-  spot = editor.plan.spot_of(piece) else return
-  editor.begin_draft(:piece(Grip { spot, pointer }))
+  if editor.plan.spot_of(piece) is not none { editor.begin_draft(:piece(Grip { pointer })) }
 }
 
 pub fn pull_corner(side: Size, pointer: Vector) {
-  entries.enter()
-  (from, to) = editor.plan.square.side(side)
-  editor.begin_draft(:piece(Grip { spot: on_the_grid((from + to) / 2.0), pointer, side }))
+  editor.begin_draft(:piece(Grip { pointer, side }))
   choice.choose_piece(
     editor.try_draft(plan => plan.square.split_side(side)) else return editor.drop_draft()
   )
@@ -29,9 +26,10 @@ pub fn drag_to(pointer: Vector) {
   moved = pointer - grip.pointer
   _ = editor.try_draft(plan => {
     if grip.side is some(side) { _ = plan.square.split_side(side) }
+    spot = plan.spot_of(piece) else return
 
     // A peg may be off the grid, and a shaky press mustn't snap it on.
-    if on_the_grid(moved) != Vector {} { plan.move(piece, grip.spot + moved) }
+    if on_the_grid(moved) != Vector {} { plan.move(piece, spot + moved) }
   })
 }
 

@@ -31,7 +31,7 @@ pub fn enter_in_place() {
 }
 
 pub fn stop_at(to: Int) {
-  entries.enter()
+  enter_in_place()
   pause()
   seek(to)
 }

@@ -37,7 +37,7 @@ pub view Findings() {
           what={name_of(hazard.trouble)}
           step={hazard.step}
           members={hazard.members}
-          on.show={show_hazard(hazard)}
+          on.show={show(:hazard(hazard))}
         />
       }
       if @review.meeting is some(meeting) {
@@ -45,7 +45,7 @@ pub view Findings() {
           what="The column runs into itself"
           step={meeting.step}
           members={[meeting.ahead, meeting.behind]}
-          on.show={show_meeting(meeting.step)}
+          on.show={show(:meeting(meeting.step))}
         />
       }
       for squeeze in @review.squeezes {
@@ -87,7 +87,7 @@ view Overstride(flag: Flag) {
       " strides up to {@longest[flag.member]} cm on {wording.steps(runs_of(flag.steps))}, against a limit of {limit} cm."
     </p>
     <div class="remedies">
-      <button class="small" aria-label="Show {flag.name}" on.click={show_worst_stride(flag)}>
+      <button class="small" aria-label="Show {flag.name}" on.click={show(:overstride(flag))}>
         "Show"
       </button>
       if swap_partner(@ranks, @longest, flag.member) is some(other) {
@@ -106,28 +106,31 @@ view Overstride(flag: Flag) {
   </li>
 }
 
-// Each of these first enters what has been typed, which may move the finding or put it right.
-fn show_hazard(shown: Hazard) {
-  entries.enter()
-  now = editor.review.hazards.filter(it => it.trouble == shown.trouble)
-  show((now.first_where(it => it.members == shown.members) else shown).step, none)
-}
+type Finding = overstride(Flag) | hazard(Hazard) | meeting(step: Int)
 
-fn show_meeting(shown_on: Int) {
+// A typed number may move the finding, so it's looked for again once that's entered. If it has been
+// put right, this goes to where it was.
+fn show(finding: Finding) {
   entries.enter()
-  show(editor.review.meeting?.step else shown_on, none)
+  match finding {
+    :overstride(shown) => go_to_worst_stride(shown)
+    :hazard(shown) => {
+      now = editor.review.hazards.filter(it => it.trouble == shown.trouble)
+      go_to((now.first_where(it => it.members == shown.members) else shown).step, none)
+    }
+    :meeting(shown_on) => go_to(editor.review.meeting?.step else shown_on, none)
+  }
 }
 
 fn show_call(shown_at: Size) {
   position = entries.enter_and_find(shown_at)
-  show(editor.plan.track.calls[position].step, position)
+  go_to(editor.plan.track.calls[position].step, position)
 }
 
 // If a wheel is the cause, that's chosen too, so that it can be widened on the spot.
-fn show_worst_stride(shown: Flag) {
-  entries.enter()
+fn go_to_worst_stride(shown: Flag) {
   flag = editor.rehearsal.flags.first_where(it => it.member == shown.member)
-    else return show(shown.steps[0], none)
+    else return go_to(shown.steps[0], none)
 
   (march, ranks) = (editor.rehearsal.march, editor.plan.ranks)
   step = flag.steps.min_by(step => -march.stride(ranks, flag.member, step)) else return
@@ -136,10 +139,10 @@ fn show_worst_stride(shown: Flag) {
     bend.outward(across) > 0 and march.is_wheeling_in(bend, ranks, flag.member, step)
   })
 
-  show(step, cause?.call)
+  go_to(step, cause?.call)
 }
 
-fn show(step: Int, call: Size?) {
+fn go_to(step: Int, call: Size?) {
   sections.open(:rehearsal)
   if call is some(position) { commands.choose(position) }
   playback.stop_at(step)

@@ -47,8 +47,8 @@ pub view Inspector(cue: Cue) {
     <label>
       <input
         type="checkbox"
-        checked={commands.shifts_later}
-        on.change={commands.set_shifts_later(checked)}
+        checked={choice.shifts_later}
+        on.change={choice.set_shifts_later(checked)}
       />
       "Later commands move with it"
     </label>

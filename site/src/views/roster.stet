@@ -1,17 +1,12 @@
 // The members in their places, as they'd look from behind with the front rank at the top.
 import icons { Icon }
 import ../rules/ranks { Member, Ranks, most_members }
+import ../state/choice
 import ../state/editor
-import ../state/entries
 import ../state/playback
 import ./number_field { NumberField }
 
-// The member who's waiting for someone to change places with, and the ranks as they stood then.
-data Swap { member: Size, ranks: Ranks }
-
-var swap: Swap? = none
-
-live swapping = @swap?.member
+live swapping = choice.swap?.member
 
 pub view Roster() {
   live ranks = editor.plan.ranks
@@ -20,10 +15,10 @@ pub view Roster() {
   task forget_swap {
     restart on @ranks
 
-    if @swap?.ranks != @ranks { @swap = none }
+    if choice.swap?.ranks != @ranks { choice.forget_swap() }
   }
 
-  <div class="sheet-of-work" on.keydown.escape={@swap = none}>
+  <div class="sheet-of-work" on.keydown.escape={choice.forget_swap()}>
     <header>
       <hgroup>
         <h2>
@@ -56,12 +51,8 @@ fn add_member() {
 }
 
 fn choose_to_swap(index: Size) {
-  entries.enter()
-  first = replace(edit @swap, none)?.member else {
-    @swap = Swap { member: index, ranks: editor.plan.ranks }
-    return
-  }
-
+  first = choice.swap?.member else return choice.begin_swap(index)
+  choice.forget_swap()
   editor.change(plan => plan.ranks.members.swap(first, index))
 }
 
