@@ -75,11 +75,8 @@ fn changed<R: Owned, E>(
   was_pegged = next.is_pegged()
   {
     outcome = make_change(edit next)
-    if was_pegged and next.is_pegged() {
-      next = retimed(next, next.track.tradition) else fail TooLong {}
-    }
-
-    return (next, outcome)
+    if not (was_pegged and next.is_pegged()) { return (next, outcome) }
+    return (retimed(next, next.track.tradition) else fail TooLong {}, outcome)
   } catch TooLong(_) {
     say_refused()
   }
