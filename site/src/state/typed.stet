@@ -54,8 +54,8 @@ fn length_in(text: Str) -> F64? {
   none
 }
 
-// Text is read here, and not by its field, so that the page can answer with its range. It may be in
-// the reader's own digits, and have a decimal comma. But "10,000" could be two numbers.
+// It may be in the reader's own digits, and have a decimal comma. But "10,000" could be two
+// numbers.
 fn number(text: Str) -> F64? {
   var plain = ""
   for letter in unicode.trim(text).replace("٫", ".").chars {

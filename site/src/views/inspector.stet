@@ -9,7 +9,7 @@ import ../state/choice
 import ../state/commands
 import ../state/editor
 import ../state/entries
-import ./number_field { NumberField }
+import ./number_field { NumberField, StepField }
 import ./slider { Slider }
 import ./wording
 
@@ -40,7 +40,9 @@ pub view Inspector(cue: Cue) {
     }
     <div class="moving">
       // There's one field for every command, so it keeps the focus as its command passes another.
-      <StepField key="chosen" cue={cue}/>
+      <label>
+        "On step" <StepField key="chosen" class="number" step={cue.step} inputmode="numeric"/>
+      </label>
       <button class="small" on.click={commands.nudge(cue.position, :earlier)}>"Earlier"</button>
       <button class="small" on.click={commands.nudge(cue.position, :later)}>"Later"</button>
     </div>
@@ -63,29 +65,6 @@ pub view Inspector(cue: Cue) {
       if @march.bend_of(cue.position) is some(bend) { <WheelStrides bend={bend}/> }
     }
   </section>
-}
-
-// This is entered as a NumberField is, but takes only whole numbers.
-view StepField(cue: Cue) {
-  var typed: Int = cue.step
-
-  task follow_the_command {
-    run while entries.text_in(:step) is none
-    restart on cue
-
-    @typed = cue.step
-  }
-
-  <label>
-    "On step"
-    <input
-      inputmode="numeric"
-      value={edit @typed}
-      on.input={entries.note(:step, "{@typed}")}
-      on.keydown.enter={entries.enter()}
-      on.blur={entries.leave()}
-    />
-  </label>
 }
 
 view WheelFields(position: Size, wheel: Wheel) {
