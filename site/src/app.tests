@@ -1,9 +1,29 @@
 import test_tabs { css, open_blank_tab, open_tab, wait }
-import ./page { calls, enter, one_wheel, open_plan, open_section }
+import ./page { calls, enter, finish_of, heading, one_wheel, open_example, open_plan, open_section }
 import ./rules/pegs { pegged }
 import ./state/sections { Section }
 
 with test_tabs
+
+test "README.md's first parade goes as it says, from the example to its card" {
+  set_time_limit(120s)
+  tab = open_example()
+  expect tab.count(css(".marcher")) == 15 and heading(tab) == "2 things to put right"
+  for name in ["Harold Finch", "Edith Marsh"] {
+    expect tab.has_text(css(".findings"), "{name} strides up to 84 cm")
+  }
+
+  for button in ["Rehearse", "Drum and voice", "Show Harold Finch"] { tab.click(button) }
+  for name in ["Ravi Menon", "Tom Price"] { tab.click("Swap with {name}") }
+  expect heading(tab) == "Ready for parade"
+  expect finish_of(tab, "Arthur Bell") == "11.2 m east, 8.0 m south"
+  expect tab.has_text(css(".finish-report"), "Measure from Corner 1")
+
+  open_section(tab, "Calling card")
+  tab.click("Print the card")
+  expect tab.texts(css(".spoken"))[0] == "1 By the left, quick… 5 March"
+  expect tab.count(css(".caution")) == 0
+}
 
 test "every section fits a phone" {
   set_time_limit(120s)
