@@ -30,11 +30,15 @@ pub proof fn strides_follow_the_pace(rehearsal: Rehearsal, member: Size, step: I
     }
   }
 
-  // The step takes the member one pace along the route, in the same file. So what `bend.stride`
-  // claims of those two points holds of this stride.
   spec to = ranks.station(member, march.beats[step].traveled)
+
+  // The step takes the member one pace along the route.
   prove to.along - from.along == pace and pace >= 0
+
+  // `bend.stride` gives the proportion by the distance between those two points.
   prove stride == bend.stride(march.bends, from.across, from.along, to.along)
+
+  // The prover is slow to put the pace for that distance inside a product.
   prove every wheel in march.bends {
     (to.along - from.along) * wheel.radius_at(from.across) == pace * wheel.radius_at(from.across)
   }
