@@ -4,7 +4,6 @@ import widgets/tabs
 import widgets/toasts
 import widgets/tooltips
 import ./state/choice
-import ./state/commands
 import ./state/editor
 import ./state/entries
 import ./state/keys

@@ -5,7 +5,6 @@ import ../rules/drill { Drill }
 import ../rules/plan { Plan }
 import ../rules/track { Call, Direction, Step, Wheel, last_step }
 import ../rules/track_edits
-import ../rules/waits
 import ./choice
 import ./editor
 import ./entries

@@ -2,7 +2,6 @@
 import ../rules/square { Kind, LandmarkRadius, Piece, on_the_grid }
 import ../rules/vector { Vector }
 import ./choice
-import ./commands
 import ./editor { Grip }
 import ./entries
 

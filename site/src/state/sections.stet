@@ -1,6 +1,5 @@
 // Which part of the page is open.
 import ./choice
-import ./commands
 import ./editor
 import ./layout
 import ./playback

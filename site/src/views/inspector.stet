@@ -8,7 +8,6 @@ import ../rules/waits { wait_of }
 import ../state/choice
 import ../state/commands
 import ../state/editor
-import ../state/entries
 import ./number_field { NumberField, StepField }
 import ./slider { Slider }
 import ./wording

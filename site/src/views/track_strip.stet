@@ -5,7 +5,6 @@ import ../state/choice
 import ../state/commands
 import ../state/delete_key
 import ../state/editor
-import ../state/layout
 import ../state/playback
 import ./track_lanes { Footprints, StrainBands, WheelBands, left_edge, step_under, step_width }
 
